@@ -1,0 +1,18 @@
+# Notes
+
+## Open questions about the spec
+- **What is "smooth"?** SPEC.md gives no measure. Here the new grade stays within a tolerance of the old road's trend, and the caller gives the tolerance and the length that the trend is taken over. There's no separate limit on a change of grade, and no designed profile.
+- **Which surface, when many fit?** The library has no prices, so it takes asphalt to cost more than grinding: the least asphalt first, and then the least grinding. A caller trades one for the other by changing the grinding limits.
+- **Is every point paved?** Here it is, with one surface layer, even at a fixed height. To leave a bridge deck alone, end one job at its first joint and begin another at its second.
+- **Which stretch is "affected" when a conflict crosses a boundary?** Here all that it runs through, since any of their quantities could change when it's resolved.
+
+## Rules that must always hold
+1. At every point, the old height minus grinding plus layers is the new height, in whole millimeters.
+2. A fixed height never moves.
+3. Every layer is within its thickness limits, and grinding is within its depth limits.
+4. The new surface drains and is smooth, with no step where two stretches meet.
+5. A stretch whose limits conflict gets no quantity, and no other stretch goes without one.
+6. I never bid for more asphalt than the limits call for.
+7. The tonnage covers the depths, and the trucks carry the tonnage with none to spare.
+
+## Other rules

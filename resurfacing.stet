@@ -1,0 +1,1 @@
+// Fits a smooth new surface over a surveyed road, and itemizes the work for each stretch.
