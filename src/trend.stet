@@ -1,0 +1,85 @@
+// Works out the old road's trend, which is its hills and dips without its bumps.
+//
+// Around each span between two sections, a parabola is fitted to each line of points by least
+// squares. Roads are designed from straight grades and parabolas, so that doesn't flatten either.
+
+import ./road { Road, Section }
+
+// Returns how far the trend of each line rises from the section before, for each section. The
+// first section's rises are 0.
+pub fn trend_rises(road: Road) -> List<List<Int>> {
+  claim result.size == road.sections.size
+  claim every rises in result { rises.size == road.sections[0].points.size }
+
+  line_count = road.sections[0].points.size
+  var trend: List<List<Int>> = [List.filled(line_count, 0)]
+
+  // What's lost in rounding is carried to the next span, or a gentle grade would come out level.
+  var carried = List.filled(line_count, 0.0)
+  for end in 1..road.sections.size {
+    (first, last) = window_around(road, end)
+    window = road.sections[first..=last]
+    weights = rise_weights(window, end - first)
+
+    var rises = List<Int>()
+    for line in 0..line_count {
+      exact = carried[line] + weighted_height(window, weights, line)
+      rise = exact.round().to_int() else panic("a fit stays near the heights that it's fitted to")
+      carried[line] = exact - F64(rise)
+      rises.push(rise)
+    }
+
+    trend.push(rises)
+  }
+
+  trend
+}
+
+// Returns the first and last of the sections that set the trend of the span before `end`. The
+// window is centered on the span, except that it slides inward at the ends of the road.
+fn window_around(road: Road, end: Int) -> (Int, Int) {
+  sections = road.sections
+  (road_start, road_end) = (sections[0].station, sections[sections.size - 1].station)
+  length = min(road.smoothness.trend_length, road_end - road_start)
+  centered = (sections[end - 1].station + sections[end].station - length).floor_div(2)
+  start = centered.clamp(road_start, road_end - length)
+
+  first = sections.partition_point(section => section.station < start)
+  last = sections.partition_point(section => section.station <= start + length) - 1
+  (min(first, end - 1), max(last, end))
+}
+
+// Returns how much each section's height adds to the fitted rise over the span before `end`. The
+// fit is a sum of shapes that are orthogonal over these stations, so there's no system to solve.
+fn rise_weights(window: [Section], end: Int) -> List<F64> {
+  tilt = less_mean(window.map(section => F64(section.station - window[0].station)))
+  tilt_share = (tilt[end] - tilt[end - 1]) / dot(tilt, tilt)
+  if window.size == 2 { return tilt.map(x => x * tilt_share) }
+
+  squares = less_mean(tilt.map(x => x * x))
+  skew = dot(squares, tilt) / dot(tilt, tilt)
+  bend = List.filled_by(window.size, at => squares[at] - skew * tilt[at])
+  bend_share = (bend[end] - bend[end - 1]) / dot(bend, bend)
+  List.filled_by(window.size, at => tilt[at] * tilt_share + bend[at] * bend_share)
+}
+
+// Heights are taken from the line's first one, so that the datum can't affect the rounding.
+fn weighted_height(window: [Section], weights: [F64], line: Int) -> F64 {
+  var total = 0.0
+  for at, section in window {
+    total += weights[at] * F64(section.points[line].height - window[0].points[line].height)
+  }
+
+  total
+}
+
+fn less_mean(values: [F64]) -> List<F64> {
+  mean = values.sum() / F64(values.size)
+  values.map(value => value - mean)
+}
+
+fn dot(a: [F64], b: [F64]) -> F64 {
+  var total = 0.0
+  for at, value in a { total += value * b[at] }
+  total
+}
