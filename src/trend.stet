@@ -3,7 +3,7 @@
 // Around each span between two sections, a parabola is fitted to each line of points by least
 // squares. Roads are designed from straight grades and parabolas, so that doesn't flatten either.
 
-import ./road { Road, Section }
+import ./road { Road, Section, rise_over }
 
 // Returns how far the trend of each line rises from the section before, for each section. The
 // first section's rises are 0.
@@ -12,6 +12,7 @@ pub fn trend_rises(road: Road) -> List<List<Int>> {
   claim every rises in result { rises.size == road.sections[0].points.size }
 
   line_count = road.sections[0].points.size
+  drifts = List.filled_by(line_count, line => sideways_drift(road.sections, line))
   var trend: List<List<Int>> = [List.filled(line_count, 0)]
 
   // What's lost in rounding is carried to the next span, or a gentle grade would come out level.
@@ -23,16 +24,39 @@ pub fn trend_rises(road: Road) -> List<List<Int>> {
 
     var rises = List<Int>()
     for line in 0..line_count {
-      exact = carried[line] + weighted_height(window, weights, line)
+      drift = drifts[line]
+      exact = carried[line] + weighted_height(window, drift[first..=last], weights, line)
       rise = exact.round().to_int() else panic("a fit stays near the heights that it's fitted to")
       carried[line] = exact - F64(rise)
-      rises.push(rise)
+      rises.push(rise + drift[end] - drift[end - 1])
     }
 
     trend.push(rises)
   }
 
   trend
+}
+
+// Returns the height that a line has gained by each section just from moving sideways on the
+// drainage slope. An edge drops where the road widens, and that isn't a bump to be evened out.
+fn sideways_drift(sections: [Section], line: Int) -> List<Int> {
+  var drift: List<Int> = [0]
+  for end in 1..sections.size {
+    (from, to) = (sections[end - 1].points[line].offset, sections[end].points[line].offset)
+
+    // The ground that it crossed is a part of the section where it's farther out.
+    wider = sections[if to.abs() > from.abs() { end } else { end - 1 }]
+    drift.push(drift[end - 1] + rise_over(to - from, slope_inside(wider, line)))
+  }
+
+  drift
+}
+
+// Returns the middle of the slopes allowed beside a point, on the center line's side if it has one.
+fn slope_inside(section: Section, line: Int) -> Int {
+  uses_left_strip = line == section.slopes.size or (line > 0 and section.points[line].offset > 0)
+  slope = section.slopes[if uses_left_strip { line - 1 } else { line }]
+  (slope.least + slope.most) / 2
 }
 
 // Returns the first and last of the sections that set the trend of the span before `end`. The
@@ -64,10 +88,11 @@ fn rise_weights(window: [Section], end: Int) -> List<F64> {
 }
 
 // Heights are taken from the line's first one, so that the datum can't affect the rounding.
-fn weighted_height(window: [Section], weights: [F64], line: Int) -> F64 {
+fn weighted_height(window: [Section], drift: [Int], weights: [F64], line: Int) -> F64 {
+  datum = window[0].points[line].height - drift[0]
   var total = 0.0
   for at, section in window {
-    total += weights[at] * F64(section.points[line].height - window[0].points[line].height)
+    total += weights[at] * F64(section.points[line].height - drift[at] - datum)
   }
 
   total

@@ -36,3 +36,16 @@ test "a grade of less than 1 mm a span isn't rounded away" {
   rises = trend_of(List.filled_by(301, at => at), List.filled_by(301, at => at / 3), 30)
   expect rises.sum() == 100
 }
+
+test "where the road suddenly widens, the edges' trends drop with the drainage slope" {
+  var road = level_road(8)
+  for at in 3..5 {
+    road.sections[at].points[0] = road.Point { offset: -7000, height: 925 }
+    road.sections[at].points[2] = road.Point { offset: 6000, height: 950 }
+  }
+
+  trend = trend_rises(road)
+  expect trend.map(rises => rises[0]) == [0, 0, 0, -75, 0, 75, 0, 0]
+  expect trend.map(rises => rises[1]) == [0, 0, 0, 0, 0, 0, 0, 0]
+  expect trend.map(rises => rises[2]) == [0, 0, 0, -50, 0, 50, 0, 0]
+}
