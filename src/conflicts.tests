@@ -1,0 +1,49 @@
+import ./ranges { Ladder }
+
+type Level = Int where 0 <= it <= 6
+
+// Returns rows of one cell each, which lies between two bounds and may change by 1 a row.
+fn corridor(bounds: [(Level, Level)]) -> List<Row> {
+  bounds.map(((a, b)) => Row {
+    allowed: [Ladder.between(min(a, b), max(a, b))],
+    across: [],
+    along: [Range { least: -1, most: 1 }],
+  })
+}
+
+fn conflicts_in(bounds: [(Level, Level)]) -> List<(Int, Int)> {
+  find_conflicts(corridor(bounds)).map(conflict => (conflict.least, conflict.most))
+}
+
+test "a conflict is narrowed to the rows that cause it" {
+  expect conflicts_in([(0, 6), (0, 0), (0, 6), (2, 2), (0, 6)]) == []
+  expect conflicts_in([(0, 6), (0, 0), (0, 6), (3, 3), (0, 6)]) == [(1, 3)]
+}
+
+test "one conflict doesn't hide another that overlaps it" {
+  expect conflicts_in([(0, 0), (0, 6), (3, 3), (0, 6), (0, 0)]) == [(0, 2), (2, 4)]
+}
+
+// Follows the range of values that can be reached along the corridor.
+fn is_passable(bounds: [(Level, Level)]) -> Bool {
+  var low = 0, high = 6
+  for (a, b) in bounds {
+    (low, high) = (max(low - 1, min(a, b)), min(high + 1, max(a, b)))
+    if low > high { return false }
+  }
+
+  true
+}
+
+test "the conflicts are those that trying every run finds" (cells: List<(Level, Level, Bool)>) {
+  bounds = cells.map(((a, b, is_pinned)) => (a, if is_pinned { a } else { b }))
+  var expected = List<(Int, Int)>()
+  for first in 0..bounds.size {
+    for last in first..bounds.size {
+      is_smallest = is_passable(bounds[first..last]) and is_passable(bounds[first + 1..last + 1])
+      if is_smallest and not is_passable(bounds[first..=last]) { expected.push((first, last)) }
+    }
+  }
+
+  expect conflicts_in(bounds) == expected
+}
