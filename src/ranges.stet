@@ -9,7 +9,7 @@ pub spec fn Range.has(self, value: Int) -> Bool { @least <= value <= @most }
 // that a stack of layers can have. Each count of steps gives a range, called a rung. Rungs may
 // overlap or have gaps between them.
 pub data Ladder { first: Range, step: Range, max_steps: Int }
-  where first.least <= first.most and 1 <= step.least <= step.most and max_steps >= 0
+  where first.least <= first.most and 1 <= step.least <= step.most and max_steps >= -1
 
 // A ladder with just one rung.
 pub fn Ladder.between(least: Int, most: Int) -> Ladder {
@@ -17,6 +17,13 @@ pub fn Ladder.between(least: Int, most: Int) -> Ladder {
   claim every value: Int { result.has(value) == (least <= value <= most) }
 
   Ladder { first: Range { least, most }, step: Range { least: 1, most: 1 }, max_steps: 0 }
+}
+
+// A ladder with no rungs.
+pub fn Ladder.empty() -> Ladder {
+  claim every value: Int { not result.has(value) }
+
+  Ladder { ..Ladder.between(0, 0), max_steps: -1 }
 }
 
 pub spec fn Ladder.rung_has(self, steps: Int, value: Int) -> Bool {

@@ -1,0 +1,87 @@
+// Restates a road's limits as limits on a grid of new heights, with a row for each section.
+
+import ./grid { Row, is_rectangle }
+import ./layers { LayerLimits, reachable_heights }
+import ./ranges { Ladder, Range }
+import ./road { Point, Road, Section, rise_over, to_whole_mm }
+
+pub fn height_rows(road: Road, trend: [List<Int>]) -> List<Row> {
+  proved require road.is_sound() and trend.size == road.sections.size
+  proved require every rises in trend { rises.size == road.sections[0].points.size }
+  claim restates(result, road, trend)
+
+  List.filled_by(road.sections.size, at => height_row(road, at, trend[at]))
+}
+
+// Says that the rows allow just the heights that the road's limits do.
+pub spec fn restates(rows: [Row], road: Road, trend: [List<Int>]) -> Bool {
+  road.is_sound()
+    and is_rectangle(rows)
+    and rows.size == road.sections.size
+    and trend.size == road.sections.size
+    and every at, row in rows { restates_section(row, road.sections[at], road.layers) }
+    and every at in 1..rows.size { restates_smoothness(rows[at].along, road, at, trend[at]) }
+}
+
+pub spec fn restates_section(row: Row, section: Section, layers: LayerLimits) -> Bool {
+  section.is_sound()
+    and layers.is_sound()
+    and row.allowed.size == section.points.size
+    and every at, point in section.points {
+      restates_point(row.allowed[at], point, section.grinding, layers)
+    }
+    and every at, slope in section.slopes {
+      width = section.points[at + 1].offset - section.points[at].offset
+      row.across[at].least == to_whole_mm(width * slope.least)
+        and row.across[at].most == to_whole_mm(width * slope.most)
+    }
+}
+
+spec fn restates_point(
+  allowed: Ladder,
+  point: Point,
+  grinding: Range,
+  layers: LayerLimits,
+) -> Bool {
+  every height: Int {
+    is_free = point.fixed_height is none or point.fixed_height == height
+    allowed.has(height) == (is_free and layers.can_lift(height - point.height, grinding))
+  }
+}
+
+spec fn restates_smoothness(along: [Range], road: Road, end: Int, trend: [Int]) -> Bool {
+  if not 1 <= end < road.sections.size or along.size != trend.size { return false }
+  run = road.sections[end].station - road.sections[end - 1].station
+  leeway = to_whole_mm(run * road.smoothness.grade_tolerance)
+  every line, rise in trend {
+    along[line].least == rise - leeway and along[line].most == rise + leeway
+  }
+}
+
+fn height_row(road: Road, at: Int, trend: [Int]) -> Row {
+  require 0 <= at < road.sections.size
+  proved require road.is_sound() and trend.size == road.sections[at].points.size
+  claim restates_section(result, road.sections[at], road.layers)
+  claim at == 0 or restates_smoothness(result.along, road, at, trend)
+
+  section = road.sections[at]
+  allowed = section.points.map(point => allowed_heights(point, section.grinding, road.layers))
+  across = List.filled_by(section.slopes.size, strip => {
+    (width, slope) = (section.strip_width(strip), section.slopes[strip])
+    Range { least: rise_over(width, slope.least), most: rise_over(width, slope.most) }
+  })
+
+  run = if at == 0 { 0 } else { section.station - road.sections[at - 1].station }
+  leeway = rise_over(run, road.smoothness.grade_tolerance)
+  along = trend.map(rise => Range { least: rise - leeway, most: rise + leeway })
+  Row { allowed, across, along }
+}
+
+fn allowed_heights(point: Point, grinding: Range, layers: LayerLimits) -> Ladder {
+  proved require layers.is_sound() and grinding.least <= grinding.most
+  claim restates_point(result, point, grinding, layers)
+
+  reachable = reachable_heights(point.height, grinding, layers)
+  fixed = point.fixed_height else return reachable
+  if reachable.lowest_from(fixed) == fixed { Ladder.between(fixed, fixed) } else { Ladder.empty() }
+}

@@ -1,0 +1,19 @@
+import ./samples { between, level_road }
+
+test "slopes become rises in mm" {
+  row = height_rows(level_road(2), [[0, 0, 0], [5, 0, -30]])[1]
+  expect row.across == [between(80, 120), between(-120, -80)]
+  expect row.along == [between(-5, 15), between(-10, 10), between(-40, -20)]
+}
+
+// Returns the lowest height that's allowed at a point which is now at 1000.
+fn lowest_allowed(fixed_height: Int?) -> Int? {
+  point = Point { offset: 0, height: 1000, fixed_height }
+  allowed_heights(point, between(0, 50), level_road(2).layers).lowest_from(0)
+}
+
+test "a fixed height is allowed only if grinding and layers can reach it" {
+  expect lowest_allowed(none) == 990
+  expect lowest_allowed(990) == 990 and lowest_allowed(1210) == 1210
+  expect lowest_allowed(989) is none and lowest_allowed(1211) is none
+}
