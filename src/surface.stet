@@ -1,0 +1,91 @@
+// Fits the new surface over a run of sections.
+
+import ./conflicts { is_conflict }
+import ./grid { Grid, Row, lowest, solves }
+import ./heights { restates, restates_section }
+import ./layers { LayerLimits, Treatment, can_lift_is_complete, treat }
+import ./road { Road, Section }
+import ./rules { Plan, is_impossible, keeps_limits, suits_section }
+
+// Returns the plan for sections `first` to `last` whose surface is lowest, and so takes the least
+// asphalt at every point. Returns none if their limits conflict.
+pub fn lowest_plan(road: Road, trend: [List<Int>], rows: [Row], first: Int, last: Int) -> Plan? {
+  require 0 <= first <= last < rows.size
+  proved require restates(rows, road, trend)
+  claim if result is some(plan) {
+    plan.size == last - first + 1 and keeps_limits(plan, first, road, trend)
+  }
+
+  claim every other: Plan {
+    if other.size == last - first + 1 and keeps_limits(other, first, road, trend) {
+      result is some(plan) and every at in 0..plan.size { fills_no_more(plan[at], other[at]) }
+    }
+  } by {
+    plan_solves_rows(other, first, road, trend, rows)
+    prove solves(heights_of(other), rows[first..=last], other.size)
+  }
+
+  heights = lowest(rows[first..=last]) catch _ { return none }
+  List.filled_by(
+    heights.size,
+    at => treat_section(road.sections[first + at], road.layers, rows[first + at], heights[at]),
+  )
+}
+
+fn treat_section(
+  section: Section,
+  layers: LayerLimits,
+  row: Row,
+  heights: [Int],
+) -> List<Treatment> {
+  proved require restates_section(row, section, layers) and row.accepts(heights)
+  claim suits_section(result, section, layers)
+  claim every at, work in result { work.new_height == heights[at] }
+  claim every other: List<Treatment> {
+    if suits_section(other, section, layers)
+        and every at, work in other { heights[at] <= work.new_height } {
+      fills_no_more(result, other)
+    }
+  }
+
+  List.filled_by(
+    heights.size,
+    at => treat(section.points[at].height, heights[at], section.grinding, layers),
+  )
+}
+
+pub spec fn fills_no_more(work: [Treatment], other: [Treatment]) -> Bool {
+  work.size == other.size and every at in 0..work.size { work[at].fill() <= other[at].fill() }
+}
+
+spec fn heights_of(plan: Plan) -> Grid { plan.map(section => section.map(work => work.new_height)) }
+
+proof fn plan_solves_rows(plan: Plan, first: Int, road: Road, trend: [List<Int>], rows: [Row]) {
+  require restates(rows, road, trend) and keeps_limits(plan, first, road, trend)
+  claim solves(heights_of(plan), rows[first..], plan.size)
+
+  prove every at in 0..plan.size { rows[first + at].accepts(heights_of(plan)[at]) } by {
+    work_suits_row(plan[at], road.sections[first + at], road.layers, rows[first + at])
+  }
+}
+
+proof fn work_suits_row(work: [Treatment], section: Section, layers: LayerLimits, row: Row) {
+  require restates_section(row, section, layers) and suits_section(work, section, layers)
+  claim row.accepts(work.map(each => each.new_height))
+
+  prove every at in 0..work.size { row.allowed[at].has(work[at].new_height) } by {
+    can_lift_is_complete(work[at], section.points[at].height, section.grinding, layers)
+  }
+}
+
+// A conflict among the rows is a conflict among the road's own limits.
+pub proof fn conflict_is_real(first: Int, last: Int, road: Road, trend: [List<Int>], rows: [Row]) {
+  require restates(rows, road, trend) and is_conflict(rows, first, last)
+  claim is_impossible(first, last, road, trend)
+
+  prove every plan: Plan {
+    if keeps_limits(plan, first, road, trend) { plan.size != last - first + 1 }
+  } by {
+    plan_solves_rows(plan, first, road, trend, rows)
+  }
+}
