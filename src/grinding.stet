@@ -1,0 +1,101 @@
+// Takes out of a plan the grinding that it doesn't need.
+//
+// The lowest surface takes the least asphalt, but is ground as deep as the limits allow. Here its
+// layers are kept, and the same search that found it finds the lowest grid of grinding depths.
+
+part proofs/grinding
+
+import ./grid { Grid, Row, is_under, lowest, solves }
+import ./heights { restates, restates_section }
+import ./layers { LayerLimits, Treatment }
+import ./ranges { Ladder, Range }
+import ./road { Road, Section }
+import ./rules { Plan, joins_smoothly, keeps_limits, suits_section }
+
+pub fn with_least_grinding(
+  plan: Plan,
+  first: Int,
+  road: Road,
+  trend: [List<Int>],
+  rows: [Row],
+) -> Plan {
+  proved require restates(rows, road, trend) and keeps_limits(plan, first, road, trend)
+  claim has_same_fills(result, plan) and keeps_limits(result, first, road, trend)
+  claim every other: Plan {
+    if has_same_fills(other, plan) and keeps_limits(other, first, road, trend) {
+      every at in 0..plan.size { grinds_no_more(result[at], other[at]) }
+    }
+  }
+
+  depth_rows = List.filled_by(
+    plan.size,
+    at => depth_row(rows[first + at], road.sections[first + at], plan[max(at - 1, 0)], plan[at]),
+  )
+  depths = lowest(depth_rows) catch _ { panic("the plan's own grinding is a solution") }
+  raised = List.filled_by(plan.size, at => regrind(plan[at], depths[at]))
+
+  proof solution_keeps_limits(raised, depths, depth_rows, plan, first, road, trend, rows)
+  prove every other: Plan {
+    if has_same_fills(other, plan) and keeps_limits(other, first, road, trend) {
+      every at in 0..plan.size { grinds_no_more(raised[at], other[at]) }
+    }
+  } by {
+    plan_is_solution(other, depth_rows, plan, first, road, trend, rows)
+    prove every at in 0..plan.size { is_under(depths[at], depths_of(other)[at]) }
+  }
+
+  raised
+}
+
+// Turns the limits on a section's heights into limits on its grinding, given its layers and those
+// of the section before.
+fn depth_row(heights: Row, section: Section, before: [Treatment], work: [Treatment]) -> Row {
+  require work.size == heights.allowed.size
+    and work.size == section.points.size
+    and work.size == before.size
+  claim limits_depths(result, heights, section, before, work)
+
+  allowed = List.filled_by(work.size, at => {
+    if section.points[at].fixed_height is none {
+      Ladder.between(section.grinding.least, section.grinding.most)
+    } else {
+      Ladder.between(work[at].grinding, work[at].grinding)
+    }
+  })
+
+  across =
+    List.filled_by(work.size - 1, at => deepening(work[at], work[at + 1], heights.across[at]))
+  along = List.filled_by(work.size, at => deepening(before[at], work[at], heights.along[at]))
+  Row { allowed, across, along }
+}
+
+// Returns how much deeper `to` may be ground than `from`, for the surface to have this rise.
+fn deepening(from: Treatment, to: Treatment, rise: Range) -> Range {
+  claim is_deepening(result, from, to, rise)
+
+  unground_rise = (to.new_height + to.grinding) - (from.new_height + from.grinding)
+  Range { least: unground_rise - rise.most, most: unground_rise - rise.least }
+}
+
+// Changes the grinding at each point, and moves the surface to match.
+fn regrind(work: [Treatment], depths: [Int]) -> List<Treatment> {
+  require depths.size == work.size
+  claim is_reground(result, work, depths)
+
+  List.filled_by(work.size, at => {
+    new_height = work[at].new_height + work[at].grinding - depths[at]
+    Treatment { ..work[at], grinding: depths[at], new_height }
+  })
+}
+
+pub spec fn has_same_fills(a: Plan, b: Plan) -> Bool {
+  a.size == b.size and every at in 0..a.size { fills_the_same(a[at], b[at]) }
+}
+
+spec fn fills_the_same(a: [Treatment], b: [Treatment]) -> Bool {
+  a.size == b.size and every at in 0..a.size { a[at].fill() == b[at].fill() }
+}
+
+pub spec fn grinds_no_more(work: [Treatment], other: [Treatment]) -> Bool {
+  work.size == other.size and every at in 0..work.size { work[at].grinding <= other[at].grinding }
+}

@@ -1,0 +1,202 @@
+// Shows that the solutions of the grid of depths are just the plans that keep the road's limits.
+
+part of grinding
+
+spec fn depths_of(plan: Plan) -> Grid { plan.map(section => section.map(work => work.grinding)) }
+
+spec fn limits_depths(
+  depths: Row,
+  heights: Row,
+  section: Section,
+  before: [Treatment],
+  work: [Treatment],
+) -> Bool {
+  opaque
+  work.size == depths.allowed.size
+    and work.size == heights.allowed.size
+    and work.size == section.points.size
+    and work.size == before.size
+    and every at in 0..work.size - 1 {
+      is_deepening(depths.across[at], work[at], work[at + 1], heights.across[at])
+    }
+    and every at in 0..work.size {
+      is_deepening(depths.along[at], before[at], work[at], heights.along[at])
+    }
+    and every at, point in section.points {
+      every depth: Int {
+        is_free = point.fixed_height is none
+        depths.allowed[at].has(depth)
+          == if is_free { section.grinding.has(depth) } else { depth == work[at].grinding }
+      }
+    }
+}
+
+spec fn is_deepening(deeper: Range, from: Treatment, to: Treatment, rise: Range) -> Bool {
+  unground_rise = (to.new_height + to.grinding) - (from.new_height + from.grinding)
+  deeper.least + rise.most == unground_rise and deeper.most + rise.least == unground_rise
+}
+
+spec fn is_reground(moved: [Treatment], work: [Treatment], depths: [Int]) -> Bool {
+  moved.size == work.size and depths.size == work.size and every at, each in moved {
+    each.grinding == depths[at]
+      and each.new_height + each.grinding == work[at].new_height + work[at].grinding
+      and each.leveling == work[at].leveling
+      and each.surface == work[at].surface
+  }
+}
+
+spec fn limits_all_depths(
+  depth_rows: [Row],
+  plan: Plan,
+  first: Int,
+  road: Road,
+  rows: [Row],
+) -> Bool {
+  0 <= first
+    and first + plan.size <= rows.size
+    and rows.size == road.sections.size
+    and depth_rows.size == plan.size
+    and every at in 0..plan.size {
+      limits_depths(
+        depth_rows[at],
+        rows[first + at],
+        road.sections[first + at],
+        plan[max(at - 1, 0)],
+        plan[at],
+      )
+    }
+}
+
+proof fn solution_keeps_limits(
+  raised: Plan,
+  depths: Grid,
+  depth_rows: [Row],
+  plan: Plan,
+  first: Int,
+  road: Road,
+  trend: [List<Int>],
+  rows: [Row],
+) {
+  require restates(rows, road, trend) and keeps_limits(plan, first, road, trend)
+  require limits_all_depths(depth_rows, plan, first, road, rows)
+  require solves(depths, depth_rows, plan.size) and raised.size == plan.size
+  require every at in 0..plan.size { is_reground(raised[at], plan[at], depths[at]) }
+  claim keeps_limits(raised, first, road, trend)
+
+  prove every at in 0..plan.size {
+    suits_section(raised[at], road.sections[first + at], road.layers)
+  } by {
+    accepted_depths_suit(
+      raised[at],
+      depths[at],
+      depth_rows[at],
+      rows[first + at],
+      road.sections[first + at],
+      road.layers,
+      plan[max(at - 1, 0)],
+      plan[at],
+    )
+  }
+
+  prove every at in 1..plan.size {
+    joins_smoothly(raised[at - 1], raised[at], road, first + at, trend[first + at])
+  } by {
+    prove every line in 0..raised[at].size {
+      is_deepening(
+        depth_rows[at].along[line],
+        plan[at - 1][line],
+        plan[at][line],
+        rows[first + at].along[line],
+      )
+    }
+
+    prove every line in 0..raised[at].size {
+      rows[first + at].along[line].has(
+        raised[at][line].new_height - raised[at - 1][line].new_height
+      )
+    }
+  }
+}
+
+proof fn accepted_depths_suit(
+  moved: [Treatment],
+  depths: [Int],
+  limits: Row,
+  heights: Row,
+  section: Section,
+  layers: LayerLimits,
+  before: [Treatment],
+  work: [Treatment],
+) {
+  require restates_section(heights, section, layers) and suits_section(work, section, layers)
+  require limits_depths(limits, heights, section, before, work)
+  require limits.accepts(depths) and is_reground(moved, work, depths)
+  claim suits_section(moved, section, layers)
+
+  prove every at in 0..work.size - 1 {
+    heights.across[at].has(moved[at + 1].new_height - moved[at].new_height)
+  }
+}
+
+proof fn plan_is_solution(
+  other: Plan,
+  depth_rows: [Row],
+  plan: Plan,
+  first: Int,
+  road: Road,
+  trend: [List<Int>],
+  rows: [Row],
+) {
+  require restates(rows, road, trend) and keeps_limits(plan, first, road, trend)
+  require limits_all_depths(depth_rows, plan, first, road, rows)
+  require has_same_fills(other, plan) and keeps_limits(other, first, road, trend)
+  claim solves(depths_of(other), depth_rows, plan.size)
+
+  prove every at in 0..plan.size { depth_rows[at].accepts(depths_of(other)[at]) } by {
+    suitable_depths_are_accepted(
+      other[at],
+      depth_rows[at],
+      rows[first + at],
+      road.sections[first + at],
+      road.layers,
+      plan[max(at - 1, 0)],
+      plan[at],
+    )
+  }
+
+  prove every at in 1..plan.size {
+    depth_rows[at].can_follow(depths_of(other)[at - 1], depths_of(other)[at])
+  } by {
+    prove every line in 0..other[at].size {
+      is_deepening(
+        depth_rows[at].along[line],
+        plan[at - 1][line],
+        plan[at][line],
+        rows[first + at].along[line],
+      )
+    }
+
+    prove every line in 0..other[at].size {
+      rows[first + at].along[line].has(other[at][line].new_height - other[at - 1][line].new_height)
+    }
+  }
+}
+
+proof fn suitable_depths_are_accepted(
+  other: [Treatment],
+  limits: Row,
+  heights: Row,
+  section: Section,
+  layers: LayerLimits,
+  before: [Treatment],
+  work: [Treatment],
+) {
+  require restates_section(heights, section, layers) and suits_section(work, section, layers)
+  require limits_depths(limits, heights, section, before, work)
+  require fills_the_same(other, work) and suits_section(other, section, layers)
+  claim limits.accepts(other.map(each => each.grinding))
+
+  prove every at in 0..work.size - 1 {
+    heights.across[at].has(other[at + 1].new_height - other[at].new_height)
+  }
+}
