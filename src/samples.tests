@@ -1,6 +1,7 @@
-// Roads for the tests to start from.
+// Roads and materials for the tests to start from.
 
 import ./layers { LayerLimits }
+import ./quantities { Material, Materials }
 import ./ranges { Range }
 import ./road { Point, Road, Section, Smoothness }
 
@@ -30,4 +31,10 @@ pub fn level_road(section_count: Int) -> Road {
     },
     smoothness: Smoothness { trend_length: 200_000, grade_tolerance: 10 },
   }
+}
+
+pub const materials = Materials {
+  millings: Material { density: 2200, truck_payload: 18_000 },
+  leveling: Material { density: 2300, truck_payload: 20_000 },
+  surface: Material { density: 2400, truck_payload: 24_000 },
 }
