@@ -2,6 +2,7 @@
 // there would abort the C program, and a slip in a survey should only be reported.
 
 import ./layers { LayerLimits }
+import ./quantities { Materials }
 import ./ranges { Range }
 import ./road { Road, Section }
 
@@ -12,11 +13,12 @@ const max_height = 10_000_000
 const max_slope = 10_000
 const max_depth = 1000
 const max_layers = 100
+const max_density = 100_000
 
 // The index of a section, and of a point or a slope in it.
 pub data Place { section: Int, index: Int }
 
-// What's wrong with the input. A case that's about one section holds its index.
+// What's wrong with the input. A case that's about one section or boundary holds its index.
 pub type BadInput =
   | too_few_sections
   | station(Int)
@@ -28,6 +30,8 @@ pub type BadInput =
   | slope(Place)
   | layers
   | smoothness
+  | materials
+  | boundary(Int)
 
 BadInput is Shown {
   fn text(self) -> Text { @message() }
@@ -46,6 +50,8 @@ export fn BadInput.message(self) -> Text {
     :slope(at) => "{at.path("slopes")}: a slope needs -{max_slope} <= least <= most <= {max_slope}"
     :layers => "layers need 1 <= least <= most <= {max_depth} mm, and a count of 0 to {max_layers}"
     :smoothness => "smoothness needs a positive trend length, and a tolerance of 0 to {max_slope}"
+    :materials => "a material needs a density of 1 to {max_density} kg/m3, and a positive payload"
+    :boundary(at) => "boundaries[{at}]: these must increase, between the first and last sections"
   }
 }
 
@@ -85,6 +91,37 @@ fn check_section(section: Section, at: Int) fails BadInput {
 
   for index, slope in section.slopes {
     if not is_inside(slope, -max_slope, max_slope) { fail :slope(Place { section: at, index }) }
+  }
+}
+
+pub fn check_materials(materials: Materials) fails BadInput {
+  for material in [materials.millings, materials.leveling, materials.surface] {
+    if not 1 <= material.density <= max_density or material.truck_payload <= 0 { fail :materials }
+  }
+}
+
+// Returns the sections at which stretches begin and end, including the two ends of the road.
+pub fn stretch_ends(boundaries: [Int], section_count: Int) -> List<Int> fails BadInput {
+  require section_count >= 2
+  claim if succeeds {
+    result == [0] + boundaries + [section_count - 1] and are_ends(result, section_count)
+  }
+
+  var ends: List<Int> = [0]
+  for at, boundary in boundaries {
+    invariant ends == [0] + boundaries[..at] and are_ends(ends, section_count - 1)
+
+    if not ends[at] < boundary < section_count - 1 { fail :boundary(at) }
+    ends.push(boundary)
+  }
+
+  ends.push(section_count - 1)
+  ends
+}
+
+pub spec fn are_ends(ends: [Int], section_count: Int) -> Bool {
+  every at, end in ends {
+    0 <= end < section_count and every earlier in 0..at { ends[earlier] < end }
   }
 }
 

@@ -2,13 +2,38 @@
 
 import ./conflicts { is_conflict }
 import ./grid { Grid, Row, lowest, solves }
+import ./grinding { grinds_no_more, has_same_fills, with_least_grinding }
 import ./heights { restates, restates_section }
 import ./layers { LayerLimits, Treatment, can_lift_is_complete, treat }
 import ./road { Road, Section }
 import ./rules { Plan, is_impossible, keeps_limits, suits_section }
 
-// Returns the plan for sections `first` to `last` whose surface is lowest, and so takes the least
-// asphalt at every point. Returns none if their limits conflict.
+// Returns the best plan for sections `first` to `last`, or none if their limits conflict.
+pub fn fit(road: Road, trend: [List<Int>], rows: [Row], first: Int, last: Int) -> Plan? {
+  require 0 <= first <= last < rows.size
+  proved require restates(rows, road, trend)
+  claim match result {
+    some(plan) => plan.size == last - first + 1 and is_best(plan, first, road, trend)
+    none => is_impossible(first, last, road, trend)
+  }
+
+  with_least_grinding(try lowest_plan(road, trend, rows, first, last), first, road, trend, rows)
+}
+
+// Says that a plan keeps the limits, that no other which does has less asphalt at any point, and
+// that none with the same asphalt has less grinding at any point.
+pub spec fn is_best(plan: Plan, first: Int, road: Road, trend: [List<Int>]) -> Bool {
+  keeps_limits(plan, first, road, trend) and every other: Plan {
+    if other.size == plan.size and keeps_limits(other, first, road, trend) {
+      every at in 0..plan.size {
+        fills_no_more(plan[at], other[at])
+          and (not has_same_fills(other, plan) or grinds_no_more(plan[at], other[at]))
+      }
+    }
+  }
+}
+
+// Returns the plan whose surface is lowest, and so takes the least asphalt at every point.
 pub fn lowest_plan(road: Road, trend: [List<Int>], rows: [Row], first: Int, last: Int) -> Plan? {
   require 0 <= first <= last < rows.size
   proved require restates(rows, road, trend)

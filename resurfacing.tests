@@ -1,0 +1,62 @@
+import ./src/quantities { Amount }
+import ./src/samples { between, level_road, materials }
+
+fn work_of(stretch: Stretch) -> Work {
+  :itemized(work) = stretch.outcome else panic("the stretch is in conflict")
+  work
+}
+
+// Returns the first and last sections of each conflict in each stretch.
+fn conflicts_by_stretch(road: Road, boundaries: [Int]) -> List<List<(Int, Int)>> {
+  estimate(road, boundaries, materials).map(stretch => match stretch.outcome {
+    :itemized(_) => List<(Int, Int)>()
+    :in_conflict(found) => found.map(conflict => (conflict.first_section, conflict.last_section))
+  })
+}
+
+test "a road in good shape gets just the thinnest surface layer" {
+  stretches = estimate(level_road(16), [10], materials)
+  expect stretches.map(each => (each.first_section, each.last_section)) == [(0, 10), (10, 15)]
+  for at, (kilograms, truckloads) in [(76_800, 4), (38_400, 2)] {
+    expect work_of(stretches[at]).quantities == Quantities {
+      millings: Amount { kilograms: 0, truckloads: 0 },
+      leveling: [],
+      surface: Amount { kilograms, truckloads },
+    }
+  }
+}
+
+test "the ramp down to a bridge begins in the stretch before it" {
+  var road = level_road(7)
+  road.sections[5].points[1].fixed_height = 1100
+  crowns = estimate(road, [3], materials)
+    .map(each => work_of(each).depths.map(section => section[1].new_height))
+  expect crowns == [[1140, 1140, 1130, 1120], [1120, 1110, 1100, 1110]]
+}
+
+test "a fixed height that's out of reach costs only the stretches that have its section" {
+  var road = level_road(10)
+  road.sections[4].points[1].fixed_height = 1000
+  expect conflicts_by_stretch(road, [3, 6]) == [[], [(4, 4)], []]
+  expect conflicts_by_stretch(road, [4, 6]) == [[(4, 4)], [(4, 4)], []]
+}
+
+test "bridges that can't be joined cost the stretches between them, though each alone would fit" {
+  var road = level_road(9)
+  road.sections[2].points[1].fixed_height = 1100
+  road.sections[6].points[1].fixed_height = 1141
+  expect conflicts_by_stretch(road, [2, 3, 5, 6]) == [[], [(2, 6)], [(2, 6)], [(2, 6)], []]
+}
+
+test "boundaries have to increase, and lie inside the road" {
+  expect estimate(level_road(5), [each(0, -1, 4, Int.max_value())], materials) fails :boundary(0)
+  expect estimate(level_road(5), [2, each(1, 2)], materials) fails :boundary(1)
+}
+
+test "a material needs a density and a truck" {
+  var odd = copy materials
+  (odd.leveling.density, odd.leveling.truck_payload) = each((0, 1), (100_001, 1), (2300, 0))
+  expect estimate(level_road(2), [], odd) fails :materials
+}
+
+expect estimate(level_road(0), [], materials) fails :too_few_sections
