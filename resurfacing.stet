@@ -65,7 +65,18 @@ export fn estimate(road: Road, boundaries: [Int], materials: Materials) -> List<
     if affecting[at].is_empty() {
       var stop = at + 1
       while stop < affecting.size and affecting[stop].is_empty() { stop += 1 }
-      stretches.append(itemize_run(road, trend, rows, ends[at..=stop], materials))
+
+      // The fit goes on into the stretches on either side, as far as their conflicts, so that the
+      // ramp to a bridge there isn't left out of these quantities.
+      var first = ends[at], last = ends[stop]
+      if at > 0 and affecting[at - 1].last() is some(behind) {
+        first = min(first, behind.last_section + 1)
+      }
+
+      if stop < affecting.size { last = max(last, affecting[stop][0].first_section - 1) }
+
+      plan = fit(road, trend, rows, first, last) else panic("a conflict was missed")
+      stretches.append(cut_plan(plan, first, ends[at..=stop], road, materials))
     } else {
       outcome = Outcome.in_conflict(affecting[at])
       stretches.push(Stretch { first_section: ends[at], last_section: ends[at + 1], outcome })
@@ -93,21 +104,22 @@ fn Conflict.affects(self, first: Int, last: Int) -> Bool {
   @first_section < last and first < @last_section
 }
 
-// Itemizes neighboring stretches that have no conflict. They're fitted as one surface, and then
-// cut.
-fn itemize_run(
-  road: Road,
-  trend: [List<Int>],
-  rows: [Row],
+// Cuts stretches out of a plan that begins at section `start`, and itemizes each.
+fn cut_plan(
+  plan: Plan,
+  start: Int,
   ends: [Int],
+  road: Road,
   materials: Materials,
 ) -> List<Stretch> {
-  proved require restates(rows, road, trend) and ends.size >= 2 and are_ends(ends, rows.size)
+  proved require ends.size >= 2 and start <= ends[0] and are_ends(ends, start + plan.size)
   claim are_cut_at(result, ends) and meet_without_steps(result)
-  claim every stretch in result { stretch.is_right(road, trend) }
+  claim every trend: List<List<Int>> {
+    if keeps_limits(plan, start, road, trend) {
+      every stretch in result { stretch.is_right(road, trend) }
+    }
+  }
 
-  start = ends[0]
-  plan = fit(road, trend, rows, start, ends[ends.size - 1]) else panic("a conflict was missed")
   List.filled_by(ends.size - 1, at => {
     (first, last) = (ends[at], ends[at + 1])
     depths = copy plan[first - start..=last - start]

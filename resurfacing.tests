@@ -48,6 +48,17 @@ test "bridges that can't be joined cost the stretches between them, though each 
   expect conflicts_by_stretch(road, [2, 3, 5, 6]) == [[], [(2, 6)], [(2, 6)], [(2, 6)], []]
 }
 
+test "a stretch keeps its ramp to a bridge, though the bridge's own stretch has a conflict elsewhere" {
+  var road = level_road(21)
+  for joint in [5, 15] { road.sections[joint].points[1].fixed_height = 1100 }
+  before = estimate(road, [4, 16], materials)
+
+  road.sections[10].points[1].fixed_height = 0
+  after = estimate(road, [4, 16], materials)
+  expect after[1].outcome is :in_conflict(_)
+  expect after[0] == before[0] and after[2] == before[2]
+}
+
 test "boundaries have to increase, and lie inside the road" {
   expect estimate(level_road(5), [each(0, -1, 4, Int.max_value())], materials) fails :boundary(0)
   expect estimate(level_road(5), [2, each(1, 2)], materials) fails :boundary(1)
