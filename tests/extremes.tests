@@ -1,0 +1,125 @@
+// A panic would abort the caller, so these look for one at the edges of what the library accepts.
+
+import random
+import /resurfacing { estimate }
+import /src/layers { LayerLimits }
+import /src/quantities { Amount, Material, Materials, Quantities }
+import /src/ranges { Range }
+import /src/road { Point, Road, Section, Smoothness }
+import /src/samples { between, level_road }
+
+const heavy = Material { density: 100_000, truck_payload: 1 }
+
+const materials = Materials {
+  millings: heavy,
+  leveling: heavy,
+  surface: Material { ..heavy, truck_payload: Int.max_value() },
+}
+
+test "the longest, widest and deepest road doesn't overflow" {
+  points = [-1_000_000, 1_000_000].map(offset => Point {
+    offset,
+    height: 9_900_000,
+    fixed_height: 10_000_000,
+  })
+
+  sections = [-10_000_000_000, 10_000_000_000].map(station => Section {
+    station,
+    points,
+    slopes: [between(-10_000, 10_000)],
+    grinding: between(1000, 1000),
+  })
+
+  meter = between(1000, 1000)
+  road = Road {
+    sections,
+    layers: LayerLimits { surface: meter, leveling: meter, max_leveling_layers: 100 },
+    smoothness: Smoothness { trend_length: Int.max_value(), grade_tolerance: 10_000 },
+  }
+
+  :itemized(work) = estimate(road, [], materials)[0].outcome else panic("the limits conflict")
+  kilograms = 20_000_000 * 2000 * 100_000
+  expect work.quantities.leveling == List.filled(100, Amount { kilograms, truckloads: kilograms })
+  expect work.quantities.surface == Amount { kilograms, truckloads: 1 }
+}
+
+fn pick(edit rng: random.Rng, values: [Int]) -> Int { values[rng.below(values.size)] }
+
+fn pick_range(edit rng: random.Rng, values: [Int]) -> Range {
+  (a, b) = (pick(edit rng, values), pick(edit rng, values))
+  between(min(a, b), max(a, b))
+}
+
+// Returns increasing positions, which are either 1 mm apart or as far apart as they can be.
+fn pick_positions(edit rng: random.Rng, limit: Int, count: Int) -> List<Int> {
+  var positions: List<Int> = [-limit, 1 - limit, 2 - limit, -1, 0, 1, limit - 1, limit]
+  rng.shuffle(edit positions)
+  positions[..count].sorted()
+}
+
+test "any mix of extreme values gets an answer" {
+  var rng = random.new(3), itemized = 0
+  for _ in 0..3000 {
+    point_count = 2 + rng.below(2)
+    stations = pick_positions(edit rng, 10_000_000_000, 3 + rng.below(3))
+    sections = stations.map(station => Section {
+      station,
+      points: pick_positions(edit rng, 1_000_000, point_count).map(offset => Point {
+        offset,
+        height: pick(edit rng, [0, 0, 0, 0, 1, 500, -10_000_000, 10_000_000]),
+      }),
+      slopes: List.filled_by(point_count - 1, _ => pick_range(edit rng, [-10_000, 0, 10_000])),
+      grinding: pick_range(edit rng, [0, 1, 1000]),
+    })
+
+    layers = LayerLimits {
+      surface: pick_range(edit rng, [1, 1000]),
+      leveling: pick_range(edit rng, [1, 1000]),
+      max_leveling_layers: pick(edit rng, [0, 1, 100]),
+    }
+
+    smoothness = Smoothness {
+      trend_length: pick(edit rng, [1, 3, Int.max_value()]),
+      grade_tolerance: pick(edit rng, [0, 10_000]),
+    }
+
+    stretches = estimate(Road { sections, layers, smoothness }, [1], materials)
+    itemized += stretches.count(each => each.outcome is :itemized(_))
+  }
+
+  expect itemized > 100
+}
+
+test "arbitrary input is answered or refused" (road: Road, boundaries: List<Int>) {
+  _ = estimate(road, boundaries, materials) catch problem {
+    expect not problem.message().is_empty()
+  }
+}
+
+test "a road with conflicts among its stretches gets the same outcomes from either end" {
+  var rng = random.new(5), mixed = 0
+  for _ in 0..500 {
+    var road = level_road(30)
+    road.smoothness.trend_length = 1  // A longer trend is rounded in the direction of travel.
+    for _ in 0..6 {
+      edit point = road.sections[rng.below(30)].points[rng.below(3)]
+      point.fixed_height = point.height - 20 + rng.below(120)
+    }
+
+    boundaries = List.filled_by(28, at => at + 1).filter(_ => rng.below(3) == 0)
+    sections = road.sections.reversed().map(each => Section { ..each, station: -each.station })
+    forward = quantities_of(road, boundaries)
+    expect quantities_of(Road { ..road, sections }, boundaries.reversed().map(at => 29 - at))
+      == forward.reversed()
+    if 0 < forward.count(each => each is none) < forward.size { mixed += 1 }
+  }
+
+  expect mixed > 250
+}
+
+fn quantities_of(road: Road, boundaries: [Int]) -> List<Quantities?> {
+  estimate(road, boundaries, materials).map(stretch => match stretch.outcome {
+    :itemized(work) => some(work.quantities)
+    :in_conflict(_) => none
+  })
+}
