@@ -12,3 +12,6 @@ compile() {
 compile estimator
 dist/estimator > dist/estimator.txt
 diff -u hosts/c/estimator.txt dist/estimator.txt
+
+compile tests
+dist/tests

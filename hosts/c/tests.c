@@ -1,0 +1,267 @@
+// Tests the built library from C, on a highway of real size, and checks its answers from scratch.
+
+#include "resurfacing.h"
+
+#include <assert.h>
+#include <math.h>
+#include <pthread.h>
+#include <stdatomic.h>
+#include <stdio.h>
+#include <stdlib.h>
+#include <string.h>
+#include <time.h>
+
+// The highway is 100 km long, with a section every 5 m and a stretch every 500 m.
+enum { section_count = 20001, spacing = 5000, spans_per_stretch = 100, stretch_count = 200 };
+enum { point_count = 9, crown = 4, strip_width = 1800 };
+
+typedef struct {
+  resurfacing_Point points[section_count][point_count];
+  resurfacing_Section sections[section_count];
+  resurfacing_Range slopes[point_count - 1];
+  int64_t boundaries[stretch_count - 1];
+  resurfacing_Road road;
+} Highway;
+
+static const resurfacing_Materials materials = {
+    .millings = {.density = 2350, .truck_payload = 20000},
+    .leveling = {.density = 2380, .truck_payload = 22000},
+    .surface = {.density = 2420, .truck_payload = 24000},
+};
+
+// The height of the crown when the road was new.
+static double hills(int section) { return 300000 + 15000 * sin(section / 100.0); }
+
+// The road has bumps everywhere, a sunken patch in each stretch, and a bridge every 5 km.
+static Highway *worn_highway(void) {
+  Highway *highway = calloc(1, sizeof *highway);
+  assert(highway);
+  for (int strip = 0; strip < crown; strip++) {
+    highway->slopes[strip] = (resurfacing_Range){.least = 200, .most = 300};
+    highway->slopes[crown + strip] = (resurfacing_Range){.least = -300, .most = -200};
+  }
+  for (int at = 1; at < stretch_count; at++) highway->boundaries[at - 1] = at * spans_per_stretch;
+
+  uint32_t seed = 1;
+  for (int at = 0; at < section_count; at++) {
+    bool is_joint = at % 1000 == 498 || at % 1000 == 506;
+    for (int point = 0; point < point_count; point++) {
+      seed = seed * 1664525 + 1013904223;
+      int wear = (int)(seed >> 16) % 25 + (at % 100 == 50 ? 120 : 0);
+      int64_t as_built = llround(hills(at)) - abs(point - crown) * 45;
+      highway->points[at][point] = (resurfacing_Point){
+          .offset = (point - crown) * strip_width,
+          .height = as_built - wear,
+          .fixed_height = {.is_some = is_joint, .value = as_built},
+      };
+    }
+
+    highway->sections[at] = (resurfacing_Section){
+        .station = (int64_t)at * spacing,
+        .points = {.data = highway->points[at], .size = point_count},
+        .slopes = {.data = highway->slopes, .size = point_count - 1},
+        .grinding = {.least = 5, .most = 60},
+    };
+  }
+
+  highway->road = (resurfacing_Road){
+      .sections = {.data = highway->sections, .size = section_count},
+      .layers = {.surface = {.least = 40, .most = 50},
+                 .leveling = {.least = 50, .most = 70},
+                 .max_leveling_layers = 3},
+      .smoothness = {.trend_length = 150000, .grade_tolerance = 10},
+  };
+  return highway;
+}
+
+static resurfacing_StretchListOrBadInput estimate(const Highway *highway) {
+  resurfacing_IntSlice boundaries = {.data = highway->boundaries, .size = stretch_count - 1};
+  return resurfacing_estimate(&highway->road, boundaries, &materials);
+}
+
+static bool is_in(resurfacing_Range range, int64_t value) {
+  return range.least <= value && value <= range.most;
+}
+
+static void check_section(const Highway *highway, int at, resurfacing_TreatmentList depths) {
+  const resurfacing_Section *section = &highway->sections[at];
+  const resurfacing_LayerLimits *layers = &highway->road.layers;
+  assert(depths.size == point_count);
+  for (int point = 0; point < point_count; point++) {
+    resurfacing_Treatment work = depths.data[point];
+    resurfacing_Point old = section->points.data[point];
+    int64_t height = old.height - work.grinding + work.surface;
+    for (size_t layer = 0; layer < work.leveling.size; layer++) {
+      assert(is_in(layers->leveling, work.leveling.data[layer]));
+      height += work.leveling.data[layer];
+    }
+
+    assert(height == work.new_height);
+    assert(!old.fixed_height.is_some || height == old.fixed_height.value);
+    assert(is_in(section->grinding, work.grinding) && is_in(layers->surface, work.surface));
+    if (point == 0) continue;
+
+    int64_t rise = height - depths.data[point - 1].new_height;
+    assert(is_in(section->slopes.data[point - 1], rise * 10000 / strip_width));
+  }
+}
+
+static void check_amount(resurfacing_Amount amount, int64_t cubic_mm, resurfacing_Material of) {
+  assert(amount.kilograms == (cubic_mm * of.density + 999999999) / 1000000000);
+  assert(amount.truckloads == (amount.kilograms + of.truck_payload - 1) / of.truck_payload);
+}
+
+// Gives each point the patch of road around it, which is another way to the same volumes.
+static void check_quantities(const resurfacing_Work *work) {
+  int64_t millings = 0, leveling[3] = {0}, surface = 0;
+  assert(work->quantities.leveling.size <= 3);
+  for (int at = 0; at <= spans_per_stretch; at++) {
+    for (int point = 0; point < point_count; point++) {
+      int64_t area = spacing * strip_width;
+      if (at == 0 || at == spans_per_stretch) area /= 2;
+      if (point == 0 || point == point_count - 1) area /= 2;
+
+      resurfacing_Treatment depths = work->depths.data[at].data[point];
+      millings += area * depths.grinding;
+      surface += area * depths.surface;
+      assert(depths.leveling.size <= work->quantities.leveling.size);
+      for (size_t layer = 0; layer < depths.leveling.size; layer++) {
+        leveling[layer] += area * depths.leveling.data[layer];
+      }
+    }
+  }
+
+  check_amount(work->quantities.millings, millings, materials.millings);
+  check_amount(work->quantities.surface, surface, materials.surface);
+  for (size_t layer = 0; layer < work->quantities.leveling.size; layer++) {
+    check_amount(work->quantities.leveling.data[layer], leveling[layer], materials.leveling);
+  }
+}
+
+// The old surface jumps by as much as 144 mm in a span. The new one is allowed the tolerance's 5 mm
+// from the grade that the road was built with, and 3 mm for what the wear does to the trend.
+static void check_smoothness(int at, resurfacing_TreatmentList before,
+                             resurfacing_TreatmentList after) {
+  for (int point = 0; point < point_count; point++) {
+    int64_t rise = after.data[point].new_height - before.data[point].new_height;
+    assert(fabs(rise - (hills(at) - hills(at - 1))) <= 8);
+  }
+}
+
+// Checks an estimate in which the stretches from `first_bad` up to `end_bad` are in conflict.
+static void check_estimate(const Highway *highway, int first_bad, int end_bad) {
+  resurfacing_StretchListOrBadInput result = estimate(highway);
+  assert(result.kind == resurfacing_StretchListOrBadInput_ok && result.ok.size == stretch_count);
+  for (int index = 0; index < stretch_count; index++) {
+    const resurfacing_Stretch *stretch = &result.ok.data[index];
+    int first = index * spans_per_stretch;
+    assert(stretch->first_section == first && stretch->last_section == first + spans_per_stretch);
+
+    bool is_bad = first_bad <= index && index < end_bad;
+    assert((stretch->outcome.kind == resurfacing_Outcome_in_conflict) == is_bad);
+    if (is_bad) continue;
+
+    resurfacing_TreatmentListList depths = stretch->outcome.itemized.depths;
+    assert(depths.size == spans_per_stretch + 1);
+    for (int at = 0; at <= spans_per_stretch; at++) {
+      check_section(highway, first + at, depths.data[at]);
+      if (at > 0) check_smoothness(first + at, depths.data[at - 1], depths.data[at]);
+    }
+    check_quantities(&stretch->outcome.itemized);
+  }
+
+  resurfacing_drop_StretchList(&result.ok);
+}
+
+static void every_stretch_keeps_the_rules(Highway *highway) { check_estimate(highway, 0, 0); }
+
+static void a_mistyped_height_costs_one_stretch(Highway *highway) {
+  highway->points[12345][2].height += 1000;
+  check_estimate(highway, 123, 124);
+}
+
+static void a_sudden_change_of_slope_costs_one_stretch(Highway *highway) {
+  resurfacing_Range slopes[point_count - 1];
+  memcpy(slopes, highway->slopes, sizeof slopes);
+  slopes[0] = (resurfacing_Range){.least = 360, .most = 400};
+  highway->sections[19920].slopes.data = slopes;
+  check_estimate(highway, 199, 200);
+}
+
+static void limits_that_are_too_tight_cost_every_stretch(Highway *highway) {
+  highway->road.layers.max_leveling_layers = 0;
+  for (int at = 0; at < section_count; at++) highway->sections[at].grinding.most = 5;
+  check_estimate(highway, 0, stretch_count);
+}
+
+static void bad_input_is_reported(Highway *highway) {
+  highway->points[7][3].height = INT64_MIN;
+  resurfacing_StretchListOrBadInput result = estimate(highway);
+  assert(result.kind == resurfacing_StretchListOrBadInput_failed);
+  assert(result.failed.kind == resurfacing_BadInput_height);
+  assert(result.failed.height.section == 7 && result.failed.height.index == 3);
+
+  const char *expected = "sections[7].points[3]: heights must be within 10000000 mm of 0";
+  resurfacing_Text message = resurfacing_BadInput_message(&result.failed);
+  assert(message.size == strlen(expected) && memcmp(message.data, expected, message.size) == 0);
+  resurfacing_drop_Text(&message);
+
+  highway->road = (resurfacing_Road){0};
+  result = estimate(highway);
+  assert(result.kind == resurfacing_StretchListOrBadInput_failed);
+  assert(result.failed.kind == resurfacing_BadInput_too_few_sections);
+}
+
+static void *estimate_on_thread(void *highway) {
+  check_estimate(highway, 0, 0);
+  return NULL;
+}
+
+static void threads_can_share_a_survey(Highway *highway) {
+  pthread_t threads[3];
+  for (int at = 0; at < 3; at++) {
+    if (pthread_create(&threads[at], NULL, estimate_on_thread, highway) != 0) abort();
+  }
+  for (int at = 0; at < 3; at++) pthread_join(threads[at], NULL);
+}
+
+// The library's blocks are counted, to show that dropping a result frees everything.
+static atomic_long blocks_made, blocks_freed;
+
+static void *allocate(size_t size) {
+  blocks_made++;
+  return malloc(size);
+}
+
+static void *allocate_zeros(size_t size) {
+  blocks_made++;
+  return calloc(1, size);
+}
+
+static void release(void *block) {
+  blocks_freed++;
+  free(block);
+}
+
+static void run(const char *name, void (*test)(Highway *)) {
+  Highway *highway = worn_highway();
+  clock_t start = clock();
+  test(highway);
+  assert(blocks_made > 0 && blocks_freed == blocks_made);
+  printf("%s: passed in %.2f s\n", name, (double)(clock() - start) / CLOCKS_PER_SEC);
+  free(highway);
+}
+
+#define RUN(test) run(#test, test)
+
+int main(void) {
+  static const resurfacing_Allocator counting = {allocate, allocate_zeros, realloc, release};
+  resurfacing_use_allocator(&counting);
+
+  RUN(every_stretch_keeps_the_rules);
+  RUN(a_mistyped_height_costs_one_stretch);
+  RUN(a_sudden_change_of_slope_costs_one_stretch);
+  RUN(limits_that_are_too_tight_cost_every_stretch);
+  RUN(bad_input_is_reported);
+  RUN(threads_can_share_a_survey);
+}
