@@ -14,11 +14,40 @@ pub fn find_conflicts(rows: [Row]) -> List<Range> {
   proved require is_rectangle(rows)
   claim every conflict in result { is_conflict(rows, conflict.least, conflict.most) }
 
-  var conflicts = List<Range>(), start = 0
-  while first_dead_end(rows, start, rows.size) is some(last) {
-    first = latest_start(rows, start, last)
-    conflicts.push(Range { least: first, most: last })
-    start = first + 1
+  // Limits that chase each other upward drag all the rows around them along, bit by bit, until they
+  // run out of room. So short conflicts are found first, and longer searches stay out of them.
+  var conflicts = List<Range>(), length = 1
+  loop {
+    invariant every conflict in conflicts { is_conflict(rows, conflict.least, conflict.most) }
+
+    length *= 8
+    var more = List<Range>(), start = 0
+    for known in conflicts {
+      more.append(short_conflicts(rows, start, known.most, length))
+      more.push(known)
+      start = known.least + 1
+    }
+
+    conflicts = more + short_conflicts(rows, start, rows.size, length)
+    if length >= rows.size { return conflicts }
+  }
+}
+
+// Returns conflicts between `start` and `end`, including all that have at most `length` rows.
+fn short_conflicts(rows: [Row], start: Int, end: Int, length: Int) -> List<Range> {
+  require length > 0
+  proved require is_rectangle(rows)
+  claim every conflict in result { is_conflict(rows, conflict.least, conflict.most) }
+
+  var conflicts = List<Range>(), from = start
+  while from < end {
+    if first_dead_end(rows, from, min(from + 2 * length, end)) is some(last) {
+      first = latest_start(rows, from, last)
+      conflicts.push(Range { least: first, most: last })
+      from = first + 1
+    } else {
+      from += length
+    }
   }
 
   conflicts

@@ -24,6 +24,25 @@ test "one conflict doesn't hide another that overlaps it" {
   expect conflicts_in([(0, 0), (0, 6), (3, 3), (0, 6), (0, 0)]) == [(0, 2), (2, 4)]
 }
 
+test "a long conflict is found wherever it lies, alone or between two short ones" {
+  (first, length) = (each(1, 7, 8, 9, 63, 64), each(8, 9, 16, 17, 64, 65, 129, 600))
+  last = first + length - 1
+  free = Row {
+    allowed: [Ladder.between(-999, 999)],
+    across: [],
+    along: [Range { least: -1, most: 1 }],
+  }
+
+  var rows = List.filled(last + 5, free)
+  rows[first].allowed[0] = Ladder.between(0, 0)
+  rows[last].allowed[0] = Ladder.between(length, length)
+  expect find_conflicts(rows) == [Range { least: first, most: last }]
+
+  for at in [first - 1, last + 1] { rows[at].allowed[0] = Ladder.between(-2, -2) }
+  found = find_conflicts(rows).map(conflict => (conflict.least, conflict.most))
+  expect found == [(first - 1, first), (first, last), (last, last + 1)]
+}
+
 // Follows the range of values that can be reached along the corridor.
 fn is_passable(bounds: [(Level, Level)]) -> Bool {
   var low = 0, high = 6

@@ -186,6 +186,11 @@ static void a_sudden_change_of_slope_costs_one_stretch(Highway *highway) {
   slopes[0] = (resurfacing_Range){.least = 360, .most = 400};
   highway->sections[19920].slopes.data = slopes;
   check_estimate(highway, 199, 200);
+
+  // With this much room to climb, a search over the whole highway would take minutes to give up.
+  highway->road.layers.leveling.most = 1000;
+  highway->road.layers.max_leveling_layers = 100;
+  check_estimate(highway, 199, 200);
 }
 
 static void limits_that_are_too_tight_cost_every_stretch(Highway *highway) {
