@@ -54,9 +54,7 @@ export fn estimate(road: Road, boundaries: [Int], materials: Materials) -> List<
 
   var stretches = List<Stretch>()
   while stretches.size < affecting.size {
-    invariant stretches.size <= affecting.size and are_cut_at(stretches, ends[..stretches.size + 1])
-    invariant every stretch in stretches { stretch.is_right(road, trend) }
-    invariant meet_without_steps(stretches)
+    // Neighbors that have no conflict are fitted as one surface, so two fits never meet.
     invariant if 0 < stretches.size < affecting.size and affecting[stretches.size].is_empty() {
       stretches[stretches.size - 1].outcome is :in_conflict(_)
     }

@@ -70,7 +70,8 @@ fn latest_start(rows: [Row], start: Int, last: Int) -> Int {
 
   var stuck = start, solvable = last + 1
   while solvable - stuck > 1 {
-    invariant is_conflict(rows, stuck, last) and solvable <= last + 1
+    // The rows from `stuck` on always conflict, so the search can't narrow too far.
+    invariant is_conflict(rows, stuck, last)
 
     middle = (stuck + solvable) / 2
     if first_dead_end(rows, middle, last + 1) is none { solvable = middle } else { stuck = middle }

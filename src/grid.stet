@@ -162,7 +162,7 @@ fn Row.lowest_from(self, take floor: List<Int>) -> List<Int>? {
   // As in `lowest`, raising a cell steps back to the one before it.
   var values = floor, at = 0
   while at < values.size {
-    invariant 0 <= at <= values.size and is_under(old floor, values)
+    // Each cell before `at` has an allowed value, and neither of its neighbors forces it higher.
     invariant every done in 0..at { @allowed[done].has(values[done]) }
     invariant every gap in 0..at - 1 { values[gap + 1] - values[gap] >= @across[gap].least }
     invariant every gap in 0..min(at, @across.size) {

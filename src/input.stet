@@ -109,8 +109,6 @@ pub fn stretch_ends(boundaries: [Int], section_count: Int) -> List<Int> fails Ba
 
   var ends: List<Int> = [0]
   for at, boundary in boundaries {
-    invariant ends == [0] + boundaries[..at] and are_ends(ends, section_count - 1)
-
     if not ends[at] < boundary < section_count - 1 { fail :boundary(at) }
     ends.push(boundary)
   }

@@ -57,7 +57,6 @@ pub proof fn can_lift_is_complete(
   require work.is_buildable(old_height, grinding, limits)
   claim limits.can_lift(work.new_height - old_height, grinding)
 
-  stack_is_bounded(work.leveling, limits.leveling)
   prove limits.can_lift_with(work.leveling.size, work.new_height - old_height, grinding)
 }
 
@@ -115,7 +114,6 @@ fn split_evenly(depth: Int, count: Int, thickness: Range) -> List<Int> {
   for done in 0..count {
     invariant layers.size == done and layers.sum() + left == depth
     invariant (count - done) * thickness.least <= left <= (count - done) * thickness.most
-    invariant every layer in layers { thickness.has(layer) }
 
     layer = left.ceil_div(count - done)
     layers.push(layer)

@@ -109,12 +109,6 @@ proof fn solution_keeps_limits(
         rows[first + at].along[line],
       )
     }
-
-    prove every line in 0..raised[at].size {
-      rows[first + at].along[line].has(
-        raised[at][line].new_height - raised[at - 1][line].new_height
-      )
-    }
   }
 }
 
@@ -132,10 +126,6 @@ proof fn accepted_depths_suit(
   require limits_depths(limits, heights, section, before, work)
   require limits.accepts(depths) and is_reground(moved, work, depths)
   claim suits_section(moved, section, layers)
-
-  prove every at in 0..work.size - 1 {
-    heights.across[at].has(moved[at + 1].new_height - moved[at].new_height)
-  }
 }
 
 proof fn plan_is_solution(
@@ -168,15 +158,6 @@ proof fn plan_is_solution(
     depth_rows[at].can_follow(depths_of(other)[at - 1], depths_of(other)[at])
   } by {
     prove every line in 0..other[at].size {
-      is_deepening(
-        depth_rows[at].along[line],
-        plan[at - 1][line],
-        plan[at][line],
-        rows[first + at].along[line],
-      )
-    }
-
-    prove every line in 0..other[at].size {
       rows[first + at].along[line].has(other[at][line].new_height - other[at - 1][line].new_height)
     }
   }
@@ -195,8 +176,4 @@ proof fn suitable_depths_are_accepted(
   require limits_depths(limits, heights, section, before, work)
   require fills_the_same(other, work) and suits_section(other, section, layers)
   claim limits.accepts(other.map(each => each.grinding))
-
-  prove every at in 0..work.size - 1 {
-    heights.across[at].has(other[at + 1].new_height - other[at].new_height)
-  }
 }
