@@ -16,3 +16,10 @@
 7. The tonnage covers the depths, and the trucks carry the tonnage with none to spare.
 
 ## Other rules
+- A point's fill goes into the fewest layers. The surface layer is as thin as it then can be, and the leveling layers differ by at most 1 mm, with the thicker ones at the bottom.
+- A fill that's too thick for one count of layers and too thin for the next is made deeper, by grinding more or by raising the surface.
+- The trend is a parabola that's fitted by least squares around each span, for each line of points. If the trend length takes in fewer than four sections, the trend is just the old surface.
+- The height that a line gains or loses by moving sideways, as an edge does where the road widens, isn't a bump, and stays in the trend.
+- A conflict within one section affects both stretches if that section is their boundary. A longer one that only ends at a boundary doesn't affect the stretch beyond it.
+- A stretch beside one that's in conflict is fitted along with its neighbor's sections up to the conflict, so it keeps its ramp to a bridge there.
+- A range whose least is above its most is bad input, and not a conflict. Bad input fails the whole call, and only the first fault is reported.
