@@ -4,11 +4,13 @@ A library for C programs. It fits a smooth new surface over a surveyed road, and
 
 ## Build it, and run the demo
 
-    stet build --lib c resurfacing.stet -o dist/c
+    stet release --lib c resurfacing.stet -o dist/c
     cc -O2 -iquote dist/c hosts/c/estimator.c dist/c/libresurfacing.a -pthread -o dist/estimator
     dist/estimator
 
 [hosts/c/estimator.c](hosts/c/estimator.c) prices a short road with a sunken edge and two bridges, and prints [this bill](hosts/c/estimator.txt). Start your own caller from it. dist/c/resurfacing.h describes the structs.
+
+`stet release` proves the claims and runs the tests before it builds, and its header lists the claims as proved. `stet build` takes the same arguments and is quicker, but it skips the proofs, so its header says "not proved".
 
 ## Call it
 

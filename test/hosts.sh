@@ -2,7 +2,11 @@
 set -e
 # Builds the library for C, and runs the callers in hosts/c. It runs in the package's folder.
 
-stet build --lib c resurfacing.stet -o dist/c
+# This is README.md's command, less the tests. Only a release proves the claims, and so only its
+# header calls them proved.
+stet release --no-tests --lib c resurfacing.stet -o dist/c
+grep -q 'Claims proved about the Stet source' dist/c/resurfacing.h
+if grep 'not proved' dist/c/resurfacing.h; then exit 1; fi
 
 compile() {
   cc -O2 -Wall -Wextra -Werror -iquote dist/c "hosts/c/$1.c" dist/c/libresurfacing.a -pthread -lm \
