@@ -5,7 +5,7 @@ import ./src/grid { Row }
 import ./src/heights { height_rows, restates }
 import ./src/input { BadInput, are_ends, check_materials, check_road, stretch_ends }
 import ./src/layers { Treatment }
-import ./src/quantities { Materials, Quantities, itemize }
+import ./src/quantities { Materials, Quantities, has_every_point, itemize }
 import ./src/road { Road }
 import ./src/rules { Plan, is_impossible, keeps_limits }
 import ./src/surface { conflict_is_real, fit }
@@ -39,6 +39,9 @@ export fn estimate(road: Road, boundaries: [Int], materials: Materials) -> List<
   }
 
   claim if succeeds { meet_without_steps(result) }
+  claim if succeeds {
+    every stretch in result { stretch.is_measured(road, materials) }
+  }
 
   check_road(road)
   check_materials(materials)
@@ -111,7 +114,10 @@ fn cut_plan(
   materials: Materials,
 ) -> List<Stretch> {
   proved require ends.size >= 2 and start <= ends[0] and are_ends(ends, start + plan.size)
+  proved require 0 <= start and start + plan.size <= road.sections.size
+  proved require has_every_point(plan, road.sections[start..start + plan.size])
   claim are_cut_at(result, ends) and meet_without_steps(result)
+  claim every stretch in result { stretch.is_measured(road, materials) }
   claim every trend: List<List<Int>> {
     if keeps_limits(plan, start, road, trend) {
       every stretch in result { stretch.is_right(road, trend) }
@@ -140,6 +146,17 @@ spec fn Stretch.is_right(self, road: Road, trend: [List<Int>]) -> Bool {
         and is_impossible(conflict.first_section, conflict.last_section, road, trend)
     }
   }
+}
+
+// Says that a stretch's quantities are those of its own depths, stations and widths.
+spec fn Stretch.is_measured(self, road: Road, materials: Materials) -> Bool {
+  :itemized(work) = @outcome else return true
+  0 <= @first_section <= @last_section < road.sections.size
+    and work.quantities.covers(
+      road.sections[@first_section..=@last_section],
+      work.depths,
+      materials,
+    )
 }
 
 spec fn are_cut_at(stretches: [Stretch], ends: [Int]) -> Bool {

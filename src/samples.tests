@@ -1,5 +1,6 @@
 // Roads and materials for the tests to start from.
 
+import random
 import ./layers { LayerLimits }
 import ./quantities { Material, Materials }
 import ./ranges { Range }
@@ -31,6 +32,26 @@ pub fn level_road(section_count: Int) -> Road {
     },
     smoothness: Smoothness { trend_length: 200_000, grade_tolerance: 10 },
   }
+}
+
+// A worn road on a hill, with `level_road`'s limits. No two spans or strips are alike, and it has
+// some sunken points that need leveling.
+pub fn uneven_road(edit rng: random.Rng, section_count: Int) -> Road {
+  var road = level_road(section_count), station = -50_000
+  for edit section in road.sections {
+    station += 6000 + rng.below(14_000)
+    section.station = station
+    section.points[0].offset = -3000 - rng.below(3000)
+    section.points[2].offset = 3000 + rng.below(3000)
+
+    crown = station / 50 - station * station / 20_000_000
+    for edit point in section.points {
+      wear = rng.below(if rng.below(10) == 0 { 140 } else { 15 })
+      point.height = crown - point.offset.abs() / 40 - wear
+    }
+  }
+
+  road
 }
 
 pub const materials = Materials {
