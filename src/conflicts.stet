@@ -1,51 +1,127 @@
 // Finds the rows of a grid whose limits can't be met together.
 
+part proofs/conflicts
+
 import ./grid { Grid, Row, is_rectangle, lowest, solves }
 import ./ranges { Range }
 
 pub spec fn is_conflict(rows: [Row], first: Int, last: Int) -> Bool {
+  opaque
   0 <= first <= last < rows.size
     and every values: Grid { not solves(values, rows[first..], last - first + 1) }
 }
 
-// Returns, in order, every run of rows that has no solution, but would have one without its first
-// or its last row. These may overlap. Any run of rows that contains none of them has a solution.
+// Says that a run of rows has no solution, but would have one without its first or its last row.
+pub spec fn is_shortest(rows: [Row], first: Int, last: Int) -> Bool {
+  opaque
+  is_conflict(rows, first, last)
+    and not is_conflict(rows, first + 1, last)
+    and not is_conflict(rows, first, last - 1)
+}
+
+// Says that these are shortest conflicts that begin in `start..stop`, in order and without repeats.
+pub spec fn are_shortest(found: [Range], rows: [Row], start: Int, stop: Int) -> Bool {
+  every at, each in found {
+    is_shortest(rows, each.least, each.most)
+      and start <= each.least < stop
+      and every earlier in 0..at { found[earlier].least < each.least }
+  }
+}
+
+// Says that these include each shortest conflict that begins in `start..stop`, ends before `end`
+// and has at most `length` rows.
+pub spec fn misses_none(
+  found: [Range],
+  rows: [Row],
+  start: Int,
+  stop: Int,
+  end: Int,
+  length: Int,
+) -> Bool {
+  every first in start..stop {
+    every last in first..min(first + length, end) {
+      if is_shortest(rows, first, last) {
+        any each in found { each.least == first and each.most == last }
+      }
+    }
+  }
+}
+
+// Returns all the shortest conflicts, in order. These may overlap.
 pub fn find_conflicts(rows: [Row]) -> List<Range> {
   proved require is_rectangle(rows)
-  claim every conflict in result { is_conflict(rows, conflict.least, conflict.most) }
+  claim are_shortest(result, rows, 0, rows.size)
+  claim misses_none(result, rows, 0, rows.size, rows.size, rows.size)
 
   // Limits that chase each other upward drag all the rows around them along, bit by bit, until they
   // run out of room. So short conflicts are found first, and longer searches stay out of them.
   var conflicts = List<Range>(), length = 1
   loop {
-    invariant every conflict in conflicts { is_conflict(rows, conflict.least, conflict.most) }
+    invariant length > 0 and are_shortest(conflicts, rows, 0, rows.size)
 
     length *= 8
-    var more = List<Range>(), start = 0
-    for known in conflicts {
-      more.append(short_conflicts(rows, start, known.most, length))
-      more.push(known)
-      start = known.least + 1
-    }
-
-    conflicts = more + short_conflicts(rows, start, rows.size, length)
+    conflicts = with_short_conflicts(rows, conflicts, length)
     if length >= rows.size { return conflicts }
   }
+}
+
+// Searches between the known conflicts for all others that have at most `length` rows.
+fn with_short_conflicts(rows: [Row], conflicts: [Range], length: Int) -> List<Range> {
+  require length > 0
+  proved require is_rectangle(rows) and are_shortest(conflicts, rows, 0, rows.size)
+  claim are_shortest(result, rows, 0, rows.size)
+  claim misses_none(result, rows, 0, rows.size, rows.size, length)
+
+  var more = List<Range>(), start = 0
+  for at, known in conflicts {
+    invariant start == if at == 0 { 0 } else { conflicts[at - 1].least + 1 }
+    invariant are_shortest(more, rows, 0, start)
+    invariant misses_none(more, rows, 0, start, rows.size, length)
+
+    between = short_conflicts(rows, start, known.most, length)
+    proof adds_up_to_known(more, between, known, rows, start, length)
+    more.append(between)
+    more.push(known)
+    start = known.least + 1
+  }
+
+  rest = short_conflicts(rows, start, rows.size, length)
+  proof lists_join(more, rest, rows, 0, start, rows.size, rows.size, length)
+  more + rest
 }
 
 // Returns conflicts between `start` and `end`, including all that have at most `length` rows.
 fn short_conflicts(rows: [Row], start: Int, end: Int, length: Int) -> List<Range> {
   require length > 0
-  proved require is_rectangle(rows)
-  claim every conflict in result { is_conflict(rows, conflict.least, conflict.most) }
+  proved require is_rectangle(rows) and 0 <= start and end <= rows.size
+  claim are_shortest(result, rows, start, end) and every each in result { each.most < end }
+  claim misses_none(result, rows, start, end, end, length)
 
   var conflicts = List<Range>(), from = start
   while from < end {
+    invariant start <= from
+    invariant are_shortest(conflicts, rows, start, from)
+    invariant every each in conflicts { each.least <= each.most < end }
+    invariant misses_none(conflicts, rows, start, from, end, length)
+
     if first_dead_end(rows, from, min(from + 2 * length, end)) is some(last) {
       first = latest_start(rows, from, last)
+      proof is_next_conflict(rows, from, first, last)
+      spec before = conflicts
       conflicts.push(Range { least: first, most: last })
+      proof lists_join(
+        before,
+        [Range { least: first, most: last }],
+        rows,
+        start,
+        from,
+        first + 1,
+        end,
+        length,
+      )
       from = first + 1
     } else {
+      proof holds_no_conflict(rows, from, min(from + 2 * length, end) - 1)
       from += length
     }
   }
@@ -57,7 +133,12 @@ fn short_conflicts(rows: [Row], start: Int, end: Int, length: Int) -> List<Range
 fn first_dead_end(rows: [Row], start: Int, end: Int) -> Int? {
   require 0 <= start <= end <= rows.size
   proved require is_rectangle(rows)
-  claim if result is some(last) { last < end and is_conflict(rows, start, last) }
+  claim match result {
+    some(last) => start <= last < end
+      and is_conflict(rows, start, last)
+      and not is_conflict(rows, start, last - 1)
+    none => not is_conflict(rows, start, end - 1)
+  }
 
   _ = lowest(rows[start..end]) catch stuck { return start + stuck.last_row }
   none
@@ -66,12 +147,15 @@ fn first_dead_end(rows: [Row], start: Int, end: Int) -> Int? {
 // Narrows a conflict from the front, by bisection.
 fn latest_start(rows: [Row], start: Int, last: Int) -> Int {
   proved require is_rectangle(rows) and is_conflict(rows, start, last)
-  claim is_conflict(rows, result, last)
+  claim start <= result <= last
+    and is_conflict(rows, result, last)
+    and not is_conflict(rows, result + 1, last)
 
   var stuck = start, solvable = last + 1
   while solvable - stuck > 1 {
     // The rows from `stuck` on always conflict, so the search can't narrow too far.
-    invariant is_conflict(rows, stuck, last)
+    invariant is_conflict(rows, stuck, last) and not is_conflict(rows, solvable, last)
+    invariant start <= stuck < solvable <= last + 1
 
     middle = (stuck + solvable) / 2
     if first_dead_end(rows, middle, last + 1) is none { solvable = middle } else { stuck = middle }

@@ -65,11 +65,17 @@ pub fn lowest(rows: [Row]) -> Grid fails NoSolution {
     0 <= last_row < rows.size and every other: Grid { not solves(other, rows, last_row + 1) }
   }
 
+  claim if fails NoSolution { last_row } {
+    any other: Grid { solves(other, rows, last_row) }
+  }
+
   var grid = Grid()
   for last_row, row in rows {
     invariant grid.size == last_row and is_lower_bound(grid, rows)
     invariant every done in 0..grid.size { is_settled(grid, rows, done) }
 
+    spec solved = grid
+    prove solves(solved, rows, last_row)
     grid.push(row.allowed.map(ladder => ladder.first.least))
 
     // A row that's raised may force up the one before it, so the search steps back to that.

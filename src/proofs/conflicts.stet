@@ -1,0 +1,108 @@
+// Shows that the search for conflicts misses none. It all follows from one fact: a run of rows that
+// contains a conflict is a conflict too.
+
+part of conflicts
+
+pub proof fn conflict_widens(rows: [Row], first: Int, last: Int, from: Int, to: Int) {
+  require is_conflict(rows, first, last) and 0 <= from <= first and last <= to < rows.size
+  claim is_conflict(rows, from, to)
+
+  prove every values: Grid { not solves(values, rows[from..], to - from + 1) } by {
+    prove solves(values[first - from..], rows[first..], last - first + 1)
+  }
+}
+
+// A shortest conflict contains no other conflict.
+pub proof fn never_nest(rows: [Row], first: Int, last: Int, from: Int, to: Int) {
+  require is_conflict(rows, first, last) and is_shortest(rows, from, to)
+  claim if from <= first and last <= to { from == first and last == to }
+
+  if from < first and last <= to { conflict_widens(rows, first, last, from + 1, to) }
+  if from <= first and last < to { conflict_widens(rows, first, last, from, to - 1) }
+}
+
+proof fn holds_no_conflict(rows: [Row], from: Int, to: Int) {
+  require 0 <= from and to < rows.size and not is_conflict(rows, from, to)
+  claim every first in from..=to {
+    every last in first..=to { not is_shortest(rows, first, last) }
+  }
+
+  prove every first in from..=to {
+    every last in first..=to { not is_shortest(rows, first, last) }
+  } by {
+    conflict_widens(rows, first, last, from, to)
+  }
+}
+
+// The first dead end after `from`, narrowed from the front, is the next shortest conflict.
+proof fn is_next_conflict(rows: [Row], from: Int, first: Int, last: Int) {
+  require 0 <= from <= first and not is_conflict(rows, from, last - 1)
+  require is_conflict(rows, first, last) and not is_conflict(rows, first + 1, last)
+  claim is_shortest(rows, first, last)
+  claim every start in from..=first {
+    every end in start..rows.size {
+      if is_shortest(rows, start, end) { start == first and end == last }
+    }
+  } by {
+    holds_no_conflict(rows, from, last - 1)
+    never_nest(rows, first, last, start, end)
+  }
+
+  if is_conflict(rows, first, last - 1) { conflict_widens(rows, first, last - 1, from, last - 1) }
+}
+
+proof fn lists_join(
+  front: [Range],
+  back: [Range],
+  rows: [Row],
+  start: Int,
+  middle: Int,
+  stop: Int,
+  end: Int,
+  length: Int,
+) {
+  require start <= middle <= stop
+  require are_shortest(front, rows, start, middle)
+    and misses_none(front, rows, start, middle, end, length)
+  require are_shortest(back, rows, middle, stop)
+    and misses_none(back, rows, middle, stop, end, length)
+  claim are_shortest(front + back, rows, start, stop)
+  claim misses_none(front + back, rows, start, stop, end, length)
+}
+
+// The conflicts that begin before a known one are just those that end before it.
+proof fn adds_up_to_known(
+  more: [Range],
+  between: [Range],
+  known: Range,
+  rows: [Row],
+  start: Int,
+  length: Int,
+) {
+  require 0 <= start <= known.least and is_shortest(rows, known.least, known.most)
+  require are_shortest(more, rows, 0, start)
+    and misses_none(more, rows, 0, start, rows.size, length)
+  require are_shortest(between, rows, start, known.most)
+    and every each in between { each.most < known.most }
+  require misses_none(between, rows, start, known.most, known.most, length)
+  claim are_shortest(more + between + [known], rows, 0, known.least + 1)
+  claim misses_none(more + between + [known], rows, 0, known.least + 1, rows.size, length)
+
+  prove every each in between { each.least < known.least } by {
+    never_nest(rows, each.least, each.most, known.least, known.most)
+  }
+
+  prove every first in start..=known.least {
+    every last in first..rows.size {
+      if is_shortest(rows, first, last) {
+        if first == known.least { last == known.most } else { last < known.most }
+      }
+    }
+  } by {
+    never_nest(rows, known.least, known.most, first, last)
+    never_nest(rows, first, last, known.least, known.most)
+  }
+
+  lists_join(more, between, rows, 0, start, known.least, rows.size, length)
+  lists_join(more + between, [known], rows, 0, known.least, known.least + 1, rows.size, length)
+}
