@@ -1,14 +1,16 @@
 // Fits a smooth new surface over a surveyed road, and itemizes the work for each stretch.
 
-import ./src/conflicts { find_conflicts }
+part src/proofs/stretches
+
+import ./src/conflicts { find_conflicts, never_nest }
 import ./src/grid { Row }
 import ./src/heights { height_rows, restates }
 import ./src/input { BadInput, are_ends, check_materials, check_road, stretch_ends }
 import ./src/layers { Treatment }
 import ./src/quantities { Materials, Quantities, has_every_point, itemize }
 import ./src/road { Road }
-import ./src/rules { Plan, is_impossible, keeps_limits }
-import ./src/surface { conflict_is_real, fit }
+import ./src/rules { Plan, is_shortest_conflict, keeps_limits }
+import ./src/surface { fit, shortest_conflicts_match }
 import ./src/trend { trend_rises }
 
 // A part of the road, from one section to a later one. The next begins at this one's last section.
@@ -35,7 +37,11 @@ export fn estimate(road: Road, boundaries: [Int], materials: Materials) -> List<
   }
 
   claim if succeeds {
-    every stretch in result { stretch.is_right(road, trend_rises(road)) }
+    every stretch in result { stretch.keeps_limits(road, trend_rises(road)) }
+  }
+
+  claim if succeeds {
+    every stretch in result { stretch.has_its_conflicts(road, trend_rises(road)) }
   }
 
   claim if succeeds { meet_without_steps(result) }
@@ -55,12 +61,24 @@ export fn estimate(road: Road, boundaries: [Int], materials: Materials) -> List<
     at => conflicts.filter(conflict => conflict.affects(ends[at], ends[at + 1])),
   )
 
+  prove every at in 0..affecting.size {
+    are_conflicts_of(affecting[at], ends[at], ends[at + 1], road, trend)
+  } by {
+    filter_finds_all(conflicts, ends[at], ends[at + 1], road, trend)
+  }
+
+  prove every at in 0..affecting.size {
+    if affecting[at].is_empty() { is_clear(ends[at], ends[at + 1], road, trend) }
+  }
+
   var stretches = List<Stretch>()
   while stretches.size < affecting.size {
     // Neighbors that have no conflict are fitted as one surface, so two fits never meet.
     invariant if 0 < stretches.size < affecting.size and affecting[stretches.size].is_empty() {
       stretches[stretches.size - 1].outcome is :in_conflict(_)
     }
+
+    invariant every stretch in stretches { stretch.has_its_conflicts(road, trend) }
 
     at = stretches.size
     if affecting[at].is_empty() {
@@ -89,13 +107,30 @@ export fn estimate(road: Road, boundaries: [Int], materials: Materials) -> List<
 
 fn road_conflicts(road: Road, trend: [List<Int>], rows: [Row]) -> List<Conflict> {
   proved require restates(rows, road, trend)
-  claim every conflict in result {
-    is_impossible(conflict.first_section, conflict.last_section, road, trend)
+  claim are_conflicts_of(result, 0, road.sections.size - 1, road, trend)
+
+  runs = find_conflicts(rows)
+  prove every at, run in runs {
+    every earlier in 0..at { runs[earlier].most < run.most }
   } by {
-    conflict_is_real(conflict.first_section, conflict.last_section, road, trend, rows)
+    never_nest(rows, run.least, run.most, runs[earlier].least, runs[earlier].most)
   }
 
-  find_conflicts(rows).map(run => Conflict { first_section: run.least, last_section: run.most })
+  prove every run in runs { is_shortest_conflict(run.least, run.most, road, trend) } by {
+    shortest_conflicts_match(run.least, run.most, road, trend, rows)
+  }
+
+  prove every first in 0..rows.size {
+    every last in first..rows.size {
+      if is_shortest_conflict(first, last, road, trend) {
+        any run in runs { run.least == first and run.most == last }
+      }
+    }
+  } by {
+    shortest_conflicts_match(first, last, road, trend, rows)
+  }
+
+  runs.map(run => Conflict { first_section: run.least, last_section: run.most })
 }
 
 // A conflict affects the stretches that it runs through. One that's within a single section affects
@@ -117,10 +152,13 @@ fn cut_plan(
   proved require 0 <= start and start + plan.size <= road.sections.size
   proved require has_every_point(plan, road.sections[start..start + plan.size])
   claim are_cut_at(result, ends) and meet_without_steps(result)
-  claim every stretch in result { stretch.is_measured(road, materials) }
+  claim every stretch in result {
+    stretch.outcome is :itemized(_) and stretch.is_measured(road, materials)
+  }
+
   claim every trend: List<List<Int>> {
     if keeps_limits(plan, start, road, trend) {
-      every stretch in result { stretch.is_right(road, trend) }
+      every stretch in result { stretch.keeps_limits(road, trend) }
     }
   }
 
@@ -136,16 +174,63 @@ fn cut_plan(
   })
 }
 
-// Says that a stretch's depths keep every limit, or else that it's affected by a real conflict.
-spec fn Stretch.is_right(self, road: Road, trend: [List<Int>]) -> Bool {
+// Says that a stretch's depths keep every limit.
+spec fn Stretch.keeps_limits(self, road: Road, trend: [List<Int>]) -> Bool {
+  :itemized(work) = @outcome else return true
+  work.depths.size == @last_section - @first_section + 1
+    and keeps_limits(work.depths, @first_section, road, trend)
+}
+
+// Says that a stretch goes without a quantity just when conflicts affect it, and then lists them.
+spec fn Stretch.has_its_conflicts(self, road: Road, trend: [List<Int>]) -> Bool {
   match @outcome {
-    :itemized(work) => work.depths.size == @last_section - @first_section + 1
-      and keeps_limits(work.depths, @first_section, road, trend)
-    :in_conflict(conflicts) => conflicts.size > 0 and every conflict in conflicts {
-      conflict.affects(@first_section, @last_section)
-        and is_impossible(conflict.first_section, conflict.last_section, road, trend)
+    :itemized(_) => is_clear(@first_section, @last_section, road, trend)
+    :in_conflict(listed) =>
+      listed.size > 0 and are_conflicts_of(listed, @first_section, @last_section, road, trend)
+  }
+}
+
+// Says that no conflict affects sections `from` to `to`.
+spec fn is_clear(from: Int, to: Int, road: Road, trend: [List<Int>]) -> Bool {
+  opaque
+  every first in 0..road.sections.size {
+    every last in first..road.sections.size {
+      not (is_shortest_conflict(first, last, road, trend) and runs_through(first, last, from, to))
     }
   }
+}
+
+// Says that these are all the conflicts that affect sections `from` to `to`, in order.
+spec fn are_conflicts_of(
+  listed: [Conflict],
+  from: Int,
+  to: Int,
+  road: Road,
+  trend: [List<Int>],
+) -> Bool {
+  opaque
+  every at, each in listed {
+    0 <= each.first_section <= each.last_section < road.sections.size
+      and is_shortest_conflict(each.first_section, each.last_section, road, trend)
+      and runs_through(each.first_section, each.last_section, from, to)
+      and every earlier in 0..at {
+        listed[earlier].first_section < each.first_section
+          and listed[earlier].last_section < each.last_section
+      }
+  }
+    and every first in 0..road.sections.size {
+      every last in first..road.sections.size {
+        if is_shortest_conflict(first, last, road, trend) and runs_through(first, last, from, to) {
+          any each in listed { each.first_section == first and each.last_section == last }
+        }
+      }
+    }
+}
+
+// Says that sections `first` to `last` lie within `from` to `to`, or have a span in common with
+// them.
+spec fn runs_through(first: Int, last: Int, from: Int, to: Int) -> Bool {
+  (from <= first and last <= to) or max(first, from) < min(last, to)
 }
 
 // Says that a stretch's quantities are those of its own depths, stations and widths.

@@ -18,7 +18,7 @@ pub data Treatment {
 pub spec fn LayerLimits.is_sound(self) -> Bool {
   1 <= @surface.least <= @surface.most
     and 1 <= @leveling.least <= @leveling.most
-    and @max_leveling_layers >= 0
+    and 0 <= @max_leveling_layers <= 1 << 48  // A list has room for that many.
 }
 
 pub spec fn Treatment.fill(self) -> Int { @leveling.sum() + @surface }
@@ -58,6 +58,42 @@ pub proof fn can_lift_is_complete(
   claim limits.can_lift(work.new_height - old_height, grinding)
 
   prove limits.can_lift_with(work.leveling.size, work.new_height - old_height, grinding)
+}
+
+// Returns some way to reach a height, for proofs that one exists. `treat` can't serve, since it
+// isn't known to return.
+pub spec fn some_treatment(
+  old_height: Int,
+  new_height: Int,
+  grinding: Range,
+  limits: LayerLimits,
+) -> Treatment {
+  opaque
+
+  require limits.is_sound() and grinding.least <= grinding.most
+  require limits.can_lift(new_height - old_height, grinding)
+  claim result.new_height == new_height and result.is_buildable(old_height, grinding, limits)
+
+  count = range_list(0, limits.max_leveling_layers + 1)
+      .first_where(each => limits.can_lift_with(each, new_height - old_height, grinding))
+    else never
+  fill = max(
+    limits.surface.least + count * limits.leveling.least,
+    new_height - old_height + grinding.least,
+  )
+  surface = max(limits.surface.least, fill - count * limits.leveling.most)
+  leveling = some_stack(fill - surface, count, limits.leveling)
+  Treatment { grinding: old_height + fill - new_height, leveling, surface, new_height }
+}
+
+spec fn some_stack(depth: Int, count: Int, thickness: Range) -> List<Int> {
+  require count >= 0 and count * thickness.least <= depth <= count * thickness.most
+  claim result.size == count and result.sum() == depth
+  claim every layer in result { thickness.has(layer) }
+
+  if count == 0 { return [] }
+  top = max(thickness.least, depth - (count - 1) * thickness.most)
+  some_stack(depth - top, count - 1, thickness) + [top]
 }
 
 proof fn stack_is_bounded(layers: [Int], thickness: Range) {

@@ -66,7 +66,16 @@ pub spec fn keeps_limits(
 
 // Says that no plan for these sections keeps every limit.
 pub spec fn is_impossible(first: Int, last: Int, road: Road, trend: [List<Int>]) -> Bool {
+  opaque
   0 <= first <= last < road.sections.size and every plan: Plan {
     plan.size != last - first + 1 or not keeps_limits(plan, first, road, trend)
   }
+}
+
+// Says that these sections are impossible, but wouldn't be without the first or the last of them.
+pub spec fn is_shortest_conflict(first: Int, last: Int, road: Road, trend: [List<Int>]) -> Bool {
+  opaque
+  is_impossible(first, last, road, trend)
+    and not is_impossible(first + 1, last, road, trend)
+    and not is_impossible(first, last - 1, road, trend)
 }

@@ -1,12 +1,12 @@
 // Fits the new surface over a run of sections.
 
-import ./conflicts { is_conflict }
+import ./conflicts { is_conflict, is_shortest }
 import ./grid { Grid, Row, lowest, solves }
 import ./grinding { grinds_no_more, has_same_fills, with_least_grinding }
 import ./heights { restates, restates_section }
-import ./layers { LayerLimits, Treatment, can_lift_is_complete, treat }
+import ./layers { LayerLimits, Treatment, can_lift_is_complete, some_treatment, treat }
 import ./road { Road, Section }
-import ./rules { Plan, is_impossible, keeps_limits, suits_section }
+import ./rules { Plan, is_impossible, is_shortest_conflict, keeps_limits, suits_section }
 
 // Returns the best plan for sections `first` to `last`, or none if their limits conflict.
 pub fn fit(road: Road, trend: [List<Int>], rows: [Row], first: Int, last: Int) -> Plan? {
@@ -104,7 +104,7 @@ proof fn work_suits_row(work: [Treatment], section: Section, layers: LayerLimits
 }
 
 // A conflict among the rows is a conflict among the road's own limits.
-pub proof fn conflict_is_real(first: Int, last: Int, road: Road, trend: [List<Int>], rows: [Row]) {
+proof fn conflict_is_real(first: Int, last: Int, road: Road, trend: [List<Int>], rows: [Row]) {
   require restates(rows, road, trend) and is_conflict(rows, first, last)
   claim is_impossible(first, last, road, trend)
 
@@ -113,4 +113,68 @@ pub proof fn conflict_is_real(first: Int, last: Int, road: Road, trend: [List<In
   } by {
     plan_solves_rows(plan, first, road, trend, rows)
   }
+}
+
+spec fn some_work(
+  section: Section,
+  layers: LayerLimits,
+  row: Row,
+  heights: [Int],
+) -> List<Treatment> {
+  opaque
+
+  require restates_section(row, section, layers) and row.accepts(heights)
+  claim suits_section(result, section, layers)
+  claim every at, work in result { work.new_height == heights[at] }
+
+  range_list(0, heights.size)
+    .map(at => some_treatment(section.points[at].height, heights[at], section.grinding, layers))
+}
+
+// Any solution of the rows can be built.
+proof fn solution_is_possible(
+  heights: Grid,
+  first: Int,
+  last: Int,
+  road: Road,
+  trend: [List<Int>],
+  rows: [Row],
+) {
+  require restates(rows, road, trend) and 0 <= first <= last < rows.size
+  require solves(heights, rows[first..], last - first + 1)
+  claim not is_impossible(first, last, road, trend)
+
+  plan = range_list(0, last - first + 1)
+    .map(at => some_work(road.sections[first + at], road.layers, rows[first + at], heights[at]))
+  prove keeps_limits(plan, first, road, trend)
+}
+
+// The rows conflict just where the road's own limits do.
+pub proof fn conflicts_match(first: Int, last: Int, road: Road, trend: [List<Int>], rows: [Row]) {
+  require restates(rows, road, trend)
+  claim is_impossible(first, last, road, trend) == is_conflict(rows, first, last)
+
+  if is_conflict(rows, first, last) { conflict_is_real(first, last, road, trend, rows) }
+  if is_impossible(first, last, road, trend) {
+    prove every heights: Grid { not solves(heights, rows[first..], last - first + 1) } by {
+      solution_is_possible(heights, first, last, road, trend, rows)
+    }
+  }
+}
+
+pub proof fn shortest_conflicts_match(
+  first: Int,
+  last: Int,
+  road: Road,
+  trend: [List<Int>],
+  rows: [Row],
+) {
+  require restates(rows, road, trend) and 0 <= first <= last < rows.size
+  claim is_shortest_conflict(first, last, road, trend) == is_shortest(rows, first, last)
+
+  conflicts_match(first, last, road, trend, rows)
+  conflicts_match(first + 1, last, road, trend, rows)
+  conflicts_match(first, last - 1, road, trend, rows)
+  unfold is_shortest(rows, first, last)
+  unfold is_shortest_conflict(first, last, road, trend)
 }
