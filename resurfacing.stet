@@ -2,15 +2,15 @@
 
 part src/proofs/stretches
 
-import ./src/conflicts { find_conflicts, never_nest }
+import ./src/conflicts { find_conflicts, holds_a_shortest, is_shortest, never_nest }
 import ./src/grid { Row }
 import ./src/heights { height_rows, restates }
 import ./src/input { BadInput, are_ends, check_materials, check_road, stretch_ends }
 import ./src/layers { Treatment }
 import ./src/quantities { Materials, Quantities, has_every_point, itemize }
 import ./src/road { Road }
-import ./src/rules { Plan, is_shortest_conflict, keeps_limits }
-import ./src/surface { fit, shortest_conflicts_match }
+import ./src/rules { Plan, is_impossible, is_shortest_conflict, keeps_limits }
+import ./src/surface { conflicts_match, fit, shortest_conflicts_match }
 import ./src/trend { trend_rises }
 
 // A part of the road, from one section to a later one. The next begins at this one's last section.
@@ -83,18 +83,50 @@ export fn estimate(road: Road, boundaries: [Int], materials: Materials) -> List<
     at = stretches.size
     if affecting[at].is_empty() {
       var stop = at + 1
-      while stop < affecting.size and affecting[stop].is_empty() { stop += 1 }
+      while stop < affecting.size and affecting[stop].is_empty() {
+        invariant at < stop <= affecting.size and is_clear(ends[at], ends[stop], road, trend)
+
+        proof clear_runs_join(ends[at], ends[stop], ends[stop + 1], road, trend)
+        stop += 1
+      }
 
       // The fit goes on into the stretches on either side, as far as their conflicts, so that the
       // ramp to a bridge there isn't left out of these quantities.
       var first = ends[at], last = ends[stop]
       if at > 0 and affecting[at - 1].last() is some(behind) {
         first = min(first, behind.last_section + 1)
+        proof stops_at_last_conflict(
+          affecting[at - 1],
+          ends[at - 1],
+          first,
+          ends[at],
+          ends[stop],
+          road,
+          trend,
+        )
       }
 
-      if stop < affecting.size { last = max(last, affecting[stop][0].first_section - 1) }
+      if stop < affecting.size {
+        last = max(last, affecting[stop][0].first_section - 1)
+        proof stops_at_first_conflict(
+          affecting[stop],
+          ends[at],
+          ends[stop],
+          last,
+          ends[stop + 1],
+          road,
+          trend,
+        )
+      }
 
-      plan = fit(road, trend, rows, first, last) else panic("a conflict was missed")
+      fitted = fit(road, trend, rows, first, last)
+
+      // This rules out the panic below, which would abort the caller.
+      prove fitted is not none by {
+        reach_is_possible(first, ends[at], ends[stop], last, road, trend, rows)
+      }
+
+      plan = fitted else panic("a conflict was missed")
       stretches.append(cut_plan(plan, first, ends[at..=stop], road, materials))
     } else {
       outcome = Outcome.in_conflict(affecting[at])
@@ -231,6 +263,27 @@ spec fn are_conflicts_of(
 // them.
 spec fn runs_through(first: Int, last: Int, from: Int, to: Int) -> Bool {
   (from <= first and last <= to) or max(first, from) < min(last, to)
+}
+
+// Says that going back from section `from`, `first` is as far as one gets before meeting a conflict
+// or the road's start.
+spec fn reaches_back(first: Int, from: Int, road: Road, trend: [List<Int>]) -> Bool {
+  0 <= first <= from
+    and (first == 0 or is_in_conflict(first - 1, road, trend))
+    and every section in first..from { not is_in_conflict(section, road, trend) }
+}
+
+// Says the same of going on from section `to` as far as `last`.
+spec fn reaches_on(to: Int, last: Int, road: Road, trend: [List<Int>]) -> Bool {
+  to <= last < road.sections.size
+    and (last == road.sections.size - 1 or is_in_conflict(last + 1, road, trend))
+    and every section in to + 1..=last { not is_in_conflict(section, road, trend) }
+}
+
+spec fn is_in_conflict(section: Int, road: Road, trend: [List<Int>]) -> Bool {
+  any first in 0..=section {
+    any last in section..road.sections.size { is_shortest_conflict(first, last, road, trend) }
+  }
 }
 
 // Says that a stretch's quantities are those of its own depths, stations and widths.

@@ -31,7 +31,15 @@ pub fn with_least_grinding(
     plan.size,
     at => depth_row(rows[first + at], road.sections[first + at], plan[max(at - 1, 0)], plan[at]),
   )
-  depths = lowest(depth_rows) catch _ { panic("the plan's own grinding is a solution") }
+  depths = lowest(depth_rows) catch _ {
+    // This rules out the panic, which would abort the caller.
+    prove false by {
+      plan_is_solution(plan, depth_rows, plan, first, road, trend, rows)
+    }
+
+    panic("the plan's own grinding is a solution")
+  }
+
   raised = List.filled_by(plan.size, at => regrind(plan[at], depths[at]))
 
   proof solution_keeps_limits(raised, depths, depth_rows, plan, first, road, trend, rows)

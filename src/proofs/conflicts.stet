@@ -106,3 +106,19 @@ proof fn adds_up_to_known(
   lists_join(more, between, rows, 0, start, known.least, rows.size, length)
   lists_join(more + between, [known], rows, 0, known.least, known.least + 1, rows.size, length)
 }
+
+pub proof fn holds_a_shortest(rows: [Row], from: Int, to: Int) {
+  require is_conflict(rows, from, to)
+  decreases to - from
+  claim any first in from..=to {
+    any last in first..=to { is_shortest(rows, first, last) }
+  }
+
+  if is_conflict(rows, from + 1, to) {
+    holds_a_shortest(rows, from + 1, to)
+  } else if is_conflict(rows, from, to - 1) {
+    holds_a_shortest(rows, from, to - 1)
+  } else {
+    prove is_shortest(rows, from, to)
+  }
+}
