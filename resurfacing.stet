@@ -2,7 +2,9 @@
 
 part src/proofs/stretches
 
-import ./src/conflicts { find_conflicts, holds_a_shortest, is_shortest, never_nest }
+import ./src/conflicts {
+  conflict_widens, find_conflicts, holds_a_shortest, is_shortest, never_nest,
+}
 import ./src/grid { Row }
 import ./src/heights { height_rows, restates }
 import ./src/input { BadInput, are_ends, check_materials, check_road, stretch_ends }
@@ -10,7 +12,7 @@ import ./src/layers { Treatment }
 import ./src/quantities { Materials, Quantities, has_every_point, itemize }
 import ./src/road { Road }
 import ./src/rules { Plan, is_impossible, is_shortest_conflict, keeps_limits }
-import ./src/surface { conflicts_match, fit, shortest_conflicts_match }
+import ./src/surface { conflicts_match, fills_no_more, fit, is_best, shortest_conflicts_match }
 import ./src/trend { trend_rises }
 
 // A part of the road, from one section to a later one. The next begins at this one's last section.
@@ -49,6 +51,12 @@ export fn estimate(road: Road, boundaries: [Int], materials: Materials) -> List<
     every stretch in result { stretch.is_measured(road, materials) }
   }
 
+  claim if succeeds { take_the_least(result, road, trend_rises(road)) }
+
+  // If the whole road can be paved, nothing is left out of the bid, and nobody can do with less
+  // asphalt.
+  claim if succeeds { underbid_every_plan(result, road, trend_rises(road)) }
+
   check_road(road)
   check_materials(materials)
   ends = stretch_ends(boundaries, road.sections.size)
@@ -79,6 +87,7 @@ export fn estimate(road: Road, boundaries: [Int], materials: Materials) -> List<
     }
 
     invariant every stretch in stretches { stretch.has_its_conflicts(road, trend) }
+    invariant take_the_least(stretches, road, trend)
 
     at = stretches.size
     if affecting[at].is_empty() {
@@ -95,45 +104,27 @@ export fn estimate(road: Road, boundaries: [Int], materials: Materials) -> List<
       var first = ends[at], last = ends[stop]
       if at > 0 and affecting[at - 1].last() is some(behind) {
         first = min(first, behind.last_section + 1)
-        proof stops_at_last_conflict(
-          affecting[at - 1],
-          ends[at - 1],
-          first,
-          ends[at],
-          ends[stop],
-          road,
-          trend,
-        )
       }
 
-      if stop < affecting.size {
-        last = max(last, affecting[stop][0].first_section - 1)
-        proof stops_at_first_conflict(
-          affecting[stop],
-          ends[at],
-          ends[stop],
-          last,
-          ends[stop + 1],
-          road,
-          trend,
-        )
+      if stop < affecting.size { last = max(last, affecting[stop][0].first_section - 1) }
+
+      proof stops_at_conflicts(first, last, affecting, ends, at, stop, road, trend)
+      neighbors = fit_stretches(ends[at..=stop], first, last, road, trend, rows, materials)
+      prove every index, stretch in neighbors {
+        affecting[at + index].is_empty() and stretch.has_its_conflicts(road, trend)
       }
 
-      fitted = fit(road, trend, rows, first, last)
-
-      // This rules out the panic below, which would abort the caller.
-      prove fitted is not none by {
-        reach_is_possible(first, ends[at], ends[stop], last, road, trend, rows)
-      }
-
-      plan = fitted else panic("a conflict was missed")
-      stretches.append(cut_plan(plan, first, ends[at..=stop], road, materials))
+      proof neighbors_join(stretches, neighbors, road, trend)
+      stretches.append(neighbors)
     } else {
       outcome = Outcome.in_conflict(affecting[at])
-      stretches.push(Stretch { first_section: ends[at], last_section: ends[at + 1], outcome })
+      stretch = Stretch { first_section: ends[at], last_section: ends[at + 1], outcome }
+      proof conflict_joins(stretches, stretch, road, trend)
+      stretches.push(stretch)
     }
   }
 
+  proof least_underbids(stretches, ends, road, trend, rows)
   stretches
 }
 
@@ -172,6 +163,41 @@ fn Conflict.affects(self, first: Int, last: Int) -> Bool {
   @first_section < last and first < @last_section
 }
 
+// Fits one surface over sections `first` to `last`, and itemizes the stretches between `ends`.
+fn fit_stretches(
+  ends: [Int],
+  first: Int,
+  last: Int,
+  road: Road,
+  trend: [List<Int>],
+  rows: [Row],
+  materials: Materials,
+) -> List<Stretch> {
+  spec from = ends[0]
+  spec to = ends[ends.size - 1]
+
+  proved require restates(rows, road, trend) and ends.size >= 2 and are_ends(ends, rows.size)
+  proved require is_clear(from, to, road, trend)
+  proved require reaches_back(first, from, road, trend) and reaches_on(to, last, road, trend)
+  claim are_cut_at(result, ends)
+    and meet_without_steps(result)
+    and are_cut_from_best(result, road, trend)
+  claim every stretch in result {
+    stretch.outcome is :itemized(_)
+      and stretch.keeps_limits(road, trend)
+      and stretch.is_measured(road, materials)
+  }
+
+  fitted = fit(road, trend, rows, first, last)
+
+  // This rules out the panic below, which would abort the caller.
+  prove fitted is not none by { reach_is_possible(first, from, to, last, road, trend, rows) }
+  plan = fitted else panic("a conflict was missed")
+  stretches = cut_plan(plan, first, ends, road, materials)
+  prove is_best_for(plan, first, stretches, road, trend)
+  stretches
+}
+
 // Cuts stretches out of a plan that begins at section `start`, and itemizes each.
 fn cut_plan(
   plan: Plan,
@@ -185,7 +211,7 @@ fn cut_plan(
   proved require has_every_point(plan, road.sections[start..start + plan.size])
   claim are_cut_at(result, ends) and meet_without_steps(result)
   claim every stretch in result {
-    stretch.outcome is :itemized(_) and stretch.is_measured(road, materials)
+    stretch.is_cut_from(plan, start) and stretch.is_measured(road, materials)
   }
 
   claim every trend: List<List<Int>> {
@@ -263,6 +289,73 @@ spec fn are_conflicts_of(
 // them.
 spec fn runs_through(first: Int, last: Int, from: Int, to: Int) -> Bool {
   (from <= first and last <= to) or max(first, from) < min(last, to)
+}
+
+// Says that each run of itemized stretches, between conflicts or the road's ends, has the best
+// plan.
+spec fn take_the_least(stretches: [Stretch], road: Road, trend: [List<Int>]) -> Bool {
+  opaque
+  every at in 0..stretches.size {
+    every stop in at + 1..=stretches.size {
+      if is_itemized_run(stretches, at, stop) {
+        are_cut_from_best(stretches[at..stop], road, trend)
+      }
+    }
+  }
+}
+
+spec fn is_itemized_run(stretches: [Stretch], at: Int, stop: Int) -> Bool {
+  0 <= at < stop <= stretches.size
+    and (at == 0 or stretches[at - 1].outcome is :in_conflict(_))
+    and (stop == stretches.size or stretches[stop].outcome is :in_conflict(_))
+    and every each in at..stop { stretches[each].outcome is :itemized(_) }
+}
+
+spec fn are_cut_from_best(run: [Stretch], road: Road, trend: [List<Int>]) -> Bool {
+  opaque
+  any first in 0..road.sections.size {
+    any plan: Plan { is_best_for(plan, first, run, road, trend) }
+  }
+}
+
+// Says that stretches are cut from the best plan for their sections, and for those on either side
+// as far as a conflict.
+spec fn is_best_for(
+  plan: Plan,
+  first: Int,
+  run: [Stretch],
+  road: Road,
+  trend: [List<Int>],
+) -> Bool {
+  run.size > 0
+    and reaches_back(first, run[0].first_section, road, trend)
+    and reaches_on(run[run.size - 1].last_section, first + plan.size - 1, road, trend)
+    and is_best(plan, first, road, trend)
+    and every stretch in run { stretch.is_cut_from(plan, first) }
+}
+
+spec fn Stretch.is_cut_from(self, plan: Plan, start: Int) -> Bool {
+  :itemized(work) = @outcome else return false
+  start <= @first_section <= @last_section < start + plan.size
+    and work.depths == plan[@first_section - start..=@last_section - start]
+}
+
+// Says that if any plan keeps the whole road's limits, every stretch is itemized, with no more
+// asphalt than that plan at any point.
+spec fn underbid_every_plan(stretches: [Stretch], road: Road, trend: [List<Int>]) -> Bool {
+  opaque
+  every rival: Plan {
+    if rival.size == road.sections.size and keeps_limits(rival, 0, road, trend) {
+      every stretch in stretches { stretch.underbids(rival) }
+    }
+  }
+}
+
+spec fn Stretch.underbids(self, rival: Plan) -> Bool {
+  :itemized(work) = @outcome else return false
+  0 <= @first_section
+    and @first_section + work.depths.size <= rival.size
+    and every at, section in work.depths { fills_no_more(section, rival[@first_section + at]) }
 }
 
 // Says that going back from section `from`, `first` is as far as one gets before meeting a conflict

@@ -27,6 +27,48 @@ proof fn clear_runs_join(from: Int, middle: Int, to: Int, road: Road, trend: [Li
   claim is_clear(from, to, road, trend)
 }
 
+// The stretches `at..stop` have no conflict, and those on either side of them do.
+proof fn stops_at_conflicts(
+  first: Int,
+  last: Int,
+  affecting: [List<Conflict>],
+  ends: [Int],
+  at: Int,
+  stop: Int,
+  road: Road,
+  trend: [List<Int>],
+) {
+  require 0 <= at < stop <= affecting.size and ends.size == affecting.size + 1
+  require ends[0] == 0 and ends[affecting.size] == road.sections.size - 1
+  require are_ends(ends, road.sections.size) and is_clear(ends[at], ends[stop], road, trend)
+  require every each in 0..affecting.size {
+    are_conflicts_of(affecting[each], ends[each], ends[each + 1], road, trend)
+  }
+
+  require if at == 0 {
+    first == 0
+  } else {
+    affecting[at - 1].last() is some(behind) and first == min(ends[at], behind.last_section + 1)
+  }
+
+  require if stop == affecting.size {
+    last == road.sections.size - 1
+  } else {
+    affecting[stop].first() is some(ahead) and last == max(ends[stop], ahead.first_section - 1)
+  }
+
+  claim reaches_back(first, ends[at], road, trend) and reaches_on(ends[stop], last, road, trend)
+
+  (from, to) = (ends[at], ends[stop])
+  if at > 0 {
+    stops_at_last_conflict(affecting[at - 1], ends[at - 1], first, from, to, road, trend)
+  }
+
+  if stop < affecting.size {
+    stops_at_first_conflict(affecting[stop], from, to, last, ends[stop + 1], road, trend)
+  }
+}
+
 // `listed` is the conflicts of the stretch that runs from `before` to `from`.
 proof fn stops_at_last_conflict(
   listed: [Conflict],
@@ -81,4 +123,69 @@ proof fn reach_is_possible(
 
   conflicts_match(first, last, road, trend, rows)
   if is_impossible(first, last, road, trend) { holds_a_shortest(rows, first, last) }
+}
+
+proof fn neighbors_join(before: [Stretch], run: [Stretch], road: Road, trend: [List<Int>]) {
+  require take_the_least(before, road, trend) and are_cut_from_best(run, road, trend)
+  require before.size == 0 or before[before.size - 1].outcome is :in_conflict(_)
+  require every stretch in run { stretch.outcome is :itemized(_) }
+  claim take_the_least(before + run, road, trend)
+
+  all = before + run
+  prove every at in 0..all.size {
+    every stop in at + 1..=all.size {
+      if is_itemized_run(all, at, stop) { are_cut_from_best(all[at..stop], road, trend) }
+    }
+  } by {
+    if stop <= before.size {
+      prove is_itemized_run(before, at, stop) and all[at..stop] == before[at..stop]
+    } else {
+      prove at == before.size and stop == all.size
+      prove all[at..stop] == run
+    }
+  }
+}
+
+proof fn conflict_joins(before: [Stretch], stretch: Stretch, road: Road, trend: [List<Int>]) {
+  require take_the_least(before, road, trend) and stretch.outcome is :in_conflict(_)
+  claim take_the_least(before + [stretch], road, trend)
+
+  all = before + [stretch]
+  prove every at in 0..all.size {
+    every stop in at + 1..=all.size {
+      if is_itemized_run(all, at, stop) { are_cut_from_best(all[at..stop], road, trend) }
+    }
+  } by {
+    prove is_itemized_run(before, at, stop) and all[at..stop] == before[at..stop]
+  }
+}
+
+proof fn least_underbids(
+  stretches: [Stretch],
+  ends: [Int],
+  road: Road,
+  trend: [List<Int>],
+  rows: [Row],
+) {
+  require restates(rows, road, trend) and are_cut_at(stretches, ends)
+  require ends.size >= 2 and ends[0] == 0 and ends[ends.size - 1] == road.sections.size - 1
+  require take_the_least(stretches, road, trend)
+  require every stretch in stretches { stretch.has_its_conflicts(road, trend) }
+  claim underbid_every_plan(stretches, road, trend)
+
+  last = road.sections.size - 1
+  if is_impossible(0, last, road, trend) { return }
+
+  prove every start in 0..=last {
+    every end in start..=last { not is_shortest_conflict(start, end, road, trend) }
+  } by {
+    conflicts_match(start, end, road, trend, rows)
+    conflict_widens(rows, start, end, 0, last)
+    conflicts_match(0, last, road, trend, rows)
+  }
+
+  prove every stretch in stretches { stretch.outcome is :itemized(_) }
+  prove is_itemized_run(stretches, 0, stretches.size)
+  prove are_cut_from_best(stretches[0..stretches.size], road, trend)
+  prove are_cut_from_best(stretches, road, trend)
 }
