@@ -11,7 +11,7 @@ import ./src/input { BadInput, are_ends, check_materials, check_road, stretch_en
 import ./src/layers { Treatment }
 import ./src/quantities { Materials, Quantities, has_every_point, itemize }
 import ./src/road { Road }
-import ./src/rules { Plan, is_impossible, is_shortest_conflict, keeps_limits }
+import ./src/rules { Plan, is_impossible, is_shortest_conflict, is_well_divided, keeps_limits }
 import ./src/surface { conflicts_match, fills_no_more, fit, is_best, shortest_conflicts_match }
 import ./src/trend { trend_rises }
 
@@ -49,6 +49,10 @@ export fn estimate(road: Road, boundaries: [Int], materials: Materials) -> List<
   claim if succeeds { meet_without_steps(result) }
   claim if succeeds {
     every stretch in result { stretch.is_measured(road, materials) }
+  }
+
+  claim if succeeds {
+    every stretch in result { stretch.is_well_divided(road) }
   }
 
   claim if succeeds { take_the_least(result, road, trend_rises(road)) }
@@ -186,6 +190,7 @@ fn fit_stretches(
     stretch.outcome is :itemized(_)
       and stretch.keeps_limits(road, trend)
       and stretch.is_measured(road, materials)
+      and stretch.is_well_divided(road)
   }
 
   fitted = fit(road, trend, rows, first, last)

@@ -10,7 +10,7 @@ import ./heights { restates, restates_section }
 import ./layers { LayerLimits, Treatment }
 import ./ranges { Ladder, Range }
 import ./road { Road, Section }
-import ./rules { Plan, joins_smoothly, keeps_limits, suits_section }
+import ./rules { Plan, is_well_divided, joins_smoothly, keeps_limits, suits_section }
 
 pub fn with_least_grinding(
   plan: Plan,
@@ -21,6 +21,7 @@ pub fn with_least_grinding(
 ) -> Plan {
   proved require restates(rows, road, trend) and keeps_limits(plan, first, road, trend)
   claim has_same_fills(result, plan) and keeps_limits(result, first, road, trend)
+  claim if is_well_divided(plan, road.layers) { is_well_divided(result, road.layers) }
   claim every other: Plan {
     if has_same_fills(other, plan) and keeps_limits(other, first, road, trend) {
       every at in 0..plan.size { grinds_no_more(result[at], other[at]) }

@@ -37,6 +37,23 @@ pub spec fn Treatment.is_buildable(
     and every layer in @leveling { limits.leveling.has(layer) }
 }
 
+// Says that a fill is in the fewest layers that can hold it, that the surface layer is then as thin
+// as it can be, and that the leveling layers are even.
+pub spec fn Treatment.is_well_divided(self, limits: LayerLimits) -> Bool {
+  opaque
+  count = @leveling.size
+  (count == 0 or @fill() > limits.surface.most + (count - 1) * limits.leveling.most)
+    and (@surface == limits.surface.least or @leveling.sum() == count * limits.leveling.most)
+    and is_even(@leveling)
+}
+
+// Says that layers differ by at most 1 mm, with the thicker ones first.
+spec fn is_even(layers: [Int]) -> Bool {
+  every at, layer in layers {
+    every lower in 0..at { layer <= layers[lower] <= layer + 1 }
+  }
+}
+
 // Says that some grinding and some count of layers can raise a point by `lift`.
 pub spec fn LayerLimits.can_lift(self, lift: Int, grinding: Range) -> Bool {
   any count in 0..=@max_leveling_layers { @can_lift_with(count, lift, grinding) }
@@ -122,6 +139,7 @@ pub fn treat(old_height: Int, new_height: Int, grinding: Range, limits: LayerLim
   proved require limits.is_sound() and grinding.least <= grinding.most
   proved require limits.can_lift(new_height - old_height, grinding)
   claim result.new_height == new_height and result.is_buildable(old_height, grinding, limits)
+  claim result.is_well_divided(limits)
   claim every other: Treatment {
     if other.is_buildable(old_height, grinding, limits) and other.new_height >= new_height {
       other.fill() >= result.fill() and other.leveling.size >= result.leveling.size
@@ -145,11 +163,16 @@ fn split_evenly(depth: Int, count: Int, thickness: Range) -> List<Int> {
   require count >= 0 and count * thickness.least <= depth <= count * thickness.most
   claim result.size == count and result.sum() == depth
   claim every layer in result { thickness.has(layer) }
+  claim is_even(result)
 
   var layers = List<Int>(), left = depth
   for done in 0..count {
     invariant layers.size == done and layers.sum() + left == depth
     invariant (count - done) * thickness.least <= left <= (count - done) * thickness.most
+    invariant is_even(layers)
+    invariant every lower in layers {
+      (count - done) * (lower - 1) <= left <= (count - done) * lower
+    }
 
     layer = left.ceil_div(count - done)
     layers.push(layer)

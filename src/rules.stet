@@ -64,6 +64,12 @@ pub spec fn keeps_limits(
     }
 }
 
+pub spec fn is_well_divided(plan: [List<Treatment>], layers: LayerLimits) -> Bool {
+  every section in plan {
+    every work in section { work.is_well_divided(layers) }
+  }
+}
+
 // Says that no plan for these sections keeps every limit.
 pub spec fn is_impossible(first: Int, last: Int, road: Road, trend: [List<Int>]) -> Bool {
   opaque

@@ -6,7 +6,9 @@ import ./grinding { grinds_no_more, has_same_fills, with_least_grinding }
 import ./heights { restates, restates_section }
 import ./layers { LayerLimits, Treatment, can_lift_is_complete, some_treatment, treat }
 import ./road { Road, Section }
-import ./rules { Plan, is_impossible, is_shortest_conflict, keeps_limits, suits_section }
+import ./rules {
+  Plan, is_impossible, is_shortest_conflict, is_well_divided, keeps_limits, suits_section,
+}
 
 // Returns the best plan for sections `first` to `last`, or none if their limits conflict.
 pub fn fit(road: Road, trend: [List<Int>], rows: [Row], first: Int, last: Int) -> Plan? {
@@ -16,6 +18,8 @@ pub fn fit(road: Road, trend: [List<Int>], rows: [Row], first: Int, last: Int) -
     some(plan) => plan.size == last - first + 1 and is_best(plan, first, road, trend)
     none => is_impossible(first, last, road, trend)
   }
+
+  claim if result is some(plan) { is_well_divided(plan, road.layers) }
 
   with_least_grinding(try lowest_plan(road, trend, rows, first, last), first, road, trend, rows)
 }
@@ -38,7 +42,9 @@ pub fn lowest_plan(road: Road, trend: [List<Int>], rows: [Row], first: Int, last
   require 0 <= first <= last < rows.size
   proved require restates(rows, road, trend)
   claim if result is some(plan) {
-    plan.size == last - first + 1 and keeps_limits(plan, first, road, trend)
+    plan.size == last - first + 1
+      and keeps_limits(plan, first, road, trend)
+      and is_well_divided(plan, road.layers)
   }
 
   claim every other: Plan {
@@ -65,7 +71,10 @@ fn treat_section(
 ) -> List<Treatment> {
   proved require restates_section(row, section, layers) and row.accepts(heights)
   claim suits_section(result, section, layers)
-  claim every at, work in result { work.new_height == heights[at] }
+  claim every at, work in result {
+    work.new_height == heights[at] and work.is_well_divided(layers)
+  }
+
   claim every other: List<Treatment> {
     if suits_section(other, section, layers)
         and every at, work in other { heights[at] <= work.new_height } {
