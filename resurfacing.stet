@@ -2,6 +2,7 @@
 
 part src/stretch_rules, src/proofs/stretches
 
+import ./src/accepted { are_accepted_boundaries, are_accepted_materials, is_accepted_road }
 import ./src/conflicts {
   conflict_widens, find_conflicts, holds_a_shortest, is_shortest, never_nest,
 }
@@ -34,6 +35,11 @@ pub data Conflict { first_section: Int, last_section: Int }
 // each section where one stretch ends and the next begins, and is empty for a single stretch.
 export fn estimate(road: Road, boundaries: [Int], materials: Materials) -> List<Stretch>
     fails BadInput {
+  claim succeeds
+    == (is_accepted_road(road)
+      and are_accepted_boundaries(boundaries, road.sections.size)
+      and are_accepted_materials(materials))
+
   claim if succeeds {
     are_cut_at(result, [0] + boundaries + [road.sections.size - 1])
   }

@@ -1,6 +1,9 @@
 // Checks what the caller passes in. The ranges aren't on the types, because a value that broke one
 // there would abort the C program, and a slip in a survey should only be reported.
 
+import ./accepted {
+  are_accepted_boundaries, are_accepted_materials, is_accepted_road, is_accepted_section,
+}
 import ./layers { LayerLimits }
 import ./quantities { Materials }
 import ./ranges { Range }
@@ -58,6 +61,7 @@ export fn BadInput.message(self) -> Text {
 fn Place.path(self, list: Str) -> Text { "sections[{@section}].{list}[{@index}]" }
 
 pub fn check_road(road: Road) fails BadInput {
+  claim succeeds == is_accepted_road(road)
   claim if succeeds { road.is_sound() }
 
   if road.sections.size < 2 { fail :too_few_sections }
@@ -75,6 +79,7 @@ pub fn check_road(road: Road) fails BadInput {
 }
 
 fn check_section(section: Section, at: Int) fails BadInput {
+  claim succeeds == is_accepted_section(section)
   claim if succeeds { section.is_sound() }
 
   if section.points.size < 2 { fail :point_count(at) }
@@ -95,6 +100,8 @@ fn check_section(section: Section, at: Int) fails BadInput {
 }
 
 pub fn check_materials(materials: Materials) fails BadInput {
+  claim succeeds == are_accepted_materials(materials)
+
   for material in [materials.millings, materials.leveling, materials.surface] {
     if not 1 <= material.density <= max_density or material.truck_payload <= 0 { fail :materials }
   }
@@ -103,6 +110,7 @@ pub fn check_materials(materials: Materials) fails BadInput {
 // Returns the sections at which stretches begin and end, including the two ends of the road.
 pub fn stretch_ends(boundaries: [Int], section_count: Int) -> List<Int> fails BadInput {
   require section_count >= 2
+  claim succeeds == are_accepted_boundaries(boundaries, section_count)
   claim if succeeds {
     result == [0] + boundaries + [section_count - 1] and are_ends(result, section_count)
   }
