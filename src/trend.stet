@@ -20,13 +20,24 @@ pub fn trend_rises(road: Road) -> List<List<Int>> {
   for end in 1..road.sections.size {
     (first, last) = window_around(road, end)
     window = road.sections[first..=last]
+
+    // A parabola goes through any three points, so there's nothing to fit, or to round.
+    if window.size < 4 {
+      (before, after) = (road.sections[end - 1].points, road.sections[end].points)
+      trend.push(List.filled_by(line_count, line => after[line].height - before[line].height))
+      continue
+    }
+
     weights = rise_weights(window, end - first)
 
     var rises = List<Int>()
     for line in 0..line_count {
       drift = drifts[line]
       exact = carried[line] + weighted_height(window, drift[first..=last], weights, line)
-      rise = exact.round().to_int() else panic("a fit stays near the heights that it's fitted to")
+
+      // Halves always go up. If they went away from 0, a carried half would zigzag on level road.
+      rise = (exact + 0.5).floor().to_int()
+        else panic("a fit stays near the heights that it's fitted to")
       carried[line] = exact - F64(rise)
       rises.push(rise + drift[end] - drift[end - 1])
     }
@@ -78,7 +89,6 @@ fn window_around(road: Road, end: Int) -> (Int, Int) {
 fn rise_weights(window: [Section], end: Int) -> List<F64> {
   tilt = less_mean(window.map(section => F64(section.station - window[0].station)))
   tilt_share = (tilt[end] - tilt[end - 1]) / dot(tilt, tilt)
-  if window.size == 2 { return tilt.map(x => x * tilt_share) }
 
   squares = less_mean(tilt.map(x => x * x))
   skew = dot(squares, tilt) / dot(tilt, tilt)

@@ -49,3 +49,30 @@ test "where the road suddenly widens, the edges' trends drop with the drainage s
   expect trend.map(rises => rises[1]) == [0, 0, 0, 0, 0, 0, 0, 0]
   expect trend.map(rises => rises[2]) == [0, 0, 0, -50, 0, 50, 0, 0]
 }
+
+test "with fewer than four sections the trend is the old surface, however they're spaced" {
+  var road = level_road(3)
+  road.smoothness.trend_length = Int.max_value()
+  for at, station in each(
+    [0, 1, 10_000_000_000],
+    [-10_000_000_000, 9_999_999_998, 10_000_000_000],
+  ) {
+    road.sections[at].station = station
+  }
+
+  road.sections[1].points[0].height += 9_000_000
+  expect trend_rises(road).map(rises => rises[0]) == [0, 9_000_000, -9_000_000]
+}
+
+test "half a mm that's left over from rounding doesn't disturb a trend that's the old surface" {
+  // The first four sections are fitted together, and the others are too far apart for that.
+  heights = [0, each(0..20), each(0..20), 0, 7, 3, 3, 9]
+  rises = trend_of([0, 10, 20, 30, 130, 230, 330, 430], heights, each(30, 40, 60))
+  expect rises[4..] == [7, -4, 0, 6]
+}
+
+test "half a mm that's left over from rounding doesn't make a level road's trend zigzag" {
+  heights = [0, each(0..20), each(0..20)] + List.filled(9, 0)
+  rises = trend_of(List.filled_by(12, at => at * 10), heights, 30)
+  expect rises[5..].all(rise => rise == 0)
+}
