@@ -3,7 +3,8 @@
 // Around each span between two sections, a parabola is fitted to each line of points by least
 // squares. Roads are designed from straight grades and parabolas, so that doesn't flatten either.
 
-import ./road { Road, Section, rise_over }
+import ./accepted { is_accepted_section }
+import ./road { Road, Section, rise_over, to_whole_mm }
 
 // Returns how far the trend of each line rises from the section before, for each section. The
 // first section's rises are 0.
@@ -51,16 +52,52 @@ pub fn trend_rises(road: Road) -> List<List<Int>> {
 // Returns the height that a line has gained by each section just from moving sideways on the
 // drainage slope. An edge drops where the road widens, and that isn't a bump to be evened out.
 fn sideways_drift(sections: [Section], line: Int) -> List<Int> {
+  claim result.size == max(sections.size, 1)
+  claim every end in 1..sections.size {
+    follows_ground(result[end] - result[end - 1], sections[end - 1], sections[end], line)
+  }
+
   var drift: List<Int> = [0]
   for end in 1..sections.size {
+    invariant drift.size == end
+    invariant every done in 1..end {
+      follows_ground(drift[done] - drift[done - 1], sections[done - 1], sections[done], line)
+    }
+
     (from, to) = (sections[end - 1].points[line].offset, sections[end].points[line].offset)
 
     // The ground that it crossed is a part of the section where it's farther out.
     wider = sections[if to.abs() > from.abs() { end } else { end - 1 }]
-    drift.push(drift[end - 1] + rise_over(to - from, slope_inside(wider, line)))
+    rise = rise_over(to - from, slope_inside(wider, line))
+    prove follows_ground(rise, sections[end - 1], sections[end], line) by {
+      if is_accepted_section(wider) { offsets_increase(wider) }
+    }
+
+    drift.push(drift[end - 1] + rise)
   }
 
   drift
+}
+
+// Says that if a line crosses just one strip of the section where it's farther out, it rises by the
+// middle of that strip's slopes.
+spec fn follows_ground(rise: Int, before: Section, after: Section, line: Int) -> Bool {
+  if not 0 <= line < min(before.points.size, after.points.size) { return true }
+  (from, to) = (before.points[line].offset, after.points[line].offset)
+  wider = if to.abs() > from.abs() { after } else { before }
+  not is_accepted_section(wider) or every strip, slope in wider.slopes {
+    if wider.points[strip].offset <= min(from, to)
+        and max(from, to) <= wider.points[strip + 1].offset {
+      rise == to_whole_mm((to - from) * ((slope.least + slope.most) / 2))
+    }
+  }
+}
+
+proof fn offsets_increase(section: Section) {
+  require is_accepted_section(section)
+  claim every at, point in section.points {
+    every left in 0..at { section.points[left].offset < point.offset }
+  }
 }
 
 // Returns the middle of the slopes allowed beside a point, on the center line's side if it has one.

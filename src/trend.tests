@@ -1,4 +1,5 @@
-import ./samples { level_road }
+import ./road { Point }
+import ./samples { between, level_road }
 
 // Returns the trend of a line that has these heights at these stations. Lengths are in meters.
 fn trend_of(stations: [Int], heights: [Int], trend_length: Int) -> List<Int> {
@@ -40,14 +41,34 @@ test "a grade of less than 1 mm a span isn't rounded away" {
 test "where the road suddenly widens, the edges' trends drop with the drainage slope" {
   var road = level_road(8)
   for at in 3..5 {
-    road.sections[at].points[0] = road.Point { offset: -7000, height: 925 }
-    road.sections[at].points[2] = road.Point { offset: 6000, height: 950 }
+    road.sections[at].points[0] = Point { offset: -7000, height: 925 }
+    road.sections[at].points[2] = Point { offset: 6000, height: 950 }
   }
 
   trend = trend_rises(road)
   expect trend.map(rises => rises[0]) == [0, 0, 0, -75, 0, 75, 0, 0]
   expect trend.map(rises => rises[1]) == [0, 0, 0, 0, 0, 0, 0, 0]
   expect trend.map(rises => rises[2]) == [0, 0, 0, -50, 0, 50, 0, 0]
+}
+
+test "an inner line that moves sideways follows the slope on the center line's side of it" {
+  // Each lane falls 2% from the crown, and each shoulder falls 5% from its lane.
+  var road = level_road(8)
+  for at, edit section in road.sections {
+    lane = if 3 <= at < 5 { 4500 } else { 3500 }
+    (lane_edge, edge) = (-lane / 50, -lane / 50 - 100)
+    section.points = [
+      (-lane - 2000, edge),
+      (-lane, lane_edge),
+      (0, 0),
+      (lane, lane_edge),
+      (lane + 2000, edge),
+    ].map(((offset, height)) => Point { offset, height })
+    section.slopes = [500, 200, -200, -500].map(slope => between(slope - 50, slope + 50))
+  }
+
+  line = each(1, 3)
+  expect trend_rises(road).map(rises => rises[line]) == [0, 0, 0, -20, 0, 20, 0, 0]
 }
 
 test "with fewer than four sections the trend is the old surface, however they're spaced" {
