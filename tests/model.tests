@@ -10,9 +10,9 @@ import /src/ranges { Range }
 import /src/road { Point, Road, Section, Smoothness }
 import /src/samples { between, materials }
 
-data Choice { grinding: Int, fill: Int }
+pub data Choice { grinding: Int, fill: Int }
 
-fn Choice.lift(self) -> Int { @fill - @grinding }
+pub fn Choice.lift(self) -> Int { @fill - @grinding }
 
 fn random_range(edit rng: random.Rng, from: Int, spread: Int) -> Range {
   least = from + rng.below(spread)
@@ -57,7 +57,7 @@ fn every_fill(layers: LayerLimits) -> List<Int> {
   fills.keys()
 }
 
-fn every_choice(point: Point, section: Section, layers: LayerLimits) -> List<Choice> {
+pub fn every_choice(point: Point, section: Section, layers: LayerLimits) -> List<Choice> {
   var choices = List<Choice>()
   for grinding in section.grinding.least..=section.grinding.most {
     for fill in every_fill(layers) {
