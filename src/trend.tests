@@ -71,6 +71,13 @@ test "an inner line that moves sideways follows the slope on the center line's s
   expect trend_rises(road).map(rises => rises[line]) == [0, 0, 0, -20, 0, 20, 0, 0]
 }
 
+test "on a road that's all to one side of the center line, the nearer edge uses its only strip" {
+  (shift, slopes) = each((5000, [250, 250, -250]), (-5000, [250, -250, -250]))
+  var section = copy level_road(1).sections[0]
+  for edit point in section.points { point.offset += shift }
+  expect [0, 1, 2].map(line => slope_inside(section, line)) == slopes
+}
+
 test "with fewer than four sections the trend is the old surface, however they're spaced" {
   var road = level_road(3)
   road.smoothness.trend_length = Int.max_value()
