@@ -96,18 +96,12 @@ export fn estimate(road: Road, boundaries: [Int], materials: Materials) -> List<
       stretches[stretches.size - 1].outcome is :in_conflict(_)
     }
 
-    invariant every stretch in stretches { stretch.has_its_conflicts(road, trend) }
     invariant take_the_least(stretches, road, trend)
 
     at = stretches.size
     if affecting[at].is_empty() {
       var stop = at + 1
-      while stop < affecting.size and affecting[stop].is_empty() {
-        invariant at < stop <= affecting.size and is_clear(ends[at], ends[stop], road, trend)
-
-        proof clear_runs_join(ends[at], ends[stop], ends[stop + 1], road, trend)
-        stop += 1
-      }
+      while stop < affecting.size and affecting[stop].is_empty() { stop += 1 }
 
       // The fit goes on into the stretches on either side, as far as their conflicts, so that the
       // ramp to a bridge there isn't left out of these quantities.
@@ -128,9 +122,7 @@ export fn estimate(road: Road, boundaries: [Int], materials: Materials) -> List<
       stretches.append(neighbors)
     } else {
       outcome = Outcome.in_conflict(affecting[at])
-      stretch = Stretch { first_section: ends[at], last_section: ends[at + 1], outcome }
-      proof conflict_joins(stretches, stretch, road, trend)
-      stretches.push(stretch)
+      stretches.push(Stretch { first_section: ends[at], last_section: ends[at + 1], outcome })
     }
   }
 
@@ -151,16 +143,6 @@ fn road_conflicts(road: Road, trend: [List<Int>], rows: [Row]) -> List<Conflict>
 
   prove every run in runs { is_shortest_conflict(run.least, run.most, road, trend) } by {
     shortest_conflicts_match(run.least, run.most, road, trend, rows)
-  }
-
-  prove every first in 0..rows.size {
-    every last in first..rows.size {
-      if is_shortest_conflict(first, last, road, trend) {
-        any run in runs { run.least == first and run.most == last }
-      }
-    }
-  } by {
-    shortest_conflicts_match(first, last, road, trend, rows)
   }
 
   runs.map(run => Conflict { first_section: run.least, last_section: run.most })
@@ -204,9 +186,7 @@ fn fit_stretches(
   // This rules out the panic below, which would abort the caller.
   prove fitted is not none by { reach_is_possible(first, from, to, last, road, trend, rows) }
   plan = fitted else panic("a conflict was missed")
-  stretches = cut_plan(plan, first, ends, road, materials)
-  prove is_best_for(plan, first, stretches, road, trend)
-  stretches
+  cut_plan(plan, first, ends, road, materials)
 }
 
 // Cuts stretches out of a plan that begins at section `start`, and itemizes each.

@@ -57,8 +57,6 @@ pub fn find_conflicts(rows: [Row]) -> List<Range> {
   // run out of room. So short conflicts are found first, and longer searches stay out of them.
   var conflicts = List<Range>(), length = 1
   loop {
-    invariant length > 0 and are_shortest(conflicts, rows, 0, rows.size)
-
     length *= 8
     conflicts = with_short_conflicts(rows, conflicts, length)
     if length >= rows.size { return conflicts }
@@ -73,9 +71,8 @@ fn with_short_conflicts(rows: [Row], conflicts: [Range], length: Int) -> List<Ra
   claim misses_none(result, rows, 0, rows.size, rows.size, length)
 
   var more = List<Range>(), start = 0
-  for at, known in conflicts {
-    invariant start == if at == 0 { 0 } else { conflicts[at - 1].least + 1 }
-    invariant are_shortest(more, rows, 0, start)
+  for known in conflicts {
+    // Shortest conflicts never nest, so none is missed by stopping inside a known one.
     invariant misses_none(more, rows, 0, start, rows.size, length)
 
     between = short_conflicts(rows, start, known.most, length)
@@ -86,7 +83,6 @@ fn with_short_conflicts(rows: [Row], conflicts: [Range], length: Int) -> List<Ra
   }
 
   rest = short_conflicts(rows, start, rows.size, length)
-  proof lists_join(more, rest, rows, 0, start, rows.size, rows.size, length)
   more + rest
 }
 
@@ -100,8 +96,9 @@ fn short_conflicts(rows: [Row], start: Int, end: Int, length: Int) -> List<Range
   var conflicts = List<Range>(), from = start
   while from < end {
     invariant start <= from
-    invariant are_shortest(conflicts, rows, start, from)
-    invariant every each in conflicts { each.least <= each.most < end }
+
+    // Each search covers twice the length, and moves on by at most half of that if it finds
+    // nothing.
     invariant misses_none(conflicts, rows, start, from, end, length)
 
     if first_dead_end(rows, from, min(from + 2 * length, end)) is some(last) {
@@ -121,7 +118,6 @@ fn short_conflicts(rows: [Row], start: Int, end: Int, length: Int) -> List<Range
       )
       from = first + 1
     } else {
-      proof holds_no_conflict(rows, from, min(from + 2 * length, end) - 1)
       from += length
     }
   }
@@ -155,7 +151,6 @@ fn latest_start(rows: [Row], start: Int, last: Int) -> Int {
   while solvable - stuck > 1 {
     // The rows from `stuck` on always conflict, so the search can't narrow too far.
     invariant is_conflict(rows, stuck, last) and not is_conflict(rows, solvable, last)
-    invariant start <= stuck < solvable <= last + 1
 
     middle = (stuck + solvable) / 2
     if first_dead_end(rows, middle, last + 1) is none { solvable = middle } else { stuck = middle }

@@ -72,6 +72,8 @@ pub fn lowest(rows: [Row]) -> Grid fails NoSolution {
   var grid = Grid()
   for last_row, row in rows {
     invariant grid.size == last_row and is_lower_bound(grid, rows)
+
+    // The rows so far are solved, so it takes the new one to make a conflict.
     invariant every done in 0..grid.size { is_settled(grid, rows, done) }
 
     spec solved = grid

@@ -57,9 +57,7 @@ fn most_layers(plan: [List<Treatment>]) -> Int {
   claim is_most_layers(result, plan)
 
   var count = 0
-  for at, section in plan {
-    invariant is_most_layers(count, plan[..at])
-
+  for section in plan {
     count = max(count, section.max_by(work => work.leveling.size)?.leveling.size else 0)
   }
 

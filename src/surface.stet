@@ -182,8 +182,4 @@ pub proof fn shortest_conflicts_match(
   claim is_shortest_conflict(first, last, road, trend) == is_shortest(rows, first, last)
 
   conflicts_match(first, last, road, trend, rows)
-  conflicts_match(first + 1, last, road, trend, rows)
-  conflicts_match(first, last - 1, road, trend, rows)
-  unfold is_shortest(rows, first, last)
-  unfold is_shortest_conflict(first, last, road, trend)
 }

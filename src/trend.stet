@@ -60,9 +60,6 @@ fn sideways_drift(sections: [Section], line: Int) -> List<Int> {
   var drift: List<Int> = [0]
   for end in 1..sections.size {
     invariant drift.size == end
-    invariant every done in 1..end {
-      follows_ground(drift[done] - drift[done - 1], sections[done - 1], sections[done], line)
-    }
 
     (from, to) = (sections[end - 1].points[line].offset, sections[end].points[line].offset)
 

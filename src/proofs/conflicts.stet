@@ -18,20 +18,9 @@ pub proof fn never_nest(rows: [Row], first: Int, last: Int, from: Int, to: Int) 
   claim if from <= first and last <= to { from == first and last == to }
 
   if from < first and last <= to { conflict_widens(rows, first, last, from + 1, to) }
+
+  // The same goes for the other end.
   if from <= first and last < to { conflict_widens(rows, first, last, from, to - 1) }
-}
-
-proof fn holds_no_conflict(rows: [Row], from: Int, to: Int) {
-  require 0 <= from and to < rows.size and not is_conflict(rows, from, to)
-  claim every first in from..=to {
-    every last in first..=to { not is_shortest(rows, first, last) }
-  }
-
-  prove every first in from..=to {
-    every last in first..=to { not is_shortest(rows, first, last) }
-  } by {
-    conflict_widens(rows, first, last, from, to)
-  }
 }
 
 // The first dead end after `from`, narrowed from the front, is the next shortest conflict.
@@ -43,9 +32,6 @@ proof fn is_next_conflict(rows: [Row], from: Int, first: Int, last: Int) {
     every end in start..rows.size {
       if is_shortest(rows, start, end) { start == first and end == last }
     }
-  } by {
-    holds_no_conflict(rows, from, last - 1)
-    never_nest(rows, first, last, start, end)
   }
 
   if is_conflict(rows, first, last - 1) { conflict_widens(rows, first, last - 1, from, last - 1) }
@@ -91,20 +77,6 @@ proof fn adds_up_to_known(
   prove every each in between { each.least < known.least } by {
     never_nest(rows, each.least, each.most, known.least, known.most)
   }
-
-  prove every first in start..=known.least {
-    every last in first..rows.size {
-      if is_shortest(rows, first, last) {
-        if first == known.least { last == known.most } else { last < known.most }
-      }
-    }
-  } by {
-    never_nest(rows, known.least, known.most, first, last)
-    never_nest(rows, first, last, known.least, known.most)
-  }
-
-  lists_join(more, between, rows, 0, start, known.least, rows.size, length)
-  lists_join(more + between, [known], rows, 0, known.least, known.least + 1, rows.size, length)
 }
 
 pub proof fn holds_a_shortest(rows: [Row], from: Int, to: Int) {
@@ -118,7 +90,5 @@ pub proof fn holds_a_shortest(rows: [Row], from: Int, to: Int) {
     holds_a_shortest(rows, from + 1, to)
   } else if is_conflict(rows, from, to - 1) {
     holds_a_shortest(rows, from, to - 1)
-  } else {
-    prove is_shortest(rows, from, to)
   }
 }

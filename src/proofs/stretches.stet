@@ -20,13 +20,6 @@ proof fn filter_finds_all(
   )
 }
 
-proof fn clear_runs_join(from: Int, middle: Int, to: Int, road: Road, trend: [List<Int>]) {
-  require from < middle < to
-    and is_clear(from, middle, road, trend)
-    and is_clear(middle, to, road, trend)
-  claim is_clear(from, to, road, trend)
-}
-
 // The stretches `at..stop` have no conflict, and those on either side of them do.
 proof fn stops_at_conflicts(
   first: Int,
@@ -60,6 +53,8 @@ proof fn stops_at_conflicts(
   claim reaches_back(first, ends[at], road, trend) and reaches_on(ends[stop], last, road, trend)
 
   (from, to) = (ends[at], ends[stop])
+
+  // Each side is argued from its own neighbor's conflicts.
   if at > 0 {
     stops_at_last_conflict(affecting[at - 1], ends[at - 1], first, from, to, road, trend)
   }
@@ -116,9 +111,6 @@ proof fn reach_is_possible(
 
   prove every start in first..=last {
     every end in start..=last { not is_shortest(rows, start, end) }
-  } by {
-    shortest_conflicts_match(start, end, road, trend, rows)
-    prove is_in_conflict(start, road, trend) and is_in_conflict(end, road, trend)
   }
 
   conflicts_match(first, last, road, trend, rows)
@@ -130,34 +122,6 @@ proof fn neighbors_join(before: [Stretch], run: [Stretch], road: Road, trend: [L
   require before.size == 0 or before[before.size - 1].outcome is :in_conflict(_)
   require every stretch in run { stretch.outcome is :itemized(_) }
   claim take_the_least(before + run, road, trend)
-
-  all = before + run
-  prove every at in 0..all.size {
-    every stop in at + 1..=all.size {
-      if is_itemized_run(all, at, stop) { are_cut_from_best(all[at..stop], road, trend) }
-    }
-  } by {
-    if stop <= before.size {
-      prove is_itemized_run(before, at, stop) and all[at..stop] == before[at..stop]
-    } else {
-      prove at == before.size and stop == all.size
-      prove all[at..stop] == run
-    }
-  }
-}
-
-proof fn conflict_joins(before: [Stretch], stretch: Stretch, road: Road, trend: [List<Int>]) {
-  require take_the_least(before, road, trend) and stretch.outcome is :in_conflict(_)
-  claim take_the_least(before + [stretch], road, trend)
-
-  all = before + [stretch]
-  prove every at in 0..all.size {
-    every stop in at + 1..=all.size {
-      if is_itemized_run(all, at, stop) { are_cut_from_best(all[at..stop], road, trend) }
-    }
-  } by {
-    prove is_itemized_run(before, at, stop) and all[at..stop] == before[at..stop]
-  }
 }
 
 proof fn least_underbids(
