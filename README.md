@@ -39,19 +39,33 @@ A 100 km highway with 180,000 points takes about 0.2 s and 50 MB. Limits that co
 
 ## What's proved
 
-For every estimate that's returned:
-- At every point of an itemized stretch, the old height minus grinding plus layers is the new height.
-- Fixed heights don't move. Every layer, the count of layers and the grinding are within their limits.
-- The new surface keeps the drainage slopes, and stays within the grade tolerance of the trend, with each limit's rise rounded to the nearest millimeter. Working out the trend is only tested.
-- The stretches are those that you asked for, and itemized neighbors agree on the section that they share.
-- A stretch without a quantity lists at least one conflict, and no surface can keep the limits of a conflict's sections.
+Each of these is proved of `resurfacing_estimate` itself, for every call that returns. The claims are at the top of [that function](resurfacing.stet), and their terms are defined in [src/stretch_rules.stet](src/stretch_rules.stet).
 
-Two steps inside the estimate are also proved, and how it puts them together is only tested:
-- For a run of sections, no plan within the limits has less asphalt than the fitted one at any point, and none with the same asphalt has less grinding.
-- A volume's mass is never short and is less than 1 kg over. Its trucks can carry it, and one fewer couldn't.
+- **Input.** It's refused just when it's outside the table above.
+- **Stretches.** They're the ones that you asked for, and itemized neighbors agree on the section that they share.
+- **Depths.** At every point of an itemized stretch, the old height minus grinding plus layers is the new height. Fixed heights don't move. Every layer, the count of layers and the grinding are within their limits.
+- **Layers.** A point's fill is in the fewest layers that can hold it. The surface layer is then as thin as it can be, and the leveling layers differ by at most 1 mm, with the thicker ones at the bottom.
+- **Slopes.** The new surface keeps the drainage slopes, and stays within the grade tolerance of the trend, with each limit's rise rounded to the nearest millimeter.
+- **Quantities.** Each mass comes from the stretch's own depths, stations and widths by average end area. It's never short, and is less than 1 kg over. Its trucks can carry it, and one fewer couldn't. No leveling layer is left out.
+- **Conflicts.** A conflict is a run of sections whose limits no surface can keep, though one could without its first or its last section. A stretch goes without a quantity just when a conflict lies within it or shares a span with it, and then it lists all of those, in order.
+- **The least asphalt.** If any plan keeps the whole road's limits, every stretch is itemized, and no such plan has less asphalt at any point. In any case, each run of itemized stretches is cut from a plan for its own sections and its neighbors', up to their conflicts. No plan for those sections has less asphalt at any point, and none with the same asphalt has less grinding at any point.
+
+### Where the proofs stop
+
+- **They take the trend as given.** Smoothness is one of the limits, so a wrong trend would mean wrong depths and conflicts, and leave all of the above true. One step of it is proved: a line that moves sideways across one strip rises by the middle of that strip's slopes. Choosing the sections to fit, the fit itself, which uses floats, and adding the two parts together are only tested.
+- **The least asphalt is a depth at each point.** It isn't the lowest price, or the least of each mix by itself.
+- **They don't say that a call returns.** It's proved that no conflict is missed and that the grinding always has a solution, so neither of those checks can abort a call. Some indexes and arithmetic, and the rounding of the trend, are still checked at run time. A check that fails, or running out of memory, aborts the process unless the call is inside `resurfacing_TRY`.
+- **They're about the Stet source.** The built library and its C interface are only tested.
 
 ## What's only tested
 
-The trend, the volumes, which input is refused, that every conflict is found and is as short as it can be, which stretches it affects, and that a call finishes. The tests compare small roads with an exhaustive search, try the extremes of the ranges above, and check the 100 km highway from C.
+| What | How |
+|-|-|
+| The trend | It stays within half a millimeter of an exact least squares fit, on generated roads whose spacing, widths and slopes all vary |
+| That a call finishes, and doesn't abort | The extremes of the ranges above, generated input, and the 100 km highway |
+| Which fault is reported for bad input | Examples |
+| The C interface, freeing a result, and calls from several threads | [hosts/c/tests.c](hosts/c/tests.c), on a release build |
 
-Indexes and arithmetic are checked at run time where they aren't proved. A check that fails, or running out of memory, aborts the process unless the call is inside `resurfacing_TRY`.
+A claim can be wrong too, so the tests also compare tiny roads with an exhaustive search, compare roads of up to 200 sections with a plain model, and work out the tonnage a second way.
+
+To check it all, run `stet prove --thorough` and then `stet test --thorough --scripts`.
