@@ -5,7 +5,7 @@
 - **Which surface, when many fit?** The library has no prices, so it takes asphalt to cost more than grinding: the least asphalt first, and then the least grinding. A caller trades one for the other by changing the grinding limits.
 - **Is every point paved?** Here it is, with one surface layer, even at a fixed height. To leave a bridge deck alone, end one job at its first joint and begin another at its second.
 - **Which stretch is "affected" when a conflict crosses a boundary?** Here all that it runs through, since any of their quantities could change when it's resolved.
-- **Does a crown that moves sideways change height?** Here every line that moves is taken to slide along the drainage slope, as a widening edge does. So a crown that shifts 1 m from the center line on a 2.5% slope gets a 25 mm step in its trend, even if its old height stays the same.
+- **Does a crown that moves sideways change height?** Here every line that moves is taken to slide along the drainage slope, as a widening edge does. So a crown that shifts 1 m from the center line on a 2.5% slope gets a step of up to 25 mm in its trend, even if its old height stays the same.
 
 ## Rules that must always hold
 1. At every point, the old height minus grinding plus layers is the new height, in whole millimeters.
