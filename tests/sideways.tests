@@ -1,9 +1,11 @@
 // A road that's already smooth, and drains, needs just the thinnest surface layer. These check that
 // this still holds where its lines move sideways.
 
+import random
 import /resurfacing { estimate }
 import /src/road { Point, Road }
-import /src/samples { between, level_road, materials }
+import /src/samples { between, level_road, materials, uneven_road }
+import /src/trend { trend_rises }
 
 // Returns the most that any point is ground, and the most that any is filled.
 fn deepest_work(road: Road) -> (Int, Int)? {
@@ -52,4 +54,62 @@ test "a shoulder drops with the lane that widens inside it, and not by its own s
   }
 
   expect deepest_work(road) == (0, 40)
+}
+
+// These are the ways that a road's lines move. One strip widens, and pushes out the lines beyond
+// it, or else some lines shift and keep their heights.
+type Change = widens_left | widens_right | shifts
+
+test "a smooth road is its own trend, wherever its lines move" (change: Change, seed: u64) {
+  var rng = random.new(seed), station = 0
+  var road = level_road(4 + rng.below(30))
+  road.smoothness.trend_length = 1 + rng.below(300_000)
+
+  // Lengths are in meters here, and slopes are in mm a meter. Each strip starts out 4 m wide.
+  slopes = List.filled_by(4, _ => rng.below(161) - 80)
+  (strip, first, count, left_edge) = (rng.below(4), rng.below(5), 1 + rng.below(5), -rng.below(20))
+  for edit section in road.sections {
+    station += 1 + rng.below(20)
+    move = rng.below(4)
+    section.station = 1000 * station
+    section.slopes = List.filled(4, between(-1000, 1000))
+    section.points = List.filled_by(5, line => {
+      (moved, slope) = match change {
+        :widens_left if line <= strip => (-move, slopes[strip])
+        :widens_right if line > strip => (move, slopes[strip])
+        :shifts if first <= line < first + count => (move, 0)
+        else => (0, 0)
+      }
+
+      Point {
+        offset: 1000 * (left_edge + 4 * line + moved),
+        height: 30 * station - station * station + 4 * slopes[..line].sum() + moved * slope,
+      }
+    })
+  }
+
+  trend = trend_rises(road)
+  for end in 1..trend.size {
+    (before, after) = (road.sections[end - 1].points, road.sections[end].points)
+    expect trend[end] == List.filled_by(5, line => after[line].height - before[line].height)
+  }
+}
+
+// With the trend fixed, the claims on `estimate` show that a wider limit never costs more.
+test "the trend doesn't depend on the limits, or on where the center line is" (seed: u64) {
+  var rng = random.new(seed)
+  var road = uneven_road(edit rng, 30)
+  trend = trend_rises(road)
+
+  shift = rng.below(40_000) - 20_000
+  road.smoothness.grade_tolerance = rng.below(100)
+  road.layers.max_leveling_layers = rng.below(10)
+  for edit section in road.sections {
+    section.slopes = List.filled_by(2, _ => between(-rng.below(10_000), rng.below(10_000)))
+    section.grinding = between(0, rng.below(1000))
+    section.points[rng.below(3)].fixed_height = rng.below(1000)
+    for edit point in section.points { point.offset += shift }
+  }
+
+  expect trend_rises(road) == trend
 }
