@@ -5,7 +5,7 @@
 - **Which surface, when many fit?** The library has no prices, so it takes asphalt to cost more than grinding: the least asphalt first, and then the least grinding. A caller trades one for the other by changing the grinding limits.
 - **Is every point paved?** Here it is, with one surface layer, even at a fixed height. To leave a bridge deck alone, end one job at its first joint and begin another at its second.
 - **Which stretch is "affected" when a conflict crosses a boundary?** Here all that it runs through, since any of their quantities could change when it's resolved.
-- **Does a crown that moves sideways change height?** Here every line that moves is taken to slide along the drainage slope, as a widening edge does. So a crown that shifts 1 m from the center line on a 2.5% slope gets a step of up to 25 mm in its trend, even if its old height stays the same.
+- **Is a dip on a line that moves sideways a slope or a bump?** A survey can't always tell. Here it's a slope as far as the line's heights follow its offsets, so a pothole that's surveyed 500 mm off its line, on a 2.5% road, keeps up to 25 mm of its depth in the trend. The alternative is for the caller to pass a designed profile for each line.
 
 ## Rules that must always hold
 1. At every point, the old height minus grinding plus layers is the new height, in whole millimeters.
@@ -20,7 +20,8 @@
 - A point's fill goes into the fewest layers. The surface layer is as thin as it then can be, and the leveling layers differ by at most 1 mm, with the thicker ones at the bottom.
 - A fill that's too thick for one count of layers and too thin for the next is made deeper, by grinding more or by raising the surface.
 - The trend is a parabola that's fitted by least squares around each span, for each line of points. If the trend length takes in fewer than four sections, the trend is just the old surface.
-- The height that a line gains or loses by moving sideways, as an edge does where the road widens, isn't a bump, and stays in the trend. It's worked out in the section where the line is farther out, from the middle of the slopes allowed on the center line's side of it, or on its only side.
+- The height that a line gains or loses by moving sideways, as an edge does where the road widens, isn't a bump, and stays in the trend. The slope that it moves along is fitted together with each parabola, and is at most the old road's mean slope across its steepest strip in those sections.
+- The trend depends only on the survey and the trend length, and not on the limits or on where the center line is.
 - A conflict within one section affects both stretches if that section is their boundary. A longer one that only ends at a boundary doesn't affect the stretch beyond it.
 - A stretch beside one that's in conflict is fitted along with its neighbor's sections up to the conflict, so it keeps its ramp to a bridge there.
 - A range whose least is above its most is bad input, and not a conflict. Bad input fails the whole call, and only the first fault is reported.

@@ -52,7 +52,7 @@ Each of these is proved of `resurfacing_estimate` itself, for every call that re
 
 ### Where the proofs stop
 
-- **They take the trend as given.** Smoothness is one of the limits, so a wrong trend would mean wrong depths and conflicts, and leave all of the above true. One step of the trend is proved: a line that moves sideways within one strip, of the section where it's farther out, rises by the middle of that strip's slopes. Choosing the sections to fit, the fit itself, which uses floats, and adding the two parts together are only tested.
+- **They take the trend as given.** Smoothness is one of the limits, so a wrong trend would mean wrong depths and conflicts, and leave all of the above true. The trend is fitted with floats, and is only tested.
 - **The least asphalt is a depth at each point.** It isn't the lowest price, or the least of each mix by itself.
 - **They don't say that a call returns.** It's proved that no conflict is missed and that the grinding always has a solution, so neither of those checks can abort a call. Some indexes and arithmetic, and the rounding of the trend, are still checked at run time. A check that fails, or running out of memory, aborts the process unless the call is inside `resurfacing_TRY`.
 - **They're about the Stet source.** The built library and its C interface are only tested.
@@ -61,7 +61,7 @@ Each of these is proved of `resurfacing_estimate` itself, for every call that re
 
 | What | How |
 |-|-|
-| The trend | It stays within half a millimeter of an exact least squares fit, on generated roads whose spacing, widths and slopes all vary |
+| The trend | It stays within half a millimeter of an exact least squares fit, on generated roads whose spacing, widths and slopes all vary. A road on one grade or one vertical curve is its own trend, even where a strip widens or some lines shift. The limits don't affect it |
 | That a call finishes, and doesn't abort | The extremes of the ranges above, generated input, and the 100 km highway |
 | Which fault is reported for bad input | Examples |
 | The C interface, freeing a result, and calls from several threads | [hosts/c/tests.c](hosts/c/tests.c), on a release build |

@@ -3,8 +3,7 @@
 // Around each span between two sections, a parabola is fitted to each line of points by least
 // squares. Roads are designed from straight grades and parabolas, so that doesn't flatten either.
 
-import ./accepted { is_accepted_section }
-import ./road { Road, Section, rise_over, to_whole_mm }
+import ./road { Road, Section }
 
 // Returns how far the trend of each line rises from the section before, for each section. The
 // first section's rises are 0.
@@ -13,7 +12,6 @@ pub fn trend_rises(road: Road) -> List<List<Int>> {
   claim every rises in result { rises.size == road.sections[0].points.size }
 
   line_count = road.sections[0].points.size
-  drifts = List.filled_by(line_count, line => sideways_drift(road.sections, line))
   var trend: List<List<Int>> = [List.filled(line_count, 0)]
 
   // What's lost in rounding is carried to the next span, or a gentle grade would come out level.
@@ -29,79 +27,27 @@ pub fn trend_rises(road: Road) -> List<List<Int>> {
       continue
     }
 
-    weights = rise_weights(window, end - first)
+    shapes = Shapes.over(window)
+    weights = shapes.rise_weights(end - first)
+    steepest = steepest_slope(window)
 
     var rises = List<Int>()
     for line in 0..line_count {
-      drift = drifts[line]
-      exact = carried[line] + weighted_height(window, drift[first..=last], weights, line)
+      exact = carried[line]
+        + weighted_height(window, weights, line)
+        + sideways_rise(window, end - first, line, shapes, steepest)
 
       // Halves always go up. If they went away from 0, a carried half would zigzag on level road.
       rise = (exact + 0.5).floor().to_int()
         else panic("a fit stays near the heights that it's fitted to")
       carried[line] = exact - F64(rise)
-      rises.push(rise + drift[end] - drift[end - 1])
+      rises.push(rise)
     }
 
     trend.push(rises)
   }
 
   trend
-}
-
-// Returns the height that a line has gained by each section just from moving sideways on the
-// drainage slope. An edge drops where the road widens, and that isn't a bump to be evened out.
-fn sideways_drift(sections: [Section], line: Int) -> List<Int> {
-  claim result.size == max(sections.size, 1)
-  claim every end in 1..sections.size {
-    follows_ground(result[end] - result[end - 1], sections[end - 1], sections[end], line)
-  }
-
-  var drift: List<Int> = [0]
-  for end in 1..sections.size {
-    invariant drift.size == end
-
-    (from, to) = (sections[end - 1].points[line].offset, sections[end].points[line].offset)
-
-    // The ground that it crossed is a part of the section where it's farther out.
-    wider = sections[if to.abs() > from.abs() { end } else { end - 1 }]
-    rise = rise_over(to - from, slope_inside(wider, line))
-    prove follows_ground(rise, sections[end - 1], sections[end], line) by {
-      if is_accepted_section(wider) { offsets_increase(wider) }
-    }
-
-    drift.push(drift[end - 1] + rise)
-  }
-
-  drift
-}
-
-// Says that if a line crosses just one strip of the section where it's farther out, it rises by the
-// middle of that strip's slopes.
-spec fn follows_ground(rise: Int, before: Section, after: Section, line: Int) -> Bool {
-  if not 0 <= line < min(before.points.size, after.points.size) { return true }
-  (from, to) = (before.points[line].offset, after.points[line].offset)
-  wider = if to.abs() > from.abs() { after } else { before }
-  not is_accepted_section(wider) or every strip, slope in wider.slopes {
-    if wider.points[strip].offset <= min(from, to)
-        and max(from, to) <= wider.points[strip + 1].offset {
-      rise == to_whole_mm((to - from) * ((slope.least + slope.most) / 2))
-    }
-  }
-}
-
-proof fn offsets_increase(section: Section) {
-  require is_accepted_section(section)
-  claim every at, point in section.points {
-    every left in 0..at { section.points[left].offset < point.offset }
-  }
-}
-
-// Returns the middle of the slopes allowed beside a point, on the center line's side if it has one.
-fn slope_inside(section: Section, line: Int) -> Int {
-  uses_left_strip = line == section.slopes.size or (line > 0 and section.points[line].offset > 0)
-  slope = section.slopes[if uses_left_strip { line - 1 } else { line }]
-  (slope.least + slope.most) / 2
 }
 
 // Returns the first and last of the sections that set the trend of the span before `end`. The
@@ -118,28 +64,72 @@ fn window_around(road: Road, end: Int) -> (Int, Int) {
   (min(first, end - 1), max(last, end))
 }
 
-// Returns how much each section's height adds to the fitted rise over the span before `end`. The
-// fit is a sum of shapes that are orthogonal over these stations, so there's no system to solve.
-fn rise_weights(window: [Section], end: Int) -> List<F64> {
-  tilt = less_mean(window.map(section => F64(section.station - window[0].station)))
-  tilt_share = (tilt[end] - tilt[end - 1]) / dot(tilt, tilt)
+// A straight grade and a vertical curve, with a value for each section of a window. They're
+// orthogonal to each other and to a level line, so fitting a parabola has no system to solve.
+type Shapes { tilt: List<F64>, bend: List<F64> }
 
-  squares = less_mean(tilt.map(x => x * x))
-  skew = dot(squares, tilt) / dot(tilt, tilt)
-  bend = List.filled_by(window.size, at => squares[at] - skew * tilt[at])
-  bend_share = (bend[end] - bend[end - 1]) / dot(bend, bend)
-  List.filled_by(window.size, at => tilt[at] * tilt_share + bend[at] * bend_share)
+fn Shapes.over(window: [Section]) -> Shapes {
+  tilt = less_mean(window.map(section => F64(section.station - window[0].station)))
+  Shapes { tilt, bend: less_shape(less_mean(tilt.map(x => x * x)), tilt) }
+}
+
+// Returns how much each section's height adds to the fitted rise over the span before `end`.
+fn Shapes.rise_weights(self, end: Int) -> List<F64> {
+  tilt_share = (@tilt[end] - @tilt[end - 1]) / dot(@tilt, @tilt)
+  bend_share = (@bend[end] - @bend[end - 1]) / dot(@bend, @bend)
+  List.filled_by(@tilt.size, at => @tilt[at] * tilt_share + @bend[at] * bend_share)
+}
+
+// Returns how far some values are from the parabola that fits them best.
+fn Shapes.less_parabola(self, values: [F64]) -> List<F64> {
+  less_shape(less_shape(less_mean(values), @tilt), @bend)
+}
+
+// Returns what moving sideways adds to a line's fitted rise over the span before `end`. An edge
+// drops where the road widens, and that isn't a bump to be evened out. But a crown that shifts may
+// stay level, so the slope that a line moves along is fitted to its heights too.
+fn sideways_rise(window: [Section], end: Int, line: Int, shapes: Shapes, steepest: F64) -> F64 {
+  // Most lines don't move, so this saves most of the work.
+  start = window[0].points[line].offset
+  if window.all(section => section.points[line].offset == start) { return 0.0 }
+
+  // The parabola already follows a steady taper, so only the rest of the movement counts.
+  swerve = shapes.less_parabola(window.map(section => F64(section.points[line].offset - start)))
+  spread = dot(swerve, swerve)
+  if spread == 0.0 { return 0.0 }
+
+  // Without a limit, a pothole that was surveyed 1 mm off its line would pass for a slope.
+  slope = (weighted_height(window, swerve, line) / spread).clamp(-steepest, steepest)
+  slope * (swerve[end] - swerve[end - 1])
+}
+
+// Returns the old road's mean slope across its steepest strip, as a positive fraction.
+fn steepest_slope(window: [Section]) -> F64 {
+  var steepest = 0.0
+  for strip in 0..window[0].points.size - 1 {
+    rise = window.sum(section => section.points[strip + 1].height - section.points[strip].height)
+    width = window.sum(section => section.strip_width(strip))
+    steepest = max(steepest, F64(rise.abs()) / F64(width))
+  }
+
+  steepest
 }
 
 // Heights are taken from the line's first one, so that the datum can't affect the rounding.
-fn weighted_height(window: [Section], drift: [Int], weights: [F64], line: Int) -> F64 {
-  datum = window[0].points[line].height - drift[0]
+fn weighted_height(window: [Section], weights: [F64], line: Int) -> F64 {
+  datum = window[0].points[line].height
   var total = 0.0
   for at, section in window {
-    total += weights[at] * F64(section.points[line].height - drift[at] - datum)
+    total += weights[at] * F64(section.points[line].height - datum)
   }
 
   total
+}
+
+// Takes away the multiple of a shape that fits the values best.
+fn less_shape(values: [F64], shape: [F64]) -> List<F64> {
+  share = dot(values, shape) / dot(shape, shape)
+  List.filled_by(values.size, at => values[at] - share * shape[at])
 }
 
 fn less_mean(values: [F64]) -> List<F64> {

@@ -51,7 +51,7 @@ test "where the road suddenly widens, the edges' trends drop with the drainage s
   expect trend.map(rises => rises[2]) == [0, 0, 0, -50, 0, 50, 0, 0]
 }
 
-test "an inner line that moves sideways follows the slope on the center line's side of it" {
+test "an inner line that moves sideways follows the strip that widens" {
   // Each lane falls 2% from the crown, and each shoulder falls 5% from its lane.
   var road = level_road(8)
   for at, edit section in road.sections {
@@ -71,11 +71,22 @@ test "an inner line that moves sideways follows the slope on the center line's s
   expect trend_rises(road).map(rises => rises[line]) == [0, 0, 0, -20, 0, 20, 0, 0]
 }
 
-test "on a road that's all to one side of the center line, the nearer edge uses its only strip" {
-  (shift, slopes) = each((5000, [250, 250, -250]), (-5000, [250, -250, -250]))
-  var section = copy level_road(1).sections[0]
-  for edit point in section.points { point.offset += shift }
-  expect [0, 1, 2].map(line => slope_inside(section, line)) == slopes
+test "on a road that's all to one side of the center line, either edge drops where it widens" {
+  (shift, line, widening) = (each(5000, -5000), each(0, 2), 800)
+  var road = level_road(8)
+  road.sections[3].points[line].offset += (line - 1) * widening
+  road.sections[3].points[line].height -= 20
+  for edit section in road.sections {
+    for edit point in section.points { point.offset += shift }
+  }
+
+  expect trend_rises(road).map(rises => rises[line]) == [0, 0, 0, -20, 20, 0, 0, 0]
+}
+
+test "a pothole that was surveyed a little off its line is still evened out" {
+  var road = level_road(41)
+  road.sections[20].points[0] = Point { offset: -4000 + each(-10, -1, 1, 10), height: 940 }
+  expect trend_rises(road)[17..25].all(rises => rises[0].abs() <= 1)
 }
 
 test "with fewer than four sections the trend is the old surface, however they're spaced" {

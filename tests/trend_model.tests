@@ -6,9 +6,7 @@ import /src/road { Point, Road, Section }
 import /src/samples { between, level_road }
 import /src/trend { trend_rises }
 
-// A bumpy road whose five lines all wander, and whose slopes differ from each strip and section to
-// the next. Stations and offsets are whole meters and slopes are tenths of a percent, so a sideways
-// move rises by whole mm.
+// A bumpy road whose five lines all wander. Stations and offsets are whole meters.
 fn wandering_road(edit rng: random.Rng) -> Road {
   var road = level_road(2 + rng.below(30)), station = -100_000
   road.smoothness.trend_length = 2000 * (1 + rng.below(100))
@@ -29,19 +27,6 @@ fn wandering_road(edit rng: random.Rng) -> Road {
   road
 }
 
-// Returns what a line gains by moving sideways, on the strip that it crosses in the section where
-// it's farther out.
-fn sideways_rise(before: Section, after: Section, line: Int) -> Int {
-  (from, to) = (before.points[line].offset, after.points[line].offset)
-  if from == to { return 0 }
-  wider = if to.abs() > from.abs() { after } else { before }
-  halfway = (from + to) / 2
-  next =
-    wider.points.find_where(point => point.offset > halfway) else panic("it moved off the road")
-  slope = wider.slopes[next - 1]
-  (to - from) * (slope.least + slope.most) / 20_000
-}
-
 // Returns the sections within the trend length around the span before `end`.
 fn window(road: Road, end: Int) -> List<Int> {
   stations = road.sections.map(section => section.station)
@@ -55,46 +40,76 @@ fn window(road: Road, end: Int) -> List<Int> {
     .filter(at => from <= stations[at] <= to or at == end - 1 or at == end)
 }
 
-fn determinant(a: [i128], b: [i128], c: [i128]) -> i128 {
-  a[0] * (b[1] * c[2] - b[2] * c[1])
-    - a[1] * (b[0] * c[2] - b[2] * c[0])
-    + a[2] * (b[0] * c[1] - b[1] * c[0])
+fn determinant(rows: [List<i128>]) -> i128 {
+  if rows.is_empty() { return 1 }
+  var total: i128 = 0
+  for at, value in rows[0] {
+    minor = determinant(rows[1..].map(row => row[..at] + row[at + 1..]))
+    total += if at % 2 == 0 { value * minor } else { -value * minor }
+  }
+
+  total
 }
 
-// Returns how far the least squares parabola through some points rises from x = 0 to x = `run`.
-fn parabola_rise(points: [(Int, Int)], run: Int) -> F64 {
-  powers = List.filled_by(5, n => i128(points.sum(((x, _)) => x.pow(n))))
-  moments = List.filled_by(3, n => i128(points.sum(((x, y)) => x.pow(n) * y)))
-  (constant, linear, square) = (powers[0..3], powers[1..4], powers[2..5])
-  rise = determinant(constant, moments, square) * i128(run)
-    + determinant(constant, linear, moments) * i128(run * run)
-  F64(rise) / F64(determinant(constant, linear, square))
+// Returns the multiples of these terms whose sum is nearest to the values, by Cramer's rule, or
+// none if several are as near.
+fn least_squares(terms: [List<Int>], values: [Int]) -> List<F64>? {
+  normal = terms.map(term => products(terms, term))
+  whole = determinant(normal)
+  if whole == 0 { return none }
+  List.filled_by(terms.size, at => {
+    F64(determinant(normal[..at] + [products(terms, values)] + normal[at + 1..])) / F64(whole)
+  })
+}
+
+fn products(terms: [List<Int>], values: [Int]) -> List<i128> {
+  terms.map(term => i128(List.filled_by(values.size, at => term[at] * values[at]).sum()))
+}
+
+// Returns the mean slope of the steepest strip, in mm a meter.
+fn steepest(sections: [Section]) -> F64 {
+  heights = List.filled_by(5, line => sections.sum(each => each.points[line].height))
+  offsets = List.filled_by(5, line => sections.sum(each => each.points[line].offset / 1000))
+  List
+      .filled_by(
+        4,
+        at => F64(heights[at + 1] - heights[at]).abs() / F64(offsets[at + 1] - offsets[at]),
+      )
+      .max()
+    else panic("there are four strips")
+}
+
+// Returns how far the fit to some sections rises between two of them.
+fn fitted_rise(sections: [Section], before: Section, after: Section, line: Int) -> F64 {
+  (from, to) = (before.points[line], after.points[line])
+  if sections.size < 4 { return F64(to.height - from.height) }
+
+  powers =
+    List.filled_by(3, n => sections.map(each => ((each.station - before.station) / 1000).pow(n)))
+  heights = sections.map(each => each.points[line].height)
+  offsets = sections.map(each => each.points[line].offset / 1000)
+  slope = match least_squares(powers + [offsets], heights) {
+    some(fit) => fit[3].clamp(-steepest(sections), steepest(sections))
+    none => 0.0
+  }
+
+  // The parabola is fitted to the heights less what that slope accounts for.
+  (of_heights, of_offsets) = (
+    least_squares(powers, heights) else panic("the stations differ"),
+    least_squares(powers, offsets) else panic("the stations differ"),
+  )
+  parabola = List.filled_by(3, n => of_heights[n] - slope * of_offsets[n])
+  run = F64(after.station - before.station) / 1000.0
+  parabola[1] * run + parabola[2] * run * run + slope * F64(to.offset - from.offset) / 1000.0
 }
 
 // Returns the height of a line's trend at each section, above its height at the first.
 fn exact_trend(road: Road, line: Int) -> List<F64> {
   sections = road.sections
-  var drift: List<Int> = [0], heights: List<F64> = [0.0]
+  var heights: List<F64> = [0.0]
   for end in 1..sections.size {
-    drift.push(drift[end - 1] + sideways_rise(sections[end - 1], sections[end], line))
-  }
-
-  for end in 1..sections.size {
-    (before, after) = (sections[end - 1], sections[end])
-    points = window(road, end).map(
-      at => (
-        (sections[at].station - before.station) / 1000,
-        sections[at].points[line].height - drift[at],
-      )
-    )
-    rise = if points.size < 4 {
-      F64(after.points[line].height - before.points[line].height)
-    } else {
-      parabola_rise(points, (after.station - before.station) / 1000)
-        + F64(drift[end] - drift[end - 1])
-    }
-
-    heights.push(heights[end - 1] + rise)
+    nearby = window(road, end).map(at => sections[at])
+    heights.push(heights[end - 1] + fitted_rise(nearby, sections[end - 1], sections[end], line))
   }
 
   heights
