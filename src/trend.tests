@@ -103,6 +103,17 @@ test "with fewer than four sections the trend is the old surface, however they'r
   expect trend_rises(road).map(rises => rises[0]) == [0, 9_000_000, -9_000_000]
 }
 
+test "a straight grade is kept between two pairs of sections that are far apart" {
+  var road = level_road(4)
+  road.smoothness.trend_length = Int.max_value()
+  for at, station in [-10_000_000_000, -9_999_999_999, 9_999_999_999, 10_000_000_000] {
+    road.sections[at].station = station
+    road.sections[at].points[0].height = station.sign() * 9_000_000
+  }
+
+  expect trend_rises(road).map(rises => rises[0]) == [0, 0, 18_000_000, 0]
+}
+
 test "half a mm that's left over from rounding doesn't disturb a trend that's the old surface" {
   // The first four sections are fitted together, and the others are too far apart for that.
   heights = [0, each(0..20), each(0..20), 0, 7, 3, 3, 9]
