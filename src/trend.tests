@@ -1,3 +1,4 @@
+import random
 import ./road { Point }
 import ./samples { between, level_road }
 
@@ -112,6 +113,24 @@ test "a straight grade is kept between two pairs of sections that are far apart"
   }
 
   expect trend_rises(road).map(rises => rises[0]) == [0, 0, 18_000_000, 0]
+}
+
+test "a straight grade is kept, with spans of any length that's accepted" (seed: u64) {
+  var rng = random.new(seed), station = -10_000_000_000
+  var road = level_road(4 + rng.below(5))
+  road.smoothness.trend_length = Int.max_value()
+  (gap, scale) = (rng.below(road.sections.size - 1), 1000.pow(rng.below(3)))
+  for at, edit section in road.sections {
+    section.station = station
+    section.points[0].height = station.floor_div(1000)
+    station += 1 + 1000 * rng.below(if at == gap { 13_000_000 } else { scale })
+  }
+
+  trend = trend_rises(road)
+  for end in 1..trend.size {
+    rise = road.sections[end].points[0].height - road.sections[end - 1].points[0].height
+    expect trend[end][0] == rise
+  }
 }
 
 test "half a mm that's left over from rounding doesn't disturb a trend that's the old surface" {
