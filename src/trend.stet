@@ -69,8 +69,13 @@ fn window_around(road: Road, end: Int) -> (Int, Int) {
 type Shapes { tilt: List<F64>, bend: List<F64> }
 
 fn Shapes.over(window: [Section]) -> Shapes {
-  tilt = less_mean(window.map(section => F64(section.station - window[0].station)))
-  Shapes { tilt, bend: less_shape(less_mean(tilt.map(x => x * x)), tilt) }
+  (start, end) = (window[0].station, window[window.size - 1].station)
+  tilt = less_mean(window.map(section => F64(section.station - start)))
+
+  // This parabola is 0 at both ends. Any other can be so nearly straight at the stations that
+  // taking away its tilt leaves mostly rounding error.
+  arch = window.map(section => F64(section.station - start) * F64(end - section.station))
+  Shapes { tilt, bend: less_shape(less_mean(arch), tilt) }
 }
 
 // Returns how much each section's height adds to the fitted rise over the span before `end`.
