@@ -9,6 +9,7 @@
 #include <stdio.h>
 #include <stdlib.h>
 #include <string.h>
+#include <sys/time.h>
 #include <time.h>
 
 // The highway is 100 km long, with a section every 5 m and a stretch every 500 m.
@@ -30,7 +31,7 @@ static const resurfacing_Materials materials = {
 };
 
 // The height of the crown when the road was new.
-static double hills(int section) { return 300000 + 15000 * sin(section / 100.0); }
+static double hills(double section) { return 300000 + 15000 * sin(section / 100.0); }
 
 // The road has bumps everywhere, a sunken patch in each stretch, and a bridge every 5 km.
 static Highway *worn_highway(void) {
@@ -199,6 +200,54 @@ static void limits_that_are_too_tight_cost_every_stretch(Highway *highway) {
   check_estimate(highway, 0, stretch_count);
 }
 
+// Replaces the survey with 4001 sections that are `gap` mm apart, with light wear and no bridges.
+// Each slope may be `slack` from the 2.5% that the road was built with.
+static void survey_closely(Highway *highway, int gap, int slack) {
+  highway->road.sections.size = 4001;
+  for (int strip = 0; strip < point_count - 1; strip++) {
+    int slope = strip < crown ? 250 : -250;
+    highway->slopes[strip] = (resurfacing_Range){.least = slope - slack, .most = slope + slack};
+  }
+
+  uint32_t seed = 1;
+  for (size_t at = 0; at < highway->road.sections.size; at++) {
+    highway->sections[at].station = (int64_t)at * gap;
+    for (int point = 0; point < point_count; point++) {
+      seed = seed * 1664525 + 1013904223;
+      int64_t as_built = llround(hills((double)at * gap / spacing)) - abs(point - crown) * 45;
+      highway->points[at][point].height = as_built - (int)(seed >> 16) % 12;
+      highway->points[at][point].fixed_height.is_some = false;
+    }
+  }
+}
+
+// Estimates the road as one stretch, and returns the kind of its outcome. That should take about a
+// second at most, so SIGPROF ends the tests if it takes 15 s of CPU time.
+static int outcome_in_time(const Highway *highway) {
+  setitimer(ITIMER_PROF, &(struct itimerval){.it_value.tv_sec = 15}, NULL);
+  resurfacing_StretchListOrBadInput result =
+      resurfacing_estimate(&highway->road, (resurfacing_IntSlice){0}, &materials);
+  setitimer(ITIMER_PROF, &(struct itimerval){0}, NULL);
+
+  assert(result.kind == resurfacing_StretchListOrBadInput_ok && result.ok.size == 1);
+  int kind = result.ok.data[0].outcome.kind;
+  resurfacing_drop_StretchList(&result.ok);
+  return kind;
+}
+
+static void a_trend_that_cuts_through_the_hills_is_refused_in_time(Highway *highway) {
+  survey_closely(highway, 1000, 50);
+  highway->road.smoothness = (resurfacing_Smoothness){.trend_length = 500000, .grade_tolerance = 4};
+  assert(outcome_in_time(highway) == resurfacing_Outcome_in_conflict);
+}
+
+static void slopes_that_are_too_tight_are_refused_in_time(Highway *highway) {
+  survey_closely(highway, 250, 5);
+  highway->road.smoothness.trend_length = 50000;
+  highway->road.layers.max_leveling_layers = 100;
+  assert(outcome_in_time(highway) == resurfacing_Outcome_in_conflict);
+}
+
 static void bad_input_is_reported(Highway *highway) {
   highway->points[7][3].height = INT64_MIN;
   resurfacing_StretchListOrBadInput result = estimate(highway);
@@ -267,6 +316,8 @@ int main(void) {
   RUN(a_mistyped_height_costs_one_stretch);
   RUN(a_sudden_change_of_slope_costs_one_stretch);
   RUN(limits_that_are_too_tight_cost_every_stretch);
+  RUN(a_trend_that_cuts_through_the_hills_is_refused_in_time);
+  RUN(slopes_that_are_too_tight_are_refused_in_time);
   RUN(bad_input_is_reported);
   RUN(threads_can_share_a_survey);
 }
