@@ -248,6 +248,17 @@ static void slopes_that_are_too_tight_are_refused_in_time(Highway *highway) {
   assert(outcome_in_time(highway) == resurfacing_Outcome_in_conflict);
 }
 
+static void any_mix_of_tight_and_loose_limits_is_answered_in_time(Highway *highway) {
+  for (int mix = 0; mix < 48; mix++) {
+    int gap = mix & 1 ? 1000 : 250, slack = (int[]){0, 5, 50}[mix / 16];
+    survey_closely(highway, gap, slack);
+    highway->road.smoothness.trend_length = gap * (mix & 2 ? 500 : 20);
+    highway->road.smoothness.grade_tolerance = mix & 4 ? 10 : 0;
+    highway->road.layers.max_leveling_layers = mix & 8 ? 100 : 3;
+    outcome_in_time(highway);
+  }
+}
+
 static void bad_input_is_reported(Highway *highway) {
   highway->points[7][3].height = INT64_MIN;
   resurfacing_StretchListOrBadInput result = estimate(highway);
@@ -318,6 +329,7 @@ int main(void) {
   RUN(limits_that_are_too_tight_cost_every_stretch);
   RUN(a_trend_that_cuts_through_the_hills_is_refused_in_time);
   RUN(slopes_that_are_too_tight_are_refused_in_time);
+  RUN(any_mix_of_tight_and_loose_limits_is_answered_in_time);
   RUN(bad_input_is_reported);
   RUN(threads_can_share_a_survey);
 }
