@@ -93,15 +93,16 @@ fn short_conflicts(rows: [Row], start: Int, end: Int, length: Int) -> List<Range
   claim are_shortest(result, rows, start, end) and every each in result { each.most < end }
   claim misses_none(result, rows, start, end, end, length)
 
-  var conflicts = List<Range>(), from = start
+  // The rows from `from` to `reached` are known to have a solution.
+  var conflicts = List<Range>(), from = start, reached = start - 1
   while from < end {
-    invariant start <= from
+    invariant start <= from and not is_conflict(rows, from, reached)
 
     // Each search covers twice the length, and moves on by at most half of that if it finds
     // nothing.
     invariant misses_none(conflicts, rows, start, from, end, length)
 
-    if first_dead_end(rows, from, min(from + 2 * length, end)) is some(last) {
+    if first_dead_end(rows, from, reached, min(from + 2 * length, end)) is some(last) {
       first = latest_start(rows, from, last)
       proof is_next_conflict(rows, from, first, last)
       spec before = conflicts
@@ -116,19 +117,21 @@ fn short_conflicts(rows: [Row], start: Int, end: Int, length: Int) -> List<Range
         end,
         length,
       )
-      from = first + 1
+      (from, reached) = (first + 1, last)
     } else {
       from += length
+      reached = from - 1
     }
   }
 
   conflicts
 }
 
-// Returns the first row before `end` that a solution from `start` can't get past.
-fn first_dead_end(rows: [Row], start: Int, end: Int) -> Int? {
-  require 0 <= start <= end <= rows.size
-  proved require is_rectangle(rows)
+// Returns the first row before `end` that a solution from `start` can't get past, given that one
+// gets as far as `reached`.
+fn first_dead_end(rows: [Row], start: Int, reached: Int, end: Int) -> Int? {
+  require 0 <= start <= reached + 1 <= end <= rows.size
+  proved require is_rectangle(rows) and not is_conflict(rows, start, reached)
   claim match result {
     some(last) => start <= last < end
       and is_conflict(rows, start, last)
@@ -136,11 +139,22 @@ fn first_dead_end(rows: [Row], start: Int, end: Int) -> Int? {
     none => not is_conflict(rows, start, end - 1)
   }
 
-  _ = lowest(rows[start..end]) catch stuck { return start + stuck.last_row }
-  none
+  // The steps grow until one hits a conflict, and the rest is bisection.
+  var solvable = reached, stuck = end
+  while stuck - solvable > 1 {
+    invariant reached <= solvable < stuck <= end and not is_conflict(rows, start, solvable)
+    invariant stuck == end or is_conflict(rows, start, stuck)
+
+    step = 1 + 3 * (solvable - reached)
+    last = if stuck == end { min(solvable + step, end - 1) } else { (solvable + stuck) / 2 }
+    if has_conflict(rows, start, last) { stuck = last } else { solvable = last }
+  }
+
+  if stuck < end { stuck } else { none }
 }
 
-// Narrows a conflict from the front, by bisection.
+// Narrows a conflict from the front. Where conflicts overlap, each begins soon after the one
+// before, so the first steps are short.
 fn latest_start(rows: [Row], start: Int, last: Int) -> Int {
   proved require is_rectangle(rows) and is_conflict(rows, start, last)
   claim start <= result <= last
@@ -152,9 +166,19 @@ fn latest_start(rows: [Row], start: Int, last: Int) -> Int {
     // The rows from `stuck` on always conflict, so the search can't narrow too far.
     invariant is_conflict(rows, stuck, last) and not is_conflict(rows, solvable, last)
 
-    middle = (stuck + solvable) / 2
-    if first_dead_end(rows, middle, last + 1) is none { solvable = middle } else { stuck = middle }
+    step = 1 + 3 * (stuck - start)
+    first = min(stuck + step, (stuck + solvable) / 2)
+    if has_conflict(rows, first, last) { stuck = first } else { solvable = first }
   }
 
   stuck
+}
+
+fn has_conflict(rows: [Row], first: Int, last: Int) -> Bool {
+  require 0 <= first <= last < rows.size
+  proved require is_rectangle(rows)
+  claim result == is_conflict(rows, first, last)
+
+  _ = lowest(rows[first..=last]) catch _ { return true }
+  false
 }

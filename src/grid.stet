@@ -19,8 +19,7 @@ pub data Row {
 
 pub type Grid = List<List<Int>>
 
-// The rows up to and including this one have no solution.
-pub data NoSolution { last_row: Int }
+pub data NoSolution {}
 
 pub spec fn is_rectangle(rows: [Row]) -> Bool {
   every row in rows { row.allowed.size == rows[0].allowed.size }
@@ -50,8 +49,7 @@ pub spec fn is_under(low: [Int], high: [Int]) -> Bool {
   low.size == high.size and every at in 0..low.size { low[at] <= high[at] }
 }
 
-// Returns the lowest solution. Rows are added one at a time, so a failure names the first row that
-// can't be added, and costs nothing for the rows after it.
+// Returns the lowest solution.
 pub fn lowest(rows: [Row]) -> Grid fails NoSolution {
   proved require is_rectangle(rows)
   claim if succeeds { result.size == rows.size and solves(result, rows, rows.size) }
@@ -61,45 +59,34 @@ pub fn lowest(rows: [Row]) -> Grid fails NoSolution {
     }
   }
 
-  claim if fails NoSolution { last_row } {
-    0 <= last_row < rows.size and every other: Grid { not solves(other, rows, last_row + 1) }
+  var grid = rows.map(row => row.allowed.map(ladder => ladder.first.least))
+
+  // Without this pass, a long climb would drag up all the rows behind it again at each new row.
+  for at in reverse 0..rows.size {
+    invariant grid.size == rows.size and is_lower_bound(grid, rows)
+
+    grid[at] = rows[at].lowest_from(floor_of(grid, rows, at)) else fail NoSolution {}
   }
 
-  claim if fails NoSolution { last_row } {
-    any other: Grid { solves(other, rows, last_row) }
-  }
+  // A row that's raised may force up the one before it, so the search steps back to that.
+  var at = 0
+  while at < rows.size {
+    invariant 0 <= at <= grid.size and grid.size == rows.size and is_lower_bound(grid, rows)
+    invariant every done in 0..at { is_settled(grid, rows, done) }
 
-  var grid = Grid()
-  for last_row, row in rows {
-    invariant grid.size == last_row and is_lower_bound(grid, rows)
-
-    // The rows so far are solved, so it takes the new one to make a conflict.
-    invariant every done in 0..grid.size { is_settled(grid, rows, done) }
-
-    spec solved = grid
-    prove solves(solved, rows, last_row)
-    grid.push(row.allowed.map(ladder => ladder.first.least))
-
-    // A row that's raised may force up the one before it, so the search steps back to that.
-    var at = max(last_row - 1, 0)
-    while at <= last_row {
-      invariant 0 <= at <= grid.size and grid.size == last_row + 1 and is_lower_bound(grid, rows)
-      invariant every done in 0..at { is_settled(grid, rows, done) }
-
-      raised = rows[at].lowest_from(floor_of(grid, rows, at)) else fail NoSolution { last_row }
-      if raised == grid[at] {
-        at += 1
-      } else {
-        grid[at] = raised
-        at = max(at - 1, 0)
-      }
+    raised = rows[at].lowest_from(floor_of(grid, rows, at)) else fail NoSolution {}
+    if raised == grid[at] {
+      at += 1
+    } else {
+      grid[at] = raised
+      at = max(at - 1, 0)
     }
   }
 
   grid
 }
 
-// Says that no solution of the rows so far is below the grid in any cell.
+// Says that no solution is below the grid in any cell.
 spec fn is_lower_bound(grid: [List<Int>], rows: [Row]) -> Bool {
   grid.size <= rows.size
     and every at in 0..grid.size { grid[at].size == rows[0].allowed.size }

@@ -12,9 +12,9 @@ test "a high cell pulls up the rows on both sides of it" {
   expect lowest([free, free, free, peak, free, free]) == [[0], [2], [6], [10], [7], [4]]
 }
 
-test "a failure names the first row that can't be added" {
+test "rows that are too far apart have no solution" {
   rows = [0, 1, 5, 5].map(value => single(Ladder.between(value, value), within(-1, 1)))
-  expect lowest(rows) fails NoSolution { last_row: 2 }
+  expect lowest(rows) fails NoSolution {}
 }
 
 test "limits that chase each other upward have no solution" {
@@ -24,7 +24,7 @@ test "limits that chase each other upward have no solution" {
     along: List.filled(2, within(0, 0)),
   }
 
-  expect lowest([row, Row { ..row, across: [within(1, 1)] }]) fails NoSolution { last_row: 1 }
+  expect lowest([row, Row { ..row, across: [within(1, 1)] }]) fails NoSolution {}
 }
 
 fn random_rise(edit rng: random.Rng) -> Range {
@@ -74,7 +74,7 @@ test "small grids agree with trying every value" {
       expect lowest(rows) == best
       solved += 1
     } else {
-      expect lowest(rows) fails NoSolution { .. }
+      expect lowest(rows) fails NoSolution {}
     }
   }
 
