@@ -1,10 +1,13 @@
 # Notes
 
 ## Open questions about the spec
-- **What is "smooth"?** SPEC.md gives no measure. Here the new grade stays within a tolerance of the old road's trend, and the caller gives the tolerance and the length that the trend is taken over. There's no separate limit on a change of grade, and no designed profile.
+- **What is "smooth"?** SPEC.md gives no measure. Here the new grade stays within a tolerance of the old road's trend, and the caller gives the tolerance and the length that the trend is taken over. There's no separate limit on a change of grade, and no designed profile. The trend rounds off the ends of a vertical curve: a sound 1.6 km road whose grade changes by 6% over 300 m gets no extra work with a 50 m trend, but 122 t more asphalt and 173 t of grinding with a 200 m one, at a tolerance of 0.1%.
+- **Should the grade tolerance add up over short spans?** Here it's rounded for each span. At 0.1%, a 500 mm span gets 1 mm and a 499 mm span gets none, so one bridge can have the whole road ground down to it. The alternative is to carry the fractions, and let some spans exceed the tolerance.
 - **Which surface, when many fit?** The library has no prices, so it takes asphalt to cost more than grinding: the least asphalt first, and then the least grinding. A caller trades one for the other by changing the grinding limits.
 - **Is every point paved?** Here it is, with one surface layer, even at a fixed height. To leave a bridge deck alone, end one job at its first joint and begin another at its second.
 - **Which stretch is "affected" when a conflict crosses a boundary?** Here all that it runs through, since any of their quantities could change when it's resolved.
+- **Should a stretch pay for the ramp to a bridge that's part of its neighbor's conflict?** Here it doesn't, unless the bridge is at their boundary, since that height may be the mistake. One 100 m stretch got 77 t, and 253 t once the conflict was resolved. The alternatives are to fit as far into the conflict as a surface exists, or to give that stretch no quantity either.
+- **Do the thickness limits hold between surveyed points?** Here they don't: a leveling layer is measured as tapering to nothing toward a point that doesn't have it. The alternative is to grind a notch for its edge, which takes more grinding and more asphalt.
 - **Is a dip on a line that moves sideways a slope or a bump?** A survey can't always tell. Here it's a slope as far as the line's heights follow its offsets, so a pothole that's surveyed 500 mm off its line, on a 2.5% road, keeps up to 25 mm of its depth in the trend. The alternative is for the caller to pass a designed profile for each line.
 
 ## Rules that must always hold

@@ -29,13 +29,18 @@ There's one main call, `resurfacing_estimate(&road, boundaries, &materials)`. Le
 
 The result has the stretches in order, and each has one of two outcomes:
 - **`itemized`** has the grinding, layers and new height at every point. It also has the kilograms and truckloads of the millings and of each layer, each rounded up. Volumes are by average end area, with nothing added for waste.
-- **`in_conflict`** has no quantity. It lists the shortest runs of sections whose limits can't all be kept. Once you've resolved them, the stretches nearby may need more work too.
+- **`in_conflict`** has no quantity. It lists the shortest runs of sections whose limits can't all be kept. The stretches nearby are fitted without those sections, so they leave out the ramp to a bridge that's part of a conflict. Resolve the conflicts and estimate again before you bid on them.
 
 Bad input gives `failed` instead, which `resurfacing_BadInput_message` puts into words. Leave `capacity` 0 in your own lists, and free a result with `resurfacing_drop_StretchList`. The library keeps nothing between calls, and threads may call it at once.
 
 The limits hold at the surveyed points. Between them, a leveling layer is measured as tapering to nothing toward a point that doesn't have it.
 
-A 100 km highway with 180,000 points takes about 0.2 s and 50 MB. Limits that conflict along the whole road are slower. With a grade tolerance of 0 it took 4 s, and over three minutes if 100 leveling layers were allowed too.
+The grade tolerance is rounded to whole millimeters for each span. So at 0.1%, sections less than 500 mm apart leave no room for a ramp, and you should thin out such a survey. The trend also rounds off the ends of a vertical curve, so too long a trend adds work to a sound road.
+
+A 100 km highway with 180,000 points takes about 0.2 s and 50 MB. Three things make a call slower:
+- **A long trend.** The time grows with the count of sections times the count in one trend length. On that highway a 1 km trend took 1 s, and a trend of the whole length took over a minute.
+- **Many conflicts,** more so if they're long or many layers are allowed. With as many points, 4,400 conflicts of up to 1,000 sections took 7 s.
+- **Very many stretches in conflict.** 80,000 of them took 4 s.
 
 ## What's proved
 
@@ -62,7 +67,7 @@ Each of these is proved of `resurfacing_estimate` itself, for every call that re
 | What | How |
 |-|-|
 | The trend | It stays within half a millimeter of an exact least squares fit, on generated roads whose spacing, widths and slopes all vary. A road on one grade or one vertical curve is its own trend, even where a strip widens or some lines shift. The limits don't affect it |
-| That a call finishes, and doesn't abort | The extremes of the ranges above, generated input, and the 100 km highway |
+| That a call finishes, and doesn't abort | The extremes of the ranges above, generated input, and the 100 km highway. 50 closely surveyed roads each have a time limit |
 | Which fault is reported for bad input | Examples |
 | The C interface, freeing a result, and calls from several threads | [hosts/c/tests.c](hosts/c/tests.c), on a release build |
 

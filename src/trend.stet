@@ -1,7 +1,8 @@
 // Works out the old road's trend, which is its hills and dips without its bumps.
 //
 // Around each span between two sections, a parabola is fitted to each line of points by least
-// squares. Roads are designed from straight grades and parabolas, so that doesn't flatten either.
+// squares. Roads are designed from straight grades and parabolas, so that doesn't flatten either,
+// though it does round off the place where one meets the other.
 
 import ./road { Road, Section }
 
