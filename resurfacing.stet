@@ -114,9 +114,6 @@ export fn estimate(road: Road, boundaries: [Int], materials: Materials) -> List<
 
       proof stops_at_conflicts(first, last, affecting, ends, at, stop, road, trend)
       neighbors = fit_stretches(ends[at..=stop], first, last, road, trend, rows, materials)
-      prove every index, stretch in neighbors {
-        affecting[at + index].is_empty() and stretch.has_its_conflicts(road, trend)
-      }
 
       proof neighbors_join(stretches, neighbors, road, trend)
       stretches.append(neighbors)

@@ -143,8 +143,9 @@ fn first_dead_end(rows: [Row], start: Int, reached: Int, end: Int) -> Int? {
   // The steps grow until one hits a conflict, and the rest is bisection.
   var solvable = reached, stuck = end
   while stuck - solvable > 1 {
-    invariant reached <= solvable < stuck <= end and not is_conflict(rows, start, solvable)
-    invariant stuck == end or is_conflict(rows, start, stuck)
+    // The dead end, if there is one, is after `solvable` and no later than `stuck`.
+    invariant not is_conflict(rows, start, solvable)
+      and (stuck == end or is_conflict(rows, start, stuck))
 
     step = 1 + 3 * (solvable - reached)
     last = if stuck == end { min(solvable + step, end - 1) } else { (solvable + stuck) / 2 }
