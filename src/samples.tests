@@ -54,8 +54,26 @@ pub fn uneven_road(edit rng: random.Rng, section_count: Int) -> Road {
   road
 }
 
+// A road with these sections, whose layers can make any fill from 40 to 300 mm.
+pub fn road_of(sections: [Section], grade_tolerance: Int) -> Road {
+  Road {
+    sections,
+    layers: LayerLimits {
+      surface: between(40, 60),
+      leveling: between(20, 80),
+      max_leveling_layers: 3,
+    },
+    smoothness: Smoothness { trend_length: 150_000, grade_tolerance },
+  }
+}
+
 pub const materials = Materials {
   millings: Material { density: 2200, truck_payload: 18_000 },
   leveling: Material { density: 2300, truck_payload: 20_000 },
   surface: Material { density: 2400, truck_payload: 24_000 },
 }
+
+// A cubic meter of each of these is 2.5 t, and a load is 8 cubic meters.
+pub const like_materials = Materials { millings: asphalt, leveling: asphalt, surface: asphalt }
+
+const asphalt = Material { density: 2500, truck_payload: 20_000 }

@@ -1,0 +1,85 @@
+// The grade tolerance adds up along the road, so a ramp has the same room however closely the road
+// is surveyed.
+
+import /resurfacing { Conflict, Outcome, Work, estimate }
+import /src/quantities { Amount, Quantities }
+import /src/road { Point, Road, Section }
+import /src/samples { between, like_materials, road_of }
+
+// A road that's 4 m wide and has to stay flat across. It's all at 1000, and its tolerance is 0.1%.
+fn flat_road(stations: [Int]) -> Road {
+  sections = stations.map(station => Section {
+    station,
+    points: [0, 4000].map(offset => Point { offset, height: 1000 }),
+    slopes: [between(0, 0)],
+    grinding: between(0, 50),
+  })
+
+  road_of(sections, 10)
+}
+
+fn fix(edit section: Section, height: Int) {
+  for edit point in section.points { point.fixed_height = height }
+}
+
+// A flat road that begins at a bridge joint.
+fn from_bridge(spacing: Int, length: Int, start: Int = 0) -> Road {
+  var road = flat_road(List.filled_by(length / spacing + 1, at => start + at * spacing))
+  fix(edit road.sections[0], 1000)
+  road
+}
+
+fn outcome_of(road: Road) -> Outcome { estimate(road, [], like_materials)[0].outcome }
+
+fn work_of(outcome: Outcome) -> Work {
+  :itemized(work) = outcome else panic("the stretch is in conflict")
+  work
+}
+
+fn new_heights(work: Work) -> List<Int> { work.depths.map(section => section[0].new_height) }
+
+test "sections every 250 mm leave room for a ramp, even to a fixed height" {
+  var road = from_bridge(250, 1_000_000)
+  if each(false, true) { fix(edit road.sections[4000], 1040) }
+  work = work_of(outcome_of(road))
+  expect new_heights(work)[..7] == [1000, 1000, 1001, 1001, 1001, 1001, 1002]
+  expect new_heights(work).find(1040) == 39_500 / 250
+  expect work.quantities == Quantities {
+    millings: Amount { kilograms: 7950, truckloads: 1 },
+    leveling: [],
+    surface: Amount { kilograms: 400_000, truckloads: 20 },
+  }
+}
+
+test "sections every 500 mm don't allow a ramp that's steeper than the tolerance" {
+  var road = from_bridge(500, 20_000)
+  fix(edit road.sections[40], each(1021, 1040))
+  expect outcome_of(road) == :in_conflict([Conflict { first_section: 0, last_section: 40 }])
+}
+
+test "sections every 500 mm allow a ramp that's as steep as the tolerance" {
+  var road = from_bridge(500, 20_000)
+  fix(edit road.sections[40], 1020)
+  quantities = work_of(outcome_of(road)).quantities
+  expect quantities.millings.kilograms == 5950 and quantities.surface.kilograms == 8000
+}
+
+test "the tolerance is counted from the first section, and halves go up" {
+  work = work_of(outcome_of(from_bridge(500, 1500, start: -300)))
+  expect new_heights(work) == [1000, 1001, 1001, 1002]
+  expect work.quantities.millings.kilograms == 585 and work.quantities.surface.kilograms == 600
+}
+
+test "sections every 10 m get a ramp at just the tolerance" {
+  work = work_of(outcome_of(from_bridge(10_000, 1_000_000)))
+  expect new_heights(work)[..5] == [1000, 1010, 1020, 1030, 1040]
+  expect work.quantities.millings.kilograms == 8000 and work.quantities.surface.kilograms == 400_000
+}
+
+test "the count doesn't start again at a boundary or a conflict" {
+  var road = flat_road(List.filled_by(9, at => at * 250))
+  fix(edit road.sections[3], 1000)
+  if each(false, true) { fix(edit road.sections[0], 0) }
+  work = work_of(estimate(road, [3], like_materials)[1].outcome)
+  expect new_heights(work) == [1000, 1000, 1000, 1001, 1001, 1001]
+}
