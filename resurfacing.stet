@@ -12,7 +12,9 @@ import ./src/input { BadInput, are_ends, check_materials, check_road, stretch_en
 import ./src/layers { Treatment }
 import ./src/quantities { Materials, Quantities, has_every_point, itemize }
 import ./src/road { Road }
-import ./src/rules { Plan, is_impossible, is_shortest_conflict, is_well_divided, keeps_limits }
+import ./src/rules {
+  Plan, is_impossible, is_shortest_conflict, is_well_divided, keeps_grade, keeps_limits,
+}
 import ./src/surface { conflicts_match, fills_no_more, fit, is_best, shortest_conflicts_match }
 import ./src/trend { trend_rises }
 
@@ -50,6 +52,11 @@ export fn estimate(road: Road, boundaries: [Int], materials: Materials) -> List<
 
   claim if succeeds {
     every stretch in result { stretch.has_its_conflicts(road, trend_rises(road)) }
+  }
+
+  // However closely the road is surveyed, rounding never adds up to a steeper ramp.
+  claim if succeeds {
+    every stretch in result { stretch.keeps_grade(road, trend_rises(road)) }
   }
 
   claim if succeeds { meet_without_steps(result) }

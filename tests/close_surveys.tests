@@ -1,6 +1,7 @@
 // The grade tolerance adds up along the road, so a ramp has the same room however closely the road
 // is surveyed.
 
+import random
 import /resurfacing { Conflict, Outcome, Work, estimate }
 import /src/quantities { Amount, Quantities }
 import /src/road { Point, Road, Section }
@@ -82,4 +83,29 @@ test "the count doesn't start again at a boundary or a conflict" {
   if each(false, true) { fix(edit road.sections[0], 0) }
   work = work_of(estimate(road, [3], like_materials)[1].outcome)
   expect new_heights(work) == [1000, 1000, 1000, 1001, 1001, 1001]
+}
+
+test "two fixed heights can be joined just when their allowances permit, in any survey" (
+  seed: u64,
+) {
+  var rng = random.new(seed), station = rng.below(20_000) - 10_000
+  longest = 1 + rng.below(1000)
+  stations = List.filled_by(2 + rng.below(40), _ => {
+    station += 1 + rng.below(longest)
+    station
+  })
+
+  var road = flat_road(stations)
+  tolerance = rng.below(30)
+  road.smoothness.grade_tolerance = tolerance
+  allowances = stations.map(each => ((each - stations[0]) * tolerance + 5000) / 10_000)
+  to = 1 + rng.below(stations.size - 1)
+  from = rng.below(to)
+
+  // Any ramp from this height is within reach of the layers.
+  fix(edit road.sections[from], 1150)
+  for (direction, excess) in [(1, 0), (1, 1), (-1, 0), (-1, 1)] {
+    fix(edit road.sections[to], 1150 + direction * (allowances[to] - allowances[from] + excess))
+    expect (outcome_of(road) is :itemized(_)) == (excess == 0)
+  }
 }
