@@ -2,7 +2,6 @@
 
 ## Open questions about the spec
 - **What is "smooth"?** SPEC.md gives no measure. Here the new grade stays within a tolerance of the old road's trend, and the caller gives the tolerance and the length that the trend is taken over. There's no separate limit on a change of grade, and no designed profile. The trend rounds off the ends of a vertical curve: a sound 1.6 km road whose grade changes by 6% over 300 m gets no extra work with a 50 m trend, but 122 t more asphalt and 173 t of grinding with a 200 m one, at a tolerance of 0.1%.
-- **Should the grade tolerance add up over short spans?** Here it's rounded for each span. At 0.1%, a 500 mm span gets 1 mm and a 499 mm span gets none, so one bridge can have the whole road ground down to it. The alternative is to carry the fractions, and let some spans exceed the tolerance.
 - **Which surface, when many fit?** The library has no prices, so it takes asphalt to cost more than grinding: the least asphalt first, and then the least grinding. A caller trades one for the other by changing the grinding limits.
 - **Is every point paved?** Here it is, with one surface layer, even at a fixed height. To leave a bridge deck alone, end one job at its first joint and begin another at its second.
 - **Which stretch is "affected" when a conflict crosses a boundary?** Here all that it runs through, since any of their quantities could change when it's resolved.
@@ -18,6 +17,8 @@
 5. A stretch whose limits conflict gets no quantity, and no other stretch goes without one.
 6. I never bid for more asphalt than the limits call for.
 7. The tonnage covers the depths, and the trucks carry the tonnage with none to spare.
+8. Between any two sections of an itemized stretch, a line's rise differs from the trend's by less than the tolerance times their distance, plus 1 mm, however closely I survey.
+9. Surveying more sections between two of them never changes the total room for a ramp between those two.
 
 ## Other rules
 - A point's fill goes into the fewest layers. The surface layer is as thin as it then can be, and the leveling layers differ by at most 1 mm, with the thicker ones at the bottom.

@@ -35,7 +35,9 @@ Bad input gives `failed` instead, which `resurfacing_BadInput_message` puts into
 
 The limits hold at the surveyed points. Between them, a leveling layer is measured as tapering to nothing toward a point that doesn't have it.
 
-The grade tolerance is rounded to whole millimeters for each span. So at 0.1%, sections less than 500 mm apart leave no room for a ramp, and you should thin out such a survey. The trend also rounds off the ends of a vertical curve, so too long a trend adds work to a sound road.
+The grade tolerance adds up along the road, so a ramp has the same room however closely you survey. A section's *allowance* is the tolerance times its distance from the road's first section, rounded to the nearest millimeter, with halves going up. Over a span, each line's rise may differ from the trend's, either way, by the later section's allowance minus the earlier one's. The count doesn't start again at a boundary or a conflict. A single span may be up to 1 mm off its exact share, so a looser tolerance can leave one span with less room.
+
+The trend rounds off the ends of a vertical curve, so too long a trend adds work to a sound road.
 
 A 100 km highway with 180,000 points takes about 0.2 s and 50 MB. Three things make a call slower:
 - **A long trend.** The time grows with the count of sections times the count in one trend length. On that highway a 1 km trend took 1 s, and a trend of the whole length took over a minute.
@@ -50,10 +52,13 @@ Each of these is proved of `resurfacing_estimate` itself, for every call that re
 - **Stretches.** They're the ones that you asked for, and itemized neighbors agree on the section that they share.
 - **Depths.** At every point of an itemized stretch, the old height minus grinding plus layers is the new height. Fixed heights don't move. Every layer, the count of layers and the grinding are within their limits.
 - **Layers.** A point's fill is in the fewest layers that can hold it. The surface layer is then as thin as it can be, and the leveling layers differ by at most 1 mm, with the thicker ones at the bottom.
-- **Slopes.** The new surface keeps the drainage slopes, and stays within the grade tolerance of the trend, with each limit's rise rounded to the nearest millimeter.
+- **Slopes.** The new surface keeps the drainage slopes, with each limit's rise rounded to the nearest millimeter.
+- **Grades.** Over each span, a line's rise differs from the trend's by no more than the allowances permit. Between any two sections of an itemized stretch, it differs by less than the tolerance times their distance, plus 1 mm.
 - **Quantities.** Each mass comes from the stretch's own depths, stations and widths by average end area. It's never short, and is less than 1 kg over. Its trucks can carry it, and one fewer couldn't. No leveling layer is left out.
 - **Conflicts.** A conflict is a run of sections whose limits no surface can keep, though one could without its first or its last section. A stretch goes without a quantity just when a conflict lies within it or shares a span with it, and then it lists all of those, in order.
 - **The least asphalt.** If any plan keeps the whole road's limits, every stretch is itemized, and no such plan has less asphalt at any point. In any case, each run of itemized stretches is cut from a plan for its own sections and its neighbors', up to their conflicts. No plan for those sections has less asphalt at any point, and none with the same asphalt has less grinding at any point.
+
+It's also proved, in [src/rules.stet](src/rules.stet), that surveying more sections between two of them doesn't change the total room that the tolerance gives a ramp between those two.
 
 ### Where the proofs stop
 

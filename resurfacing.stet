@@ -14,6 +14,7 @@ import ./src/quantities { Materials, Quantities, has_every_point, itemize }
 import ./src/road { Road }
 import ./src/rules {
   Plan, is_impossible, is_shortest_conflict, is_well_divided, keeps_grade, keeps_limits,
+  limits_keep_grade,
 }
 import ./src/surface { conflicts_match, fills_no_more, fit, is_best, shortest_conflicts_match }
 import ./src/trend { trend_rises }
@@ -127,6 +128,12 @@ export fn estimate(road: Road, boundaries: [Int], materials: Materials) -> List<
     } else {
       outcome = Outcome.in_conflict(affecting[at])
       stretches.push(Stretch { first_section: ends[at], last_section: ends[at + 1], outcome })
+    }
+  }
+
+  prove every stretch in stretches { stretch.keeps_grade(road, trend) } by {
+    if stretch.outcome is :itemized(work) {
+      limits_keep_grade(work.depths, stretch.first_section, road, trend)
     }
   }
 

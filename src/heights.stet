@@ -4,6 +4,7 @@ import ./grid { Row, is_rectangle }
 import ./layers { LayerLimits, reachable_heights }
 import ./ranges { Ladder, Range }
 import ./road { Point, Road, Section, rise_over, to_whole_mm }
+import ./rules { leeway }
 
 pub fn height_rows(road: Road, trend: [List<Int>]) -> List<Row> {
   proved require road.is_sound() and trend.size == road.sections.size
@@ -51,10 +52,8 @@ spec fn restates_point(
 
 spec fn restates_smoothness(along: [Range], road: Road, end: Int, trend: [Int]) -> Bool {
   if not 1 <= end < road.sections.size or along.size != trend.size { return false }
-  run = road.sections[end].station - road.sections[end - 1].station
-  leeway = to_whole_mm(run * road.smoothness.grade_tolerance)
   every line, rise in trend {
-    along[line].least == rise - leeway and along[line].most == rise + leeway
+    along[line].least == rise - leeway(road, end) and along[line].most == rise + leeway(road, end)
   }
 }
 
@@ -71,10 +70,15 @@ fn height_row(road: Road, at: Int, trend: [Int]) -> Row {
     Range { least: rise_over(width, slope.least), most: rise_over(width, slope.most) }
   })
 
-  run = if at == 0 { 0 } else { section.station - road.sections[at - 1].station }
-  leeway = rise_over(run, road.smoothness.grade_tolerance)
-  along = trend.map(rise => Range { least: rise - leeway, most: rise + leeway })
+  room = if at == 0 { 0 } else { allowance_at(road, at) - allowance_at(road, at - 1) }
+  along = trend.map(rise => Range { least: rise - room, most: rise + room })
   Row { allowed, across, along }
+}
+
+// Returns what the grade tolerance adds up to, from the road's first section to this one. It's this
+// total that's rounded, since the errors of rounding each span would add up too.
+fn allowance_at(road: Road, at: Int) -> Int {
+  rise_over(road.sections[at].station - road.sections[0].station, road.smoothness.grade_tolerance)
 }
 
 fn allowed_heights(point: Point, grinding: Range, layers: LayerLimits) -> Ladder {

@@ -1,5 +1,7 @@
 // Says what it means for a plan of work to keep within a road's limits. Only claims use this.
 
+part proofs/rules
+
 import ./layers { LayerLimits, Treatment }
 import ./road { Road, Section, to_whole_mm }
 
@@ -13,12 +15,15 @@ pub spec fn drains(section: Section, strip: Int, rise: Int) -> Bool {
   to_whole_mm(width * slope.least) <= rise <= to_whole_mm(width * slope.most)
 }
 
-// Returns how far a line's rise may be from the trend's, over the span before section `end`.
-spec fn leeway(road: Road, end: Int) -> Int {
-  if not 1 <= end < road.sections.size { return 0 }
-  run = road.sections[end].station - road.sections[end - 1].station
-  to_whole_mm(run * road.smoothness.grade_tolerance)
+// Returns the grade tolerance times a section's distance from the road's first, to the nearest mm.
+spec fn allowance(road: Road, at: Int) -> Int {
+  if not 0 <= at < road.sections.size { return 0 }
+  distance = road.sections[at].station - road.sections[0].station
+  to_whole_mm(distance * road.smoothness.grade_tolerance)
 }
+
+// Returns how far a line's rise may be from the trend's, over the span before section `end`.
+pub spec fn leeway(road: Road, end: Int) -> Int { allowance(road, end) - allowance(road, end - 1) }
 
 // Says that a line's rise to section `end`, from the one before, is close enough to the trend's.
 pub spec fn is_smooth(road: Road, end: Int, rise: Int, trend_rise: Int) -> Bool {
@@ -28,6 +33,8 @@ pub spec fn is_smooth(road: Road, end: Int, rise: Int, trend_rise: Int) -> Bool 
 
 // Returns the most that a line may gain or lose on the trend, from one section to a later one.
 spec fn ramp_room(road: Road, from: Int, to: Int) -> Int {
+  decreases max(to - from, 0)
+
   if to <= from { 0 } else { ramp_room(road, from, to - 1) + leeway(road, to) }
 }
 
@@ -47,6 +54,9 @@ pub proof fn room_ignores_other_sections(
   require road.sections[from].station == other.sections[other_from].station
   require road.sections[to].station == other.sections[other_to].station
   claim ramp_room(road, from, to) == ramp_room(other, other_from, other_to)
+
+  leeways_add_up(road, from, to)
+  leeways_add_up(other, other_from, other_to)
 }
 
 pub spec fn suits_section(work: [Treatment], section: Section, layers: LayerLimits) -> Bool {

@@ -13,19 +13,22 @@ import ./model { Choice, every_choice }
 // The work at a section's two points, which are 10 m apart.
 type Pair = [Choice; 2]
 
-// The tolerance allows 1 mm over a 10 m span and none over a 4 m one. Most are short, so ramps are
-// slow, and fixed heights can conflict from far away.
+// The tolerance allows 1 mm in 10 m, which is 12 to 200 spans. So ramps are slow, and fixed heights
+// can conflict from far away.
 fn long_road(edit rng: random.Rng) -> Road {
   var station = 0
   (rarity, size) = ([5, 15, 40, 80][rng.below(4)], 10 + rng.below(190))
   sections = List.filled_by(size, at => {
-    station += if rng.below(rarity) == 0 { 10_000 } else { 4000 }
+    station += (2000 + rng.below(4000)) / rarity
+
+    // Many roads run from bridge to bridge, which makes for the longest conflicts.
+    odds = if at == 0 or at == size - 1 { 3 } else { 2 * rarity }
     Section {
       station,
       points: List.filled_by(2, line => Point {
         offset: line * 10_000,
         height: at + rng.below(2),
-        fixed_height: if rng.below(2 * rarity) == 0 { at + 1 + rng.below(5) } else { none },
+        fixed_height: if rng.below(odds) == 0 { at + 1 + rng.below(5) } else { none },
       }),
       slopes: [between(-2, 2)],
       grinding: between(0, 1),
@@ -35,7 +38,10 @@ fn long_road(edit rng: random.Rng) -> Road {
   Road {
     sections,
     layers: LayerLimits { surface: between(1, 2), leveling: between(3, 3), max_leveling_layers: 1 },
-    smoothness: Smoothness { trend_length: 20_000 + rng.below(60_000), grade_tolerance: 1 },
+    smoothness: Smoothness {
+      trend_length: (20_000 + rng.below(60_000)) / rarity,
+      grade_tolerance: 1,
+    },
   }
 }
 
@@ -58,8 +64,12 @@ fn Model.every_pair(self, at: Int) -> List<Pair> {
   pairs
 }
 
+fn Model.allowance(self, at: Int) -> Int {
+  (@road.sections[at].station - @road.sections[0].station + 5000) / 10_000
+}
+
 fn Model.joins(self, before: Pair, after: Pair, end: Int) -> Bool {
-  leeway = (@road.sections[end].station - @road.sections[end - 1].station) / 10_000
+  leeway = @allowance(end) - @allowance(end - 1)
   [0, 1].all(
     line => (@height(end, after, line) - @height(end - 1, before, line) - @trend[end][line]).abs()
       <= leeway

@@ -237,15 +237,22 @@ static int outcome_in_time(const Highway *highway) {
 
 static void a_trend_that_cuts_through_the_hills_is_refused_in_time(Highway *highway) {
   survey_closely(highway, 1000, 50);
-  highway->road.smoothness = (resurfacing_Smoothness){.trend_length = 500000, .grade_tolerance = 4};
+  highway->road.smoothness = (resurfacing_Smoothness){.trend_length = 500000, .grade_tolerance = 0};
   assert(outcome_in_time(highway) == resurfacing_Outcome_in_conflict);
+
+  // This is just 0.4 mm a span, but it adds up to enough.
+  highway->road.smoothness.grade_tolerance = 4;
+  assert(outcome_in_time(highway) == resurfacing_Outcome_itemized);
 }
 
 static void slopes_that_are_too_tight_are_refused_in_time(Highway *highway) {
   survey_closely(highway, 250, 5);
-  highway->road.smoothness.trend_length = 50000;
+  highway->road.smoothness = (resurfacing_Smoothness){.trend_length = 50000, .grade_tolerance = 0};
   highway->road.layers.max_leveling_layers = 100;
   assert(outcome_in_time(highway) == resurfacing_Outcome_in_conflict);
+
+  highway->road.smoothness.grade_tolerance = 10;
+  assert(outcome_in_time(highway) == resurfacing_Outcome_itemized);
 }
 
 static void any_mix_of_tight_and_loose_limits_is_answered_in_time(Highway *highway) {
