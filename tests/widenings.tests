@@ -1,9 +1,11 @@
 // A sound road needs just the thinnest surface layer, however many of its strips change width.
 
+import random
 import /resurfacing { Work, estimate }
 import /src/quantities { Amount }
 import /src/road { Point, Road, Section }
 import /src/samples { between, like_materials, road_of }
+import /src/trend { trend_rises }
 
 // A level road of 600 m, with a section every 10 m. To the right of its crown a lane falls 2%, and
 // then a shoulder falls 6%. `widths` gives those two strips' widths at each section.
@@ -64,4 +66,55 @@ test "a dip between two widenings is evened out" {
   road.sections[28].points[2].height = 778
   dip = work_on(road).depths[28][2]
   expect dip.leveling.sum() + dip.surface >= 55
+}
+
+// Returns a road where one line keeps its offset and its grade, and each strip keeps its slope.
+// Stations are multiples of `along`, and widths of `across`. Both of those are multiples of 100,
+// and slopes are whole percents, so that every height is exact.
+fn sound_road(edit rng: random.Rng, along: Int, across: Int) -> Road {
+  slopes = List.filled_by(1 + rng.below(7), _ => rng.below(17) - 8)
+  limits = slopes.map(slope => between(100 * slope - rng.below(50), 100 * slope + rng.below(50)))
+  (steady, grade, rarity) = (rng.below(slopes.size + 1), rng.below(13) - 6, 1 + rng.below(20))
+  var widths = slopes.map(_ => across * (1 + rng.below(60))), station = -along * rng.below(1000)
+  sections = List.filled_by(2 + rng.below(40), _ => {
+    station += along * (1 + rng.below(if rng.below(4) == 0 { 2 } else { 200 }))
+    for strip in 0..widths.size {
+      if rng.below(rarity) > 0 { continue }
+      gain = across * (1 + rng.below(60)) - widths[strip]
+      widths[strip] += gain
+
+      // A strip often takes its width from another, so that the lines beyond both stay in place.
+      other = rng.below(widths.size)
+      if rng.below(3) > 0 and widths[other] > gain { widths[other] -= gain }
+    }
+
+    rises = List.filled_by(widths.size, strip => widths[strip] * slopes[strip] / 100)
+    points = List.filled_by(widths.size + 1, line => Point {
+      offset: 1234 + widths[..line].sum() - widths[..steady].sum(),
+      height: station * grade / 100 + rises[..line].sum() - rises[..steady].sum(),
+    })
+
+    Section { station, points, slopes: limits, grinding: between(0, 50) }
+  })
+
+  var road = road_of(sections, rng.below(10))
+  road.smoothness.trend_length = 1 + along * rng.below(3000)
+  road
+}
+
+test "a sound road is its own trend, and gets just the surface, whichever strips change" (
+  seed: u64,
+) {
+  var rng = random.new(seed)
+  for (along, across) in [(100, 100), (10_000, 500)] {
+    road = sound_road(edit rng, along, across)
+    trend = trend_rises(road)
+    for end in 1..trend.size {
+      (before, after) = (road.sections[end - 1].points, road.sections[end].points)
+      expect trend[end]
+        == List.filled_by(after.size, line => after[line].height - before[line].height)
+    }
+
+    expect is_just_surface(work_on(road))
+  }
 }
