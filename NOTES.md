@@ -1,6 +1,7 @@
 # Notes
 
 ## Open questions about the spec
+- **Should a sound road be its own trend where no line keeps its offset?** Here it may not be, if two strips change width within one trend length. So such a road can get a conflict if even its crown is surveyed a few millimeters off its line. The alternative is to let the line that moves least be the anchor. On a worn highway with 280 mm of scatter in every offset, that raised the worst step in the new surface from 25 mm to 36 mm.
 - **What is "smooth"?** SPEC.md gives no measure. Here the new grade stays within a tolerance of the old road's trend, and the caller gives the tolerance and the length that the trend is taken over. There's no separate limit on a change of grade, and no designed profile. The trend rounds off the ends of a vertical curve: a sound 1.6 km road whose grade changes by 6% over 300 m gets no extra work with a 50 m trend, but 122 t more asphalt and 173 t of grinding with a 200 m one, at a tolerance of 0.1%.
 - **Which surface, when many fit?** The library has no prices, so it takes asphalt to cost more than grinding: the least asphalt first, and then the least grinding. A caller trades one for the other by changing the grinding limits.
 - **Is every point paved?** Here it is, with one surface layer, even at a fixed height. To leave a bridge deck alone, end one job at its first joint and begin another at its second.
@@ -19,12 +20,15 @@
 7. The tonnage covers the depths, and the trucks carry the tonnage with none to spare.
 8. Between any two sections of an itemized stretch, a line's rise differs from the trend's by less than the tolerance times their distance, plus 1 mm, however closely I survey.
 9. Surveying more sections between two of them never changes the total room for a ramp between those two.
+10. A road is its own trend if one line keeps its offset and lies on one grade, and each strip keeps one cross slope, all exact to the millimeter. If its slopes are within their limits, and it has no fixed height or required grinding, it gets the thinnest surface layer and nothing else.
 
 ## Other rules
 - A point's fill goes into the fewest layers. The surface layer is as thin as it then can be, and the leveling layers differ by at most 1 mm, with the thicker ones at the bottom.
 - A fill that's too thick for one count of layers and too thin for the next is made deeper, by grinding more or by raising the surface.
 - The trend is a parabola that's fitted by least squares around each span, for each line of points. If the trend length takes in fewer than four sections, the trend is just the old surface.
-- The height that a line gains or loses by moving sideways, as an edge does where the road widens, isn't a bump, and stays in the trend. The slope that it moves along is fitted together with each parabola, and is at most the old road's mean slope across its steepest strip in those sections.
+- The height that a line gains or loses where lines move sideways, as an edge does where the road widens, isn't a bump, and stays in the trend. With each parabola, it's worked out in whichever of two ways leaves that line the smaller bumps, by least squares:
+  - The line moves along a slope of its own. That's fitted together with the parabola, and is at most the old road's mean slope across its steepest strip in those sections.
+  - The line follows the strips between it and an anchor, and each of those keeps its mean slope as it changes width. Of the lines that keep their offsets in those sections, the anchor is the one that would leave the smallest bumps if all lines followed it. If every line moves, there's only the first way.
 - The trend depends only on the survey and the trend length, and not on the limits or on where the center line is.
 - A conflict within one section affects both stretches if that section is their boundary. A longer one that only ends at a boundary doesn't affect the stretch beyond it.
 - A stretch beside one that's in conflict is fitted along with its neighbor's sections up to the conflict, so it keeps its ramp to a bridge there.

@@ -39,6 +39,8 @@ The grade tolerance adds up along the road, so a ramp has the same room however 
 
 The trend rounds off the ends of a vertical curve, so too long a trend adds work to a sound road.
 
+Strips may change width anywhere. A road is its own trend if one line keeps its offset and lies on one grade, and each strip keeps a cross slope of its own, all exact to the millimeter. So survey one line, such as the crown, at the same offset in every section. Without that, two strips that change width close together can add work to a sound road, or put it in conflict.
+
 A 100 km highway with 180,000 points takes about 0.2 s and 50 MB. Three things make a call slower:
 - **A long trend.** The time grows with the count of sections times the count in one trend length. On that highway a 1 km trend took 1 s, and a trend of the whole length took over a minute.
 - **Many conflicts,** more so if they're long or many layers are allowed. With as many points, 4,400 conflicts of up to 1,000 sections took 7 s.
@@ -71,7 +73,7 @@ It's also proved, in [src/rules.stet](src/rules.stet), that surveying more secti
 
 | What | How |
 |-|-|
-| The trend | It stays within half a millimeter of an exact least squares fit, on generated roads whose spacing, widths and slopes all vary. A road on one grade or one vertical curve is its own trend, even where a strip widens or some lines shift. The limits don't affect it |
+| The trend | It stays within half a millimeter of an exact least squares fit, on generated roads whose spacing, widths and slopes all vary. A road on one grade or one vertical curve is its own trend, even where a strip widens or some lines shift. So are generated roads with one steady line and any number of strips that change width, and they get just the thinnest surface layer. A dip near a widening is evened out. The limits don't affect the trend |
 | That a call finishes, and doesn't abort | The extremes of the ranges above, generated input, and the 100 km highway. 50 closely surveyed roads each have a time limit |
 | Which fault is reported for bad input | Examples |
 | The C interface, freeing a result, and calls from several threads | [hosts/c/tests.c](hosts/c/tests.c), on a release build |

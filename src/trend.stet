@@ -4,7 +4,7 @@
 // squares. Roads are designed from straight grades and parabolas, so that doesn't flatten either,
 // though it does round off the place where one meets the other.
 
-import ./road { Road, Section }
+import ./road { Point, Road, Section }
 
 // Returns how far the trend of each line rises from the section before, for each section. The
 // first section's rises are 0.
@@ -30,13 +30,11 @@ pub fn trend_rises(road: Road) -> List<List<Int>> {
 
     shapes = Shapes.over(window)
     weights = shapes.rise_weights(end - first)
-    steepest = steepest_slope(window)
+    sideways = sideways_rises(window, end - first, shapes)
 
     var rises = List<Int>()
     for line in 0..line_count {
-      exact = carried[line]
-        + weighted_height(window, weights, line)
-        + sideways_rise(window, end - first, line, shapes, steepest)
+      exact = carried[line] + weighted_height(window, weights, line) + sideways[line]
 
       // Halves always go up. If they went away from 0, a carried half would zigzag on level road.
       rise = (exact + 0.5).floor().to_int()
@@ -66,8 +64,9 @@ fn window_around(road: Road, end: Int) -> (Int, Int) {
 }
 
 // A straight grade and a vertical curve, with a value for each section of a window. They're
-// orthogonal to each other and to a level line, so fitting a parabola has no system to solve.
-type Shapes { tilt: List<F64>, bend: List<F64> }
+// orthogonal to each other and to a level line, so fitting a parabola has no system to solve. A
+// spread is the sum of a shape's squares.
+type Shapes { tilt: List<F64>, bend: List<F64>, tilt_spread: F64, bend_spread: F64 }
 
 fn Shapes.over(window: [Section]) -> Shapes {
   (start, end) = (window[0].station, window[window.size - 1].station)
@@ -76,49 +75,114 @@ fn Shapes.over(window: [Section]) -> Shapes {
   // This parabola is 0 at both ends. Any other can be so nearly straight at the stations that
   // taking away its tilt leaves mostly rounding error.
   arch = window.map(section => F64(section.station - start) * F64(end - section.station))
-  Shapes { tilt, bend: less_shape(less_mean(arch), tilt) }
+  bend = less_shape(less_mean(arch), tilt)
+  Shapes { tilt, bend, tilt_spread: dot(tilt, tilt), bend_spread: dot(bend, bend) }
 }
 
 // Returns how much each section's height adds to the fitted rise over the span before `end`.
 fn Shapes.rise_weights(self, end: Int) -> List<F64> {
-  tilt_share = (@tilt[end] - @tilt[end - 1]) / dot(@tilt, @tilt)
-  bend_share = (@bend[end] - @bend[end - 1]) / dot(@bend, @bend)
+  tilt_share = (@tilt[end] - @tilt[end - 1]) / @tilt_spread
+  bend_share = (@bend[end] - @bend[end - 1]) / @bend_spread
   List.filled_by(@tilt.size, at => @tilt[at] * tilt_share + @bend[at] * bend_share)
 }
 
-// Returns how far some values are from the parabola that fits them best.
-fn Shapes.less_parabola(self, values: [F64]) -> List<F64> {
-  less_shape(less_shape(less_mean(values), @tilt), @bend)
-}
+// Returns how far a line's heights, or its offsets, are from the parabola that fits them best.
+fn Shapes.departures(self, window: [Section], line: Int, measure: fn(Point) -> Int) -> List<F64> {
+  datum = measure(window[0].points[line])
+  var values = window.map(section => F64(measure(section.points[line]) - datum))
 
-// Returns what moving sideways adds to a line's fitted rise over the span before `end`. An edge
-// drops where the road widens, and that isn't a bump to be evened out. But a crown that shifts may
-// stay level, so the slope that a line moves along is fitted to its heights too.
-fn sideways_rise(window: [Section], end: Int, line: Int, shapes: Shapes, steepest: F64) -> F64 {
-  // Most lines don't move, so this saves most of the work.
-  start = window[0].points[line].offset
-  if window.all(section => section.points[line].offset == start) { return 0.0 }
-
-  // The parabola already follows a steady taper, so only the rest of the movement counts.
-  swerve = shapes.less_parabola(window.map(section => F64(section.points[line].offset - start)))
-  spread = dot(swerve, swerve)
-  if spread == 0.0 { return 0.0 }
-
-  // Without a limit, a pothole that was surveyed 1 mm off its line would pass for a slope.
-  slope = (weighted_height(window, swerve, line) / spread).clamp(-steepest, steepest)
-  slope * (swerve[end] - swerve[end - 1])
-}
-
-// Returns the old road's mean slope across its steepest strip, as a positive fraction.
-fn steepest_slope(window: [Section]) -> F64 {
-  var steepest = 0.0
-  for strip in 0..window[0].points.size - 1 {
-    rise = window.sum(section => section.points[strip + 1].height - section.points[strip].height)
-    width = window.sum(section => section.strip_width(strip))
-    steepest = max(steepest, F64(rise.abs()) / F64(width))
+  // Where lines move, much of a call's time is spent here, so the sums share one pass.
+  var total = 0.0, tilted = 0.0, bent = 0.0
+  for at, value in values {
+    total += value
+    tilted += value * @tilt[at]
+    bent += value * @bend[at]
   }
 
-  steepest
+  (mean, grade, curve) = (total / F64(values.size), tilted / @tilt_spread, bent / @bend_spread)
+  for at, edit value in values { value -= mean + grade * @tilt[at] + curve * @bend[at] }
+  values
+}
+
+// Returns what sideways moves add to each line's fitted rise over the span before `end`. An edge
+// drops where the road widens, and that isn't a bump to be evened out. But a crown that shifts may
+// stay level. So a line either follows the strips, or moves along a slope of its own, whichever is
+// closer to its heights.
+fn sideways_rises(window: [Section], end: Int, shapes: Shapes) -> List<F64> {
+  lines = List.filled_by(window[0].points.size, line => line)
+  is_unmoved = lines.map(line => keeps_offset(window, line))
+
+  // On most of a road no line moves, so this saves most of the work.
+  if not is_unmoved.has(false) { return List.filled(lines.size, 0.0) }
+
+  // The parabola already follows a steady taper, so only the rest of the movement counts.
+  swerves = lines.map(line => {
+    if is_unmoved[line] { return List.filled(window.size, 0.0) }
+    shapes.departures(window, line, point => point.offset)
+  })
+
+  bumps = lines.map(line => shapes.departures(window, line, point => point.height))
+  slopes = mean_slopes(window)
+  steepest = slopes.map(slope => slope.abs()).max() else panic("a section has a strip")
+  var steps = lines.map(line => along_own_slope(swerves[line], bumps[line], steepest))
+
+  // A line that moves can't be the anchor, or it would pass its scatter on to all the others.
+  if is_unmoved.has(true) {
+    lifts = lifts_over_left_edge(swerves, slopes)
+    anchor = best_anchor(lines.filter(line => is_unmoved[line]), bumps, lifts)
+    for line, edit best in steps {
+      following = less(lifts[line], lifts[anchor])
+      if misfit(bumps[line], following) < misfit(bumps[line], best) { best = following }
+    }
+  }
+
+  steps.map(each => each[end] - each[end - 1])
+}
+
+fn keeps_offset(window: [Section], line: Int) -> Bool {
+  start = window[0].points[line].offset
+  window.all(section => section.points[line].offset == start)
+}
+
+// Returns the old road's mean slope across each strip, as a fraction.
+fn mean_slopes(window: [Section]) -> List<F64> {
+  List.filled_by(window[0].points.size - 1, strip => {
+    rise = window.sum(section => section.points[strip + 1].height - section.points[strip].height)
+    F64(rise) / F64(window.sum(section => section.strip_width(strip)))
+  })
+}
+
+// Returns how far each line would be lifted at each section, if the strips kept their slopes as
+// they changed width, and the left edge stayed on its parabola.
+fn lifts_over_left_edge(swerves: [List<F64>], slopes: [F64]) -> List<List<F64>> {
+  var lifts: List<List<F64>> = [List.filled(swerves[0].size, 0.0)]
+  for strip, slope in slopes {
+    (inner, left, right) = (lifts[strip], swerves[strip], swerves[strip + 1])
+    lifts.push(List.filled_by(inner.size, at => inner[at] + slope * (right[at] - left[at])))
+  }
+
+  lifts
+}
+
+// Returns the line that the strips should hang from, so that the least is left of all the bumps.
+// Keeping its offset isn't enough, since an edge rises where a lane takes over its shoulder.
+fn best_anchor(candidates: [Int], bumps: [List<F64>], lifts: [List<F64>]) -> Int {
+  // The anchor's lift is taken off every line's, so the best is the nearest to their mean excess.
+  var excess = List.filled(bumps[0].size, 0.0)
+  for line, lift in lifts {
+    for at, bump in bumps[line] { excess[at] += (lift[at] - bump) / F64(lifts.size) }
+  }
+
+  candidates.min_by(line => misfit(excess, lifts[line])) else panic("there's a candidate")
+}
+
+// Returns the part of a line's bumps that comes from swerving along one slope.
+fn along_own_slope(swerve: [F64], bumps: [F64], steepest: F64) -> List<F64> {
+  spread = dot(swerve, swerve)
+
+  // Without a limit, a pothole that was surveyed 1 mm off its line would pass for a slope.
+  slope = if spread == 0.0 { 0.0 } else { (dot(bumps, swerve) / spread).clamp(-steepest, steepest) }
+  swerve.map(move => slope * move)
 }
 
 // Heights are taken from the line's first one, so that the datum can't affect the rounding.
@@ -136,6 +200,14 @@ fn weighted_height(window: [Section], weights: [F64], line: Int) -> F64 {
 fn less_shape(values: [F64], shape: [F64]) -> List<F64> {
   share = dot(values, shape) / dot(shape, shape)
   List.filled_by(values.size, at => values[at] - share * shape[at])
+}
+
+fn less(a: [F64], b: [F64]) -> List<F64> { List.filled_by(a.size, at => a[at] - b[at]) }
+
+fn misfit(values: [F64], fit: [F64]) -> F64 {
+  var total = 0.0
+  for at, value in values { total += (value - fit[at]) * (value - fit[at]) }
+  total
 }
 
 fn less_mean(values: [F64]) -> List<F64> {

@@ -6,16 +6,17 @@ import /src/road { Point, Road, Section }
 import /src/samples { between, level_road }
 import /src/trend { trend_rises }
 
-// A bumpy road whose five lines all wander. Stations and offsets are whole meters.
-fn wandering_road(edit rng: random.Rng) -> Road {
+// A bumpy road whose five lines wander, apart from the `unmoved` ones. Stations and offsets are
+// whole meters, and it falls away from the center line by `fall` mm a meter.
+fn wandering_road(edit rng: random.Rng, unmoved: [Int], fall: Int) -> Road {
   var road = level_road(2 + rng.below(30)), station = -100_000
   road.smoothness.trend_length = 2000 * (1 + rng.below(100))
   for edit section in road.sections {
     station += 1000 * (1 + rng.below(20))
     section.station = station
-    section.points = [-9, -5, -1, 3, 7].map(meters => Point {
-      offset: 1000 * (meters + rng.below(3)),
-      height: station / 30 + rng.below(200),
+    section.points = List.filled_by(5, line => {
+      meters = 4 * line - 9 + if unmoved.has(line) { 1 } else { rng.below(3) }
+      Point { offset: 1000 * meters, height: station / 30 - fall * meters.abs() + rng.below(200) }
     })
 
     section.slopes = List.filled_by(4, _ => {
@@ -66,41 +67,70 @@ fn products(terms: [List<Int>], values: [Int]) -> List<i128> {
   terms.map(term => i128(List.filled_by(values.size, at => term[at] * values[at]).sum()))
 }
 
-// Returns the mean slope of the steepest strip, in mm a meter.
-fn steepest(sections: [Section]) -> F64 {
+// Returns the mean slope of each strip, in mm a meter.
+fn mean_slopes(sections: [Section]) -> List<F64> {
   heights = List.filled_by(5, line => sections.sum(each => each.points[line].height))
   offsets = List.filled_by(5, line => sections.sum(each => each.points[line].offset / 1000))
-  List
-      .filled_by(
-        4,
-        at => F64(heights[at + 1] - heights[at]).abs() / F64(offsets[at + 1] - offsets[at]),
-      )
-      .max()
-    else panic("there are four strips")
+  List.filled_by(4, at => F64(heights[at + 1] - heights[at]) / F64(offsets[at + 1] - offsets[at]))
 }
 
-// Returns how far the fit to some sections rises between two of them.
-fn fitted_rise(sections: [Section], before: Section, after: Section, line: Int) -> F64 {
-  (from, to) = (before.points[line], after.points[line])
-  if sections.size < 4 { return F64(to.height - from.height) }
+fn powers(sections: [Section]) -> List<List<Int>> {
+  List.filled_by(3, n => sections.map(each => ((each.station - sections[0].station) / 1000).pow(n)))
+}
 
-  powers =
-    List.filled_by(3, n => sections.map(each => ((each.station - before.station) / 1000).pow(n)))
+// Returns what's left of a measure at each section, once its parabola is taken away.
+fn residuals(sections: [Section], measure: fn(Section) -> Int) -> List<F64> {
+  (terms, values) = (powers(sections), sections.map(each => measure(each)))
+  fit = least_squares(terms, values) else panic("the stations differ")
+  List.filled_by(
+    values.size,
+    at => F64(values[at]) - [0, 1, 2].sum(n => fit[n] * F64(terms[n][at])),
+  )
+}
+
+// Returns the bumps that are left on a line if it moves along a slope of its own.
+fn bumps_by_own_slope(sections: [Section], line: Int) -> List<F64> {
   heights = sections.map(each => each.points[line].height)
   offsets = sections.map(each => each.points[line].offset / 1000)
-  slope = match least_squares(powers + [offsets], heights) {
-    some(fit) => fit[3].clamp(-steepest(sections), steepest(sections))
+  steepest = mean_slopes(sections).map(each => each.abs()).max() else panic("there are four strips")
+  slope = match least_squares(powers(sections) + [offsets], heights) {
+    some(fit) => fit[3].clamp(-steepest, steepest)
     none => 0.0
   }
 
-  // The parabola is fitted to the heights less what that slope accounts for.
-  (of_heights, of_offsets) = (
-    least_squares(powers, heights) else panic("the stations differ"),
-    least_squares(powers, offsets) else panic("the stations differ"),
-  )
-  parabola = List.filled_by(3, n => of_heights[n] - slope * of_offsets[n])
-  run = F64(after.station - before.station) / 1000.0
-  parabola[1] * run + parabola[2] * run * run + slope * F64(to.offset - from.offset) / 1000.0
+  var bumps = residuals(sections, each => each.points[line].height)
+  for at, move in residuals(sections, each => each.points[line].offset / 1000) {
+    bumps[at] -= slope * move
+  }
+
+  bumps
+}
+
+// Returns the bumps that are left on a line if it follows the strips between it and an anchor.
+fn bumps_by_strips(sections: [Section], line: Int, anchor: Int) -> List<F64> {
+  var bumps = residuals(sections, each => each.points[line].height)
+  for strip in min(line, anchor)..max(line, anchor) {
+    outward = mean_slopes(sections)[strip] * F64((line - anchor).sign())
+    gains = residuals(
+      sections,
+      each => (each.points[strip + 1].offset - each.points[strip].offset) / 1000,
+    )
+    for at, gain in gains { bumps[at] -= outward * gain }
+  }
+
+  bumps
+}
+
+fn squares(bumps: [F64]) -> F64 { bumps.sum(bump => bump * bump) }
+
+fn least_bumps(sections: [Section], line: Int) -> List<F64> {
+  own = bumps_by_own_slope(sections, line)
+  lines = [0, 1, 2, 3, 4]
+  unmoved = lines.filter(at => Set.of(sections.map(each => each.points[at].offset)).size == 1)
+  anchor = unmoved.min_by(at => lines.sum(each => squares(bumps_by_strips(sections, each, at))))
+    else return own
+  by_strips = bumps_by_strips(sections, line, anchor)
+  if squares(by_strips) < squares(own) { by_strips } else { own }
 }
 
 // Returns the height of a line's trend at each section, above its height at the first.
@@ -108,16 +138,20 @@ fn exact_trend(road: Road, line: Int) -> List<F64> {
   sections = road.sections
   var heights: List<F64> = [0.0]
   for end in 1..sections.size {
-    nearby = window(road, end).map(at => sections[at])
-    heights.push(heights[end - 1] + fitted_rise(nearby, sections[end - 1], sections[end], line))
+    var rise = F64(sections[end].points[line].height - sections[end - 1].points[line].height)
+    nearby = window(road, end)
+    if nearby.size >= 4 {
+      bumps = least_bumps(nearby.map(at => sections[at]), line)
+      rise -= bumps[end - nearby[0]] - bumps[end - 1 - nearby[0]]
+    }
+
+    heights.push(heights[end - 1] + rise)
   }
 
   heights
 }
 
-test "the trend of a wandering road stays within half a mm of the exact one" (seed: u64) {
-  var rng = random.new(seed)
-  road = wandering_road(edit rng)
+fn expect_exact_trend(road: Road) {
   trend = trend_rises(road)
   for line in 0..5 {
     var height = 0
@@ -126,4 +160,21 @@ test "the trend of a wandering road stays within half a mm of the exact one" (se
       expect (F64(height) - exact).abs() < 0.500_001
     }
   }
+}
+
+test "the trend of a wandering road stays within half a mm of the exact one" (seed: u64) {
+  var rng = random.new(seed)
+  expect_exact_trend(wandering_road(edit rng, [], 0))
+}
+
+test "so does that of a crowned road where some lines keep their offsets" (seed: u64) {
+  var rng = random.new(seed)
+  unmoved = List.filled_by(1 + rng.below(8), _ => rng.below(5))
+  fall = rng.below(100)
+  expect_exact_trend(wandering_road(edit rng, unmoved, fall))
+}
+
+test "so does that of a road whose offsets never change" (seed: u64) {
+  var rng = random.new(seed)
+  expect_exact_trend(wandering_road(edit rng, [0, 1, 2, 3, 4], 25))
 }

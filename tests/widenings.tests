@@ -68,6 +68,15 @@ test "a dip between two widenings is evened out" {
   expect dip.leveling.sum() + dip.surface >= 55
 }
 
+test "a dip is evened out on any line, anywhere near a change of width" {
+  var road = each(lane_and_shoulder(both_widen), lane_and_shoulder(turning_lane))
+  for edit section in road.sections { section.grinding = between(0, 0) }
+  (at, line) = (each(18..38), each(0..3))
+  road.sections[at].points[line].height -= 30
+  dip = work_on(road).depths[at][line]
+  expect dip.leveling.sum() + dip.surface >= 60
+}
+
 // Returns a road where one line keeps its offset and its grade, and each strip keeps its slope.
 // Stations are multiples of `along`, and widths of `across`. Both of those are multiples of 100,
 // and slopes are whole percents, so that every height is exact.
