@@ -6,7 +6,6 @@
 - **Which surface, when many fit?** The library has no prices, so it takes asphalt to cost more than grinding: the least asphalt first, and then the least grinding. A caller trades one for the other by changing the grinding limits.
 - **Is every point paved?** Here it is, with one surface layer, even at a fixed height. To leave a bridge deck alone, end one job at its first joint and begin another at its second.
 - **Which stretch is "affected" when a conflict crosses a boundary?** Here all that it runs through, since any of their quantities could change when it's resolved.
-- **Should a stretch pay for the ramp to a bridge that's part of its neighbor's conflict?** Here it doesn't, unless the bridge is at their boundary, since that height may be the mistake. One 100 m stretch got 77 t, and 253 t once the conflict was resolved. The alternatives are to fit as far into the conflict as a surface exists, or to give that stretch no quantity either.
 - **Do the thickness limits hold between surveyed points?** Here they don't: a leveling layer is measured as tapering to nothing toward a point that doesn't have it. The alternative is to grind a notch for its edge, which takes more grinding and more asphalt.
 - **Is a dip on a line that moves sideways a slope or a bump?** A survey can't always tell. Here it's a slope as far as the line's heights follow its offsets, so a pothole that's surveyed 500 mm off its line, on a 2.5% road, keeps up to 25 mm of its depth in the trend. The alternative is for the caller to pass a designed profile for each line.
 
@@ -31,5 +30,6 @@
   - The line follows the strips between it and an anchor, and each of those keeps its mean slope as it changes width. Of the lines that keep their offsets in those sections, the anchor is the one that would leave the smallest bumps if all lines followed it. If every line moves, there's only the first way.
 - The trend depends only on the survey and the trend length, and not on the limits or on where the center line is.
 - A conflict within one section affects both stretches if that section is their boundary. A longer one that only ends at a boundary doesn't affect the stretch beyond it.
-- A stretch beside one that's in conflict is fitted along with its neighbor's sections up to the conflict, so it keeps its ramp to a bridge there.
+- A stretch beside one that's in conflict is fitted along with its neighbor's sections up to the conflict, so it keeps its ramp to a bridge there. It leaves out the ramp to a bridge that's part of that conflict, unless the bridge is at their boundary.
+- When a stretch is in conflict, the demo's bill ends with "Resolve the conflicts and estimate again: the other quantities may change."
 - A range whose least is above its most is bad input, and not a conflict. Bad input fails the whole call, and only the first fault is reported.

@@ -95,6 +95,9 @@ static void print_estimate(resurfacing_StretchList stretches) {
   }
 
   printf("$%.2f for %zu of %zu stretches\n", cents / 100.0, priced, stretches.size);
+  if (priced < stretches.size) {
+    puts("Resolve the conflicts and estimate again: the other quantities may change.");
+  }
 }
 
 int main(void) {

@@ -19,3 +19,4 @@
 180 to 240 m
   no quantity: the limits conflict from 240 to 240 m
 $16817.35 for 2 of 3 stretches
+Resolve the conflicts and estimate again: the other quantities may change.
