@@ -2,12 +2,6 @@
 
 ## Open questions about the spec
 - **Should a sound road be its own trend where no line keeps its offset?** Here it may not be, if two strips change width within one trend length. So such a road can get a conflict if even its crown is surveyed a few millimeters off its line. The alternative is to let the line that moves least be the anchor. On a worn highway with 280 mm of scatter in every offset, that raised the worst step in the new surface from 25 mm to 36 mm.
-- **What is "smooth"?** SPEC.md gives no measure. Here the new grade stays within a tolerance of the old road's trend, and the caller gives the tolerance and the length that the trend is taken over. There's no separate limit on a change of grade, and no designed profile. The trend rounds off the ends of a vertical curve: a sound 1.6 km road whose grade changes by 6% over 300 m gets no extra work with a 50 m trend, but 122 t more asphalt and 173 t of grinding with a 200 m one, at a tolerance of 0.1%.
-- **Which surface, when many fit?** The library has no prices, so it takes asphalt to cost more than grinding: the least asphalt first, and then the least grinding. A caller trades one for the other by changing the grinding limits.
-- **Is every point paved?** Here it is, with one surface layer, even at a fixed height. To leave a bridge deck alone, end one job at its first joint and begin another at its second.
-- **Which stretch is "affected" when a conflict crosses a boundary?** Here all that it runs through, since any of their quantities could change when it's resolved.
-- **Do the thickness limits hold between surveyed points?** Here they don't: a leveling layer is measured as tapering to nothing toward a point that doesn't have it. The alternative is to grind a notch for its edge, which takes more grinding and more asphalt.
-- **Is a dip on a line that moves sideways a slope or a bump?** A survey can't always tell. Here it's a slope as far as the line's heights follow its offsets, so a pothole that's surveyed 500 mm off its line, on a 2.5% road, keeps up to 25 mm of its depth in the trend. The alternative is for the caller to pass a designed profile for each line.
 
 ## Rules that must always hold
 1. At every point, the old height minus grinding plus layers is the new height, in whole millimeters.
@@ -22,14 +16,18 @@
 10. A road is its own trend if one line keeps its offset and lies on one grade, and each strip keeps one cross slope, all exact to the millimeter. If its slopes are within their limits, and it has no fixed height or required grinding, it gets the thinnest surface layer and nothing else.
 
 ## Other rules
+- Smooth means within the grade tolerance of the trend, which may round off the ends of a vertical curve.
+- The least asphalt comes first, and then the least grinding.
+- Every point is paved, even at a fixed height, and the thickness limits hold at surveyed points only. To leave a bridge deck alone, end one job at its first joint and begin another at its second.
 - A point's fill goes into the fewest layers. The surface layer is as thin as it then can be, and the leveling layers differ by at most 1 mm, with the thicker ones at the bottom.
 - A fill that's too thick for one count of layers and too thin for the next is made deeper, by grinding more or by raising the surface.
 - The trend is a parabola that's fitted by least squares around each span, for each line of points. If the trend length takes in fewer than four sections, the trend is just the old surface.
 - The height that a line gains or loses where lines move sideways, as an edge does where the road widens, isn't a bump, and stays in the trend. With each parabola, it's worked out in whichever of two ways leaves that line the smaller bumps, by least squares:
   - The line moves along a slope of its own. That's fitted together with the parabola, and is at most the old road's mean slope across its steepest strip in those sections.
   - The line follows the strips between it and an anchor, and each of those keeps its mean slope as it changes width. Of the lines that keep their offsets in those sections, the anchor is the one that would leave the smallest bumps if all lines followed it. If every line moves, there's only the first way.
+- A dip that follows a line's sideways move may pass for a slope.
 - The trend depends only on the survey and the trend length, and not on the limits or on where the center line is.
-- A conflict within one section affects both stretches if that section is their boundary. A longer one that only ends at a boundary doesn't affect the stretch beyond it.
+- A conflict costs each stretch that it runs through. One within a single section affects both stretches if that section is their boundary. A longer one that only ends at a boundary doesn't affect the stretch beyond it.
 - A stretch beside one that's in conflict is fitted along with its neighbor's sections up to the conflict, so it keeps its ramp to a bridge there. It leaves out the ramp to a bridge that's part of that conflict, unless the bridge is at their boundary.
 - When a stretch is in conflict, the demo's bill ends with "Resolve the conflicts and estimate again: the other quantities may change."
 - A range whose least is above its most is bad input, and not a conflict. Bad input fails the whole call, and only the first fault is reported.

@@ -41,6 +41,8 @@ The trend rounds off the ends of a vertical curve, so too long a trend adds work
 
 Strips may change width anywhere. A road is its own trend if one line keeps its offset and lies on one grade, and each strip keeps a cross slope of its own, all exact to the millimeter. So survey one line, such as the crown, at the same offset in every section. Without that, two strips that change width close together can add work to a sound road, or put it in conflict.
 
+A dip that follows a line's sideways move may pass for a slope, and then it isn't evened out. A pothole that's surveyed 500 mm off its line, on a 2.5% road, keeps up to 25 mm of its depth in the trend.
+
 A 100 km highway with 180,000 points takes about 0.2 s and 50 MB. Three things make a call slower:
 - **A long trend.** The time grows with the count of sections times the count in one trend length. On that highway a 1 km trend took 1 s, and a trend of the whole length took over a minute.
 - **Many conflicts,** more so if they're long or many layers are allowed. With as many points, 4,400 conflicts of up to 1,000 sections took 7 s.
