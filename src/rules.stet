@@ -55,7 +55,10 @@ pub proof fn room_ignores_other_sections(
   require road.sections[to].station == other.sections[other_to].station
   claim ramp_room(road, from, to) == ramp_room(other, other_from, other_to)
 
+  // The room is the difference between two allowances.
   leeways_add_up(road, from, to)
+
+  // In the other survey, it's the difference between the same two.
   leeways_add_up(other, other_from, other_to)
 }
 
