@@ -44,8 +44,8 @@ Strips may change width anywhere. A road is its own trend if one line keeps its 
 A dip that follows a line's sideways move may pass for a slope, and then it isn't evened out. A pothole that's surveyed 500 mm off its line, on a 2.5% road, keeps up to 25 mm of its depth in the trend.
 
 A 100 km highway with 180,000 points takes about 0.2 s and 50 MB. Three things make a call slower:
-- **A long trend.** The time grows with the count of sections times the count in one trend length. On that highway a 1 km trend took 1 s, and a trend of the whole length took over a minute.
-- **Many conflicts,** more so if they're long or many layers are allowed. With as many points, 4,400 conflicts of up to 1,000 sections took 7 s.
+- **A long trend.** The time grows with the count of sections times the count in one trend length. On that highway a trend of the whole length took 45 s. Where lines move sideways it takes several times as long: with widenings all along, a 1 km trend took 0.5 s and a 20 km one took 12 s.
+- **Many conflicts,** more so if they're long or many layers are allowed. With as many points, 4,400 conflicts of up to 1,000 sections took 7 s, and a survey every 250 mm with very tight slopes and 100 layers took 14 s.
 - **Very many stretches in conflict.** 80,000 of them took 4 s.
 
 ## What's proved
