@@ -1,7 +1,7 @@
 # Notes
 
 ## Open questions about the spec
-- **Should a sound road be its own trend where no line keeps its offset?** Here it may not be, if two strips change width within one trend length. So such a road can get a conflict if even its crown is surveyed a few millimeters off its line. The alternative is to let the line that moves least be the anchor. On a worn highway with 280 mm of scatter in every offset, that raised the worst step in the new surface from 25 mm to 36 mm.
+None.
 
 ## Rules that must always hold
 1. At every point, the old height minus grinding plus layers is the new height, in whole millimeters.
@@ -14,6 +14,9 @@
 8. Between any two sections of an itemized stretch, a line's rise differs from the trend's by less than the tolerance times their distance, plus 1 mm, however closely I survey.
 9. Surveying more sections between two of them never changes the total room for a ramp between those two.
 10. A road is its own trend if one line keeps its offset and lies on one grade, and each strip keeps one cross slope, all exact to the millimeter. If its slopes are within their limits, and it has no fixed height or required grinding, it gets the thinnest surface layer and nothing else.
+11. A remedy works. Applied just as given, it leaves no conflict within its spot's surroundings. So if a road has one spot, any of its remedies gets me a quantity for every stretch.
+12. I never give up more than I have to. No smaller amount would do, the run can't lose either end, and no remedy that would clear a spot alone is left out.
+13. The spots cover just the sections of the conflicts that the estimate reports.
 
 ## Other rules
 - Smooth means within the grade tolerance of the trend, which may round off the ends of a vertical curve.
@@ -25,9 +28,16 @@
 - The height that a line gains or loses where lines move sideways, as an edge does where the road widens, isn't a bump, and stays in the trend. With each parabola, it's worked out in whichever of two ways leaves that line the smaller bumps, by least squares:
   - The line moves along a slope of its own. That's fitted together with the parabola, and is at most the old road's mean slope across its steepest strip in those sections.
   - The line follows the strips between it and an anchor, and each of those keeps its mean slope as it changes width. Of the lines that keep their offsets in those sections, the anchor is the one that would leave the smallest bumps if all lines followed it. If every line moves, there's only the first way.
+- A road where no line keeps its offset needn't be its own trend. It can get a conflict if two strips change width within one trend length, even if its crown is only a few millimeters off its line.
 - A dip that follows a line's sideways move may pass for a slope.
 - The trend depends only on the survey and the trend length, and not on the limits or on where the center line is.
 - A conflict costs each stretch that it runs through. One within a single section affects both stretches if that section is their boundary. A longer one that only ends at a boundary doesn't affect the stretch beyond it.
 - A stretch beside one that's in conflict is fitted along with its neighbor's sections up to the conflict, so it keeps its ramp to a bridge there. It leaves out the ramp to a bridge that's part of that conflict, unless the bridge is at their boundary.
+- A trouble spot is a longest run of sections that are each part of some conflict. Its surroundings run from just after the spot before it to just before the next, or to the road's ends. A change clears it if some surface can then keep every limit throughout its surroundings.
+- Each spot is worked out by itself, from the limits that were passed, with the whole road's trend and allowances. So a remedy for every spot may still leave a conflict that reaches from one to another.
+- A spot's remedies are the least deeper grinding (to 1 m), wider slopes (to 100%), more leveling layers (to 100) and larger tolerance (to 100%) that each clear it alone, in that order. The tolerance is the least that does, even where a larger one doesn't.
+- Only if none of those four clears a spot are grinding and slopes tried together: the least widening with grinding 1 m deep, and then the least grinding with that widening. No remedy moves a fixed height or changes a layer's thickness limits.
+- Layers and tolerance change for the whole road. Grinding and slopes change over a run, which begins as late as it can with the least amounts, and then ends as early as it can.
+- Just before its total, the demo's bill lists each spot and its remedies in words, with places in meters and slopes in percent.
 - When a stretch is in conflict, the demo's bill ends with "Resolve the conflicts and estimate again: the other quantities may change."
 - A range whose least is above its most is bad input, and not a conflict. Bad input fails the whole call, and only the first fault is reported.
