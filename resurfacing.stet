@@ -1,4 +1,5 @@
-// Fits a smooth new surface over a surveyed road, and itemizes the work for each stretch.
+// Fits a smooth new surface over a surveyed road, and itemizes the work for each stretch. Where the
+// limits conflict, it says what would clear them.
 
 part src/stretch_rules, src/proofs/stretches
 
@@ -16,6 +17,7 @@ import ./src/rules {
   Plan, is_impossible, is_shortest_conflict, is_well_divided, keeps_grade, keeps_limits,
   limits_keep_grade,
 }
+import ./src/spots { join_touching }
 import ./src/surface { conflicts_match, fills_no_more, fit, is_best, shortest_conflicts_match }
 import ./src/trend { trend_rises }
 
@@ -33,6 +35,9 @@ pub data Work {
 // Sections whose limits no surface can keep, though one could without the first or the last of
 // them.
 pub data Conflict { first_section: Int, last_section: Int }
+
+// A longest run of sections that are each part of some conflict.
+pub data Spot { first_section: Int, last_section: Int }
 
 // Fits the new surface, and returns the road's stretches in order. `boundaries` has the index of
 // each section where one stretch ends and the next begins, and is empty for a single stretch.
@@ -139,6 +144,15 @@ export fn estimate(road: Road, boundaries: [Int], materials: Materials) -> List<
 
   proof least_underbids(stretches, ends, road, trend, rows)
   stretches
+}
+
+// Returns the road's trouble spots, in order.
+export fn trouble_spots(road: Road) -> List<Spot> fails BadInput {
+  check_road(road)
+
+  trend = trend_rises(road)
+  spots = join_touching(find_conflicts(height_rows(road, trend)))
+  spots.map(spot => Spot { first_section: spot.least, last_section: spot.most })
 }
 
 fn road_conflicts(road: Road, trend: [List<Int>], rows: [Row]) -> List<Conflict> {
