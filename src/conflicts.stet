@@ -64,6 +64,33 @@ pub fn find_conflicts(rows: [Row]) -> List<Range> {
   }
 }
 
+// Returns just one conflict, or none if all the rows have a solution. It looks for short ones
+// first, for the same reason.
+pub fn any_conflict(rows: [Row]) -> Range? {
+  proved require is_rectangle(rows)
+
+  var length = 8
+  while 4 * length < rows.size {
+    for from in 0..rows.size - length by length {
+      if conflict_within(rows, from, min(from + 2 * length, rows.size)) is some(found) {
+        return found
+      }
+    }
+
+    length *= 16
+  }
+
+  conflict_within(rows, 0, rows.size)
+}
+
+fn conflict_within(rows: [Row], start: Int, end: Int) -> Range? {
+  proved require is_rectangle(rows)
+
+  if not has_conflict(rows, start, end - 1) { return none }
+  last = try first_dead_end(rows, start, start - 1, end)
+  Range { least: latest_start(rows, start, last), most: last }
+}
+
 // Searches between the known conflicts for all others that have at most `length` rows.
 fn with_short_conflicts(rows: [Row], conflicts: [Range], length: Int) -> List<Range> {
   require length > 0
