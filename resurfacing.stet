@@ -12,12 +12,14 @@ import ./src/heights { height_rows, restates }
 import ./src/input { BadInput, are_ends, check_materials, check_road, stretch_ends }
 import ./src/layers { Treatment }
 import ./src/quantities { Materials, Quantities, has_every_point, itemize }
+import ./src/remedies { find_remedies }
+import ./src/remedy { Remedy }
 import ./src/road { Road }
 import ./src/rules {
   Plan, is_impossible, is_shortest_conflict, is_well_divided, keeps_grade, keeps_limits,
   limits_keep_grade,
 }
-import ./src/spots { join_touching }
+import ./src/spots { join_touching, surroundings }
 import ./src/surface { conflicts_match, fills_no_more, fit, is_best, shortest_conflicts_match }
 import ./src/trend { trend_rises }
 
@@ -37,7 +39,12 @@ pub data Work {
 pub data Conflict { first_section: Int, last_section: Int }
 
 // A longest run of sections that are each part of some conflict.
-pub data Spot { first_section: Int, last_section: Int }
+pub data Spot {
+  first_section: Int,
+  last_section: Int,
+  // Any one of these leaves no conflict between the spots on either side. There may be none.
+  remedies: List<Remedy>,
+}
 
 // Fits the new surface, and returns the road's stretches in order. `boundaries` has the index of
 // each section where one stretch ends and the next begins, and is empty for a single stretch.
@@ -146,13 +153,17 @@ export fn estimate(road: Road, boundaries: [Int], materials: Materials) -> List<
   stretches
 }
 
-// Returns the road's trouble spots, in order.
+// Returns the road's trouble spots in order, each with the least changes that would clear it.
 export fn trouble_spots(road: Road) -> List<Spot> fails BadInput {
   check_road(road)
 
   trend = trend_rises(road)
   spots = join_touching(find_conflicts(height_rows(road, trend)))
-  spots.map(spot => Spot { first_section: spot.least, last_section: spot.most })
+  List.filled_by(spots.size, at => Spot {
+    first_section: spots[at].least,
+    last_section: spots[at].most,
+    remedies: find_remedies(road, trend, surroundings(spots, at, road.sections.size)),
+  })
 }
 
 fn road_conflicts(road: Road, trend: [List<Int>], rows: [Row]) -> List<Conflict> {

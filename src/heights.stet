@@ -63,22 +63,41 @@ fn height_row(road: Road, at: Int, trend: [Int]) -> Row {
   claim restates_section(result, road.sections[at], road.layers)
   claim at == 0 or restates_smoothness(result.along, road, at, trend)
 
-  section = road.sections[at]
-  allowed = section.points.map(point => allowed_heights(point, section.grinding, road.layers))
+  room = room_before(road, at, road.smoothness.grade_tolerance)
+  section_row(road.sections[at], road.layers, trend, room)
+}
+
+// Returns the row for a section whose lines may each rise by `room` more or less than their trend.
+pub fn section_row(section: Section, layers: LayerLimits, trend: [Int], room: Int) -> Row {
+  proved require section.is_sound() and layers.is_sound() and trend.size == section.points.size
+  claim restates_section(result, section, layers)
+  claim every line, rise in trend {
+    result.along[line].least == rise - room and result.along[line].most == rise + room
+  }
+
+  allowed = section.points.map(point => allowed_heights(point, section.grinding, layers))
   across = List.filled_by(section.slopes.size, strip => {
     (width, slope) = (section.strip_width(strip), section.slopes[strip])
     Range { least: rise_over(width, slope.least), most: rise_over(width, slope.most) }
   })
 
-  room = if at == 0 { 0 } else { allowance_at(road, at) - allowance_at(road, at - 1) }
   along = trend.map(rise => Range { least: rise - room, most: rise + room })
   Row { allowed, across, along }
 }
 
-// Returns what the grade tolerance adds up to, from the road's first section to this one. It's this
+// Returns the room that a grade tolerance leaves in the span before a section.
+pub fn room_before(road: Road, at: Int, tolerance: Int) -> Int {
+  if at == 0 {
+    0
+  } else {
+    allowance_at(road, at, tolerance) - allowance_at(road, at - 1, tolerance)
+  }
+}
+
+// Returns what a grade tolerance adds up to, from the road's first section to this one. It's this
 // total that's rounded, since the errors of rounding each span would add up too.
-fn allowance_at(road: Road, at: Int) -> Int {
-  rise_over(road.sections[at].station - road.sections[0].station, road.smoothness.grade_tolerance)
+fn allowance_at(road: Road, at: Int, tolerance: Int) -> Int {
+  rise_over(road.sections[at].station - road.sections[0].station, tolerance)
 }
 
 fn allowed_heights(point: Point, grinding: Range, layers: LayerLimits) -> Ladder {

@@ -13,8 +13,8 @@ import ./road { Road, Section }
 const max_station = 10_000_000_000
 const max_offset = 1_000_000
 const max_height = 10_000_000
-const max_slope = 10_000
-const max_depth = 1000
+pub const max_slope = 10_000
+pub const max_depth = 1000
 const max_layers = 100
 const max_density = 100_000
 

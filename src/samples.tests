@@ -4,6 +4,7 @@ import random
 import ./layers { LayerLimits }
 import ./quantities { Material, Materials }
 import ./ranges { Range }
+import ./remedy { Remedy }
 import ./road { Point, Road, Section, Smoothness }
 
 pub fn between(least: Int, most: Int) -> Range { Range { least, most } }
@@ -65,6 +66,20 @@ pub fn road_of(sections: [Section], grade_tolerance: Int) -> Road {
     },
     smoothness: Smoothness { trend_length: 150_000, grade_tolerance },
   }
+}
+
+// Applies a remedy as a caller would, without any of the library's code.
+pub fn applied(road: Road, remedy: Remedy) -> Road {
+  var changed = road
+  for edit section in changed.sections[remedy.first_section..=remedy.last_section] {
+    section.grinding.most = min(section.grinding.most + remedy.grinding, 1000)
+    for edit slope in section.slopes {
+      slope.least = max(slope.least - remedy.slopes, -10_000)
+      slope.most = min(slope.most + remedy.slopes, 10_000)
+    }
+  }
+
+  changed
 }
 
 pub const materials = Materials {

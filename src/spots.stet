@@ -16,3 +16,11 @@ pub fn join_touching(runs: [Range]) -> List<Range> {
 
   joined
 }
+
+// Returns the sections from just after the spot before one to just before the next.
+pub fn surroundings(spots: [Range], at: Int, section_count: Int) -> Range {
+  Range {
+    least: if at == 0 { 0 } else { spots[at - 1].most + 1 },
+    most: if at + 1 == spots.size { section_count - 1 } else { spots[at + 1].least - 1 },
+  }
+}

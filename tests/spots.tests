@@ -1,8 +1,9 @@
 // Examples of trouble spots, and of what would clear them.
 
-import /resurfacing { trouble_spots }
+import /resurfacing { Conflict, Spot, estimate, trouble_spots }
+import /src/remedy { Remedy }
 import /src/road { Point, Road, Section }
-import /src/samples { between, road_of }
+import /src/samples { applied, between, like_materials, road_of }
 
 // A road that's 4 m wide and has to stay flat across. It's all at 1000, and may be ground by 15 mm.
 fn flat_road(section_count: Int = 21, spacing: Int = 10_000) -> Road {
@@ -49,4 +50,73 @@ test "conflicts are one spot if they overlap or lie side by side" {
   expect places(with_fixed(flat_road(), [(10, 1000), (11, 1005)])) == [(10, 11)]
   expect places(with_fixed(flat_road(), [(10, 1000), (12, 1022)])) == [(10, 10), (12, 12)]
   expect places(with_fixed(flat_road(), [(0, 1030), (3, 1100), (6, 1030)])) == [(0, 6)]
+}
+
+fn spot(first_section: Int, last_section: Int, remedies: [Remedy]) -> Spot {
+  Spot { first_section, last_section, remedies }
+}
+
+fn grinding(by: Int, first_section: Int, last_section: Int) -> Remedy {
+  Remedy { kind: :grinding, grinding: by, first_section, last_section }
+}
+
+fn slopes(by: Int, first_section: Int, last_section: Int) -> Remedy {
+  Remedy { kind: :slopes, slopes: by, first_section, last_section }
+}
+
+test "a low bridge joint needs deeper grinding, for its ramps too" {
+  road = with_fixed(flat_road(), [(10, 1000)])
+  expect trouble_spots(road) == [spot(10, 10, [grinding(25, 8, 12)])]
+
+  outcome = estimate(applied(road, grinding(25, 8, 12)), [], like_materials)[0].outcome
+  :itemized(work) = outcome else panic("the remedy left a conflict")
+  expect work.quantities.millings.kilograms == 16_000
+  expect work.quantities.surface.kilograms == 80_000
+
+  expect trouble_spots(with_fixed(road, [(11, 1005)])) == [spot(10, 11, [grinding(25, 8, 12)])]
+}
+
+test "a run stops at the road's end" {
+  expect trouble_spots(with_fixed(flat_road(), [(0, 1000), (20, 1000)]))
+    == [spot(0, 0, [grinding(25, 0, 2)]), spot(20, 20, [grinding(25, 18, 20)])]
+}
+
+test "a sunken point can be cleared in several ways" {
+  var road = flat_road()
+  road.layers.max_leveling_layers = 0
+  road.sections[10].points[1].height = 960
+  expect trouble_spots(road) == [spot(10, 10, [grinding(5, 10, 10), slopes(12, 10, 10)])]
+}
+
+test "remedies for two spots may leave a conflict that reaches from one to the other" {
+  road = with_fixed(flat_road(), [(10, 1000), (12, 1022)])
+  (first, second) = (grinding(25, 8, 11), grinding(3, 12, 12))
+  expect trouble_spots(road) == [spot(10, 10, [first]), spot(12, 12, [second])]
+  expect estimate(applied(applied(road, first), second), [], like_materials)[0].outcome
+    == :in_conflict([Conflict { first_section: 10, last_section: 12 }])
+}
+
+test "grinding stops at 1 m in each section, and what's required stays" {
+  var road = with_fixed(flat_road(), [(10, 40)])
+  road.smoothness.grade_tolerance = 990
+  road.sections[9].grinding = between(20, 900)
+  road.sections[10].grinding = between(0, 0)
+  expect trouble_spots(road) == [spot(10, 10, [grinding(1000, 10, 10)])]
+  expect trouble_spots(with_fixed(road, [(10, 39)])) == [spot(10, 10, [])]
+}
+
+test "a slope can widen from 100% one way to 100% the other, and no further" {
+  var road = flat_road(2)
+  for edit section in road.sections {
+    section.points[1].height = 5000
+    section.points[0].fixed_height = 1040
+    section.points[1].fixed_height = 5040
+    section.slopes[0] = between(-10_000, -10_000)
+  }
+
+  // A slope of 99.99% rises by 3,999.6 mm, which is rounded up.
+  expect trouble_spots(road) == [spot(0, 1, [slopes(19_999, 0, 1)])]
+
+  for edit section in road.sections { section.points[1].fixed_height = 5041 }
+  expect trouble_spots(road) == [spot(0, 1, [])]
 }

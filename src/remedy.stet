@@ -1,0 +1,66 @@
+// A change to a road's limits, and the rows that the road would have with it.
+
+import ./grid { Row }
+import ./heights { room_before, section_row }
+import ./input { max_depth, max_slope }
+import ./ranges { Range }
+import ./road { Road, Section }
+
+// Which limits a remedy changes. A spot's remedies are in this order.
+pub type RemedyKind = grinding | slopes
+
+// A change that loosens a road's limits. An amount that its kind doesn't name is 0.
+pub data Remedy {
+  kind: RemedyKind,
+  // How much each section's deepest grinding goes up, in mm. It stops at 1 m.
+  grinding: Int = 0,
+  // How much each slope range widens at both ends, in hundredths of a percent. It stops at 100%.
+  slopes: Int = 0,
+  // The run of sections that the change is for.
+  first_section: Int,
+  last_section: Int,
+}
+
+// A part of a remedy that can be turned down to 0. `start` and `end` are each the run's length in
+// spans, and turning one down moves that end of the run.
+pub type Dial = grinding | slopes | start | end
+
+pub fn Remedy.setting(self, dial: Dial) -> Int {
+  match dial {
+    :grinding => @grinding
+    :slopes => @slopes
+    :start | :end => @last_section - @first_section
+  }
+}
+
+pub fn Remedy.turned(self, dial: Dial, to: Int) -> Remedy {
+  match dial {
+    :grinding => Remedy { ..self, grinding: to }
+    :slopes => Remedy { ..self, slopes: to }
+    :start => Remedy { ..self, first_section: @last_section - to }
+    :end => Remedy { ..self, last_section: @first_section + to }
+  }
+}
+
+// Returns the rows that some sections would have with the remedy applied.
+pub fn Remedy.rows(self, road: Road, trend: [List<Int>], run: Range) -> List<Row> {
+  List.filled_by(run.most - run.least + 1, index => {
+    at = run.least + index
+    room = room_before(road, at, road.smoothness.grade_tolerance)
+    if @first_section <= at <= @last_section {
+      section_row(@loosen(road.sections[at]), road.layers, trend[at], room)
+    } else {
+      section_row(road.sections[at], road.layers, trend[at], room)
+    }
+  })
+}
+
+fn Remedy.loosen(self, section: Section) -> Section {
+  slopes = section.slopes.map(slope => Range {
+    least: max(slope.least - @slopes, -max_slope),
+    most: min(slope.most + @slopes, max_slope),
+  })
+
+  deepest = min(section.grinding.most + @grinding, max_depth)
+  Section { ..section, slopes, grinding: Range { ..section.grinding, most: deepest } }
+}
