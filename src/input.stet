@@ -15,7 +15,7 @@ const max_offset = 1_000_000
 const max_height = 10_000_000
 pub const max_slope = 10_000
 pub const max_depth = 1000
-const max_layers = 100
+pub const max_layers = 100
 const max_density = 100_000
 
 // The index of a section, and of a point or a slope in it.

@@ -3,7 +3,7 @@
 // Each search begins with the loosest remedy of its kind, and turns its dials down one at a time.
 
 import ./conflicts { any_conflict }
-import ./input { max_depth, max_slope }
+import ./input { max_depth, max_layers, max_slope }
 import ./ranges { Range }
 import ./remedy { Dial, Remedy, RemedyKind }
 import ./road { Road }
@@ -19,12 +19,20 @@ pub fn find_remedies(road: Road, trend: [List<Int>], around: Range) -> List<Reme
 
 fn Site.least_remedy(self, kind: RemedyKind) -> Remedy? {
   local = Remedy { kind, first_section: @around.least, last_section: @around.most }
-  amounts = try match kind {
-    :grinding => @turn_down(Remedy { ..local, grinding: max_depth }, :grinding)
-    :slopes => @turn_down(Remedy { ..local, slopes: 2 * max_slope }, :slopes)
+  whole = Remedy { kind, first_section: 0, last_section: @road.sections.size - 1 }
+  layers = max_layers - @road.layers.max_leveling_layers
+  tolerance = max_slope - @road.smoothness.grade_tolerance
+  match kind {
+    :grinding => @shorten(try @turn_down(Remedy { ..local, grinding: max_depth }, :grinding))
+    :slopes => @shorten(try @turn_down(Remedy { ..local, slopes: 2 * max_slope }, :slopes))
+    :layers => @turn_down(Remedy { ..whole, layers }, :layers)
+    :tolerance => @turn_down(Remedy { ..whole, tolerance }, :tolerance)
   }
+}
 
-  @turn_down(try @turn_down(amounts, :start), :end)
+// Begins a remedy's run as late as it can, and then ends it as early as it can.
+fn Site.shorten(self, remedy: Remedy) -> Remedy? {
+  @turn_down(try @turn_down(remedy, :start), :end)
 }
 
 // Turns a dial to the lowest setting that clears the surroundings, or returns none if none does.
@@ -62,7 +70,26 @@ fn Site.next_setting(self, loosest: Remedy, dial: Dial, failed: Int, run: Range)
     }
   }
 
+  // Bisection may have jumped over a setting that clears the run, but only just below `low`.
+  for setting in max(failed, low - @sure_step(dial, run)) + 1..low {
+    if @conflict_left(loosest.turned(dial, setting), run) is none { return setting }
+  }
+
   high
+}
+
+// Returns how far a dial has to go up, to be sure that no limit in a run gets tighter. Allowances
+// are rounded, so a larger tolerance can leave a span less room, unless it adds a whole mm to it.
+fn Site.sure_step(self, dial: Dial, run: Range) -> Int {
+  var step = 1
+  if dial == :tolerance {
+    for at in run.least..run.most {
+      span = @road.sections[at + 1].station - @road.sections[at].station
+      step = max(step, max_slope.ceil_div(span))
+    }
+  }
+
+  step
 }
 
 // Returns a conflict that a run would still have with a remedy.

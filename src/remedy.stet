@@ -3,11 +3,12 @@
 import ./grid { Row }
 import ./heights { room_before, section_row }
 import ./input { max_depth, max_slope }
+import ./layers { LayerLimits }
 import ./ranges { Range }
 import ./road { Road, Section }
 
 // Which limits a remedy changes. A spot's remedies are in this order.
-pub type RemedyKind = grinding | slopes
+pub type RemedyKind = grinding | slopes | layers | tolerance
 
 // A change that loosens a road's limits. An amount that its kind doesn't name is 0.
 pub data Remedy {
@@ -16,19 +17,25 @@ pub data Remedy {
   grinding: Int = 0,
   // How much each slope range widens at both ends, in hundredths of a percent. It stops at 100%.
   slopes: Int = 0,
-  // The run of sections that the change is for.
+  // How many more leveling layers are allowed.
+  layers: Int = 0,
+  // How much the grade tolerance goes up, in hundredths of a percent.
+  tolerance: Int = 0,
+  // The run of sections that the change is for. For layers and tolerance, it's the whole road.
   first_section: Int,
   last_section: Int,
 }
 
 // A part of a remedy that can be turned down to 0. `start` and `end` are each the run's length in
 // spans, and turning one down moves that end of the run.
-pub type Dial = grinding | slopes | start | end
+pub type Dial = grinding | slopes | layers | tolerance | start | end
 
 pub fn Remedy.setting(self, dial: Dial) -> Int {
   match dial {
     :grinding => @grinding
     :slopes => @slopes
+    :layers => @layers
+    :tolerance => @tolerance
     :start | :end => @last_section - @first_section
   }
 }
@@ -37,6 +44,8 @@ pub fn Remedy.turned(self, dial: Dial, to: Int) -> Remedy {
   match dial {
     :grinding => Remedy { ..self, grinding: to }
     :slopes => Remedy { ..self, slopes: to }
+    :layers => Remedy { ..self, layers: to }
+    :tolerance => Remedy { ..self, tolerance: to }
     :start => Remedy { ..self, first_section: @last_section - to }
     :end => Remedy { ..self, last_section: @first_section + to }
   }
@@ -44,13 +53,15 @@ pub fn Remedy.turned(self, dial: Dial, to: Int) -> Remedy {
 
 // Returns the rows that some sections would have with the remedy applied.
 pub fn Remedy.rows(self, road: Road, trend: [List<Int>], run: Range) -> List<Row> {
+  max_leveling_layers = road.layers.max_leveling_layers + @layers
+  layers = LayerLimits { ..road.layers, max_leveling_layers }
   List.filled_by(run.most - run.least + 1, index => {
     at = run.least + index
-    room = room_before(road, at, road.smoothness.grade_tolerance)
+    room = room_before(road, at, road.smoothness.grade_tolerance + @tolerance)
     if @first_section <= at <= @last_section {
-      section_row(@loosen(road.sections[at]), road.layers, trend[at], room)
+      section_row(@loosen(road.sections[at]), layers, trend[at], room)
     } else {
-      section_row(road.sections[at], road.layers, trend[at], room)
+      section_row(road.sections[at], layers, trend[at], room)
     }
   })
 }

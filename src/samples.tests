@@ -71,6 +71,8 @@ pub fn road_of(sections: [Section], grade_tolerance: Int) -> Road {
 // Applies a remedy as a caller would, without any of the library's code.
 pub fn applied(road: Road, remedy: Remedy) -> Road {
   var changed = road
+  changed.layers.max_leveling_layers += remedy.layers
+  changed.smoothness.grade_tolerance += remedy.tolerance
   for edit section in changed.sections[remedy.first_section..=remedy.last_section] {
     section.grinding.most = min(section.grinding.most + remedy.grinding, 1000)
     for edit slope in section.slopes {

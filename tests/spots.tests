@@ -64,6 +64,14 @@ fn slopes(by: Int, first_section: Int, last_section: Int) -> Remedy {
   Remedy { kind: :slopes, slopes: by, first_section, last_section }
 }
 
+fn layers(by: Int) -> Remedy {
+  Remedy { kind: :layers, layers: by, first_section: 0, last_section: 20 }
+}
+
+fn tolerance(by: Int) -> Remedy {
+  Remedy { kind: :tolerance, tolerance: by, first_section: 0, last_section: 20 }
+}
+
 test "a low bridge joint needs deeper grinding, for its ramps too" {
   road = with_fixed(flat_road(), [(10, 1000)])
   expect trouble_spots(road) == [spot(10, 10, [grinding(25, 8, 12)])]
@@ -85,7 +93,7 @@ test "a sunken point can be cleared in several ways" {
   var road = flat_road()
   road.layers.max_leveling_layers = 0
   road.sections[10].points[1].height = 960
-  expect trouble_spots(road) == [spot(10, 10, [grinding(5, 10, 10), slopes(12, 10, 10)])]
+  expect trouble_spots(road) == [spot(10, 10, [grinding(5, 10, 10), slopes(12, 10, 10), layers(1)])]
 }
 
 test "remedies for two spots may leave a conflict that reaches from one to the other" {
@@ -119,4 +127,40 @@ test "a slope can widen from 100% one way to 100% the other, and no further" {
 
   for edit section in road.sections { section.points[1].fixed_height = 5041 }
   expect trouble_spots(road) == [spot(0, 1, [])]
+}
+
+test "a spot that nothing clears is listed, and doesn't hold up the next" {
+  expect trouble_spots(with_fixed(flat_road(), [(4, 0), (15, 1320)]))
+    == [spot(4, 4, []), spot(15, 15, [layers(1)])]
+}
+
+test "there may be 100 leveling layers in all, and no more" {
+  var road = flat_road()
+  road.smoothness.grade_tolerance = 10_000
+  expect trouble_spots(with_fixed(road, [(10, 9060)])) == [spot(10, 10, [layers(97)])]
+  expect trouble_spots(with_fixed(road, [(10, 9061)])) == [spot(10, 10, [])]
+}
+
+test "the least tolerance is given, even where a larger one doesn't clear the spot" {
+  var road = with_fixed(flat_road(spacing: 500), [(3, 0), (18, 1040), (19, 1041)])
+  road.smoothness.grade_tolerance = 2
+  expect trouble_spots(road) == [spot(3, 3, []), spot(18, 19, [tolerance(4)])]
+
+  expect places(applied(road, tolerance(4))) == [(3, 3)]
+  expect places(applied(road, tolerance(each(9..=13)))) == [(3, 3), (18, 19)]
+}
+
+test "a tolerance that clears a spot's own sections mustn't make a conflict near them" {
+  var road = with_fixed(flat_road(spacing: 500), [(3, 1040), (4, 1041), (18, 1040), (19, 1041)])
+  road.smoothness.grade_tolerance = 3
+  expect places(applied(road, tolerance(each(3, 4)))) == [(3, 4)]
+  expect trouble_spots(road) == [spot(18, 19, [tolerance(5)])]
+}
+
+test "the tolerance may go up to 100%, and no further" {
+  var road = with_fixed(flat_road(), [(10, 1040)])
+  road.layers.leveling.most = 1000
+  road.layers.max_leveling_layers = 100
+  expect trouble_spots(with_fixed(road, [(11, 11_040)])) == [spot(10, 11, [tolerance(9990)])]
+  expect trouble_spots(with_fixed(road, [(11, 11_041)])) == [spot(10, 11, [])]
 }
