@@ -14,7 +14,13 @@ data Site { road: read Road, trend: [List<Int>], around: Range }
 // Returns the remedies for the spot whose surroundings are `around`.
 pub fn find_remedies(road: Road, trend: [List<Int>], around: Range) -> List<Remedy> {
   site = Site { road, trend, around }
-  RemedyKind.all.filter_map(kind => site.least_remedy(kind))
+  var remedies = List<Remedy>()
+  for kind in RemedyKind.all {
+    if kind == :grinding_and_slopes and not remedies.is_empty() { break }
+    if site.least_remedy(kind) is some(remedy) { remedies.push(remedy) }
+  }
+
+  remedies
 }
 
 fn Site.least_remedy(self, kind: RemedyKind) -> Remedy? {
@@ -27,6 +33,10 @@ fn Site.least_remedy(self, kind: RemedyKind) -> Remedy? {
     :slopes => @shorten(try @turn_down(Remedy { ..local, slopes: 2 * max_slope }, :slopes))
     :layers => @turn_down(Remedy { ..whole, layers }, :layers)
     :tolerance => @turn_down(Remedy { ..whole, tolerance }, :tolerance)
+    :grinding_and_slopes => {
+      both = Remedy { ..local, grinding: max_depth, slopes: 2 * max_slope }
+      @shorten(try @turn_down(try @turn_down(both, :slopes), :grinding))
+    }
   }
 }
 

@@ -8,7 +8,7 @@ import ./ranges { Range }
 import ./road { Road, Section }
 
 // Which limits a remedy changes. A spot's remedies are in this order.
-pub type RemedyKind = grinding | slopes | layers | tolerance
+pub type RemedyKind = grinding | slopes | layers | tolerance | grinding_and_slopes
 
 // A change that loosens a road's limits. An amount that its kind doesn't name is 0.
 pub data Remedy {

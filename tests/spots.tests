@@ -164,3 +164,10 @@ test "the tolerance may go up to 100%, and no further" {
   expect trouble_spots(with_fixed(road, [(11, 11_040)])) == [spot(10, 11, [tolerance(9990)])]
   expect trouble_spots(with_fixed(road, [(11, 11_041)])) == [spot(10, 11, [])]
 }
+
+test "a tilted bridge joint needs grinding and slopes together" {
+  var road = with_fixed(flat_road(), [(10, 1000)])
+  road.sections[10].points[1].fixed_height = 1010
+  both = Remedy { ..grinding(25, 8, 12), kind: :grinding_and_slopes, slopes: 24 }
+  expect trouble_spots(road) == [spot(10, 10, [both])]
+}
