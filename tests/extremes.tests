@@ -1,12 +1,12 @@
 // A panic would abort the caller, so these look for one at the edges of what the library accepts.
 
 import random
-import /resurfacing { estimate }
+import /resurfacing { estimate, trouble_spots }
 import /src/layers { LayerLimits }
 import /src/quantities { Amount, Material, Materials, Quantities }
 import /src/ranges { Range }
 import /src/road { Point, Road, Section, Smoothness }
-import /src/samples { between, level_road }
+import /src/samples { applied, between, level_road }
 
 const heavy = Material { density: 100_000, truck_payload: 1 }
 
@@ -57,43 +57,75 @@ fn pick_positions(edit rng: random.Rng, limit: Int, count: Int) -> List<Int> {
   positions[..count].sorted()
 }
 
+fn extreme_road(edit rng: random.Rng) -> Road {
+  point_count = 2 + rng.below(2)
+  stations = pick_positions(edit rng, 10_000_000_000, 3 + rng.below(3))
+  sections = stations.map(station => Section {
+    station,
+    points: pick_positions(edit rng, 1_000_000, point_count).map(offset => Point {
+      offset,
+      height: pick(edit rng, [0, 0, 0, 0, 1, 500, -10_000_000, 10_000_000]),
+    }),
+    slopes: List.filled_by(point_count - 1, _ => pick_range(edit rng, [-10_000, 0, 10_000])),
+    grinding: pick_range(edit rng, [0, 1, 1000]),
+  })
+
+  layers = LayerLimits {
+    surface: pick_range(edit rng, [1, 1000]),
+    leveling: pick_range(edit rng, [1, 1000]),
+    max_leveling_layers: pick(edit rng, [0, 1, 100]),
+  }
+
+  smoothness = Smoothness {
+    trend_length: pick(edit rng, [1, 3, Int.max_value()]),
+    grade_tolerance: pick(edit rng, [0, 10_000]),
+  }
+
+  Road { sections, layers, smoothness }
+}
+
 test "any mix of extreme values gets an answer" {
   var rng = random.new(3), itemized = 0
   for _ in 0..3000 {
-    point_count = 2 + rng.below(2)
-    stations = pick_positions(edit rng, 10_000_000_000, 3 + rng.below(3))
-    sections = stations.map(station => Section {
-      station,
-      points: pick_positions(edit rng, 1_000_000, point_count).map(offset => Point {
-        offset,
-        height: pick(edit rng, [0, 0, 0, 0, 1, 500, -10_000_000, 10_000_000]),
-      }),
-      slopes: List.filled_by(point_count - 1, _ => pick_range(edit rng, [-10_000, 0, 10_000])),
-      grinding: pick_range(edit rng, [0, 1, 1000]),
-    })
-
-    layers = LayerLimits {
-      surface: pick_range(edit rng, [1, 1000]),
-      leveling: pick_range(edit rng, [1, 1000]),
-      max_leveling_layers: pick(edit rng, [0, 1, 100]),
-    }
-
-    smoothness = Smoothness {
-      trend_length: pick(edit rng, [1, 3, Int.max_value()]),
-      grade_tolerance: pick(edit rng, [0, 10_000]),
-    }
-
-    stretches = estimate(Road { sections, layers, smoothness }, [1], materials)
+    stretches = estimate(extreme_road(edit rng), [1], materials)
     itemized += stretches.count(each => each.outcome is :itemized(_))
   }
 
   expect itemized > 100
 }
 
+test "any mix of extreme values gets its spots, and a lone spot's remedies get it a quantity" {
+  var rng = random.new(4), tried = 0
+  for _ in 0..3000 {
+    road = extreme_road(edit rng)
+    if trouble_spots(road) is [spot] {
+      for remedy in spot.remedies {
+        expect estimate(applied(road, remedy), [], materials)[0].outcome is :itemized(_)
+        tried += 1
+      }
+    }
+  }
+
+  expect tried > 100
+}
+
 test "arbitrary input is answered or refused" (road: Road, boundaries: List<Int>) {
   _ = estimate(road, boundaries, materials) catch problem {
     expect not problem.message().is_empty()
   }
+}
+
+test "an arbitrary road's spots are listed, or it's refused as it is by the estimate" (road: Road) {
+  _ = trouble_spots(road) catch problem {
+    _ = estimate(road, [], materials) catch same {
+      expect same == problem
+      return
+    }
+
+    panic("only the spots were refused")
+  }
+
+  _ = estimate(road, [], materials)
 }
 
 test "a road with conflicts among its stretches gets the same outcomes from either end" {

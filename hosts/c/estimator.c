@@ -72,7 +72,42 @@ static void print_depths(const resurfacing_Stretch *stretch) {
   }
 }
 
-static void print_estimate(resurfacing_StretchList stretches) {
+static void print_remedy(const resurfacing_Remedy *remedy) {
+  switch (remedy->kind) {
+    case resurfacing_RemedyKind_grinding:
+      printf("  grind up to %" PRId64 " mm deeper", remedy->grinding);
+      break;
+    case resurfacing_RemedyKind_slopes:
+      printf("  widen the slope limits by %.2f%% each way", remedy->slopes / 100.0);
+      break;
+    case resurfacing_RemedyKind_layers:
+      printf("  allow %" PRId64 " more leveling layer%s on the whole road\n", remedy->layers,
+             remedy->layers == 1 ? "" : "s");
+      return;
+    case resurfacing_RemedyKind_tolerance:
+      printf("  raise the grade tolerance by %.2f%% on the whole road\n",
+             remedy->tolerance / 100.0);
+      return;
+    case resurfacing_RemedyKind_grinding_and_slopes:
+      printf("  grind up to %" PRId64 " mm deeper and widen the slope limits by %.2f%% each way",
+             remedy->grinding, remedy->slopes / 100.0);
+      break;
+  }
+
+  printf(" from %" PRId64 " to %" PRId64 " m\n", meters(remedy->first_section),
+         meters(remedy->last_section));
+}
+
+static void print_spot(const resurfacing_Spot *spot) {
+  printf("Trouble spot from %" PRId64 " to %" PRId64 " m, %s\n", meters(spot->first_section),
+         meters(spot->last_section),
+         spot->remedies.size == 0   ? "with no remedy"
+         : spot->remedies.size == 1 ? "with this remedy:"
+                                    : "with a choice of remedies:");
+  for (size_t at = 0; at < spot->remedies.size; at++) print_remedy(&spot->remedies.data[at]);
+}
+
+static void print_estimate(resurfacing_StretchList stretches, resurfacing_SpotList spots) {
   int64_t cents = 0;
   size_t priced = 0;
   for (size_t at = 0; at < stretches.size; at++) {
@@ -94,10 +129,18 @@ static void print_estimate(resurfacing_StretchList stretches) {
     }
   }
 
+  for (size_t at = 0; at < spots.size; at++) print_spot(&spots.data[at]);
   printf("$%.2f for %zu of %zu stretches\n", cents / 100.0, priced, stretches.size);
   if (priced < stretches.size) {
     puts("Resolve the conflicts and estimate again: the other quantities may change.");
   }
+}
+
+static int refuse(const resurfacing_BadInput *problem) {
+  resurfacing_Text message = resurfacing_BadInput_message(problem);
+  fprintf(stderr, "%.*s\n", (int)message.size, message.data);
+  resurfacing_drop_Text(&message);
+  return 1;
 }
 
 int main(void) {
@@ -139,13 +182,12 @@ int main(void) {
 
   resurfacing_StretchListOrBadInput result = resurfacing_estimate(
       &road, (resurfacing_IntSlice){.data = boundaries, .size = COUNT(boundaries)}, &materials);
-  if (result.kind == resurfacing_StretchListOrBadInput_failed) {
-    resurfacing_Text message = resurfacing_BadInput_message(&result.failed);
-    fprintf(stderr, "%.*s\n", (int)message.size, message.data);
-    resurfacing_drop_Text(&message);
-    return 1;
-  }
+  if (result.kind == resurfacing_StretchListOrBadInput_failed) return refuse(&result.failed);
 
-  print_estimate(result.ok);
+  resurfacing_SpotListOrBadInput spots = resurfacing_trouble_spots(&road);
+  if (spots.kind == resurfacing_SpotListOrBadInput_failed) return refuse(&spots.failed);
+
+  print_estimate(result.ok, spots.ok);
+  resurfacing_drop_SpotList(&spots.ok);
   resurfacing_drop_StretchList(&result.ok);
 }

@@ -18,5 +18,7 @@
   surface       56.532 t  loads:  3  $  6299.33
 180 to 240 m
   no quantity: the limits conflict from 240 to 240 m
+Trouble spot from 240 to 240 m, with this remedy:
+  widen the slope limits by 1.01% each way from 240 to 240 m
 $16817.35 for 2 of 3 stretches
 Resolve the conflicts and estimate again: the other quantities may change.
