@@ -64,31 +64,33 @@ pub fn find_conflicts(rows: [Row]) -> List<Range> {
   }
 }
 
-// Returns just one conflict, or none if all the rows have a solution. It looks for short ones
+// Returns a run of rows that has no solution, or none if they all have one. It tries short runs
 // first, for the same reason.
 pub fn any_conflict(rows: [Row]) -> Range? {
+  require rows.size > 0
   proved require is_rectangle(rows)
 
   var length = 8
   while 4 * length < rows.size {
-    for from in 0..rows.size - length by length {
-      if conflict_within(rows, from, min(from + 2 * length, rows.size)) is some(found) {
-        return found
-      }
+    for first in 0..rows.size - length by length {
+      last = min(first + 2 * length, rows.size) - 1
+      if has_conflict(rows, first, last) { return Range { least: first, most: last } }
     }
 
     length *= 16
   }
 
-  conflict_within(rows, 0, rows.size)
+  if has_conflict(rows, 0, rows.size - 1) { Range { least: 0, most: rows.size - 1 } } else { none }
 }
 
-fn conflict_within(rows: [Row], start: Int, end: Int) -> Range? {
+// Returns one of the shortest conflicts, without searching for the rest.
+pub fn one_conflict(rows: [Row]) -> Range? {
+  require rows.size > 0
   proved require is_rectangle(rows)
 
-  if not has_conflict(rows, start, end - 1) { return none }
-  last = try first_dead_end(rows, start, start - 1, end)
-  Range { least: latest_start(rows, start, last), most: last }
+  run = try any_conflict(rows)
+  last = first_dead_end(rows, run.least, run.least - 1, run.most) else run.most
+  Range { least: latest_start(rows, run.least, last), most: last }
 }
 
 // Searches between the known conflicts for all others that have at most `length` rows.

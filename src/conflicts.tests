@@ -37,8 +37,8 @@ test "a long conflict is found wherever it lies, alone or between two short ones
   rows[first].allowed[0] = Ladder.between(0, 0)
   rows[last].allowed[0] = Ladder.between(length, length)
   expect find_conflicts(rows) == [Range { least: first, most: last }]
-  expect any_conflict(rows) == Range { least: first, most: last }
-  expect any_conflict(rows[..last]) is none
+  expect one_conflict(rows) == Range { least: first, most: last }
+  expect one_conflict(rows[..last]) is none
 
   for at in [first - 1, last + 1] { rows[at].allowed[0] = Ladder.between(-2, -2) }
   found = find_conflicts(rows).map(conflict => (conflict.least, conflict.most))
@@ -68,7 +68,7 @@ test "the conflicts are those that trying every run finds" (cells: List<(Level, 
 
   expect conflicts_in(bounds) == expected
   if not bounds.is_empty() {
-    match any_conflict(corridor(bounds)) {
+    match one_conflict(corridor(bounds)) {
       some(found) => expect expected.has((found.least, found.most))
       none => expect expected.is_empty()
     }

@@ -2,7 +2,7 @@
 //
 // Each search begins with the loosest remedy of its kind, and turns its dials down one at a time.
 
-import ./conflicts { any_conflict }
+import ./conflicts { any_conflict, one_conflict }
 import ./input { max_depth, max_layers, max_slope }
 import ./ranges { Range }
 import ./remedy { Dial, Remedy, RemedyKind }
@@ -51,7 +51,7 @@ fn Site.shorten(self, remedy: Remedy) -> Remedy? {
 // conflict, and the first that clears those is then checked against the rest.
 fn Site.turn_down(self, loosest: Remedy, dial: Dial) -> Remedy? {
   var setting = 0, margin = 0
-  while @conflict_left(loosest.turned(dial, setting), @around) is some(conflict) {
+  while @conflict_left(loosest.turned(dial, setting)) is some(conflict) {
     near = Range {
       least: max(conflict.least - margin, @around.least),
       most: min(conflict.most + margin, @around.most),
@@ -68,21 +68,17 @@ fn Site.turn_down(self, loosest: Remedy, dial: Dial) -> Remedy? {
 
 // Returns the lowest setting that clears a run, given one that doesn't.
 fn Site.next_setting(self, loosest: Remedy, dial: Dial, failed: Int, run: Range) -> Int? {
-  if @conflict_left(loosest, run) is not none { return none }
+  if not @clears(loosest, run) { return none }
 
   var low = failed, high = loosest.setting(dial)
   while high - low > 1 {
     middle = (low + high) / 2
-    if @conflict_left(loosest.turned(dial, middle), run) is none {
-      high = middle
-    } else {
-      low = middle
-    }
+    if @clears(loosest.turned(dial, middle), run) { high = middle } else { low = middle }
   }
 
   // Bisection may have jumped over a setting that clears the run, but only just below `low`.
   for setting in max(failed, low - @sure_step(dial, run)) + 1..low {
-    if @conflict_left(loosest.turned(dial, setting), run) is none { return setting }
+    if @clears(loosest.turned(dial, setting), run) { return setting }
   }
 
   high
@@ -102,8 +98,12 @@ fn Site.sure_step(self, dial: Dial, run: Range) -> Int {
   step
 }
 
-// Returns a conflict that a run would still have with a remedy.
-fn Site.conflict_left(self, remedy: Remedy, run: Range) -> Range? {
-  found = try any_conflict(remedy.rows(@road, @trend, run))
-  Range { least: run.least + found.least, most: run.least + found.most }
+fn Site.clears(self, remedy: Remedy, run: Range) -> Bool {
+  any_conflict(remedy.rows(@road, @trend, run)) is none
+}
+
+// Returns a conflict that the surroundings would still have with a remedy.
+fn Site.conflict_left(self, remedy: Remedy) -> Range? {
+  found = try one_conflict(remedy.rows(@road, @trend, @around))
+  Range { least: @around.least + found.least, most: @around.least + found.most }
 }
