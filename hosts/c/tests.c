@@ -235,6 +235,16 @@ static int outcome_in_time(const Highway *highway) {
   return kind;
 }
 
+// Finds the spots, with the same limit on time as an estimate has.
+static resurfacing_SpotList spots_in_time(const Highway *highway) {
+  setitimer(ITIMER_PROF, &(struct itimerval){.it_value.tv_sec = 15}, NULL);
+  resurfacing_SpotListOrBadInput result = resurfacing_trouble_spots(&highway->road);
+  setitimer(ITIMER_PROF, &(struct itimerval){0}, NULL);
+
+  assert(result.kind == resurfacing_SpotListOrBadInput_ok);
+  return result.ok;
+}
+
 static void a_trend_that_cuts_through_the_hills_is_refused_in_time(Highway *highway) {
   survey_closely(highway, 1000, 50);
   highway->road.smoothness = (resurfacing_Smoothness){.trend_length = 500000, .grade_tolerance = 0};
@@ -262,8 +272,123 @@ static void any_mix_of_tight_and_loose_limits_is_answered_in_time(Highway *highw
     highway->road.smoothness.trend_length = gap * (mix & 2 ? 500 : 20);
     highway->road.smoothness.grade_tolerance = mix & 4 ? 10 : 0;
     highway->road.layers.max_leveling_layers = mix & 8 ? 100 : 3;
-    outcome_in_time(highway);
+    bool is_itemized = outcome_in_time(highway) == resurfacing_Outcome_itemized;
+    resurfacing_SpotList spots = spots_in_time(highway);
+    assert(is_itemized == (spots.size == 0));
+    resurfacing_drop_SpotList(&spots);
   }
+}
+
+// This is README.md's way to apply a remedy. Each section needs slopes of its own.
+static void apply(resurfacing_Road *road, resurfacing_Remedy remedy) {
+  road->layers.max_leveling_layers += remedy.layers;
+  road->smoothness.grade_tolerance += remedy.tolerance;
+  for (int64_t at = remedy.first_section; at <= remedy.last_section; at++) {
+    resurfacing_Section *section = &road->sections.data[at];
+    section->grinding.most += remedy.grinding;
+    if (section->grinding.most > 1000) section->grinding.most = 1000;
+    for (size_t strip = 0; strip < section->slopes.size; strip++) {
+      resurfacing_Range *slope = &section->slopes.data[strip];
+      slope->least -= remedy.slopes;
+      slope->most += remedy.slopes;
+      if (slope->least < -10000) slope->least = -10000;
+      if (slope->most > 10000) slope->most = 10000;
+    }
+  }
+}
+
+// Fixes a section `lift` mm above the height that it was built at.
+static void add_joint(Highway *highway, int at, int lift) {
+  for (int point = 0; point < point_count; point++) {
+    highway->points[at][point].fixed_height.is_some = true;
+    highway->points[at][point].fixed_height.value += lift;
+  }
+}
+
+// The tests below put trouble in each kilometer, away from the bridges and the sunken patches.
+enum { spot_count = 100 };
+static int trouble_at(size_t kilometer) { return 200 * (int)kilometer + 20; }
+
+static resurfacing_SpotList spot_in_each_kilometer(const Highway *highway, size_t remedy_count) {
+  resurfacing_SpotList spots = spots_in_time(highway);
+  assert(spots.size == spot_count);
+  for (size_t at = 0; at < spot_count; at++) {
+    const resurfacing_Spot *spot = &spots.data[at];
+    assert(spot->first_section <= trouble_at(at) && trouble_at(at) <= spot->last_section);
+    assert(spot->remedies.size == remedy_count);
+  }
+
+  return spots;
+}
+
+// Checks that each spot has one remedy of this kind, and that those leave every stretch itemized.
+static void check_local_remedies(Highway *highway, resurfacing_RemedyKind kind) {
+  resurfacing_SpotList spots = spot_in_each_kilometer(highway, 1);
+  static resurfacing_Range slopes[section_count][point_count - 1];
+  for (int at = 0; at < section_count; at++) {
+    memcpy(slopes[at], highway->slopes, sizeof highway->slopes);
+    highway->sections[at].slopes.data = slopes[at];
+  }
+
+  for (size_t at = 0; at < spot_count; at++) {
+    assert(spots.data[at].remedies.data[0].kind == kind);
+    apply(&highway->road, spots.data[at].remedies.data[0]);
+  }
+
+  resurfacing_drop_SpotList(&spots);
+  assert(outcome_in_time(highway) == resurfacing_Outcome_itemized);
+}
+
+static void low_joints_are_cleared_by_grinding(Highway *highway) {
+  for (int at = 0; at < spot_count; at++) add_joint(highway, trouble_at(at), -80);
+  check_local_remedies(highway, resurfacing_RemedyKind_grinding);
+}
+
+static void low_and_tilted_joints_are_cleared_by_grinding_and_slopes(Highway *highway) {
+  for (int at = 0; at < spot_count; at++) {
+    add_joint(highway, trouble_at(at), -80);
+    highway->points[trouble_at(at)][0].fixed_height.value += 40;
+  }
+
+  check_local_remedies(highway, resurfacing_RemedyKind_grinding_and_slopes);
+}
+
+static void steps_between_joints_are_cleared_by_tolerance(Highway *highway) {
+  for (int at = 0; at < spot_count; at++) {
+    add_joint(highway, trouble_at(at), 0);
+    add_joint(highway, trouble_at(at) + 1, 200);
+  }
+
+  resurfacing_SpotList spots = spot_in_each_kilometer(highway, 1);
+  resurfacing_Remedy largest = {0};
+  for (size_t at = 0; at < spot_count; at++) {
+    resurfacing_Remedy remedy = spots.data[at].remedies.data[0];
+    assert(remedy.kind == resurfacing_RemedyKind_tolerance);
+    if (remedy.tolerance > largest.tolerance) largest = remedy;
+  }
+
+  resurfacing_drop_SpotList(&spots);
+  apply(&highway->road, largest);
+  assert(outcome_in_time(highway) == resurfacing_Outcome_itemized);
+}
+
+static void spots_that_nothing_clears_are_listed_in_time(Highway *highway) {
+  for (int at = 0; at < spot_count; at++) add_joint(highway, trouble_at(at), -2000);
+  resurfacing_SpotList spots = spot_in_each_kilometer(highway, 0);
+  resurfacing_drop_SpotList(&spots);
+}
+
+// No count of layers helps here, and with 100 of them that's slow to find out.
+static void sudden_changes_of_slope_get_their_remedies_in_time(Highway *highway) {
+  resurfacing_Range tilted[point_count - 1];
+  for (int strip = 0; strip < point_count - 1; strip++) {
+    resurfacing_Range usual = highway->slopes[strip];
+    tilted[strip] = (resurfacing_Range){.least = usual.least + 115, .most = usual.most + 115};
+  }
+
+  for (int at = 0; at < spot_count; at++) highway->sections[trouble_at(at)].slopes.data = tilted;
+  resurfacing_SpotList spots = spot_in_each_kilometer(highway, 2);
+  resurfacing_drop_SpotList(&spots);
 }
 
 static void bad_input_is_reported(Highway *highway) {
@@ -272,6 +397,11 @@ static void bad_input_is_reported(Highway *highway) {
   assert(result.kind == resurfacing_StretchListOrBadInput_failed);
   assert(result.failed.kind == resurfacing_BadInput_height);
   assert(result.failed.height.section == 7 && result.failed.height.index == 3);
+
+  resurfacing_SpotListOrBadInput spots = resurfacing_trouble_spots(&highway->road);
+  assert(spots.kind == resurfacing_SpotListOrBadInput_failed);
+  assert(spots.failed.kind == resurfacing_BadInput_height);
+  assert(spots.failed.height.section == 7 && spots.failed.height.index == 3);
 
   const char *expected = "sections[7].points[3]: heights must be within 10000000 mm of 0";
   resurfacing_Text message = resurfacing_BadInput_message(&result.failed);
@@ -286,6 +416,9 @@ static void bad_input_is_reported(Highway *highway) {
 
 static void *estimate_on_thread(void *highway) {
   check_estimate(highway, 0, 0);
+  resurfacing_SpotListOrBadInput spots = resurfacing_trouble_spots(&((Highway *)highway)->road);
+  assert(spots.kind == resurfacing_SpotListOrBadInput_ok && spots.ok.size == 0);
+  resurfacing_drop_SpotList(&spots.ok);
   return NULL;
 }
 
@@ -337,6 +470,11 @@ int main(void) {
   RUN(a_trend_that_cuts_through_the_hills_is_refused_in_time);
   RUN(slopes_that_are_too_tight_are_refused_in_time);
   RUN(any_mix_of_tight_and_loose_limits_is_answered_in_time);
+  RUN(low_joints_are_cleared_by_grinding);
+  RUN(low_and_tilted_joints_are_cleared_by_grinding_and_slopes);
+  RUN(steps_between_joints_are_cleared_by_tolerance);
+  RUN(spots_that_nothing_clears_are_listed_in_time);
+  RUN(sudden_changes_of_slope_get_their_remedies_in_time);
   RUN(bad_input_is_reported);
   RUN(threads_can_share_a_survey);
 }
