@@ -1,7 +1,7 @@
 // Fits a smooth new surface over a surveyed road, and itemizes the work for each stretch. Where the
 // limits conflict, it says what would clear them.
 
-part src/stretch_rules, src/proofs/stretches
+part src/stretch_rules, src/spot_rules, src/proofs/stretches
 
 import ./src/accepted { are_accepted_boundaries, are_accepted_materials, is_accepted_road }
 import ./src/conflicts {
@@ -12,6 +12,7 @@ import ./src/heights { height_rows, restates }
 import ./src/input { BadInput, are_ends, check_materials, check_road, stretch_ends }
 import ./src/layers { Treatment }
 import ./src/quantities { Materials, Quantities, has_every_point, itemize }
+import ./src/ranges { Range }
 import ./src/remedies { find_remedies }
 import ./src/remedy { Remedy }
 import ./src/road { Road }
@@ -19,7 +20,7 @@ import ./src/rules {
   Plan, is_impossible, is_shortest_conflict, is_well_divided, keeps_grade, keeps_limits,
   limits_keep_grade,
 }
-import ./src/spots { join_touching, surroundings }
+import ./src/spots { are_apart, cover, join_touching, surroundings }
 import ./src/surface { conflicts_match, fills_no_more, fit, is_best, shortest_conflicts_match }
 import ./src/trend { trend_rises }
 
@@ -155,15 +156,31 @@ export fn estimate(road: Road, boundaries: [Int], materials: Materials) -> List<
 
 // Returns the road's trouble spots in order, each with the least changes that would clear it.
 export fn trouble_spots(road: Road) -> List<Spot> fails BadInput {
+  claim succeeds == is_accepted_road(road)
+  claim if succeeds { cover_the_conflicts(result, road, trend_rises(road)) }
+
   check_road(road)
 
   trend = trend_rises(road)
-  spots = join_touching(find_conflicts(height_rows(road, trend)))
+  spots = spot_places(road, trend, height_rows(road, trend))
   List.filled_by(spots.size, at => Spot {
     first_section: spots[at].least,
     last_section: spots[at].most,
     remedies: find_remedies(road, trend, surroundings(spots, at, road.sections.size)),
   })
+}
+
+fn spot_places(road: Road, trend: [List<Int>], rows: [Row]) -> List<Range> {
+  proved require restates(rows, road, trend)
+  claim are_apart(result)
+    and every place in result { 0 <= place.least and place.most < road.sections.size }
+
+  claim every section: Int {
+    cover(result, section) == is_in_conflict(section, road, trend)
+  }
+
+  conflicts = road_conflicts(road, trend, rows)
+  join_touching(conflicts.map(each => Range { least: each.first_section, most: each.last_section }))
 }
 
 fn road_conflicts(road: Road, trend: [List<Int>], rows: [Row]) -> List<Conflict> {

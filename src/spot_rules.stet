@@ -1,0 +1,15 @@
+// Defines the terms of the claims on `trouble_spots`. Only claims use this.
+
+part of resurfacing
+
+// Says that the spots are the longest runs of sections that are each in some conflict, in order.
+spec fn cover_the_conflicts(spots: [Spot], road: Road, trend: [List<Int>]) -> Bool {
+  every at, spot in spots {
+    0 <= spot.first_section <= spot.last_section < road.sections.size
+      and every earlier in 0..at { spots[earlier].last_section + 1 < spot.first_section }
+  }
+    and every section in 0..road.sections.size {
+      is_in_conflict(section, road, trend)
+        == any spot in spots { spot.first_section <= section <= spot.last_section }
+    }
+}
