@@ -15,6 +15,7 @@ import ./src/quantities { Materials, Quantities, has_every_point, itemize }
 import ./src/ranges { Range }
 import ./src/remedies { find_remedies }
 import ./src/remedy { Remedy }
+import ./src/remedy_rules { works }
 import ./src/road { Road }
 import ./src/rules {
   Plan, is_impossible, is_shortest_conflict, is_well_divided, keeps_grade, keeps_limits,
@@ -158,6 +159,7 @@ export fn estimate(road: Road, boundaries: [Int], materials: Materials) -> List<
 export fn trouble_spots(road: Road) -> List<Spot> fails BadInput {
   claim succeeds == is_accepted_road(road)
   claim if succeeds { cover_the_conflicts(result, road, trend_rises(road)) }
+  claim if succeeds { have_their_remedies(result, road, trend_rises(road)) }
 
   check_road(road)
 

@@ -69,6 +69,10 @@ pub fn find_conflicts(rows: [Row]) -> List<Range> {
 pub fn any_conflict(rows: [Row]) -> Range? {
   require rows.size > 0
   proved require is_rectangle(rows)
+  claim match result {
+    some(run) => is_conflict(rows, run.least, run.most)
+    none => not is_conflict(rows, 0, rows.size - 1)
+  }
 
   var length = 8
   while 4 * length < rows.size {
@@ -87,6 +91,10 @@ pub fn any_conflict(rows: [Row]) -> Range? {
 pub fn one_conflict(rows: [Row]) -> Range? {
   require rows.size > 0
   proved require is_rectangle(rows)
+  claim match result {
+    some(run) => is_conflict(rows, run.least, run.most)
+    none => not is_conflict(rows, 0, rows.size - 1)
+  }
 
   run = try any_conflict(rows)
   last = first_dead_end(rows, run.least, run.least - 1, run.most) else run.most

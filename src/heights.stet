@@ -24,6 +24,21 @@ pub spec fn restates(rows: [Row], road: Road, trend: [List<Int>]) -> Bool {
     and every at in 1..rows.size { restates_smoothness(rows[at].along, road, at, trend[at]) }
 }
 
+// Says the same of rows for just some sections, which begin at section `start`.
+pub spec fn restates_from(start: Int, rows: [Row], road: Road, trend: [List<Int>]) -> Bool {
+  road.is_sound()
+    and is_rectangle(rows)
+    and 0 <= start
+    and start + rows.size <= road.sections.size
+    and trend.size == road.sections.size
+    and every at, row in rows {
+      restates_section(row, road.sections[start + at], road.layers)
+    }
+    and every at in 1..rows.size {
+      restates_smoothness(rows[at].along, road, start + at, trend[start + at])
+    }
+}
+
 pub spec fn restates_section(row: Row, section: Section, layers: LayerLimits) -> Bool {
   section.is_sound()
     and layers.is_sound()
@@ -50,7 +65,7 @@ spec fn restates_point(
   }
 }
 
-spec fn restates_smoothness(along: [Range], road: Road, end: Int, trend: [Int]) -> Bool {
+pub spec fn restates_smoothness(along: [Range], road: Road, end: Int, trend: [Int]) -> Bool {
   if not 1 <= end < road.sections.size or along.size != trend.size { return false }
   every line, rise in trend {
     along[line].least == rise - leeway(road, end) and along[line].most == rise + leeway(road, end)

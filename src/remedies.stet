@@ -2,17 +2,38 @@
 //
 // Each search begins with the loosest remedy of its kind, and turns its dials down one at a time.
 
-import ./conflicts { any_conflict, one_conflict }
+import ./accepted { is_accepted_road }
+import ./conflicts { any_conflict, conflict_widens, one_conflict }
 import ./input { max_depth, max_layers, max_slope }
 import ./ranges { Range }
-import ./remedy { Dial, Remedy, RemedyKind }
+import ./remedy { Dial, Remedy, RemedyKind, fits }
+import ./remedy_rules { can_apply, clears, with_remedy, works }
 import ./road { Road }
+import ./surface { conflicts_match_from }
 
 // A road and its trend, with the surroundings of one of its spots.
 data Site { road: read Road, trend: [List<Int>], around: Range }
 
+spec fn Site.is_sound(self) -> Bool {
+  is_accepted_road(@road) and fits(@trend, @road) and @has(@around)
+}
+
+spec fn Site.has(self, run: Range) -> Bool {
+  0 <= @around.least <= run.least <= run.most <= @around.most < @road.sections.size
+}
+
+spec fn Site.can_turn(self, remedy: Remedy) -> Bool {
+  @is_sound()
+    and can_apply(remedy, @road)
+    and 0 <= remedy.first_section <= remedy.last_section < @road.sections.size
+}
+
 // Returns the remedies for the spot whose surroundings are `around`.
 pub fn find_remedies(road: Road, trend: [List<Int>], around: Range) -> List<Remedy> {
+  proved require is_accepted_road(road) and fits(trend, road)
+  proved require 0 <= around.least <= around.most < road.sections.size
+  claim every remedy in result { works(remedy, around, road, trend) }
+
   site = Site { road, trend, around }
   var remedies = List<Remedy>()
   for kind in RemedyKind.all {
@@ -24,6 +45,11 @@ pub fn find_remedies(road: Road, trend: [List<Int>], around: Range) -> List<Reme
 }
 
 fn Site.least_remedy(self, kind: RemedyKind) -> Remedy? {
+  proved require @is_sound()
+  claim if result is some(remedy) {
+    remedy.kind == kind and works(remedy, @around, @road, @trend)
+  }
+
   local = Remedy { kind, first_section: @around.least, last_section: @around.most }
   whole = Remedy { kind, first_section: 0, last_section: @road.sections.size - 1 }
   layers = max_layers - @road.layers.max_leveling_layers
@@ -42,6 +68,8 @@ fn Site.least_remedy(self, kind: RemedyKind) -> Remedy? {
 
 // Begins a remedy's run as late as it can, and then ends it as early as it can.
 fn Site.shorten(self, remedy: Remedy) -> Remedy? {
+  proved require @can_turn(remedy)
+
   @turn_down(try @turn_down(remedy, :start), :end)
 }
 
@@ -50,6 +78,13 @@ fn Site.shorten(self, remedy: Remedy) -> Remedy? {
 // The surroundings may be the whole road, so settings are tried on just the sections near a
 // conflict, and the first that clears those is then checked against the rest.
 fn Site.turn_down(self, loosest: Remedy, dial: Dial) -> Remedy? {
+  proved require @can_turn(loosest)
+  claim if result is some(remedy) {
+    0 <= remedy.setting(dial) <= loosest.setting(dial)
+      and remedy == loosest.turned(dial, remedy.setting(dial))
+      and clears(remedy, @around, @road, @trend)
+  }
+
   var setting = 0, margin = 0
   while @conflict_left(loosest.turned(dial, setting)) is some(conflict) {
     near = Range {
@@ -68,6 +103,9 @@ fn Site.turn_down(self, loosest: Remedy, dial: Dial) -> Remedy? {
 
 // Returns the lowest setting that clears a run, given one that doesn't.
 fn Site.next_setting(self, loosest: Remedy, dial: Dial, failed: Int, run: Range) -> Int? {
+  proved require @can_turn(loosest) and @has(run) and 0 <= failed <= loosest.setting(dial)
+  claim if result is some(next) { failed <= next <= loosest.setting(dial) }
+
   if not @clears(loosest, run) { return none }
 
   var low = failed, high = loosest.setting(dial)
@@ -99,11 +137,28 @@ fn Site.sure_step(self, dial: Dial, run: Range) -> Int {
 }
 
 fn Site.clears(self, remedy: Remedy, run: Range) -> Bool {
-  any_conflict(remedy.rows(@road, @trend, run)) is none
+  proved require @can_turn(remedy) and @has(run)
+  claim result == clears(remedy, run, @road, @trend)
+
+  rows = remedy.rows(@road, @trend, run)
+  proof conflicts_match_from(0, rows.size - 1, with_remedy(@road, remedy), @trend, rows, run.least)
+  found = any_conflict(rows) else return true
+  proof conflict_widens(rows, found.least, found.most, 0, rows.size - 1)
+  false
 }
 
 // Returns a conflict that the surroundings would still have with a remedy.
 fn Site.conflict_left(self, remedy: Remedy) -> Range? {
-  found = try one_conflict(remedy.rows(@road, @trend, @around))
+  proved require @can_turn(remedy)
+  claim match result {
+    some(run) => @has(run) and not clears(remedy, run, @road, @trend)
+    none => clears(remedy, @around, @road, @trend)
+  }
+
+  rows = remedy.rows(@road, @trend, @around)
+  spec changed = with_remedy(@road, remedy)
+  proof conflicts_match_from(0, rows.size - 1, changed, @trend, rows, @around.least)
+  found = try one_conflict(rows)
+  proof conflicts_match_from(found.least, found.most, changed, @trend, rows, @around.least)
   Range { least: @around.least + found.least, most: @around.least + found.most }
 }

@@ -1,10 +1,11 @@
 // A change to a road's limits, and the rows that the road would have with it.
 
 import ./grid { Row }
-import ./heights { room_before, section_row }
+import ./heights { restates_from, room_before, section_row }
 import ./input { max_depth, max_slope }
 import ./layers { LayerLimits }
 import ./ranges { Range }
+import ./remedy_rules { can_apply, loosened, with_remedy }
 import ./road { Road, Section }
 
 // Which limits a remedy changes. A spot's remedies are in this order.
@@ -51,8 +52,19 @@ pub fn Remedy.turned(self, dial: Dial, to: Int) -> Remedy {
   }
 }
 
+pub spec fn fits(trend: [List<Int>], road: Road) -> Bool {
+  road.sections.size > 0
+    and trend.size == road.sections.size
+    and every rises in trend { rises.size == road.sections[0].points.size }
+}
+
 // Returns the rows that some sections would have with the remedy applied.
 pub fn Remedy.rows(self, road: Road, trend: [List<Int>], run: Range) -> List<Row> {
+  proved require can_apply(self, road) and fits(trend, road)
+  proved require 0 <= run.least <= run.most < road.sections.size
+  claim result.size == run.most - run.least + 1
+  claim restates_from(run.least, result, with_remedy(road, self), trend)
+
   max_leveling_layers = road.layers.max_leveling_layers + @layers
   layers = LayerLimits { ..road.layers, max_leveling_layers }
   List.filled_by(run.most - run.least + 1, index => {
@@ -67,6 +79,9 @@ pub fn Remedy.rows(self, road: Road, trend: [List<Int>], run: Range) -> List<Row
 }
 
 fn Remedy.loosen(self, section: Section) -> Section {
+  proved require @grinding >= 0 and @slopes >= 0
+  claim result == loosened(section, self)
+
   slopes = section.slopes.map(slope => Range {
     least: max(slope.least - @slopes, -max_slope),
     most: min(slope.most + @slopes, max_slope),

@@ -3,7 +3,7 @@
 import ./conflicts { is_conflict, is_shortest }
 import ./grid { Grid, Row, lowest, solves }
 import ./grinding { grinds_no_more, has_same_fills, with_least_grinding }
-import ./heights { restates, restates_section }
+import ./heights { restates, restates_from, restates_section }
 import ./layers { LayerLimits, Treatment, can_lift_is_complete, some_treatment, treat }
 import ./road { Road, Section }
 import ./rules {
@@ -52,7 +52,7 @@ pub fn lowest_plan(road: Road, trend: [List<Int>], rows: [Row], first: Int, last
       result is some(plan) and every at in 0..plan.size { fills_no_more(plan[at], other[at]) }
     }
   } by {
-    plan_solves_rows(other, first, road, trend, rows)
+    plan_solves_rows(other, first, road, trend, rows, 0)
     prove solves(heights_of(other), rows[first..=last], other.size)
   }
 
@@ -94,12 +94,21 @@ pub spec fn fills_no_more(work: [Treatment], other: [Treatment]) -> Bool {
 
 spec fn heights_of(plan: Plan) -> Grid { plan.map(section => section.map(work => work.new_height)) }
 
-proof fn plan_solves_rows(plan: Plan, first: Int, road: Road, trend: [List<Int>], rows: [Row]) {
-  require restates(rows, road, trend) and keeps_limits(plan, first, road, trend)
+// Here and below, the rows begin at section `start`, and `first` and `last` count rows.
+proof fn plan_solves_rows(
+  plan: Plan,
+  first: Int,
+  road: Road,
+  trend: [List<Int>],
+  rows: [Row],
+  start: Int,
+) {
+  require restates_from(start, rows, road, trend) and 0 <= first and first + plan.size <= rows.size
+  require keeps_limits(plan, start + first, road, trend)
   claim solves(heights_of(plan), rows[first..], plan.size)
 
   prove every at in 0..plan.size { rows[first + at].accepts(heights_of(plan)[at]) } by {
-    work_suits_row(plan[at], road.sections[first + at], road.layers, rows[first + at])
+    work_suits_row(plan[at], road.sections[start + first + at], road.layers, rows[first + at])
   }
 }
 
@@ -113,14 +122,21 @@ proof fn work_suits_row(work: [Treatment], section: Section, layers: LayerLimits
 }
 
 // A conflict among the rows is a conflict among the road's own limits.
-proof fn conflict_is_real(first: Int, last: Int, road: Road, trend: [List<Int>], rows: [Row]) {
-  require restates(rows, road, trend) and is_conflict(rows, first, last)
-  claim is_impossible(first, last, road, trend)
+proof fn conflict_is_real(
+  first: Int,
+  last: Int,
+  road: Road,
+  trend: [List<Int>],
+  rows: [Row],
+  start: Int,
+) {
+  require restates_from(start, rows, road, trend) and is_conflict(rows, first, last)
+  claim is_impossible(start + first, start + last, road, trend)
 
   prove every plan: Plan {
-    if keeps_limits(plan, first, road, trend) { plan.size != last - first + 1 }
+    if plan.size == last - first + 1 { not keeps_limits(plan, start + first, road, trend) }
   } by {
-    plan_solves_rows(plan, first, road, trend, rows)
+    plan_solves_rows(plan, first, road, trend, rows, start)
   }
 }
 
@@ -148,27 +164,43 @@ proof fn solution_is_possible(
   road: Road,
   trend: [List<Int>],
   rows: [Row],
+  start: Int,
 ) {
-  require restates(rows, road, trend) and 0 <= first <= last < rows.size
+  require restates_from(start, rows, road, trend) and 0 <= first <= last < rows.size
   require solves(heights, rows[first..], last - first + 1)
-  claim not is_impossible(first, last, road, trend)
+  claim not is_impossible(start + first, start + last, road, trend)
 
-  plan = range_list(0, last - first + 1)
-    .map(at => some_work(road.sections[first + at], road.layers, rows[first + at], heights[at]))
-  prove keeps_limits(plan, first, road, trend)
+  plan = range_list(0, last - first + 1).map(
+    at => some_work(road.sections[start + first + at], road.layers, rows[first + at], heights[at])
+  )
+  prove keeps_limits(plan, start + first, road, trend)
 }
 
 // The rows conflict just where the road's own limits do.
+pub proof fn conflicts_match_from(
+  first: Int,
+  last: Int,
+  road: Road,
+  trend: [List<Int>],
+  rows: [Row],
+  start: Int,
+) {
+  require restates_from(start, rows, road, trend) and 0 <= first <= last < rows.size
+  claim is_impossible(start + first, start + last, road, trend) == is_conflict(rows, first, last)
+
+  if is_conflict(rows, first, last) { conflict_is_real(first, last, road, trend, rows, start) }
+  if is_impossible(start + first, start + last, road, trend) {
+    prove every heights: Grid { not solves(heights, rows[first..], last - first + 1) } by {
+      solution_is_possible(heights, first, last, road, trend, rows, start)
+    }
+  }
+}
+
 pub proof fn conflicts_match(first: Int, last: Int, road: Road, trend: [List<Int>], rows: [Row]) {
   require restates(rows, road, trend)
   claim is_impossible(first, last, road, trend) == is_conflict(rows, first, last)
 
-  if is_conflict(rows, first, last) { conflict_is_real(first, last, road, trend, rows) }
-  if is_impossible(first, last, road, trend) {
-    prove every heights: Grid { not solves(heights, rows[first..], last - first + 1) } by {
-      solution_is_possible(heights, first, last, road, trend, rows)
-    }
-  }
+  if 0 <= first <= last < rows.size { conflicts_match_from(first, last, road, trend, rows, 0) }
 }
 
 pub proof fn shortest_conflicts_match(
