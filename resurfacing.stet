@@ -15,7 +15,7 @@ import ./src/quantities { Materials, Quantities, has_every_point, itemize }
 import ./src/ranges { Range }
 import ./src/remedies { find_remedies }
 import ./src/remedy { Remedy }
-import ./src/remedy_rules { works }
+import ./src/remedy_rules { are_remedies }
 import ./src/road { Road }
 import ./src/rules {
   Plan, is_impossible, is_shortest_conflict, is_well_divided, keeps_grade, keeps_limits,

@@ -2,41 +2,47 @@
 //
 // Each search begins with the loosest remedy of its kind, and turns its dials down one at a time.
 
+part proofs/remedies
+
 import ./accepted { is_accepted_road }
 import ./conflicts { any_conflict, conflict_widens, one_conflict }
 import ./input { max_depth, max_layers, max_slope }
 import ./ranges { Range }
 import ./remedy { Dial, Remedy, RemedyKind, fits }
-import ./remedy_rules { can_apply, clears, with_remedy, works }
+import ./remedy_rules {
+  adds_a_mm, are_remedies, can_apply, can_clear, clears, clears_each_part, gives_up_less, is_least,
+  is_looser, looser_clears, rank, with_remedy, works,
+}
 import ./road { Road }
 import ./surface { conflicts_match_from }
 
 // A road and its trend, with the surroundings of one of its spots.
 data Site { road: read Road, trend: [List<Int>], around: Range }
 
-spec fn Site.is_sound(self) -> Bool {
-  is_accepted_road(@road) and fits(@trend, @road) and @has(@around)
-}
-
-spec fn Site.has(self, run: Range) -> Bool {
-  0 <= @around.least <= run.least <= run.most <= @around.most < @road.sections.size
-}
-
-spec fn Site.can_turn(self, remedy: Remedy) -> Bool {
-  @is_sound()
-    and can_apply(remedy, @road)
-    and 0 <= remedy.first_section <= remedy.last_section < @road.sections.size
-}
-
 // Returns the remedies for the spot whose surroundings are `around`.
 pub fn find_remedies(road: Road, trend: [List<Int>], around: Range) -> List<Remedy> {
   proved require is_accepted_road(road) and fits(trend, road)
   proved require 0 <= around.least <= around.most < road.sections.size
-  claim every remedy in result { works(remedy, around, road, trend) }
+  claim are_remedies(result, around, road, trend)
 
   site = Site { road, trend, around }
   var remedies = List<Remedy>()
-  for kind in RemedyKind.all {
+  for done, kind in RemedyKind.all {
+    invariant every at, remedy in remedies {
+      works(remedy, around, road, trend)
+        and is_least(remedy, around, road, trend)
+        and rank(remedy.kind) <= done
+        and every earlier in 0..at { rank(remedies[earlier].kind) < rank(remedy.kind) }
+    }
+
+    invariant every tried: RemedyKind {
+      if rank(tried) <= done {
+        can_clear(tried, around, road, trend) == any remedy in remedies { remedy.kind == tried }
+      }
+    }
+
+    invariant every remedy in remedies { remedy.kind != :grinding_and_slopes or remedies.size == 1 }
+
     if kind == :grinding_and_slopes and not remedies.is_empty() { break }
     if site.least_remedy(kind) is some(remedy) { remedies.push(remedy) }
   }
@@ -48,6 +54,12 @@ fn Site.least_remedy(self, kind: RemedyKind) -> Remedy? {
   proved require @is_sound()
   claim if result is some(remedy) {
     remedy.kind == kind and works(remedy, @around, @road, @trend)
+  }
+
+  claim every other: Remedy {
+    if other.kind == kind and works(other, @around, @road, @trend) {
+      result is some(remedy) and not gives_up_less(other, remedy)
+    }
   }
 
   local = Remedy { kind, first_section: @around.least, last_section: @around.most }
@@ -79,19 +91,36 @@ fn Site.shorten(self, remedy: Remedy) -> Remedy? {
 // conflict, and the first that clears those is then checked against the rest.
 fn Site.turn_down(self, loosest: Remedy, dial: Dial) -> Remedy? {
   proved require @can_turn(loosest)
-  claim if result is some(remedy) {
-    0 <= remedy.setting(dial) <= loosest.setting(dial)
+  claim match result {
+    some(remedy) => 0 <= remedy.setting(dial) <= loosest.setting(dial)
       and remedy == loosest.turned(dial, remedy.setting(dial))
       and clears(remedy, @around, @road, @trend)
+    none => not clears(loosest, @around, @road, @trend)
+  }
+
+  claim every other: Remedy {
+    if clears(other, @around, @road, @trend) and is_looser(loosest, other, @around, @road) {
+      result is some(remedy) and remedy.setting(dial) <= setting_for(other, loosest, dial)
+    }
+  } by {
+    looser_clears(loosest, other, @around, @road, @trend)
+    if result is some(remedy) {
+      needs_no_less(self, other, loosest, dial, remedy.setting(dial))
+    }
   }
 
   var setting = 0, margin = 0
   while @conflict_left(loosest.turned(dial, setting)) is some(conflict) {
+    invariant 0 <= setting <= loosest.setting(dial) and margin >= 0
+    invariant @fails_between(loosest, dial, 0, setting, @around)
+
     near = Range {
       least: max(conflict.least - margin, @around.least),
       most: min(conflict.most + margin, @around.most),
     }
 
+    proof clears_each_part(near, conflict, @road, @trend)
+    proof clears_each_part(@around, near, @road, @trend)
     setting = try @next_setting(loosest, dial, setting, near)
 
     // A conflict may only move along a ramp as the dial turns, so each search takes in more.
@@ -101,21 +130,33 @@ fn Site.turn_down(self, loosest: Remedy, dial: Dial) -> Remedy? {
   loosest.turned(dial, setting)
 }
 
-// Returns the lowest setting that clears a run, given one that doesn't.
+// Returns the next setting that clears a run, after one that doesn't.
 fn Site.next_setting(self, loosest: Remedy, dial: Dial, failed: Int, run: Range) -> Int? {
   proved require @can_turn(loosest) and @has(run) and 0 <= failed <= loosest.setting(dial)
-  claim if result is some(next) { failed <= next <= loosest.setting(dial) }
+  proved require not clears(loosest.turned(dial, failed), run, @road, @trend)
+  claim match result {
+    some(next) =>
+      failed < next <= loosest.setting(dial) and @fails_between(loosest, dial, failed, next, run)
+    none => not clears(loosest, run, @road, @trend)
+  }
 
   if not @clears(loosest, run) { return none }
 
   var low = failed, high = loosest.setting(dial)
   while high - low > 1 {
+    invariant failed <= low < high <= loosest.setting(dial)
+    invariant not clears(loosest.turned(dial, low), run, @road, @trend)
+
     middle = (low + high) / 2
     if @clears(loosest.turned(dial, middle), run) { high = middle } else { low = middle }
   }
 
   // Bisection may have jumped over a setting that clears the run, but only just below `low`.
-  for setting in max(failed, low - @sure_step(dial, run)) + 1..low {
+  step = @sure_step(dial, run)
+  proof lower_settings_fail(self, loosest, dial, low, step, run)
+  for setting in max(failed, low - step) + 1..low {
+    invariant @fails_between(loosest, dial, failed, setting, run)
+
     if @clears(loosest.turned(dial, setting), run) { return setting }
   }
 
@@ -125,6 +166,9 @@ fn Site.next_setting(self, loosest: Remedy, dial: Dial, failed: Int, run: Range)
 // Returns how far a dial has to go up, to be sure that no limit in a run gets tighter. Allowances
 // are rounded, so a larger tolerance can leave a span less room, unless it adds a whole mm to it.
 fn Site.sure_step(self, dial: Dial, run: Range) -> Int {
+  proved require @is_sound() and @has(run)
+  claim result >= 1 and (dial != :tolerance or adds_a_mm(result, run, @road))
+
   var step = 1
   if dial == :tolerance {
     for at in run.least..run.most {

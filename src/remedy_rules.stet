@@ -1,12 +1,16 @@
 // Says what it means for a remedy to clear a spot. Only claims use this. It repeats the numbers
 // that the search has, so that a slip in one of those is caught.
 
-import ./accepted { is_accepted_road }
-import ./layers { LayerLimits }
+part proofs/remedy_rules
+
+import ./accepted { is_accepted_road, is_accepted_section }
+import ./layers { LayerLimits, Treatment }
 import ./ranges { Range }
-import ./remedy { Remedy }
+import ./remedy { Remedy, RemedyKind }
 import ./road { Road, Section, Smoothness }
-import ./rules { is_impossible }
+import ./rules {
+  Plan, impossible_widens, is_impossible, is_past_start, keeps_limits, leeway, suits_section,
+}
 
 // Says that a remedy only loosens limits, and asks for no more layers or tolerance than are
 // accepted.
@@ -65,6 +69,66 @@ pub spec fn clears(remedy: Remedy, run: Range, road: Road, trend: [List<Int>]) -
   can_apply(remedy, road)
     and 0 <= run.least <= run.most < road.sections.size
     and not is_impossible(run.least, run.most, with_remedy(road, remedy), trend)
+}
+
+// Says that these are the remedies for the spot whose surroundings are `around`: the least of each
+// kind that's called for, in order.
+pub spec fn are_remedies(listed: [Remedy], around: Range, road: Road, trend: [List<Int>]) -> Bool {
+  opaque
+  every at, remedy in listed {
+    works(remedy, around, road, trend)
+      and is_least(remedy, around, road, trend)
+      and every earlier in 0..at { rank(listed[earlier].kind) < rank(remedy.kind) }
+  }
+    and every kind: RemedyKind {
+      is_called_for(kind, around, road, trend) == any remedy in listed { remedy.kind == kind }
+    }
+}
+
+pub spec fn rank(kind: RemedyKind) -> Int {
+  match kind {
+    :grinding => 1
+    :slopes => 2
+    :layers => 3
+    :tolerance => 4
+    :grinding_and_slopes => 5
+  }
+}
+
+// Grinding and slopes together are only for a spot that nothing clears alone.
+spec fn is_called_for(kind: RemedyKind, around: Range, road: Road, trend: [List<Int>]) -> Bool {
+  can_clear(kind, around, road, trend)
+    and (kind != :grinding_and_slopes
+      or every alone: RemedyKind { alone == kind or not can_clear(alone, around, road, trend) })
+}
+
+pub spec fn can_clear(kind: RemedyKind, around: Range, road: Road, trend: [List<Int>]) -> Bool {
+  opaque
+  any remedy: Remedy { remedy.kind == kind and works(remedy, around, road, trend) }
+}
+
+// Says that no other remedy of the same kind works and gives up less.
+pub spec fn is_least(remedy: Remedy, around: Range, road: Road, trend: [List<Int>]) -> Bool {
+  opaque
+  every other: Remedy {
+    if other.kind == remedy.kind and works(other, around, road, trend) {
+      not gives_up_less(other, remedy)
+    }
+  }
+}
+
+// The amounts count first, with slopes before grinding. Then a later start, and then an earlier
+// end.
+pub spec fn gives_up_less(remedy: Remedy, other: Remedy) -> Bool {
+  if remedy.slopes != other.slopes { return remedy.slopes < other.slopes }
+  if remedy.grinding != other.grinding { return remedy.grinding < other.grinding }
+  if remedy.layers != other.layers { return remedy.layers < other.layers }
+  if remedy.tolerance != other.tolerance { return remedy.tolerance < other.tolerance }
+  if remedy.first_section != other.first_section {
+    return remedy.first_section > other.first_section
+  }
+
+  remedy.last_section < other.last_section
 }
 
 // Says that a remedy changes only what its kind names, and clears the surroundings of a spot.

@@ -14,12 +14,12 @@ spec fn cover_the_conflicts(spots: [Spot], road: Road, trend: [List<Int>]) -> Bo
     }
 }
 
+// Says that each spot has the remedies for the sections between its neighbors.
 spec fn have_their_remedies(spots: [Spot], road: Road, trend: [List<Int>]) -> Bool {
   every at, spot in spots {
     from = if at == 0 { 0 } else { spots[at - 1].last_section + 1 }
     to = if at == spots.size - 1 { road.sections.size - 1 } else { spots[at + 1].first_section - 1 }
-    0 <= from <= to < road.sections.size and every remedy in spot.remedies {
-      works(remedy, Range { least: from, most: to }, road, trend)
-    }
+    0 <= from <= to < road.sections.size
+      and are_remedies(spot.remedies, Range { least: from, most: to }, road, trend)
   }
 }
