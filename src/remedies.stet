@@ -41,8 +41,6 @@ pub fn find_remedies(road: Road, trend: [List<Int>], around: Range) -> List<Reme
       }
     }
 
-    invariant every remedy in remedies { remedy.kind != :grinding_and_slopes or remedies.size == 1 }
-
     if kind == :grinding_and_slopes and not remedies.is_empty() { break }
     if site.least_remedy(kind) is some(remedy) { remedies.push(remedy) }
   }
@@ -112,6 +110,8 @@ fn Site.turn_down(self, loosest: Remedy, dial: Dial) -> Remedy? {
   var setting = 0, margin = 0
   while @conflict_left(loosest.turned(dial, setting)) is some(conflict) {
     invariant 0 <= setting <= loosest.setting(dial) and margin >= 0
+
+    // A setting is only passed over once it's known to fail, so the first that works is the lowest.
     invariant @fails_between(loosest, dial, 0, setting, @around)
 
     near = Range {
@@ -155,8 +155,6 @@ fn Site.next_setting(self, loosest: Remedy, dial: Dial, failed: Int, run: Range)
   step = @sure_step(dial, run)
   proof lower_settings_fail(self, loosest, dial, low, step, run)
   for setting in max(failed, low - step) + 1..low {
-    invariant @fails_between(loosest, dial, failed, setting, run)
-
     if @clears(loosest.turned(dial, setting), run) { return setting }
   }
 

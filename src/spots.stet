@@ -27,7 +27,6 @@ pub fn join_touching(runs: [Range]) -> List<Range> {
 
   var joined = List<Range>()
   for at, run in runs {
-    invariant are_apart(joined) and joined.is_empty() == (at == 0)
     invariant if joined.last() is some(latest) {
       latest.least <= runs[at - 1].least and latest.most == runs[at - 1].most
     }

@@ -82,10 +82,8 @@ proof fn needs_no_less(site: Site, other: Remedy, loosest: Remedy, dial: Dial, s
   claim setting <= setting_for(other, loosest, dial)
 
   needed = setting_for(other, loosest, dial)
-  prove needed >= 0
   if needed < setting {
     prove site.fails_at(loosest, dial, needed, site.around)
-    prove is_looser(loosest.turned(dial, needed), other, site.around, site.road) by { cases dial }
     looser_clears(loosest.turned(dial, needed), other, site.around, site.road, site.trend)
   }
 }

@@ -88,8 +88,6 @@ proof fn leeway_grows(before: Road, after: Road, end: Int) {
     or (high - low) * (before.sections[end].station - before.sections[end - 1].station) >= 10_000
 
   claim leeway(before, end) <= leeway(after, end)
-
-  is_past_start(before, end - 1)
 }
 
 // A remedy that clears a run clears each part of it.

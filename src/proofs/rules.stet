@@ -34,7 +34,7 @@ pub proof fn limits_keep_grade(
   }
 }
 
-pub proof fn is_past_start(road: Road, at: Int) {
+proof fn is_past_start(road: Road, at: Int) {
   require 0 <= at < road.sections.size
   require every end in 1..road.sections.size {
     road.sections[end - 1].station < road.sections[end].station
