@@ -168,7 +168,7 @@ export fn trouble_spots(road: Road) -> List<Spot> fails BadInput {
   List.filled_by(spots.size, at => Spot {
     first_section: spots[at].least,
     last_section: spots[at].most,
-    remedies: find_remedies(road, trend, surroundings(spots, at, road.sections.size)),
+    remedies: find_remedies(road, trend, spots[at], surroundings(spots, at, road.sections.size)),
   })
 }
 

@@ -16,16 +16,16 @@ import ./remedy_rules {
 import ./road { Road }
 import ./surface { conflicts_match_from }
 
-// A road and its trend, with the surroundings of one of its spots.
-data Site { road: read Road, trend: [List<Int>], around: Range }
+// A road and its trend, with one of its spots and the surroundings of that.
+data Site { road: read Road, trend: [List<Int>], spot: Range, around: Range }
 
-// Returns the remedies for the spot whose surroundings are `around`.
-pub fn find_remedies(road: Road, trend: [List<Int>], around: Range) -> List<Remedy> {
+// Returns the remedies for a spot, whose surroundings are `around`.
+pub fn find_remedies(road: Road, trend: [List<Int>], spot: Range, around: Range) -> List<Remedy> {
   proved require is_accepted_road(road) and fits(trend, road)
-  proved require 0 <= around.least <= around.most < road.sections.size
+  proved require 0 <= around.least <= spot.least <= spot.most <= around.most < road.sections.size
   claim are_remedies(result, around, road, trend)
 
-  site = Site { road, trend, around }
+  site = Site { road, trend, spot, around }
   var remedies = List<Remedy>()
   for done, kind in RemedyKind.all {
     invariant every at, remedy in remedies {
@@ -189,18 +189,25 @@ fn Site.clears(self, remedy: Remedy, run: Range) -> Bool {
   false
 }
 
-// Returns a conflict that the surroundings would still have with a remedy.
+// Returns a conflict that the surroundings would still have with a remedy. It's usually in the spot
+// itself, and is much quicker to find there.
 fn Site.conflict_left(self, remedy: Remedy) -> Range? {
   proved require @can_turn(remedy)
+
+  @conflict_in(remedy, @spot) else @conflict_in(remedy, @around)
+}
+
+fn Site.conflict_in(self, remedy: Remedy, run: Range) -> Range? {
+  proved require @can_turn(remedy) and @has(run)
   claim match result {
-    some(run) => @has(run) and not clears(remedy, run, @road, @trend)
-    none => clears(remedy, @around, @road, @trend)
+    some(conflict) => @has(conflict) and not clears(remedy, conflict, @road, @trend)
+    none => clears(remedy, run, @road, @trend)
   }
 
-  rows = remedy.rows(@road, @trend, @around)
+  rows = remedy.rows(@road, @trend, run)
   spec changed = with_remedy(@road, remedy)
-  proof conflicts_match_from(0, rows.size - 1, changed, @trend, rows, @around.least)
+  proof conflicts_match_from(0, rows.size - 1, changed, @trend, rows, run.least)
   found = try one_conflict(rows)
-  proof conflicts_match_from(found.least, found.most, changed, @trend, rows, @around.least)
-  Range { least: @around.least + found.least, most: @around.least + found.most }
+  proof conflicts_match_from(found.least, found.most, changed, @trend, rows, run.least)
+  Range { least: run.least + found.least, most: run.least + found.most }
 }
