@@ -33,11 +33,6 @@ None.
 - The trend depends only on the survey and the trend length, and not on the limits or on where the center line is.
 - A conflict costs each stretch that it runs through. One within a single section affects both stretches if that section is their boundary. A longer one that only ends at a boundary doesn't affect the stretch beyond it.
 - A stretch beside one that's in conflict is fitted along with its neighbor's sections up to the conflict, so it keeps its ramp to a bridge there. It leaves out the ramp to a bridge that's part of that conflict, unless the bridge is at their boundary.
-- A trouble spot is a longest run of sections that are each part of some conflict. Its surroundings run from just after the spot before it to just before the next, or to the road's ends. A change clears it if some surface can then keep every limit throughout its surroundings.
-- Each spot is worked out by itself, from the limits that were passed, with the whole road's trend and allowances. So a remedy for every spot may still leave a conflict that reaches from one to another.
-- A spot's remedies are the least deeper grinding (to 1 m), wider slopes (to 100%), more leveling layers (to 100) and larger tolerance (to 100%) that each clear it alone, in that order. The tolerance is the least that does, even where a larger one doesn't.
-- Only if none of those four clears a spot are grinding and slopes tried together: the least widening with grinding 1 m deep, and then the least grinding with that widening. No remedy moves a fixed height or changes a layer's thickness limits.
-- Layers and tolerance change for the whole road. Grinding and slopes change over a run, which begins as late as it can with the least amounts, and then ends as early as it can.
 - Just before its total, the demo's bill lists each spot and its remedies in words, with places in meters and slopes in percent.
 - When a stretch is in conflict, the demo's bill ends with "Resolve the conflicts and estimate again: the other quantities may change."
 - A range whose least is above its most is bad input, and not a conflict. Bad input fails the whole call, and only the first fault is reported.

@@ -1,6 +1,6 @@
 # Road resurfacing quantities
 
-A library for C programs. It fits a smooth new surface over a surveyed road, and itemizes the grinding, asphalt layers and truckloads for each stretch. Of all the surfaces that keep your limits, it picks the one with the least asphalt, and then the least grinding. Your program keeps the surveys and the prices.
+A library for C programs. It fits a smooth new surface over a surveyed road, and itemizes the grinding, asphalt layers and truckloads for each stretch. Of all the surfaces that keep your limits, it picks the one with the least asphalt, and then the least grinding. Where your limits conflict, it tells you the least change that would clear them. Your program keeps the surveys and the prices.
 
 ## Build it, and run the demo
 
@@ -14,7 +14,7 @@ A library for C programs. It fits a smooth new surface over a surveyed road, and
 
 ## Call it
 
-There's one main call, `resurfacing_estimate(&road, boundaries, &materials)`. Lengths are whole millimeters, and slopes are hundredths of a percent, so 250 is 2.5%.
+The main call is `resurfacing_estimate(&road, boundaries, &materials)`. Lengths are whole millimeters, and slopes are hundredths of a percent, so 250 is 2.5%.
 
 | You pass | What it is | Accepted |
 |-|-|-|
@@ -29,7 +29,7 @@ There's one main call, `resurfacing_estimate(&road, boundaries, &materials)`. Le
 
 The result has the stretches in order, and each has one of two outcomes:
 - **`itemized`** has the grinding, layers and new height at every point. It also has the kilograms and truckloads of the millings and of each layer, each rounded up. Volumes are by average end area, with nothing added for waste.
-- **`in_conflict`** has no quantity. It lists the shortest runs of sections whose limits can't all be kept. The stretches nearby are fitted without those sections, so they leave out the ramp to a bridge that's part of a conflict. Resolve the conflicts and estimate again before you bid on them.
+- **`in_conflict`** has no quantity. It lists the shortest runs of sections whose limits can't all be kept. The stretches nearby are fitted without those sections, so they leave out the ramp to a bridge that's part of a conflict. [Resolve the conflicts](#clear-a-conflict) and estimate again before you bid on them.
 
 Bad input gives `failed` instead, which `resurfacing_BadInput_message` puts into words. Leave `capacity` 0 in your own lists, and free a result with `resurfacing_drop_StretchList`. The library keeps nothing between calls, and threads may call it at once.
 
@@ -48,6 +48,51 @@ A 100 km highway with 180,000 points takes about 0.2 s and 50 MB. Three things m
 - **Many conflicts,** more so if they're long or many layers are allowed. With as many points, 4,400 conflicts of up to 1,000 sections took 7 s, and a survey every 250 mm with very tight slopes and 100 layers took 14 s.
 - **Very many stretches in conflict.** 80,000 of them took 4 s.
 
+## Clear a conflict
+
+`resurfacing_trouble_spots(&road)` returns the road's trouble spots in order, each with its remedies. It refuses a bad road just as the estimate does. Free its result with `resurfacing_drop_SpotList`.
+
+A *spot* is a longest run of sections that are each part of some conflict. Its *surroundings* run from just after the spot before it to just before the next, or to the road's ends. A remedy *clears* it if some surface can then keep every limit throughout its surroundings, ramps included.
+
+A spot has a remedy of each kind that can clear it alone, in this order, with the least amount that does. Choose one of them.
+
+| `kind` | What changes | Where |
+|-|-|-|
+| `grinding` | The deepest grinding goes up by `grinding` mm, stopping at 1 m. The required grinding stays | A run of sections |
+| `slopes` | Each slope range widens at both ends by `slopes`, stopping at 100% either way | A run of sections |
+| `layers` | `layers` more leveling layers are allowed, up to 100 in all | The whole road |
+| `tolerance` | The grade tolerance goes up by `tolerance`, to 100% at most. Don't round it up: allowances are rounded, so a larger one may not clear the spot | The whole road |
+| `grinding_and_slopes` | Both, and only if none of the four clears the spot. It has the least widening that works when grinding may be 1 m deep, and the least grinding with that | A run of sections |
+
+If nothing clears a spot, it has no remedies. No remedy moves a fixed height or changes a layer's thickness limits.
+
+A run goes from the remedy's `first_section` to its `last_section`. With those amounts, it begins as late as it can, and then ends as early as it can. It may reach past the spot for a ramp, and it needn't cover the whole spot.
+
+The amounts that a kind doesn't name are 0, so this applies any remedy. If your sections share one array of slopes, as the demo's do, first give each its own copy.
+
+```c
+static void apply(resurfacing_Road *road, resurfacing_Remedy remedy) {
+  road->layers.max_leveling_layers += remedy.layers;
+  road->smoothness.grade_tolerance += remedy.tolerance;
+  for (int64_t at = remedy.first_section; at <= remedy.last_section; at++) {
+    resurfacing_Section *section = &road->sections.data[at];
+    section->grinding.most += remedy.grinding;
+    if (section->grinding.most > 1000) section->grinding.most = 1000;
+    for (size_t strip = 0; strip < section->slopes.size; strip++) {
+      resurfacing_Range *slope = &section->slopes.data[strip];
+      slope->least -= remedy.slopes;
+      slope->most += remedy.slopes;
+      if (slope->least < -10000) slope->least = -10000;
+      if (slope->most > 10000) slope->most = 10000;
+    }
+  }
+}
+```
+
+If a road has one spot, any of its remedies gets you a quantity for every stretch. But each spot is worked out by itself, from the limits that you passed, with the whole road's trend and allowances. So **a remedy for every spot may still leave a conflict** that reaches from one spot to another. Take two joints that are 20 m apart, and both too low for the grinding: deeper grinding clears each, but if one is 22 mm above the other, a tolerance of 0.1% can't join them. Estimate again after you apply remedies, and ask for the spots again if a conflict is left. Where two remedies change the same limit, `apply` adds their amounts, so you may give up less by asking again after each one.
+
+On the 100 km highway, with a spot every kilometer, the call takes from 0.2 s, if nothing clears them, to a little over 1 s. Whatever slows the estimate slows this too, often by several times as much. The slowest spots are those where the whole cross section has to twist too fast, if the layers have a lot of room. With 100 layers allowed, 100 of those took 23 s, against 6 s for the estimate.
+
 ## What's proved
 
 Each of these is proved of `resurfacing_estimate` itself, for every call that returns. The claims are at the top of [that function](resurfacing.stet), and their terms are defined in [src/stretch_rules.stet](src/stretch_rules.stet).
@@ -62,11 +107,19 @@ Each of these is proved of `resurfacing_estimate` itself, for every call that re
 - **Conflicts.** A conflict is a run of sections whose limits no surface can keep, though one could without its first or its last section. A stretch goes without a quantity just when a conflict lies within it or shares a span with it, and then it lists all of those, in order.
 - **The least asphalt.** If any plan keeps the whole road's limits, every stretch is itemized, and no such plan has less asphalt at any point. In any case, each run of itemized stretches is cut from a plan for its own sections and its neighbors', up to their conflicts. No plan for those sections has less asphalt at any point, and none with the same asphalt has less grinding at any point.
 
+These are proved of `resurfacing_trouble_spots` in the same way. Their terms are in [src/spot_rules.stet](src/spot_rules.stet) and [src/remedy_rules.stet](src/remedy_rules.stet).
+
+- **Input.** A road is refused just when it's outside the first table.
+- **Spots.** They're in order, no two touch, and they cover just the sections of the conflicts that the estimate reports.
+- **A remedy works.** It changes only what its kind names. With it applied, the road is still accepted, and some plan keeps every limit throughout the spot's surroundings.
+- **It's the least.** No remedy of its kind clears the spot with a smaller amount, or with the same amounts and a later start, or with the same start too and an earlier end. For grinding and slopes together, the widening counts before the grinding.
+- **None is left out.** Each of the four kinds is listed, once and in order, just when it can clear the spot. Grinding and slopes together are listed just when they can and none of the four can.
+
 It's also proved, in [src/rules.stet](src/rules.stet), that surveying more sections between two of them doesn't change the total room that the tolerance gives a ramp between those two.
 
 ### Where the proofs stop
 
-- **They take the trend as given.** Smoothness is one of the limits, so a wrong trend would mean wrong depths and conflicts, and leave all of the above true. The trend is fitted with floats, and is only tested.
+- **They take the trend as given.** Smoothness is one of the limits, so a wrong trend would mean wrong depths and conflicts, and leave all of the above true. The trend is fitted with floats, and is only tested. So is the fact that a remedy leaves the trend as it was, which your next estimate relies on.
 - **The least asphalt is a depth at each point.** It isn't the lowest price, or the least of each mix by itself.
 - **They don't say that a call returns.** It's proved that no conflict is missed and that the grinding always has a solution, so neither of those checks can abort a call. Some indexes and arithmetic, and the rounding of the trend, are still checked at run time. A check that fails, or running out of memory, aborts the process unless the call is inside `resurfacing_TRY`.
 - **They're about the Stet source.** The built library and its C interface are only tested.
@@ -76,10 +129,10 @@ It's also proved, in [src/rules.stet](src/rules.stet), that surveying more secti
 | What | How |
 |-|-|
 | The trend | It stays within half a millimeter of an exact least squares fit, on generated roads whose spacing, widths and slopes all vary. A road on one grade or one vertical curve is its own trend, even where a strip widens or some lines shift. So are generated roads with one steady line and any number of strips that change width, and they get just the thinnest surface layer. A dip near a widening is evened out. The limits don't affect the trend |
-| That a call finishes, and doesn't abort | The extremes of the ranges above, generated input, and the 100 km highway. 50 closely surveyed roads each have a time limit |
+| That a call finishes, and doesn't abort | The extremes of the ranges above, generated input, and the 100 km highway. 50 closely surveyed roads each have a time limit for the estimate, and 48 of them for their spots, as do five highways with a spot every kilometer |
 | Which fault is reported for bad input | Examples |
 | The C interface, freeing a result, and calls from several threads | [hosts/c/tests.c](hosts/c/tests.c), on a release build |
 
-A claim can be wrong too, so the tests also compare tiny roads with an exhaustive search, compare roads of up to 200 sections with a plain model, and work out the tonnage a second way.
+A claim can be wrong too, so the tests also compare tiny roads with an exhaustive search, compare roads of up to 200 sections with a plain model, work out the tonnage a second way, and compare the remedies with those found by trying each amount and estimating again.
 
 To check it all, run `stet prove --thorough` and then `stet test --thorough --scripts`.

@@ -16,7 +16,7 @@ import ./remedy_rules {
 import ./road { Road }
 import ./surface { conflicts_match_from }
 
-// A road and its trend, with one of its spots and the surroundings of that.
+// A road and its trend, with one spot and that spot's surroundings.
 data Site { road: read Road, trend: [List<Int>], spot: Range, around: Range }
 
 // Returns the remedies for a spot, whose surroundings are `around`.

@@ -1,5 +1,5 @@
 // A small estimating program. It keeps the survey and the prices, and asks the library for the
-// quantities.
+// quantities, and for what would clear each conflict.
 
 #include "resurfacing.h"
 
