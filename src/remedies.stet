@@ -145,6 +145,8 @@ fn Site.next_setting(self, loosest: Remedy, dial: Dial, failed: Int, run: Range)
   var low = failed, high = loosest.setting(dial)
   while high - low > 1 {
     invariant failed <= low < high <= loosest.setting(dial)
+
+    // The settings below `low` are ruled out afterward, from the fact that it fails.
     invariant not clears(loosest.turned(dial, low), run, @road, @trend)
 
     middle = (low + high) / 2

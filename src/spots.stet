@@ -31,6 +31,7 @@ pub fn join_touching(runs: [Range]) -> List<Range> {
       latest.least <= runs[at - 1].least and latest.most == runs[at - 1].most
     }
 
+    // Joining neither gains nor loses a section.
     invariant every section: Int { cover(joined, section) == cover(runs[..at], section) }
 
     if joined.last() is some(before) and run.least <= before.most + 1 {
