@@ -13,15 +13,21 @@ None.
 7. The tonnage covers the depths, and the trucks carry the tonnage with none to spare.
 8. Between any two sections of an itemized stretch, a line's rise differs from the trend's by less than the tolerance times their distance, plus 1 mm, however closely I survey.
 9. Surveying more sections between two of them never changes the total room for a ramp between those two.
-10. A road is its own trend if one line keeps its offset and lies on one grade, and each strip keeps one cross slope, all exact to the millimeter. If its slopes are within their limits, and it has no fixed height or required grinding, it gets the thinnest surface layer and nothing else.
+10. A road is its own trend if one line keeps its offset and lies on one grade, and each strip keeps one cross slope, all exact to the millimeter. If its slopes are within their limits, and it has no fixed height, tied end or required grinding, it gets the thinnest surface layer and nothing else.
 11. A remedy works. Applied just as given, it leaves no conflict within its spot's surroundings. So if a road has one spot, any of its remedies gets me a quantity for every stretch.
 12. I never give up more than I have to. No smaller amount would do, the run can't lose either end, and no remedy that would clear a spot alone is left out.
 13. The spots cover just the sections of the conflicts that the estimate reports.
+14. A tied end that gets a quantity leaves no lip against the old road.
+15. With neither end tied, every answer is what it would be if ends couldn't be tied.
 
 ## Other rules
 - Smooth means within the grade tolerance of the trend, which may round off the ends of a vertical curve.
 - The least asphalt comes first, and then the least grinding.
-- Every point is paved, even at a fixed height, and the thickness limits hold at surveyed points only. To leave a bridge deck alone, end one job at its first joint and begin another at its second.
+- The road's start, its end or both may be tied in, and neither is unless I ask. Each point of a tied end's section gets its old height as its new one. A boundary between stretches is never tied.
+- The ramp to a tied end keeps the usual limits, and a tie changes neither the trend nor the allowances.
+- A tie that the limits don't allow is a conflict like any other, and no remedy unties an end.
+- A fixed height at a tied end has to be that point's old height. Any other is a conflict with no remedy, and not bad input.
+- Every point is paved, even at a fixed height or a tied end, and the thickness limits hold at surveyed points only. To leave a bridge deck alone, end one job at its first joint and begin another at its second.
 - A point's fill goes into the fewest layers. The surface layer is as thin as it then can be, and the leveling layers differ by at most 1 mm, with the thicker ones at the bottom.
 - A fill that's too thick for one count of layers and too thin for the next is made deeper, by grinding more or by raising the surface.
 - The trend is a parabola that's fitted by least squares around each span, for each line of points. If the trend length takes in fewer than four sections, the trend is just the old surface.
@@ -32,7 +38,7 @@ None.
 - A dip that follows a line's sideways move may pass for a slope.
 - The trend depends only on the survey and the trend length, and not on the limits or on where the center line is.
 - A conflict costs each stretch that it runs through. One within a single section affects both stretches if that section is their boundary. A longer one that only ends at a boundary doesn't affect the stretch beyond it.
-- A stretch beside one that's in conflict is fitted along with its neighbor's sections up to the conflict, so it keeps its ramp to a bridge there. It leaves out the ramp to a bridge that's part of that conflict, unless the bridge is at their boundary.
+- A stretch beside one that's in conflict is fitted along with its neighbor's sections up to the conflict, so it keeps its ramp to a bridge there. It leaves out the ramp to a bridge that's part of that conflict, unless the bridge is at their boundary. It also leaves out the ramp to a tied end that's in that conflict or beyond it.
 - Just before its total, the demo's bill lists each spot and its remedies in words, with places in meters and slopes in percent.
 - When a stretch is in conflict, the demo's bill ends with "Resolve the conflicts and estimate again: the other quantities may change."
 - A range whose least is above its most is bad input, and not a conflict. Bad input fails the whole call, and only the first fault is reported.
