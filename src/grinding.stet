@@ -28,10 +28,11 @@ pub fn with_least_grinding(
     }
   }
 
-  depth_rows = List.filled_by(
-    plan.size,
-    at => depth_row(rows[first + at], road.sections[first + at], plan[max(at - 1, 0)], plan[at]),
-  )
+  depth_rows = List.filled_by(plan.size, at => {
+    is_tied = road.is_tied_at(first + at)
+    depth_row(rows[first + at], road.sections[first + at], is_tied, plan[max(at - 1, 0)], plan[at])
+  })
+
   depths = lowest(depth_rows) catch _ {
     // This rules out the panic, which would abort the caller.
     prove false by {
@@ -58,14 +59,20 @@ pub fn with_least_grinding(
 
 // Turns the limits on a section's heights into limits on its grinding, given its layers and those
 // of the section before.
-fn depth_row(heights: Row, section: Section, before: [Treatment], work: [Treatment]) -> Row {
+fn depth_row(
+  heights: Row,
+  section: Section,
+  is_tied: Bool,
+  before: [Treatment],
+  work: [Treatment],
+) -> Row {
   require work.size == heights.allowed.size
     and work.size == section.points.size
     and work.size == before.size
   claim limits_depths(result, heights, section, before, work)
 
   allowed = List.filled_by(work.size, at => {
-    if section.points[at].fixed_height is none {
+    if section.points[at].fixed_height is none and not is_tied {
       Ladder.between(section.grinding.least, section.grinding.most)
     } else {
       Ladder.between(work[at].grinding, work[at].grinding)

@@ -79,18 +79,24 @@ fn height_row(road: Road, at: Int, trend: [Int]) -> Row {
   claim at == 0 or restates_smoothness(result.along, road, at, trend)
 
   room = room_before(road, at, road.smoothness.grade_tolerance)
-  section_row(road.sections[at], road.layers, trend, room)
+  section_row(road.sections[at], road.is_tied_at(at), road.layers, trend, room)
 }
 
 // Returns the row for a section whose lines may each rise by `room` more or less than their trend.
-pub fn section_row(section: Section, layers: LayerLimits, trend: [Int], room: Int) -> Row {
+pub fn section_row(
+  section: Section,
+  is_tied: Bool,
+  layers: LayerLimits,
+  trend: [Int],
+  room: Int,
+) -> Row {
   proved require section.is_sound() and layers.is_sound() and trend.size == section.points.size
   claim restates_section(result, section, layers)
   claim every line, rise in trend {
     result.along[line].least == rise - room and result.along[line].most == rise + room
   }
 
-  allowed = section.points.map(point => allowed_heights(point, section.grinding, layers))
+  allowed = section.points.map(point => allowed_heights(point, is_tied, section.grinding, layers))
   across = List.filled_by(section.slopes.size, strip => {
     (width, slope) = (section.strip_width(strip), section.slopes[strip])
     Range { least: rise_over(width, slope.least), most: rise_over(width, slope.most) }
@@ -115,11 +121,12 @@ fn allowance_at(road: Road, at: Int, tolerance: Int) -> Int {
   rise_over(road.sections[at].station - road.sections[0].station, tolerance)
 }
 
-fn allowed_heights(point: Point, grinding: Range, layers: LayerLimits) -> Ladder {
+fn allowed_heights(point: Point, is_tied: Bool, grinding: Range, layers: LayerLimits) -> Ladder {
   proved require layers.is_sound() and grinding.least <= grinding.most
   claim restates_point(result, point, grinding, layers)
 
-  reachable = reachable_heights(point.height, grinding, layers)
-  fixed = point.fixed_height else return reachable
-  if reachable.lowest_from(fixed) == fixed { Ladder.between(fixed, fixed) } else { Ladder.empty() }
+  var allowed = reachable_heights(point.height, grinding, layers)
+  if point.fixed_height is some(fixed) { allowed = allowed.only(fixed) }
+  if is_tied { allowed = allowed.only(point.height) }
+  allowed
 }

@@ -7,13 +7,19 @@ test "slopes become rises in mm" {
 }
 
 // Returns the lowest height that's allowed at a point which is now at 1000.
-fn lowest_allowed(fixed_height: Int?) -> Int? {
+fn lowest_allowed(fixed_height: Int?, is_tied: Bool = false) -> Int? {
   point = Point { offset: 0, height: 1000, fixed_height }
-  allowed_heights(point, between(0, 50), level_road(2).layers).lowest_from(0)
+  allowed_heights(point, is_tied, between(0, 50), level_road(2).layers).lowest_from(0)
 }
 
 test "a fixed height is allowed only if grinding and layers can reach it" {
   expect lowest_allowed(none) == 990
   expect lowest_allowed(990) == 990 and lowest_allowed(1210) == 1210
   expect lowest_allowed(989) is none and lowest_allowed(1211) is none
+}
+
+test "a tied point is allowed just its old height, unless it's fixed at another" {
+  expect lowest_allowed(none, is_tied: true) == 1000
+  expect lowest_allowed(1000, is_tied: true) == 1000
+  expect lowest_allowed(each(0, 999, 1001), is_tied: true) is none
 }

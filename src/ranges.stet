@@ -54,3 +54,10 @@ pub fn Ladder.lowest_from(self, floor: Int) -> Int? {
   if steps > @max_steps { return none }
   max(floor, @first.least + steps * @step.least)
 }
+
+// Returns a ladder with just this number, or an empty one if this ladder doesn't have it.
+pub fn Ladder.only(self, kept: Int) -> Ladder {
+  claim every value: Int { result.has(value) == (value == kept and @has(value)) }
+
+  if @lowest_from(kept) == kept { Ladder.between(kept, kept) } else { Ladder.empty() }
+}

@@ -71,9 +71,9 @@ pub fn Remedy.rows(self, road: Road, trend: [List<Int>], run: Range) -> List<Row
     at = run.least + index
     room = room_before(road, at, road.smoothness.grade_tolerance + @tolerance)
     if @first_section <= at <= @last_section {
-      section_row(@loosen(road.sections[at]), layers, trend[at], room)
+      section_row(@loosen(road.sections[at]), road.is_tied_at(at), layers, trend[at], room)
     } else {
-      section_row(road.sections[at], layers, trend[at], room)
+      section_row(road.sections[at], road.is_tied_at(at), layers, trend[at], room)
     }
   })
 }

@@ -37,7 +37,15 @@ pub data Smoothness {
 }
 
 // A survey, with its sections in order of station, and the limits on the new surface.
-pub data Road { sections: List<Section>, layers: LayerLimits, smoothness: Smoothness }
+pub data Road {
+  sections: List<Section>,
+  layers: LayerLimits,
+  smoothness: Smoothness,
+  // Whether the new surface has to be flush with the old road at each point of the first section.
+  is_start_tied: Bool = false,
+  // The same, for the last section.
+  is_end_tied: Bool = false,
+}
 
 pub spec fn Section.is_sound(self) -> Bool {
   @points.size >= 2 and @slopes.size == @points.size - 1 and 0 <= @grinding.least <= @grinding.most
@@ -48,6 +56,11 @@ pub spec fn Road.is_sound(self) -> Bool {
   @layers.is_sound() and @sections.size >= 2 and every section in @sections {
     section.is_sound() and section.points.size == @sections[0].points.size
   }
+}
+
+// Says whether a section is an end of the road that's tied in.
+pub fn Road.is_tied_at(self, at: Int) -> Bool {
+  (@is_start_tied and at == 0) or (@is_end_tied and at == @sections.size - 1)
 }
 
 // Returns the distance from one point to the next.
