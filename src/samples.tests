@@ -68,6 +68,13 @@ pub fn road_of(sections: [Section], grade_tolerance: Int) -> Road {
   }
 }
 
+// Whether the start is tied, and whether the end is.
+pub const every_tie = [(false, false), (true, false), (false, true), (true, true)]
+
+pub fn with_ties(road: Road, ties: (Bool, Bool)) -> Road {
+  Road { ..road, is_start_tied: ties.0, is_end_tied: ties.1 }
+}
+
 // Applies a remedy as a caller would, without any of the library's code.
 pub fn applied(road: Road, remedy: Remedy) -> Road {
   var changed = road

@@ -6,7 +6,7 @@ import /src/layers { LayerLimits }
 import /src/quantities { Amount, Material, Materials, Quantities }
 import /src/ranges { Range }
 import /src/road { Point, Road, Section, Smoothness }
-import /src/samples { applied, between, level_road }
+import /src/samples { applied, between, every_tie, level_road, with_ties }
 
 const heavy = Material { density: 100_000, truck_payload: 1 }
 
@@ -85,9 +85,10 @@ fn extreme_road(edit rng: random.Rng) -> Road {
 }
 
 test "any mix of extreme values gets an answer" {
+  ties = each(every_tie)
   var rng = random.new(3), itemized = 0
   for _ in 0..3000 {
-    stretches = estimate(extreme_road(edit rng), [1], materials)
+    stretches = estimate(with_ties(extreme_road(edit rng), ties), [1], materials)
     itemized += stretches.count(each => each.outcome is :itemized(_))
   }
 
@@ -95,9 +96,10 @@ test "any mix of extreme values gets an answer" {
 }
 
 test "any mix of extreme values gets its spots, and a lone spot's remedies get it a quantity" {
+  ties = each(every_tie)
   var rng = random.new(4), tried = 0
   for _ in 0..3000 {
-    road = extreme_road(edit rng)
+    road = with_ties(extreme_road(edit rng), ties)
     if trouble_spots(road) is [spot] {
       for remedy in spot.remedies {
         expect estimate(applied(road, remedy), [], materials)[0].outcome is :itemized(_)
@@ -129,9 +131,10 @@ test "an arbitrary road's spots are listed, or it's refused as it is by the esti
 }
 
 test "a road with conflicts among its stretches gets the same outcomes from either end" {
+  ties = each(every_tie)
   var rng = random.new(5), mixed = 0
   for _ in 0..500 {
-    var road = level_road(30)
+    var road = with_ties(level_road(30), ties)
     road.smoothness.trend_length = 1  // A longer trend is rounded in the direction of travel.
     for _ in 0..6 {
       edit point = road.sections[rng.below(30)].points[rng.below(3)]
@@ -141,8 +144,8 @@ test "a road with conflicts among its stretches gets the same outcomes from eith
     boundaries = List.filled_by(28, at => at + 1).filter(_ => rng.below(3) == 0)
     sections = road.sections.reversed().map(each => Section { ..each, station: -each.station })
     forward = quantities_of(road, boundaries)
-    expect quantities_of(Road { ..road, sections }, boundaries.reversed().map(at => 29 - at))
-      == forward.reversed()
+    backward = with_ties(Road { ..road, sections }, (ties.1, ties.0))
+    expect quantities_of(backward, boundaries.reversed().map(at => 29 - at)) == forward.reversed()
     if 0 < forward.count(each => each is none) < forward.size { mixed += 1 }
   }
 

@@ -6,7 +6,7 @@ import random
 import /resurfacing { estimate }
 import /src/layers { LayerLimits }
 import /src/road { Point, Road, Section, Smoothness }
-import /src/samples { between, materials }
+import /src/samples { between, every_tie, materials, with_ties }
 import /src/trend { trend_rises }
 import ./model { Choice, every_choice }
 
@@ -54,8 +54,8 @@ fn Model.height(self, at: Int, pair: Pair, line: Int) -> Int {
 fn Model.every_pair(self, at: Int) -> List<Pair> {
   section = @road.sections[at]
   var pairs = List<Pair>()
-  for left in every_choice(section.points[0], section, @road.layers) {
-    for right in every_choice(section.points[1], section, @road.layers) {
+  for left in every_choice(@road, at, 0) {
+    for right in every_choice(@road, at, 1) {
       rise = @height(at, [left, right], 1) - @height(at, [left, right], 0)
       if section.slopes[0].least <= rise <= section.slopes[0].most { pairs.push([left, right]) }
     }
@@ -133,9 +133,13 @@ fn affects(conflict: (Int, Int), from: Int, to: Int) -> Bool {
 }
 
 test "each stretch of a long road gets the model's conflicts, or else its plan" {
+  ties = each(every_tie)
   var rng = random.new(9), lengths = List<Int>(), beside_conflict = 0
-  for _ in 0..80 {
-    road = long_road(edit rng)
+
+  // Most bridges at an end rule out its tie, so it takes more roads to get long conflicts.
+  road_count = if ties == (true, true) { 240 } else { 80 }
+  for _ in 0..road_count {
+    road = with_ties(long_road(edit rng), ties)
     size = road.sections.size
     model = Model { road, trend: trend_rises(road) }
     conflicts = model.shortest_conflicts()

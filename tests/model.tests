@@ -8,7 +8,7 @@ import /resurfacing { estimate }
 import /src/layers { LayerLimits }
 import /src/ranges { Range }
 import /src/road { Point, Road, Section, Smoothness }
-import /src/samples { between, materials }
+import /src/samples { between, every_tie, materials, with_ties }
 
 pub data Choice { grinding: Int, fill: Int }
 
@@ -57,10 +57,19 @@ fn every_fill(layers: LayerLimits) -> List<Int> {
   fills.keys()
 }
 
-pub fn every_choice(point: Point, section: Section, layers: LayerLimits) -> List<Choice> {
+pub fn every_choice(road: Road, at: Int, line: Int) -> List<Choice> {
+  section = road.sections[at]
+  point = section.points[line]
+  is_flush = if at == 0 {
+    road.is_start_tied
+  } else {
+    at + 1 == road.sections.size and road.is_end_tied
+  }
+
   var choices = List<Choice>()
   for grinding in section.grinding.least..=section.grinding.most {
-    for fill in every_fill(layers) {
+    for fill in every_fill(road.layers) {
+      if is_flush and fill != grinding { continue }
       if point.fixed_height is none or point.fixed_height == point.height - grinding + fill {
         choices.push(Choice { grinding, fill })
       }
@@ -73,10 +82,11 @@ pub fn every_choice(point: Point, section: Section, layers: LayerLimits) -> List
 // Returns every plan for some sections, each as one list of all their points' choices.
 fn every_plan(road: Road, first: Int, last: Int) -> List<List<Choice>> {
   var plans: List<List<Choice>> = [[]]
-  for section in road.sections[first..last + 1] {
+  for at in first..=last {
+    section = road.sections[at]
     var longer = List<List<Choice>>()
-    rights = every_choice(section.points[1], section, road.layers)
-    for left in every_choice(section.points[0], section, road.layers) {
+    rights = every_choice(road, at, 1)
+    for left in every_choice(road, at, 0) {
       for right in rights {
         rise = section.points[1].height + right.lift() - section.points[0].height - left.lift()
         if not section.slopes[0].least <= rise <= section.slopes[0].most { continue }
@@ -115,9 +125,13 @@ fn smallest_conflicts(road: Road) -> List<(Int, Int)> {
 }
 
 test "a tiny road gets the plan with the least asphalt and then grinding, or else its conflicts" {
+  ties = each(every_tie)
   var rng = random.new(7), itemized = 0
-  for _ in 0..400 {
-    road = tiny_road(edit rng)
+
+  // Only about one end in five can be tied, so it takes more roads to compare as many plans.
+  road_count = 400 * (if ties.0 { 5 } else { 1 }) * (if ties.1 { 5 } else { 1 })
+  for _ in 0..road_count {
+    road = with_ties(tiny_road(edit rng), ties)
     best = every_plan(road, 0, 3)
       .min_by(plan => (plan.sum(each => each.fill), plan.sum(each => each.grinding)))
     match estimate(road, [], materials)[0].outcome {
@@ -142,9 +156,10 @@ test "a tiny road gets the plan with the least asphalt and then grinding, or els
 }
 
 test "a stretch of a tiny road goes without a quantity just when a conflict reaches it" {
+  ties = each(every_tie)
   var rng = random.new(8)
   for _ in 0..400 {
-    road = tiny_road(edit rng)
+    road = with_ties(tiny_road(edit rng), ties)
     var is_affected = [false; 3]
     for (first, last) in smallest_conflicts(road) {
       (from, to) = if first == last { (max(first - 1, 0), min(last + 1, 3)) } else { (first, last) }

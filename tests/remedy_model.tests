@@ -7,7 +7,7 @@ import /src/layers { LayerLimits }
 import /src/ranges { Range }
 import /src/remedy { Remedy }
 import /src/road { Point, Road, Section, Smoothness }
-import /src/samples { applied, between, materials }
+import /src/samples { applied, between, every_tie, materials, with_ties }
 
 // Its spans are short enough for the rounding of allowances to matter, and its layers may have
 // gaps.
@@ -117,9 +117,10 @@ fn Model.remedies(self) -> List<Remedy> {
 }
 
 test "a road gets the spots and remedies that trying every change finds" {
+  ties = each(every_tie)
   var rng = random.new(each(1..=4)), tally = Map<Text, Int>()
   for _ in 0..250 {
-    road = troubled_road(edit rng)
+    road = with_ties(troubled_road(edit rng), ties)
     places = model_places(road)
     spots = trouble_spots(road)
     expect spots.map(spot => between(spot.first_section, spot.last_section)) == places
