@@ -22,14 +22,21 @@ sed '/too flat to drain/d' hosts/c/estimator.c > dist/resolved.c
 compile dist/resolved.c
 dist/resolved | tail -n 1 | grep -q 'for 3 of 3 stretches$'
 
+# A caller who doesn't mention ties gets none.
+sed '/is_start_tied/d' hosts/c/estimator.c > dist/untied.c
+compile dist/untied.c
+dist/untied | grep -Fqx '$16817.35 for 2 of 3 stretches'
+
 # With shallower grinding and no leveling, it has words for the other kinds of remedy.
 sed 's/max_leveling_layers = 3/max_leveling_layers = 0/; s/\.most = 50}/.most = 38}/' \
   hosts/c/estimator.c > dist/tighter.c
 compile dist/tighter.c
 dist/tighter | sed -n '/^Trouble/,$p' > dist/tighter.txt
 diff -u - dist/tighter.txt <<'END'
+Trouble spot from 0 to 0 m, with this remedy:
+  grind up to 2 mm deeper from 0 to 0 m
 Trouble spot from 40 to 80 m, with a choice of remedies:
-  grind up to 59 mm deeper from 0 to 140 m
+  grind up to 59 mm deeper from 20 to 140 m
   allow 1 more leveling layer on the whole road
   raise the grade tolerance by 0.30% on the whole road
 Trouble spot from 160 to 180 m, with this remedy:

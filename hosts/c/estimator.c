@@ -172,6 +172,7 @@ int main(void) {
                  .leveling = {.least = 40, .most = 80},
                  .max_leveling_layers = 3},
       .smoothness = {.trend_length = 200000, .grade_tolerance = 10},
+      .is_start_tied = true,  // The job begins flush with the old pavement.
   };
   resurfacing_Materials materials = {
       .millings = {.density = 2350, .truck_payload = 20000},

@@ -87,6 +87,8 @@ static bool is_in(resurfacing_Range range, int64_t value) {
 static void check_section(const Highway *highway, int at, resurfacing_TreatmentList depths) {
   const resurfacing_Section *section = &highway->sections[at];
   const resurfacing_LayerLimits *layers = &highway->road.layers;
+  bool is_tied = (at == 0 && highway->road.is_start_tied) ||
+                 (at == section_count - 1 && highway->road.is_end_tied);
   assert(depths.size == point_count);
   for (int point = 0; point < point_count; point++) {
     resurfacing_Treatment work = depths.data[point];
@@ -99,11 +101,14 @@ static void check_section(const Highway *highway, int at, resurfacing_TreatmentL
 
     assert(height == work.new_height);
     assert(!old.fixed_height.is_some || height == old.fixed_height.value);
+    assert(!is_tied || height == old.height);
     assert(is_in(section->grinding, work.grinding) && is_in(layers->surface, work.surface));
     if (point == 0) continue;
 
     int64_t rise = height - depths.data[point - 1].new_height;
-    assert(is_in(section->slopes.data[point - 1], rise * 10000 / strip_width));
+    resurfacing_Range slope = section->slopes.data[point - 1];
+    assert(rise >= llround(slope.least * strip_width / 10000.0));
+    assert(rise <= llround(slope.most * strip_width / 10000.0));
   }
 }
 
@@ -297,6 +302,33 @@ static void apply(resurfacing_Road *road, resurfacing_Remedy remedy) {
   }
 }
 
+static void give_each_section_its_slopes(Highway *highway) {
+  static resurfacing_Range slopes[section_count][point_count - 1];
+  for (int at = 0; at < section_count; at++) {
+    memcpy(slopes[at], highway->slopes, sizeof highway->slopes);
+    highway->sections[at].slopes.data = slopes[at];
+  }
+}
+
+// The old surface is too worn to drain, so neither end can be tied within the usual slopes.
+static void worn_ends_are_tied_in_once_their_slopes_are_widened(Highway *highway) {
+  highway->road.is_start_tied = highway->road.is_end_tied = true;
+  give_each_section_its_slopes(highway);
+  resurfacing_SpotList spots = spots_in_time(highway);
+  assert(spots.size == 2);
+  assert(spots.data[0].first_section == 0 && spots.data[1].last_section == section_count - 1);
+  for (size_t at = 0; at < spots.size; at++) {
+    resurfacing_RemedyList remedies = spots.data[at].remedies;
+    assert(remedies.size == 1 && remedies.data[0].kind == resurfacing_RemedyKind_slopes);
+  }
+
+  apply(&highway->road, spots.data[0].remedies.data[0]);
+  check_estimate(highway, stretch_count - 1, stretch_count);
+  apply(&highway->road, spots.data[1].remedies.data[0]);
+  check_estimate(highway, 0, 0);
+  resurfacing_drop_SpotList(&spots);
+}
+
 // Fixes a section `lift` mm above the height that it was built at.
 static void add_joint(Highway *highway, int at, int lift) {
   for (int point = 0; point < point_count; point++) {
@@ -324,12 +356,7 @@ static resurfacing_SpotList spot_in_each_kilometer(const Highway *highway, size_
 // Checks that each spot has one remedy of this kind, and that those leave every stretch itemized.
 static void check_local_remedies(Highway *highway, resurfacing_RemedyKind kind) {
   resurfacing_SpotList spots = spot_in_each_kilometer(highway, 1);
-  static resurfacing_Range slopes[section_count][point_count - 1];
-  for (int at = 0; at < section_count; at++) {
-    memcpy(slopes[at], highway->slopes, sizeof highway->slopes);
-    highway->sections[at].slopes.data = slopes[at];
-  }
-
+  give_each_section_its_slopes(highway);
   for (size_t at = 0; at < spot_count; at++) {
     assert(spots.data[at].remedies.data[0].kind == kind);
     apply(&highway->road, spots.data[at].remedies.data[0]);
@@ -470,6 +497,7 @@ int main(void) {
   RUN(a_trend_that_cuts_through_the_hills_is_refused_in_time);
   RUN(slopes_that_are_too_tight_are_refused_in_time);
   RUN(any_mix_of_tight_and_loose_limits_is_answered_in_time);
+  RUN(worn_ends_are_tied_in_once_their_slopes_are_widened);
   RUN(low_joints_are_cleared_by_grinding);
   RUN(low_and_tilted_joints_are_cleared_by_grinding_and_slopes);
   RUN(steps_between_joints_are_cleared_by_tolerance);
