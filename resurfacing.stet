@@ -75,6 +75,7 @@ export fn estimate(road: Road, boundaries: [Int], materials: Materials) -> List<
   }
 
   claim if succeeds { meet_without_steps(result) }
+  claim if succeeds { leave_no_lip(result, road) }
   claim if succeeds {
     every stretch in result { stretch.is_measured(road, materials) }
   }

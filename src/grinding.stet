@@ -10,7 +10,7 @@ import ./heights { restates, restates_section }
 import ./layers { LayerLimits, Treatment }
 import ./ranges { Ladder, Range }
 import ./road { Road, Section }
-import ./rules { Plan, is_well_divided, joins_smoothly, keeps_limits, suits_section }
+import ./rules { Plan, is_tied_end, is_well_divided, joins_smoothly, keeps_limits, suits_section }
 
 pub fn with_least_grinding(
   plan: Plan,
@@ -69,7 +69,7 @@ fn depth_row(
   require work.size == heights.allowed.size
     and work.size == section.points.size
     and work.size == before.size
-  claim limits_depths(result, heights, section, before, work)
+  claim limits_depths(result, heights, section, is_tied, before, work)
 
   allowed = List.filled_by(work.size, at => {
     if section.points[at].fixed_height is none and not is_tied {

@@ -4,7 +4,7 @@ import ./grid { Row, is_rectangle }
 import ./layers { LayerLimits, reachable_heights }
 import ./ranges { Ladder, Range }
 import ./road { Point, Road, Section, rise_over, to_whole_mm }
-import ./rules { leeway }
+import ./rules { is_tied_end, leeway }
 
 pub fn height_rows(road: Road, trend: [List<Int>]) -> List<Row> {
   proved require road.is_sound() and trend.size == road.sections.size
@@ -20,7 +20,9 @@ pub spec fn restates(rows: [Row], road: Road, trend: [List<Int>]) -> Bool {
     and is_rectangle(rows)
     and rows.size == road.sections.size
     and trend.size == road.sections.size
-    and every at, row in rows { restates_section(row, road.sections[at], road.layers) }
+    and every at, row in rows {
+      restates_section(row, road.sections[at], is_tied_end(road, at), road.layers)
+    }
     and every at in 1..rows.size { restates_smoothness(rows[at].along, road, at, trend[at]) }
 }
 
@@ -32,19 +34,24 @@ pub spec fn restates_from(start: Int, rows: [Row], road: Road, trend: [List<Int>
     and start + rows.size <= road.sections.size
     and trend.size == road.sections.size
     and every at, row in rows {
-      restates_section(row, road.sections[start + at], road.layers)
+      restates_section(row, road.sections[start + at], is_tied_end(road, start + at), road.layers)
     }
     and every at in 1..rows.size {
       restates_smoothness(rows[at].along, road, start + at, trend[start + at])
     }
 }
 
-pub spec fn restates_section(row: Row, section: Section, layers: LayerLimits) -> Bool {
+pub spec fn restates_section(
+  row: Row,
+  section: Section,
+  is_tied: Bool,
+  layers: LayerLimits,
+) -> Bool {
   section.is_sound()
     and layers.is_sound()
     and row.allowed.size == section.points.size
     and every at, point in section.points {
-      restates_point(row.allowed[at], point, section.grinding, layers)
+      restates_point(row.allowed[at], point, is_tied, section.grinding, layers)
     }
     and every at, slope in section.slopes {
       width = section.points[at + 1].offset - section.points[at].offset
@@ -56,11 +63,13 @@ pub spec fn restates_section(row: Row, section: Section, layers: LayerLimits) ->
 spec fn restates_point(
   allowed: Ladder,
   point: Point,
+  is_tied: Bool,
   grinding: Range,
   layers: LayerLimits,
 ) -> Bool {
   every height: Int {
-    is_free = point.fixed_height is none or point.fixed_height == height
+    is_free = (point.fixed_height is none or point.fixed_height == height)
+      and (not is_tied or height == point.height)
     allowed.has(height) == (is_free and layers.can_lift(height - point.height, grinding))
   }
 }
@@ -75,7 +84,7 @@ pub spec fn restates_smoothness(along: [Range], road: Road, end: Int, trend: [In
 fn height_row(road: Road, at: Int, trend: [Int]) -> Row {
   require 0 <= at < road.sections.size
   proved require road.is_sound() and trend.size == road.sections[at].points.size
-  claim restates_section(result, road.sections[at], road.layers)
+  claim restates_section(result, road.sections[at], is_tied_end(road, at), road.layers)
   claim at == 0 or restates_smoothness(result.along, road, at, trend)
 
   room = room_before(road, at, road.smoothness.grade_tolerance)
@@ -91,7 +100,7 @@ pub fn section_row(
   room: Int,
 ) -> Row {
   proved require section.is_sound() and layers.is_sound() and trend.size == section.points.size
-  claim restates_section(result, section, layers)
+  claim restates_section(result, section, is_tied, layers)
   claim every line, rise in trend {
     result.along[line].least == rise - room and result.along[line].most == rise + room
   }
@@ -123,7 +132,7 @@ fn allowance_at(road: Road, at: Int, tolerance: Int) -> Int {
 
 fn allowed_heights(point: Point, is_tied: Bool, grinding: Range, layers: LayerLimits) -> Ladder {
   proved require layers.is_sound() and grinding.least <= grinding.most
-  claim restates_point(result, point, grinding, layers)
+  claim restates_point(result, point, is_tied, grinding, layers)
 
   var allowed = reachable_heights(point.height, grinding, layers)
   if point.fixed_height is some(fixed) { allowed = allowed.only(fixed) }

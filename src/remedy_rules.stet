@@ -8,7 +8,9 @@ import ./layers { LayerLimits, Treatment }
 import ./ranges { Range }
 import ./remedy { Remedy, RemedyKind }
 import ./road { Road, Section, Smoothness }
-import ./rules { Plan, impossible_widens, is_impossible, keeps_limits, leeway, suits_section }
+import ./rules {
+  Plan, impossible_widens, is_impossible, is_tied_end, keeps_limits, leeway, suits_section,
+}
 
 // Says that a remedy only loosens limits, and asks for no more layers or tolerance than are
 // accepted.
@@ -26,6 +28,7 @@ pub spec fn with_remedy(road: Road, remedy: Remedy) -> Road {
   claim is_accepted_road(result)
 
   Road {
+    ..road,
     sections: range_list(0, road.sections.size).map(at => {
       section = road.sections[at]
       if remedy.first_section <= at <= remedy.last_section {

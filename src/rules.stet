@@ -62,7 +62,18 @@ pub proof fn room_ignores_other_sections(
   leeways_add_up(other, other_from, other_to)
 }
 
-pub spec fn suits_section(work: [Treatment], section: Section, layers: LayerLimits) -> Bool {
+// Says that a section has to be flush with the old road. It doesn't call `Road.is_tied_at`, so that
+// a slip there is caught.
+pub spec fn is_tied_end(road: Road, at: Int) -> Bool {
+  (at == 0 and road.is_start_tied) or (at + 1 == road.sections.size and road.is_end_tied)
+}
+
+pub spec fn suits_section(
+  work: [Treatment],
+  section: Section,
+  is_tied: Bool,
+  layers: LayerLimits,
+) -> Bool {
   work.size == section.points.size
     and every at, point in section.points {
       work[at].is_buildable(point.height, section.grinding, layers)
@@ -70,6 +81,7 @@ pub spec fn suits_section(work: [Treatment], section: Section, layers: LayerLimi
     and every at, point in section.points {
       point.fixed_height is none or point.fixed_height == work[at].new_height
     }
+    and every at, point in section.points { not is_tied or work[at].new_height == point.height }
     and every at in 0..work.size - 1 {
       drains(section, at, work[at + 1].new_height - work[at].new_height)
     }
@@ -98,7 +110,7 @@ pub spec fn keeps_limits(
     and first + plan.size <= road.sections.size
     and trend.size == road.sections.size
     and every at in 0..plan.size {
-      suits_section(plan[at], road.sections[first + at], road.layers)
+      suits_section(plan[at], road.sections[first + at], is_tied_end(road, first + at), road.layers)
     }
     and every at in 1..plan.size {
       joins_smoothly(plan[at - 1], plan[at], road, first + at, trend[first + at])

@@ -185,3 +185,24 @@ spec fn meet_without_steps(stretches: [Stretch]) -> Bool {
     }
   }
 }
+
+// Says that traffic meets no lip where it comes onto the job at a tied start, or leaves it at a
+// tied end.
+spec fn leave_no_lip(stretches: [Stretch], road: Road) -> Bool {
+  if stretches.size == 0 or road.sections.size == 0 { return false }
+  (not road.is_start_tied or stretches[0].is_flush_at(0, road))
+    and (not road.is_end_tied
+      or stretches[stretches.size - 1].is_flush_at(road.sections.size - 1, road))
+}
+
+// Says that each point of a section is paved, with just as much as is ground off it.
+spec fn Stretch.is_flush_at(self, section: Int, road: Road) -> Bool {
+  :itemized(work) = @outcome else return true
+  edge = work.depths.get(section - @first_section) else return false
+  surveyed = road.sections.get(section) else return false
+  edge.size == surveyed.points.size and every at, point in surveyed.points {
+    edge[at].surface > 0
+      and edge[at].fill() == edge[at].grinding
+      and edge[at].new_height == point.height
+  }
+}

@@ -7,7 +7,8 @@ import ./heights { restates, restates_from, restates_section }
 import ./layers { LayerLimits, Treatment, can_lift_is_complete, some_treatment, treat }
 import ./road { Road, Section }
 import ./rules {
-  Plan, is_impossible, is_shortest_conflict, is_well_divided, keeps_limits, suits_section,
+  Plan, is_impossible, is_shortest_conflict, is_tied_end, is_well_divided, keeps_limits,
+  suits_section,
 }
 
 // Returns the best plan for sections `first` to `last`, or none if their limits conflict.
@@ -57,26 +58,27 @@ pub fn lowest_plan(road: Road, trend: [List<Int>], rows: [Row], first: Int, last
   }
 
   heights = lowest(rows[first..=last]) catch _ { return none }
-  List.filled_by(
-    heights.size,
-    at => treat_section(road.sections[first + at], road.layers, rows[first + at], heights[at]),
-  )
+  List.filled_by(heights.size, at => {
+    is_tied = road.is_tied_at(first + at)
+    treat_section(road.sections[first + at], is_tied, road.layers, rows[first + at], heights[at])
+  })
 }
 
 fn treat_section(
   section: Section,
+  is_tied: Bool,
   layers: LayerLimits,
   row: Row,
   heights: [Int],
 ) -> List<Treatment> {
-  proved require restates_section(row, section, layers) and row.accepts(heights)
-  claim suits_section(result, section, layers)
+  proved require restates_section(row, section, is_tied, layers) and row.accepts(heights)
+  claim suits_section(result, section, is_tied, layers)
   claim every at, work in result {
     work.new_height == heights[at] and work.is_well_divided(layers)
   }
 
   claim every other: List<Treatment> {
-    if suits_section(other, section, layers)
+    if suits_section(other, section, is_tied, layers)
         and every at, work in other { heights[at] <= work.new_height } {
       fills_no_more(result, other)
     }
@@ -108,12 +110,26 @@ proof fn plan_solves_rows(
   claim solves(heights_of(plan), rows[first..], plan.size)
 
   prove every at in 0..plan.size { rows[first + at].accepts(heights_of(plan)[at]) } by {
-    work_suits_row(plan[at], road.sections[start + first + at], road.layers, rows[first + at])
+    index = start + first + at
+    work_suits_row(
+      plan[at],
+      road.sections[index],
+      is_tied_end(road, index),
+      road.layers,
+      rows[first + at],
+    )
   }
 }
 
-proof fn work_suits_row(work: [Treatment], section: Section, layers: LayerLimits, row: Row) {
-  require restates_section(row, section, layers) and suits_section(work, section, layers)
+proof fn work_suits_row(
+  work: [Treatment],
+  section: Section,
+  is_tied: Bool,
+  layers: LayerLimits,
+  row: Row,
+) {
+  require restates_section(row, section, is_tied, layers)
+    and suits_section(work, section, is_tied, layers)
   claim row.accepts(work.map(each => each.new_height))
 
   prove every at in 0..work.size { row.allowed[at].has(work[at].new_height) } by {
@@ -142,14 +158,15 @@ proof fn conflict_is_real(
 
 spec fn some_work(
   section: Section,
+  is_tied: Bool,
   layers: LayerLimits,
   row: Row,
   heights: [Int],
 ) -> List<Treatment> {
   opaque
 
-  require restates_section(row, section, layers) and row.accepts(heights)
-  claim suits_section(result, section, layers)
+  require restates_section(row, section, is_tied, layers) and row.accepts(heights)
+  claim suits_section(result, section, is_tied, layers)
   claim every at, work in result { work.new_height == heights[at] }
 
   range_list(0, heights.size)
@@ -171,7 +188,13 @@ proof fn solution_is_possible(
   claim not is_impossible(start + first, start + last, road, trend)
 
   plan = range_list(0, last - first + 1).map(
-    at => some_work(road.sections[start + first + at], road.layers, rows[first + at], heights[at])
+    at => some_work(
+      road.sections[start + first + at],
+      is_tied_end(road, start + first + at),
+      road.layers,
+      rows[first + at],
+      heights[at],
+    )
   )
   prove keeps_limits(plan, start + first, road, trend)
 }

@@ -8,6 +8,7 @@ spec fn limits_depths(
   depths: Row,
   heights: Row,
   section: Section,
+  is_tied: Bool,
   before: [Treatment],
   work: [Treatment],
 ) -> Bool {
@@ -24,7 +25,7 @@ spec fn limits_depths(
     }
     and every at, point in section.points {
       every depth: Int {
-        is_free = point.fixed_height is none
+        is_free = point.fixed_height is none and not is_tied
         depths.allowed[at].has(depth)
           == if is_free { section.grinding.has(depth) } else { depth == work[at].grinding }
       }
@@ -61,6 +62,7 @@ spec fn limits_all_depths(
         depth_rows[at],
         rows[first + at],
         road.sections[first + at],
+        is_tied_end(road, first + at),
         plan[max(at - 1, 0)],
         plan[at],
       )
@@ -84,7 +86,7 @@ proof fn solution_keeps_limits(
   claim keeps_limits(raised, first, road, trend)
 
   prove every at in 0..plan.size {
-    suits_section(raised[at], road.sections[first + at], road.layers)
+    suits_section(raised[at], road.sections[first + at], is_tied_end(road, first + at), road.layers)
   } by {
     accepted_depths_suit(
       raised[at],
@@ -92,6 +94,7 @@ proof fn solution_keeps_limits(
       depth_rows[at],
       rows[first + at],
       road.sections[first + at],
+      is_tied_end(road, first + at),
       road.layers,
       plan[max(at - 1, 0)],
       plan[at],
@@ -118,14 +121,16 @@ proof fn accepted_depths_suit(
   limits: Row,
   heights: Row,
   section: Section,
+  is_tied: Bool,
   layers: LayerLimits,
   before: [Treatment],
   work: [Treatment],
 ) {
-  require restates_section(heights, section, layers) and suits_section(work, section, layers)
-  require limits_depths(limits, heights, section, before, work)
+  require restates_section(heights, section, is_tied, layers)
+    and suits_section(work, section, is_tied, layers)
+  require limits_depths(limits, heights, section, is_tied, before, work)
   require limits.accepts(depths) and is_reground(moved, work, depths)
-  claim suits_section(moved, section, layers)
+  claim suits_section(moved, section, is_tied, layers)
 }
 
 proof fn plan_is_solution(
@@ -148,6 +153,7 @@ proof fn plan_is_solution(
       depth_rows[at],
       rows[first + at],
       road.sections[first + at],
+      is_tied_end(road, first + at),
       road.layers,
       plan[max(at - 1, 0)],
       plan[at],
@@ -168,12 +174,14 @@ proof fn suitable_depths_are_accepted(
   limits: Row,
   heights: Row,
   section: Section,
+  is_tied: Bool,
   layers: LayerLimits,
   before: [Treatment],
   work: [Treatment],
 ) {
-  require restates_section(heights, section, layers) and suits_section(work, section, layers)
-  require limits_depths(limits, heights, section, before, work)
-  require fills_the_same(other, work) and suits_section(other, section, layers)
+  require restates_section(heights, section, is_tied, layers)
+    and suits_section(work, section, is_tied, layers)
+  require limits_depths(limits, heights, section, is_tied, before, work)
+  require fills_the_same(other, work) and suits_section(other, section, is_tied, layers)
   claim limits.accepts(other.map(each => each.grinding))
 }

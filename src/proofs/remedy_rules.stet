@@ -42,10 +42,16 @@ pub proof fn looser_clears(
     }
   } by {
     prove every at in 0..plan.size {
-      suits_section(plan[at], after.sections[run.least + at], after.layers)
+      suits_section(
+        plan[at],
+        after.sections[run.least + at],
+        is_tied_end(road, run.least + at),
+        after.layers,
+      )
     } by {
       still_suits(
         plan[at],
+        is_tied_end(road, run.least + at),
         before.sections[run.least + at],
         before.layers,
         after.sections[run.least + at],
@@ -57,12 +63,13 @@ pub proof fn looser_clears(
 
 proof fn still_suits(
   work: [Treatment],
+  is_tied: Bool,
   tight: Section,
   few: LayerLimits,
   loose: Section,
   many: LayerLimits,
 ) {
-  require suits_section(work, tight, few) and is_accepted_section(tight)
+  require suits_section(work, tight, is_tied, few) and is_accepted_section(tight)
   require loose.points == tight.points and loose.slopes.size == tight.slopes.size
   require loose.grinding.least == tight.grinding.least
     and loose.grinding.most >= tight.grinding.most
@@ -72,7 +79,7 @@ proof fn still_suits(
 
   require many.surface == few.surface and many.leveling == few.leveling
   require many.max_leveling_layers >= few.max_leveling_layers
-  claim suits_section(work, loose, many)
+  claim suits_section(work, loose, is_tied, many)
 }
 
 // Rounding moves a span's room by less than 1 mm, and at 100% by nothing.
