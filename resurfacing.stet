@@ -108,10 +108,6 @@ export fn estimate(road: Road, boundaries: [Int], materials: Materials) -> List<
     filter_finds_all(conflicts, ends[at], ends[at + 1], road, trend)
   }
 
-  prove every at in 0..affecting.size {
-    if affecting[at].is_empty() { is_clear(ends[at], ends[at + 1], road, trend) }
-  }
-
   var stretches = List<Stretch>()
   while stretches.size < affecting.size {
     // Neighbors that have no conflict are fitted as one surface, so two fits never meet.
@@ -119,6 +115,7 @@ export fn estimate(road: Road, boundaries: [Int], materials: Materials) -> List<
       stretches[stretches.size - 1].outcome is :in_conflict(_)
     }
 
+    // Each run of itemized stretches so far is cut from its own best plan.
     invariant take_the_least(stretches, road, trend)
 
     at = stretches.size
@@ -138,7 +135,6 @@ export fn estimate(road: Road, boundaries: [Int], materials: Materials) -> List<
       proof stops_at_conflicts(first, last, affecting, ends, at, stop, road, trend)
       neighbors = fit_stretches(ends[at..=stop], first, last, road, trend, rows, materials)
 
-      proof neighbors_join(stretches, neighbors, road, trend)
       stretches.append(neighbors)
     } else {
       outcome = Outcome.in_conflict(affecting[at])

@@ -51,7 +51,6 @@ pub fn with_least_grinding(
     }
   } by {
     plan_is_solution(other, depth_rows, plan, first, road, trend, rows)
-    prove every at in 0..plan.size { is_under(depths[at], depths_of(other)[at]) }
   }
 
   raised

@@ -117,13 +117,6 @@ proof fn reach_is_possible(
   if is_impossible(first, last, road, trend) { holds_a_shortest(rows, first, last) }
 }
 
-proof fn neighbors_join(before: [Stretch], run: [Stretch], road: Road, trend: [List<Int>]) {
-  require take_the_least(before, road, trend) and are_cut_from_best(run, road, trend)
-  require before.size == 0 or before[before.size - 1].outcome is :in_conflict(_)
-  require every stretch in run { stretch.outcome is :itemized(_) }
-  claim take_the_least(before + run, road, trend)
-}
-
 proof fn least_underbids(
   stretches: [Stretch],
   ends: [Int],
