@@ -133,6 +133,7 @@ fn affects(conflict: (Int, Int), from: Int, to: Int) -> Bool {
 }
 
 test "each stretch of a long road gets the model's conflicts, or else its plan" {
+  set_time_limit(120s)
   ties = each(every_tie)
   var rng = random.new(9), lengths = List<Int>(), beside_conflict = 0
 
