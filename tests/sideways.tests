@@ -4,7 +4,7 @@
 import random
 import /resurfacing { estimate }
 import /src/road { Point, Road }
-import /src/samples { between, level_road, materials, uneven_road }
+import /src/samples { between, every_tie, level_road, materials, uneven_road, with_ties }
 import /src/trend { trend_rises }
 
 // Returns the most that any point is ground, and the most that any is filled.
@@ -111,5 +111,5 @@ test "the trend doesn't depend on the limits, or on where the center line is" (s
     for edit point in section.points { point.offset += shift }
   }
 
-  expect trend_rises(road) == trend
+  for ties in every_tie { expect trend_rises(with_ties(road, ties)) == trend }
 }
