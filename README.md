@@ -8,7 +8,7 @@ A library for C programs. It fits a smooth new surface over a surveyed road, and
     cc -O2 -iquote dist/c hosts/c/estimator.c dist/c/libresurfacing.a -pthread -o dist/estimator
     dist/estimator
 
-[hosts/c/estimator.c](hosts/c/estimator.c) prices a short road with a sunken edge and two bridges, and prints [this bill](hosts/c/estimator.txt). Start your own caller from it. dist/c/resurfacing.h describes the structs.
+[hosts/c/estimator.c](hosts/c/estimator.c) prices a short road with a tied start, a sunken edge and two bridges, and prints [this bill](hosts/c/estimator.txt). Start your own caller from it. dist/c/resurfacing.h describes the structs.
 
 `stet release` proves the claims and runs the tests before it builds, and its header lists the claims as proved. `stet build` takes the same arguments and is quicker, but it skips the proofs, so its header says "not proved".
 
@@ -24,12 +24,13 @@ The main call is `resurfacing_estimate(&road, boundaries, &materials)`. Lengths 
 | A section's `grinding` | How deep it has to be ground, and how deep it may be | 0 to 1 m |
 | `road.layers` | The thickness of the one surface layer, and of each leveling layer under it | 1 mm to 1 m, and up to 100 leveling layers |
 | `road.smoothness` | The length over which the old road's trend is taken, and how far the new grade may be from that trend. Choose a length that spans ten or more sections, but is shorter than the road's hills | Any positive length, and 0 to 100% |
+| `road.is_start_tied`, `road.is_end_tied` | Whether that end is [tied in](#tie-in-the-ends) to the old road | True or false |
 | `boundaries` | The index of each section where one stretch ends and the next begins | Increasing. Leave it empty for one stretch |
 | `materials` | The density and the truck payload of the millings and of each mix | 1 to 100,000 kg/m³, and at least 1 kg |
 
 The result has the stretches in order, and each has one of two outcomes:
 - **`itemized`** has the grinding, layers and new height at every point. It also has the kilograms and truckloads of the millings and of each layer, each rounded up. Volumes are by average end area, with nothing added for waste.
-- **`in_conflict`** has no quantity. It lists the shortest runs of sections whose limits can't all be kept. The stretches nearby are fitted without those sections, so they leave out the ramp to a bridge that's part of a conflict. [Resolve the conflicts](#clear-a-conflict) and estimate again before you bid on them.
+- **`in_conflict`** has no quantity. It lists the shortest runs of sections whose limits can't all be kept. The stretches nearby are fitted without those sections, so they leave out the ramp to a bridge or a tied end that's part of a conflict. [Resolve the conflicts](#clear-a-conflict) and estimate again before you bid on them.
 
 Bad input gives `failed` instead, which `resurfacing_BadInput_message` puts into words. Leave `capacity` 0 in your own lists, and free a result with `resurfacing_drop_StretchList`. The library keeps nothing between calls, and threads may call it at once.
 
@@ -48,6 +49,26 @@ A 100 km highway with 180,000 points takes about 0.2 s and 50 MB. Three things m
 - **Many conflicts,** more so if they're long or many layers are allowed. With as many points, 4,400 conflicts of up to 1,000 sections took 7 s, and a survey every 250 mm with very tight slopes and 100 layers took 14 s.
 - **Very many stretches in conflict.** 80,000 of them took 4 s.
 
+## Tie in the ends
+
+A job that stops in the middle of a highway leaves a lip above the pavement beyond. To have the ramp down to it in your bid, tie in the road's start, its end or both:
+
+```c
+resurfacing_Road road = {
+    .sections = sections,
+    .layers = layers,
+    .smoothness = smoothness,
+    .is_start_tied = true,
+    .is_end_tied = true,
+};
+```
+
+An end that your initializer leaves out isn't tied. If you fill in a road field by field, set both.
+
+At a tied end, each point of the first or the last section is still paved, and its new height is its old one. The ramp keeps the usual limits, and even a sound road gets it: with a 40 mm surface and a tolerance of 0.1%, the grinding tapers from 40 mm to nothing over 40 m. The trend and the allowances don't change, and a boundary between stretches is never tied.
+
+A tie that your limits don't allow is a conflict like any other. The drainage slopes hold at the tied section too, so a worn end may need wider ones. If a point there is fixed at any height but its old one, no remedy clears the conflict.
+
 ## Clear a conflict
 
 `resurfacing_trouble_spots(&road)` returns the road's trouble spots in order, each with its remedies. It refuses a bad road just as the estimate does. Free its result with `resurfacing_drop_SpotList`.
@@ -64,7 +85,7 @@ A spot has a remedy of each kind that can clear it alone, in this order, with th
 | `tolerance` | The grade tolerance goes up by `tolerance`, to 100% at most. Don't round it up: allowances are rounded, so a larger one may not clear the spot | The whole road |
 | `grinding_and_slopes` | Both, and only if none of the four clears the spot. It has the least widening that works when grinding may be 1 m deep, and the least grinding with that | A run of sections |
 
-If nothing clears a spot, it has no remedies. No remedy moves a fixed height or changes a layer's thickness limits.
+If nothing clears a spot, it has no remedies. No remedy moves a fixed height, unties an end or changes a layer's thickness limits.
 
 A run goes from the remedy's `first_section` to its `last_section`. With those amounts, it begins as late as it can, and then ends as early as it can. It may reach past the spot for a ramp, and it needn't cover the whole spot.
 
@@ -100,6 +121,7 @@ Each of these is proved of `resurfacing_estimate` itself, for every call that re
 - **Input.** It's refused just when it's outside the table above.
 - **Stretches.** They're the ones that you asked for, and itemized neighbors agree on the section that they share.
 - **Depths.** At every point of an itemized stretch, the old height minus grinding plus layers is the new height. Fixed heights don't move. Every layer, the count of layers and the grinding are within their limits.
+- **Tied ends.** If the stretch at a tied end is itemized, each point of that end's section is paved with just as much as is ground off it, and so leaves no lip. A tie counts as one of the limits in all that follows, at just the ends that you tied.
 - **Layers.** A point's fill is in the fewest layers that can hold it. The surface layer is then as thin as it can be, and the leveling layers differ by at most 1 mm, with the thicker ones at the bottom.
 - **Slopes.** The new surface keeps the drainage slopes, with each limit's rise rounded to the nearest millimeter.
 - **Grades.** Over each span, a line's rise differs from the trend's by no more than the allowances permit. Between any two sections of an itemized stretch, it differs by less than the tolerance times their distance, plus 1 mm.
@@ -111,7 +133,7 @@ These are proved of `resurfacing_trouble_spots` in the same way. Their terms are
 
 - **Input.** A road is refused just when it's outside the first table.
 - **Spots.** They're in order, no two touch, and they cover just the sections of the conflicts that the estimate reports.
-- **A remedy works.** It changes only what its kind names. With it applied, the road is still accepted, and some plan keeps every limit throughout the spot's surroundings.
+- **A remedy works.** It changes only what its kind names. With it applied, the road is still accepted, and some plan keeps every limit throughout the spot's surroundings, including any tie there.
 - **It's the least.** No remedy of its kind clears the spot with a smaller amount, or with the same amounts and a later start, or with the same start too and an earlier end. For grinding and slopes together, the widening counts before the grinding.
 - **None is left out.** Each of the four kinds is listed, once and in order, just when it can clear the spot. Grinding and slopes together are listed just when they can and none of the four can.
 
@@ -128,11 +150,11 @@ It's also proved, in [src/rules.stet](src/rules.stet), that surveying more secti
 
 | What | How |
 |-|-|
-| The trend | It stays within half a millimeter of an exact least squares fit, on generated roads whose spacing, widths and slopes all vary. A road on one grade or one vertical curve is its own trend, even where a strip widens or some lines shift. So are generated roads with one steady line and any number of strips that change width, and they get just the thinnest surface layer. A dip near a widening is evened out. The limits don't affect the trend |
+| The trend | It stays within half a millimeter of an exact least squares fit, on generated roads whose spacing, widths and slopes all vary. A road on one grade or one vertical curve is its own trend, even where a strip widens or some lines shift. So are generated roads with one steady line and any number of strips that change width, and they get just the thinnest surface layer. A dip near a widening is evened out. Neither the limits nor a tied end affects the trend |
 | That a call finishes, and doesn't abort | The extremes of the ranges above, generated input, and the 100 km highway. 50 closely surveyed roads each have a time limit for the estimate, and 48 of them for their spots, as do five highways with a spot every kilometer |
 | Which fault is reported for bad input | Examples |
 | The C interface, freeing a result, and calls from several threads | [hosts/c/tests.c](hosts/c/tests.c), on a release build |
 
-A claim can be wrong too, so the tests also compare tiny roads with an exhaustive search, compare roads of up to 200 sections with a plain model, work out the tonnage a second way, and compare the remedies with those found by trying each amount and estimating again.
+A claim can be wrong too, so the tests also compare tiny roads with an exhaustive search, compare roads of up to 200 sections with a plain model, work out the tonnage a second way, and compare the remedies with those found by trying each amount and estimating again. The three comparisons are made with each choice of tied ends.
 
 To check it all, run `stet prove --thorough` and then `stet test --thorough --scripts`.
