@@ -18,14 +18,14 @@ The main call is `resurfacing_estimate(&road, boundaries, &materials)`. Lengths 
 
 | You pass | What it is | Accepted |
 |-|-|-|
-| `road.sections` | Cross sections, in order of station | At least 2, within 10,000 km of 0 |
-| A section's `points` | Offsets from the center line, left to right, with the old heights and any fixed ones. The points that have the same index form a line along the road, such as the crown | At least 2, and as many in each section. Offsets within 1 km of 0, and heights within 10 km |
+| `road.sections` | Cross sections, in order of station | At least 2, no two at the same station, within 10,000 km of 0 |
+| A section's `points` | Offsets from the center line, left to right, with the old heights and any fixed ones. The points that have the same index form a line along the road, such as the crown | At least 2, and as many in each section. Offsets all different and within 1 km of 0, and heights within 10 km |
 | A section's `slopes` | The range of drainage slope from each point to the next. A positive one rises to the right | Within 100% |
 | A section's `grinding` | How deep it has to be ground, and how deep it may be | 0 to 1 m |
 | `road.layers` | The thickness of the one surface layer, and of each leveling layer under it | 1 mm to 1 m, and up to 100 leveling layers |
 | `road.smoothness` | The length over which the old road's trend is taken, and how far the new grade may be from that trend. Choose a length that spans ten or more sections, but is shorter than the road's hills | Any positive length, and 0 to 100% |
 | `road.is_start_tied`, `road.is_end_tied` | Whether that end is [tied in](#tie-in-the-ends) to the old road | True or false |
-| `boundaries` | The index of each section where one stretch ends and the next begins | Increasing. Leave it empty for one stretch |
+| `boundaries` | The index of each section where one stretch ends and the next begins | Increasing, and never the first or the last section. Leave it empty for one stretch |
 | `materials` | The density and the truck payload of the millings and of each mix | 1 to 100,000 kg/m³, and at least 1 kg |
 
 The result has the stretches in order, and each has one of two outcomes:
@@ -116,9 +116,9 @@ On the 100 km highway, with a spot every kilometer, the call takes from 0.2 s, i
 
 ## What's proved
 
-Each of these is proved of `resurfacing_estimate` itself, for every call that returns. The claims are at the top of [that function](resurfacing.stet), and their terms are defined in [src/stretch_rules.stet](src/stretch_rules.stet).
+Each of these is proved of `resurfacing_estimate` itself, for every call that returns. The claims are at the top of [that function](resurfacing.stet), and their terms are defined in [src/stretch_rules.stet](src/stretch_rules.stet). A *plan* is a choice of grinding and layers for every point, and a *span* runs from one section to the next.
 
-- **Input.** It's refused just when it's outside the table above.
+- **Input.** It's refused just when it's outside the table under [Call it](#call-it), or a range's least is above its most.
 - **Stretches.** They're the ones that you asked for, and itemized neighbors agree on the section that they share.
 - **Depths.** At every point of an itemized stretch, the old height minus grinding plus layers is the new height. Fixed heights don't move. Every layer, the count of layers and the grinding are within their limits.
 - **Tied ends.** If the stretch at a tied end is itemized, each point of that end's section is paved with just as much as is ground off it, and so leaves no lip. A tie counts as one of the limits in all that follows, at just the ends that you tied.
@@ -127,21 +127,22 @@ Each of these is proved of `resurfacing_estimate` itself, for every call that re
 - **Grades.** Over each span, a line's rise differs from the trend's by no more than the allowances permit. Between any two sections of an itemized stretch, it differs by less than the tolerance times their distance, plus 1 mm.
 - **Quantities.** Each mass comes from the stretch's own depths, stations and widths by average end area. It's never short, and is less than 1 kg over. Its trucks can carry it, and one fewer couldn't. No leveling layer is left out.
 - **Conflicts.** A conflict is a run of sections whose limits no surface can keep, though one could without its first or its last section. A stretch goes without a quantity just when a conflict lies within it or shares a span with it, and then it lists all of those, in order.
-- **The least asphalt.** If any plan keeps the whole road's limits, every stretch is itemized, and no such plan has less asphalt at any point. In any case, each run of itemized stretches is cut from a plan for its own sections and its neighbors', up to their conflicts. No plan for those sections has less asphalt at any point, and none with the same asphalt has less grinding at any point.
+- **The least asphalt.** If any plan keeps the whole road's limits, every stretch is itemized. No such plan has less asphalt at any point, and none with the same asphalt has less grinding at any point. If the road has conflicts, the same holds of each part between them, taken by itself, so a quantity may change once they're resolved.
 
 These are proved of `resurfacing_trouble_spots` in the same way. Their terms are in [src/spot_rules.stet](src/spot_rules.stet) and [src/remedy_rules.stet](src/remedy_rules.stet).
 
-- **Input.** A road is refused just when it's outside the first table.
+- **Input.** A road is refused just when the estimate would refuse that road.
 - **Spots.** They're in order, no two touch, and they cover just the sections of the conflicts that the estimate reports.
-- **A remedy works.** It changes only what its kind names. With it applied, the road is still accepted, and some plan keeps every limit throughout the spot's surroundings, including any tie there.
-- **It's the least.** No remedy of its kind clears the spot with a smaller amount, or with the same amounts and a later start, or with the same start too and an earlier end. For grinding and slopes together, the widening counts before the grinding.
+- **A remedy works.** It changes only what its kind names. With it applied, the road is still accepted, and some plan keeps every limit throughout the spot's surroundings, including any tie there. That says nothing of the rest of the road, where a larger tolerance can make a new conflict.
+- **It's the least.** No smaller amount of its kind clears the spot. With that amount, its run begins as late as it can, and then ends as early as it can. For grinding and slopes together, the widening is the least, and then the grinding.
 - **None is left out.** Each of the four kinds is listed, once and in order, just when it can clear the spot. Grinding and slopes together are listed just when they can and none of the four can.
 
-It's also proved, in [src/rules.stet](src/rules.stet), that surveying more sections between two of them doesn't change the total room that the tolerance gives a ramp between those two.
+It's also proved, in [src/rules.stet](src/rules.stet), that surveying more sections between two of them doesn't change the total room that the tolerance gives a ramp between those two. A closer survey can still change the trend, the quantities and the conflicts.
 
 ### Where the proofs stop
 
 - **They take the trend as given.** Smoothness is one of the limits, so a wrong trend would mean wrong depths and conflicts, and leave all of the above true. The trend is fitted with floats, and is only tested. So is the fact that a remedy leaves the trend as it was, which your next estimate relies on.
+- **A conflict may come from rounding alone.** The trend is rounded to whole millimeters, and a span that adds nothing to the allowance has to follow it exactly. At a tolerance of 0.1%, that can happen to any span under 1 m. So on a close survey, a sound road can be in conflict along a fixed bridge deck, or where a slope has to be exact. [REVIEWS.md](REVIEWS.md) has examples.
 - **The least asphalt is a depth at each point.** It isn't the lowest price, or the least of each mix by itself.
 - **They don't say that a call returns.** It's proved that no conflict is missed and that the grinding always has a solution, so neither of those checks can abort a call. Some indexes and arithmetic, and the rounding of the trend, are still checked at run time. A check that fails, or running out of memory, aborts the process unless the call is inside `resurfacing_TRY`.
 - **They're about the Stet source.** The built library and its C interface are only tested.
@@ -150,7 +151,7 @@ It's also proved, in [src/rules.stet](src/rules.stet), that surveying more secti
 
 | What | How |
 |-|-|
-| The trend | It stays within half a millimeter of an exact least squares fit, on generated roads whose spacing, widths and slopes all vary. A road on one grade or one vertical curve is its own trend, even where a strip widens or some lines shift. So are generated roads with one steady line and any number of strips that change width, and they get just the thinnest surface layer. A dip near a widening is evened out. Neither the limits nor a tied end affects the trend |
+| The trend | It stays within half a millimeter of an exact least squares fit, on generated roads whose spacing, widths and slopes all vary. A road whose heights lie exactly on one grade or one vertical curve, with no rounding, is its own trend, even where a strip widens or some lines shift. So are generated roads with one steady line and any number of strips that change width, and they get just the thinnest surface layer. A dip near a widening is evened out. Neither the limits nor a tied end affects the trend |
 | That a call finishes, and doesn't abort | The extremes of the ranges above, generated input, and the 100 km highway. 50 closely surveyed roads each have a time limit for the estimate, and 48 of them for their spots, as do five highways with a spot every kilometer |
 | Which fault is reported for bad input | Examples |
 | The C interface, freeing a result, and calls from several threads | [hosts/c/tests.c](hosts/c/tests.c), on a release build |
