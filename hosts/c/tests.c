@@ -226,8 +226,8 @@ static void survey_closely(Highway *highway, int gap, int slack) {
   }
 }
 
-// Estimates the road as one stretch, and returns the kind of its outcome. That should take about a
-// second at most, so SIGPROF ends the tests if it takes 15 s of CPU time.
+// Estimates the road as one stretch, and returns the kind of its outcome. That should take a few
+// seconds at most, so SIGPROF ends the tests if it takes 15 s of CPU time.
 static int outcome_in_time(const Highway *highway) {
   setitimer(ITIMER_PROF, &(struct itimerval){.it_value.tv_sec = 15}, NULL);
   resurfacing_StretchListOrBadInput result =
@@ -418,6 +418,51 @@ static void sudden_changes_of_slope_get_their_remedies_in_time(Highway *highway)
   resurfacing_drop_SpotList(&spots);
 }
 
+// Replaces the survey with one of 5 km, with a section every 250 mm and a point every 300 mm. Every
+// 500 m there's a curve, whose slope limits bank it faster than the tolerance allows.
+static void survey_banked_curves(Highway *highway) {
+  enum { scanned_count = 25 };
+  static resurfacing_Point points[section_count][scanned_count];
+  static resurfacing_Range slopes[section_count][scanned_count - 1];
+  for (int at = 0; at < section_count; at++) {
+    double meters = at % 2000 / 4.0;
+    double banked = fmax(0, fmin(1, fmin(meters - 100, 400 - meters) / 60));
+    int64_t slope = (int64_t)floor(-200 + 500 * banked + 0.5);
+    for (int point = 0; point < scanned_count; point++) {
+      int64_t offset = 300 * point - 3600;
+      int64_t height = llround(50000 + at * 2.5 + offset * 0.02 * (banked - 1));
+      points[at][point] = (resurfacing_Point){.offset = offset, .height = height};
+      if (point > 0) slopes[at][point - 1] = (resurfacing_Range){slope - 30, slope + 30};
+    }
+
+    highway->sections[at] = (resurfacing_Section){
+        .station = (int64_t)at * 250,
+        .points = {.data = points[at], .size = scanned_count},
+        .slopes = {.data = slopes[at], .size = scanned_count - 1},
+        .grinding = {.least = 0, .most = 80},
+    };
+  }
+
+  highway->road.layers = (resurfacing_LayerLimits){.surface = {.least = 40, .most = 60},
+                                                   .leveling = {.least = 20, .most = 80},
+                                                   .max_leveling_layers = 3};
+  highway->road.smoothness.trend_length = 50000;
+}
+
+static void closely_surveyed_banked_curves_get_their_spots_in_time(Highway *highway) {
+  survey_banked_curves(highway);
+  assert(outcome_in_time(highway) == resurfacing_Outcome_in_conflict);
+  resurfacing_SpotList spots = spots_in_time(highway);
+  assert(spots.size == 20);
+  for (int at = 0; at < 20; at++) {
+    int64_t half_banked = at / 2 * 2000 + (at % 2 == 0 ? 520 : 1480);
+    assert(spots.data[at].first_section < half_banked && half_banked < spots.data[at].last_section);
+    assert(spots.data[at].remedies.size > 0);
+  }
+
+  resurfacing_drop_SpotList(&spots);
+}
+
 static void bad_input_is_reported(Highway *highway) {
   highway->points[7][3].height = INT64_MIN;
   resurfacing_StretchListOrBadInput result = estimate(highway);
@@ -503,6 +548,7 @@ int main(void) {
   RUN(steps_between_joints_are_cleared_by_tolerance);
   RUN(spots_that_nothing_clears_are_listed_in_time);
   RUN(sudden_changes_of_slope_get_their_remedies_in_time);
+  RUN(closely_surveyed_banked_curves_get_their_spots_in_time);
   RUN(bad_input_is_reported);
   RUN(threads_can_share_a_survey);
 }
