@@ -1,3 +1,4 @@
+import random
 import ./ranges { Ladder }
 
 type Level = Int where 0 <= it <= 6
@@ -73,4 +74,30 @@ test "the conflicts are those that trying every run finds" (cells: List<(Level, 
       none => expect expected.is_empty()
     }
   }
+}
+
+type Width = Int where 2 <= it <= 6
+
+// Returns rows whose cells may each be anything from 0 to `top`, and whose other limits are tight.
+fn tangled_rows(seed: u64, width: Int, top: Int) -> List<Row> {
+  var rng = random.new(seed)
+  List.filled_by(2 + rng.below(30), _ => Row {
+    allowed: List.filled(width, Ladder.between(0, top)),
+    across: List.filled_by(width - 1, _ => tight_range(edit rng)),
+    along: List.filled_by(width, _ => tight_range(edit rng)),
+  })
+}
+
+fn tight_range(edit rng: random.Rng) -> Range {
+  least = rng.below(3) - 2
+  Range { least, most: least + 1 + rng.below(2) }
+}
+
+// No solution needs to go as high as 1000, so more room than that can't change the answer.
+test "limits that chase each other upward are given up on, however much room they have" (
+  seed: u64,
+  width: Width,
+) {
+  roomy = tangled_rows(seed, width, 1_000_000_000_000)
+  expect find_conflicts(roomy) == find_conflicts(tangled_rows(seed, width, 1000))
 }
