@@ -4,7 +4,6 @@ part proofs/conflicts
 
 import ./grid { Grid, Row, is_rectangle, lowest, solves }
 import ./ranges { Range }
-import ./twist { twists_too_fast }
 
 pub spec fn is_conflict(rows: [Row], first: Int, last: Int) -> Bool {
   opaque
@@ -218,7 +217,6 @@ fn has_conflict(rows: [Row], first: Int, last: Int) -> Bool {
   proved require is_rectangle(rows)
   claim result == is_conflict(rows, first, last)
 
-  if twists_too_fast(rows[first..=last]) { return true }
   _ = lowest(rows[first..=last]) catch _ { return true }
   false
 }

@@ -5,6 +5,7 @@
 // there's any solution, one is lowest in every cell. It's found by starting from the bottom, and
 // raising a cell only when it's forced up.
 
+import ./chase { Cause, Cell, is_chasing }
 import ./ranges { Ladder, Range }
 
 // The limits on one row of the grid.
@@ -49,6 +50,18 @@ pub spec fn is_under(low: [Int], high: [Int]) -> Bool {
   low.size == high.size and every at in 0..low.size { low[at] <= high[at] }
 }
 
+// The order in which a sweep visits the rows.
+pub type Direction = forward | backward
+
+// Returns the index that's so many steps into a sweep.
+fn Direction.index(self, step: Int, size: Int) -> Int {
+  if self == :forward { step } else { size - 1 - step }
+}
+
+fn Direction.reversed(self) -> Direction {
+  if self == :forward { :backward } else { :forward }
+}
+
 // Returns the lowest solution.
 pub fn lowest(rows: [Row]) -> Grid fails NoSolution {
   proved require is_rectangle(rows)
@@ -59,119 +72,78 @@ pub fn lowest(rows: [Row]) -> Grid fails NoSolution {
     }
   }
 
+  if rows.is_empty() { return [] }
+
   var grid = rows.map(row => row.allowed.map(ladder => ladder.first.least))
+  var causes = rows.map(row => List.filled(row.allowed.size, Cause.own_limit))
+  for at, row in rows { row.settle(edit grid[at], edit causes[at]) }
 
-  // Without this pass, a long climb would drag up all the rows behind it again at each new row.
-  for at in reverse 0..rows.size {
-    invariant grid.size == rows.size and is_lower_bound(grid, rows)
-
-    grid[at] = rows[at].lowest_from(floor_of(grid, rows, at)) else fail NoSolution {}
-  }
-
-  // A row that's raised may force up the one before it, so the search steps back to that.
-  var at = 0
-  while at < rows.size {
-    invariant 0 <= at <= grid.size and grid.size == rows.size and is_lower_bound(grid, rows)
-    invariant every done in 0..at { is_settled(grid, rows, done) }
-
-    raised = rows[at].lowest_from(floor_of(grid, rows, at)) else fail NoSolution {}
-    if raised == grid[at] {
-      at += 1
-    } else {
-      grid[at] = raised
-      at = max(at - 1, 0)
-    }
+  // A sweep meets every limit in its own direction, so the search ends when the next raises
+  // nothing.
+  var direction = Direction.forward
+  _ = sweep(edit grid, edit causes, rows, :backward)
+  while sweep(edit grid, edit causes, rows, direction) is some(raised) {
+    if is_chasing(raised, causes, rows) { fail NoSolution {} }
+    direction = direction.reversed()
   }
 
   grid
 }
 
-// Says that no solution is below the grid in any cell.
-spec fn is_lower_bound(grid: [List<Int>], rows: [Row]) -> Bool {
-  grid.size <= rows.size
-    and every at in 0..grid.size { grid[at].size == rows[0].allowed.size }
-    and every other: Grid {
-      if solves(other, rows, grid.size) {
-        every at in 0..grid.size { is_under(grid[at], other[at]) }
+// Raises each row in turn as far as the one before it demands. Returns the last cell that it had to
+// raise for that.
+fn sweep(
+  edit grid: Grid,
+  edit causes: List<List<Cause>>,
+  rows: [Row],
+  direction: Direction,
+) -> Cell? fails NoSolution {
+  var raised: Cell? = none
+  for step in 1..rows.size {
+    (from, at) = (direction.index(step - 1, rows.size), direction.index(step, rows.size))
+    for column in 0..grid[at].size {
+      floor = grid[from][column] + least_rise_along(rows, from, at, column)
+      if floor > grid[at][column] {
+        grid[at][column] = floor
+        causes[at][column] = :row(from)
+        raised = Cell { row: at, column }
       }
     }
-}
 
-// Says that nothing forces a row any higher.
-spec fn is_settled(grid: [List<Int>], rows: [Row], at: Int) -> Bool {
-  0 <= at < grid.size <= rows.size
-    and rows[at].accepts(grid[at])
-    and clears_neighbors(grid[at], grid, rows, at)
-}
-
-spec fn clears_neighbors(values: [Int], grid: [List<Int>], rows: [Row], at: Int) -> Bool {
-  0 <= at < grid.size <= rows.size
-    and (at == 0 or rises_enough(rows[at].along, grid[at - 1], values))
-    and (at + 1 == grid.size or rises_no_more(rows[at + 1].along, values, grid[at + 1]))
-}
-
-spec fn rises_enough(along: [Range], before: [Int], after: [Int]) -> Bool {
-  before.size == along.size
-    and after.size == along.size
-    and every at in 0..along.size { after[at] - before[at] >= along[at].least }
-}
-
-spec fn rises_no_more(along: [Range], before: [Int], after: [Int]) -> Bool {
-  before.size == along.size
-    and after.size == along.size
-    and every at in 0..along.size { after[at] - before[at] <= along[at].most }
-}
-
-// Returns a row's values, raised as far as the rows on either side of it demand.
-fn floor_of(grid: [List<Int>], rows: [Row], at: Int) -> List<Int> {
-  proved require is_rectangle(rows) and is_lower_bound(grid, rows) and 0 <= at < grid.size
-  claim is_under(grid[at], result) and clears_neighbors(result, grid, rows, at)
-  claim every other: Grid {
-    if solves(other, rows, grid.size) { is_under(result, other[at]) }
+    if raised is some(cell) and cell.row == at { rows[at].settle(edit grid[at], edit causes[at]) }
   }
 
-  List.filled_by(grid[at].size, cell => {
-    var floor = grid[at][cell]
-    if at > 0 {
-      floor = max(floor, grid[at - 1][cell] + rows[at].along[cell].least)
-    }
-
-    if at + 1 < grid.size {
-      floor = max(floor, grid[at + 1][cell] - rows[at + 1].along[cell].most)
-    }
-
-    floor
-  })
+  raised
 }
 
-// Returns the lowest values that the row accepts, among those that are nowhere below `floor`.
-fn Row.lowest_from(self, take floor: List<Int>) -> List<Int>? {
-  proved require floor.size == @allowed.size
-  claim if result is some(values) { @accepts(values) and is_under(old floor, values) }
-  claim every other: List<Int> {
-    if @accepts(other) and is_under(old floor, other) {
-      result is some(values) and is_under(values, other)
-    }
-  }
+// Returns the least that a column may rise from one row to the one before or after it.
+pub fn least_rise_along(rows: [Row], from: Int, to: Int, column: Int) -> Int {
+  require (to - from).abs() == 1
 
-  // As in `lowest`, raising a cell steps back to the one before it.
-  var values = floor, at = 0
+  if from < to { rows[to].along[column].least } else { -rows[from].along[column].most }
+}
+
+// Returns the least that a row may rise from one cell to the one before or after it.
+pub fn Row.least_rise_across(self, from: Int, to: Int) -> Int {
+  require (to - from).abs() == 1
+
+  if from < to { @across[from].least } else { -@across[to].most }
+}
+
+// Raises a row's values to the lowest that it accepts.
+fn Row.settle(self, edit values: List<Int>, edit causes: List<Cause>) fails NoSolution {
+  // A cell that's raised may force up the one before it, so the search steps back to that.
+  var at = 0
   while at < values.size {
-    // Each cell before `at` has an allowed value, and neither of its neighbors forces it higher.
-    invariant every done in 0..at { @allowed[done].has(values[done]) }
-    invariant every gap in 0..at - 1 { values[gap + 1] - values[gap] >= @across[gap].least }
-    invariant every gap in 0..min(at, @across.size) {
-      values[gap + 1] - values[gap] <= @across[gap].most
-    }
-
-    invariant every other: List<Int> {
-      if @accepts(other) and is_under(old floor, other) { is_under(values, other) }
-    }
-
     var needed = values[at]
-    if at > 0 { needed = max(needed, values[at - 1] + @across[at - 1].least) }
-    if at < @across.size { needed = max(needed, values[at + 1] - @across[at].most) }
-    raised = try @allowed[at].lowest_from(needed)
+    for from in [at - 1, at + 1] {
+      if 0 <= from < values.size and values[from] + @least_rise_across(from, at) > needed {
+        needed = values[from] + @least_rise_across(from, at)
+        causes[at] = :column(from)
+      }
+    }
+
+    raised = @allowed[at].lowest_from(needed) else fail NoSolution {}
     if raised == values[at] {
       at += 1
     } else {
@@ -179,6 +151,4 @@ fn Row.lowest_from(self, take floor: List<Int>) -> List<Int>? {
       at = max(at - 1, 0)
     }
   }
-
-  values
 }
