@@ -2,10 +2,11 @@
 // is surveyed.
 
 import random
-import /resurfacing { Conflict, Outcome, Work, estimate }
+import /resurfacing { Conflict, Outcome, Spot, Work, estimate, trouble_spots }
 import /src/quantities { Amount, Quantities }
+import /src/remedy { Remedy }
 import /src/road { Point, Road, Section }
-import /src/samples { between, like_materials, road_of }
+import /src/samples { applied, between, like_materials, road_of }
 
 // A road that's 4 m wide and has to stay flat across. It's all at 1000, and its tolerance is 0.1%.
 fn flat_road(stations: [Int]) -> Road {
@@ -108,4 +109,57 @@ test "two fixed heights can be joined just when their allowances permit, in any 
     fix(edit road.sections[to], 1150 + direction * (allowances[to] - allowances[from] + excess))
     expect (outcome_of(road) is :itemized(_)) == (excess == 0)
   }
+}
+
+// A road of 200 m on one grade, with a bridge from 100 to 120 m that stays at its old height.
+fn bridge_on_grade(spacing: Int, grade: Int) -> Road {
+  var road = flat_road(List.filled_by(200_000 / spacing + 1, at => at * spacing))
+  for edit section in road.sections {
+    height = 1000 + (section.station * grade + 5000) / 10_000
+    for edit point in section.points { point.height = height }
+    if 100_000 <= section.station <= 120_000 { fix(edit section, height) }
+  }
+
+  road
+}
+
+test "a bridge on a plain grade gets a quantity with sections every 250 mm" {
+  quantities = work_of(outcome_of(bridge_on_grade(250, 35))).quantities
+  expect quantities.millings.kilograms == 23_800 and quantities.surface.kilograms == 80_000
+}
+
+test "so does a bridge on any grade up to 3%" {
+  set_time_limit(120s)
+  spacing = each(250, 500)
+  for grade in 1..=300 {
+    expect outcome_of(bridge_on_grade(spacing, grade)) is :itemized(_)
+  }
+}
+
+test "a slight dip makes no conflict on the level pavement around it" {
+  var road = flat_road(List.filled_by(401, at => at * 500))
+  for edit section in road.sections[100..=120] { section.points[1].height = 995 }
+  all = estimate(road, [100, 200, 300], like_materials)
+    .map(each => work_of(each.outcome).quantities)
+  expect all.map(each => each.millings.kilograms) == [107, 357, 0, 0]
+  expect all.map(each => each.surface.kilograms) == List.filled(4, 20_000)
+}
+
+test "a tolerance remedy, or more than that, costs no other stretch its quantity" {
+  var road = flat_road(List.filled_by(41, at => at * 500))
+  for (at, height) in [(2, 1040), (4, 1042), (15, 0), (24, 1040), (25, 1041)] {
+    fix(edit road.sections[at], height)
+  }
+
+  remedy = Remedy { kind: :tolerance, tolerance: 1, first_section: 0, last_section: 40 }
+  expect trouble_spots(road) == [
+    Spot { first_section: 2, last_section: 4, remedies: [remedy] },
+    Spot { first_section: 15, last_section: 15, remedies: [] },
+  ]
+
+  looser = applied(road, Remedy { ..remedy, tolerance: each(1, 3) })
+  outcomes = estimate(looser, [10, 18], like_materials).map(each => each.outcome)
+  expect work_of(outcomes[0]).quantities.surface.kilograms == 2020
+  expect outcomes[1] is :in_conflict(_)
+  expect work_of(outcomes[2]).quantities.surface.kilograms == 4405
 }
