@@ -86,7 +86,7 @@ test "the count doesn't start again at a boundary or a conflict" {
   expect new_heights(work) == [1000, 1000, 1000, 1001, 1001, 1001]
 }
 
-test "two fixed heights can be joined just when their allowances permit, in any survey" (
+test "two fixed heights can be joined just when the ramp is under 1 mm too steep, in any survey" (
   seed: u64,
 ) {
   var rng = random.new(seed), station = rng.below(20_000) - 10_000
@@ -99,14 +99,14 @@ test "two fixed heights can be joined just when their allowances permit, in any 
   var road = flat_road(stations)
   tolerance = rng.below(30)
   road.smoothness.grade_tolerance = tolerance
-  allowances = stations.map(each => ((each - stations[0]) * tolerance + 5000) / 10_000)
   to = 1 + rng.below(stations.size - 1)
   from = rng.below(to)
+  room = ((stations[to] - stations[from]) * tolerance).ceil_div(10_000)
 
   // Any ramp from this height is within reach of the layers.
   fix(edit road.sections[from], 1150)
   for (direction, excess) in [(1, 0), (1, 1), (-1, 0), (-1, 1)] {
-    fix(edit road.sections[to], 1150 + direction * (allowances[to] - allowances[from] + excess))
+    fix(edit road.sections[to], 1150 + direction * (room + excess))
     expect (outcome_of(road) is :itemized(_)) == (excess == 0)
   }
 }

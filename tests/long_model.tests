@@ -1,17 +1,15 @@
 // Compares the library with a model on roads that are long enough for each way of searching for
-// conflicts, and that have a real trend. The model lists all that can be done at each section, and
-// strikes out what its neighbors can't be joined to.
+// conflicts, and that have a real trend. The model lists all that can be done at each point, and
+// strikes out what clashes with any other point of its line or its section.
 
 import random
 import /resurfacing { estimate }
 import /src/layers { LayerLimits }
+import /src/ranges { Range }
 import /src/road { Point, Road, Section, Smoothness }
 import /src/samples { between, every_tie, materials, with_ties }
 import /src/trend { trend_rises }
 import ./model { Choice, every_choice }
-
-// The work at a section's two points, which are 10 m apart.
-type Pair = [Choice; 2]
 
 // The tolerance allows 1 mm in 10 m, which is 12 to 200 spans. So ramps are slow, and fixed heights
 // can conflict from far away.
@@ -45,86 +43,107 @@ fn long_road(edit rng: random.Rng) -> Road {
   }
 }
 
-data Model { road: Road, trend: List<List<Int>> }
+data Place { at: Int, line: Int }
 
-fn Model.height(self, at: Int, pair: Pair, line: Int) -> Int {
-  @road.sections[at].points[line].height + pair[line].lift()
+// What can still be done at each point of each section, with the best first.
+type Options = List<List<List<Choice>>>
+
+// `trend` has each line's heights, and `options` begins with each point's lowest.
+data Model { road: Road, trend: List<List<Int>>, options: Options }
+
+fn Model.of(road: Road) -> Model {
+  (rises, size) = (trend_rises(road), road.sections.size)
+  lines = List.filled_by(road.sections[0].points.size, line => line)
+  trend = List.filled_by(size, at => lines.map(line => rises[..=at].sum(each => each[line])))
+  options = List.filled_by(size, at => lines.map(line => {
+    every_choice(road, at, line).sorted_by(choice => (choice.lift(), choice.fill))
+  }))
+
+  Model { road, trend, options }
 }
 
-fn Model.every_pair(self, at: Int) -> List<Pair> {
-  section = @road.sections[at]
-  var pairs = List<Pair>()
-  for left in every_choice(@road, at, 0) {
-    for right in every_choice(@road, at, 1) {
-      rise = @height(at, [left, right], 1) - @height(at, [left, right], 0)
-      if section.slopes[0].least <= rise <= section.slopes[0].most { pairs.push([left, right]) }
+// Returns -1 if the rise from a point to a later one is too small, 1 if it's too large, or else 0.
+fn Model.excess(self, options: Options, from: Place, to: Place) -> Int {
+  (start, end) = (@road.sections[from.at], @road.sections[to.at])
+  rise = end.points[to.line].height
+    + options[to.at][to.line][0].lift()
+    - start.points[from.line].height
+    - options[from.at][from.line][0].lift()
+  if from.at == to.at {
+    // The points are 10 m apart, so a slope is also its rise in mm.
+    return (rise - rise.clamp(start.slopes[0].least, start.slopes[0].most)).sign()
+  }
+
+  gain = rise - (@trend[to.at][to.line] - @trend[from.at][from.line])
+  room = @road.smoothness.grade_tolerance * (end.station - start.station)
+  if 10_000 * gain.abs() < room + 10_000 { 0 } else { gain.sign() }
+}
+
+// Brings section `added` into a run whose other sections agree already. Wherever two points clash,
+// the lower one gives up its best choice, or else the higher. Returns false if a point runs out.
+fn Model.add(self, edit options: Options, run: Range, added: Int, is_raising: Bool = true) -> Bool {
+  if options[added].any(choices => choices.is_empty()) { return false }
+  line_count = options[added].size
+  var changed = List.filled_by(line_count, line => Place { at: added, line })
+  while changed.pop() is some(place) {
+    for index in run.least..=run.most + line_count {
+      other = if index <= run.most {
+        Place { ..place, at: index }
+      } else {
+        Place { ..place, line: index - run.most - 1 }
+      }
+
+      if other == place { continue }
+      is_later = other.at > place.at or other.line > place.line
+      (from, to) = if is_later { (place, other) } else { (other, place) }
+      excess = @excess(options, from, to)
+      if excess == 0 { continue }
+
+      loser = if (excess < 0) == is_raising { to } else { from }
+      _ = options[loser.at][loser.line].remove(0)
+      if options[loser.at][loser.line].is_empty() { return false }
+      changed.push(from)
+      changed.push(to)
+      break
     }
   }
 
-  pairs
+  true
 }
 
-fn Model.allowance(self, at: Int) -> Int {
-  (@road.sections[at].station - @road.sections[0].station + 5000) / 10_000
-}
-
-fn Model.joins(self, before: Pair, after: Pair, end: Int) -> Bool {
-  leeway = @allowance(end) - @allowance(end - 1)
-  [0, 1].all(
-    line => (@height(end, after, line) - @height(end - 1, before, line) - @trend[end][line]).abs()
-      <= leeway
-  )
-}
-
-fn Model.able_to_follow(self, behind: [Pair], pairs: [Pair], end: Int) -> List<Pair> {
-  pairs.filter(after => behind.any(before => @joins(before, after, end)))
-}
-
+// Goes on until a section can't be added, and then back from there until another can't.
 fn Model.shortest_conflicts(self) -> List<(Int, Int)> {
-  pairs = List.filled_by(@road.sections.size, at => @every_pair(at))
-
-  // This has the first section that can't be reached from each one, or else the count of sections.
-  dead_ends = List.filled_by(pairs.size + 1, first => {
-    var last = first, reached: List<Pair> = pairs.get(first) else []
-    while not reached.is_empty() {
+  var conflicts = List<(Int, Int)>(), from = 0, last = 0, options = copy @options
+  while last < @road.sections.size {
+    if @add(edit options, between(from, last), last) {
       last += 1
-      reached = @able_to_follow(reached, pairs.get(last) else [], last)
+      continue
     }
 
-    last
-  })
-
-  List
-    .filled_by(pairs.size, first => (first, dead_ends[first]))
-    .filter(((first, last)) => last < dead_ends[first + 1])
-}
-
-// Leaves just the pairs that are part of some plan for all the sections from `first` on.
-fn Model.strike_out(self, edit pairs: List<List<Pair>>, first: Int) {
-  for at in 1..pairs.size {
-    pairs[at] = @able_to_follow(pairs[at - 1], pairs[at], first + at)
+    options = @options
+    var first = last
+    while @add(edit options, between(first, last), first) { first -= 1 }
+    conflicts.push((first, last))
+    (from, last, options) = (first + 1, first + 1, @options)
   }
 
-  for at in reverse 1..pairs.size {
-    pairs[at - 1] =
-      pairs[at - 1].filter(before => pairs[at].any(after => @joins(before, after, first + at)))
-  }
+  conflicts
 }
 
 // Takes the least fill that each point has in any plan, and then the least grinding.
-fn Model.best_plan(self, first: Int, last: Int) -> List<Pair> {
-  var pairs = List.filled_by(last - first + 1, at => @every_pair(first + at))
-  @strike_out(edit pairs, first)
-  for edit options in pairs {
-    least = [0, 1].map(line => options.map(pair => pair[line].fill).min())
-    options.retain(pair => least[0] == pair[0].fill and least[1] == pair[1].fill)
+fn Model.best_plan(self, first: Int, last: Int) -> List<List<Choice>> {
+  var options = copy @options
+  for at in first..=last { expect @add(edit options, between(first, at), at) }
+  for at in first..=last {
+    for edit choices in options[at] {
+      least = choices.map(choice => choice.fill).min()
+      choices = choices.filter(choice => least == choice.fill).sorted_by(choice => choice.grinding)
+    }
+
+    expect @add(edit options, between(first, at), at, is_raising: false)
   }
 
-  @strike_out(edit pairs, first)
-  pairs.map(
-    options => options.min_by(pair => pair[0].grinding + pair[1].grinding)
-      else panic("no plan has the least fill everywhere")
-  )
+  options[first..=last].map(section => section.map(choices => choices[0]))
 }
 
 fn affects(conflict: (Int, Int), from: Int, to: Int) -> Bool {
@@ -142,12 +161,13 @@ test "each stretch of a long road gets the model's conflicts, or else its plan" 
   for _ in 0..road_count {
     road = with_ties(long_road(edit rng), ties)
     size = road.sections.size
-    model = Model { road, trend: trend_rises(road) }
+    model = Model.of(road)
     conflicts = model.shortest_conflicts()
     lengths.append(conflicts.map(((first, last)) => last - first + 1))
 
     boundaries = List.filled_by(size - 2, at => at + 1).filter(_ => rng.below(6) == 0)
     stretches = estimate(road, boundaries, materials)
+    var plans = Map<(Int, Int), List<List<Choice>>>()
     for stretch in stretches {
       expected =
         conflicts.filter(each => affects(each, stretch.first_section, stretch.last_section))
@@ -174,7 +194,7 @@ test "each stretch of a long road gets the model's conflicts, or else its plan" 
             }
           }
 
-          plan = model.best_plan(first, last)
+          plan = plans.get_or_insert_by((first, last), () => model.best_plan(first, last))
           for at, section in work.depths {
             choices = section.map(each => Choice {
               grinding: each.grinding,

@@ -1,7 +1,7 @@
 // Compares the library with a model that tries every way to grind and pave a tiny road.
 //
-// The road has two points in each section. Everything is 10 m apart, so a slope is also its rise in
-// mm, and the trend length is so short that the trend is the old surface itself.
+// The road has two points in each section. They're 10 m apart, so a slope is also its rise in mm,
+// and the trend length is so short that the trend is the old surface itself.
 
 import random
 import /resurfacing { estimate }
@@ -20,8 +20,10 @@ fn random_range(edit rng: random.Rng, from: Int, spread: Int) -> Range {
 }
 
 fn tiny_road(edit rng: random.Rng) -> Road {
+  // On half of the roads, the tolerance doesn't come to whole millimeters.
+  scatter = [1, 10_000][rng.below(2)]
   sections = List.filled_by(4, at => Section {
-    station: at * 10_000,
+    station: at * 10_000 + rng.below(scatter),
     points: List.filled_by(2, line => Point {
       offset: line * 10_000,
       height: rng.below(3),
@@ -79,6 +81,17 @@ pub fn every_choice(road: Road, at: Int, line: Int) -> List<Choice> {
   choices
 }
 
+// Says whether section `at` can follow each section of a plan that ends just before it.
+fn follows_smoothly(road: Road, plan: [Choice], at: Int, next: [Choice]) -> Bool {
+  for index, earlier in plan {
+    distance = road.sections[at].station - road.sections[at - plan.size / 2 + index / 2].station
+    change = (next[index % 2].lift() - earlier.lift()).abs()
+    if 10_000 * change >= road.smoothness.grade_tolerance * distance + 10_000 { return false }
+  }
+
+  true
+}
+
 // Returns every plan for some sections, each as one list of all their points' choices.
 fn every_plan(road: Road, first: Int, last: Int) -> List<List<Choice>> {
   var plans: List<List<Choice>> = [[]]
@@ -91,15 +104,7 @@ fn every_plan(road: Road, first: Int, last: Int) -> List<List<Choice>> {
         rise = section.points[1].height + right.lift() - section.points[0].height - left.lift()
         if not section.slopes[0].least <= rise <= section.slopes[0].most { continue }
         for plan in plans {
-          if plan.last_items(2) is [left_before, right_before] {
-            change = max(
-              (left.lift() - left_before.lift()).abs(),
-              (right.lift() - right_before.lift()).abs(),
-            )
-            if change > road.smoothness.grade_tolerance { continue }
-          }
-
-          longer.push(plan + [left, right])
+          if follows_smoothly(road, plan, at, [left, right]) { longer.push(plan + [left, right]) }
         }
       }
     }

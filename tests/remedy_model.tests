@@ -9,7 +9,7 @@ import /src/remedy { Remedy }
 import /src/road { Point, Road, Section, Smoothness }
 import /src/samples { applied, between, every_tie, materials, with_ties }
 
-// Its spans are short enough for the rounding of allowances to matter, and its layers may have
+// Its spans are short enough for rounding to matter, and its layers may have
 // gaps.
 fn troubled_road(edit rng: random.Rng) -> Road {
   var station = rng.below(1000)
@@ -74,7 +74,6 @@ fn Model.clears(self, remedy: Remedy) -> Bool {
 }
 
 // Tries each amount from 0 up. It would take too long to try them all where the last one fails.
-// That one leaves the most room, even for the tolerance, since at 100% nothing is rounded.
 fn Model.first_that_clears(self, most: Int, with_amount: fn(Int) -> Remedy) -> Remedy? {
   if not @clears(with_amount(most)) { return none }
   var amount = 0
@@ -135,14 +134,32 @@ test "a road gets the spots and remedies that trying every change finds" {
       for remedy in spot.remedies {
         tally.increment(remedy.kind.name)
         if spots.size == 1 { expect conflicts_of(applied(road, remedy)).is_empty() }
-        if remedy.kind == :tolerance
-            and not model.clears(Remedy { ..remedy, tolerance: remedy.tolerance + 1 }) {
-          tally.increment("a larger tolerance fails")
-        }
       }
     }
   }
 
-  // Each of the five kinds has come up, and so have the two odd cases.
-  expect tally.size == 7 and tally.all((_, count) => count > 10)
+  // Each of the five kinds has come up, and so has a spot that nothing clears.
+  expect tally.size == 6 and tally.all((_, count) => count > 10)
+}
+
+test "a looser limit never makes a conflict" (seed: u64) {
+  var rng = random.new(seed)
+  road = with_ties(troubled_road(edit rng), every_tie[rng.below(4)])
+  before = conflicts_of(road)
+  whole = Remedy { kind: :tolerance, first_section: 0, last_section: road.sections.size - 1 }
+  for by in 1..=5 {
+    for remedy in [
+      Remedy { ..whole, tolerance: by },
+      Remedy { ..whole, kind: :slopes, slopes: by },
+      Remedy { ..whole, kind: :grinding, grinding: by },
+      Remedy { ..whole, kind: :layers, layers: by },
+    ] {
+      for left in conflicts_of(applied(road, remedy)) {
+        expect before.any(
+          each => left.first_section <= each.first_section
+            and each.last_section <= left.last_section
+        )
+      }
+    }
+  }
 }
