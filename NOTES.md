@@ -8,10 +8,10 @@ None.
 2. A fixed height never moves.
 3. Every layer is within its thickness limits, and grinding is within its depth limits.
 4. The new surface drains and is smooth, with no step where two stretches meet.
-5. A stretch whose limits conflict gets no quantity, and no other stretch goes without one.
+5. A stretch goes without a quantity just where no surface can keep its limits. A looser limit never makes a conflict.
 6. I never bid for more asphalt than the limits call for.
 7. The tonnage covers the depths, and the trucks carry the tonnage with none to spare.
-8. Between any two sections of an itemized stretch, a line's rise differs from the trend's by less than the tolerance times their distance, plus 1 mm, however closely I survey.
+8. A line is smooth just when, between any two of its sections, its rise differs from the trend's by less than the tolerance times their distance, plus 1 mm, however closely I survey.
 9. Surveying more sections between two of them never changes the total room for a ramp between those two.
 10. A road is its own trend if one line keeps its offset and lies on one grade, and each strip keeps one cross slope, all exact to the millimeter. If its slopes are within their limits, and it has no fixed height, tied end or required grinding, it gets the thinnest surface layer and nothing else.
 11. A remedy works. Applied just as given, it leaves no conflict within its spot's surroundings. So if a road has one spot, any of its remedies gets me a quantity for every stretch.
@@ -21,10 +21,10 @@ None.
 15. With neither end tied, every answer is what it would be if ends couldn't be tied.
 
 ## Other rules
-- Smooth means within the grade tolerance of the trend, which may round off the ends of a vertical curve.
+- The trend is in whole millimeters, and may round off the ends of a vertical curve.
 - The least asphalt comes first, and then the least grinding.
 - The road's start, its end or both may be tied in, and neither is unless I ask. Each point of a tied end's section gets its old height as its new one. A boundary between stretches is never tied.
-- The ramp to a tied end keeps the usual limits, and a tie changes neither the trend nor the allowances.
+- The ramp to a tied end keeps the usual limits, and a tie doesn't change the trend.
 - A tie that the limits don't allow is a conflict like any other, and no remedy unties an end.
 - A fixed height at a tied end has to be that point's old height. Any other is a conflict with no remedy, and not bad input.
 - Every point is paved, even at a fixed height or a tied end, and the thickness limits hold at surveyed points only. To leave a bridge deck alone, end one job at its first joint and begin another at its second.

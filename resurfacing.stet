@@ -17,13 +17,10 @@ import ./src/remedies { find_remedies }
 import ./src/remedy { Remedy }
 import ./src/remedy_rules { are_remedies }
 import ./src/road { Road }
-import ./src/rules {
-  Plan, is_impossible, is_shortest_conflict, is_well_divided, keeps_grade, keeps_limits,
-  limits_keep_grade,
-}
+import ./src/rules { Plan, is_impossible, is_shortest_conflict, is_well_divided, keeps_limits }
 import ./src/spots { are_apart, cover, join_touching, surroundings }
 import ./src/surface { conflicts_match, fills_no_more, fit, is_best, shortest_conflicts_match }
-import ./src/trend { trend_rises }
+import ./src/trend { trend_heights }
 
 // A part of the road, from one section to a later one. The next begins at this one's last section.
 pub data Stretch { first_section: Int, last_section: Int, outcome: Outcome }
@@ -62,16 +59,11 @@ export fn estimate(road: Road, boundaries: [Int], materials: Materials) -> List<
   }
 
   claim if succeeds {
-    every stretch in result { stretch.keeps_limits(road, trend_rises(road)) }
+    every stretch in result { stretch.keeps_limits(road, trend_heights(road)) }
   }
 
   claim if succeeds {
-    every stretch in result { stretch.has_its_conflicts(road, trend_rises(road)) }
-  }
-
-  // However closely the road is surveyed, rounding never adds up to a steeper ramp.
-  claim if succeeds {
-    every stretch in result { stretch.keeps_grade(road, trend_rises(road)) }
+    every stretch in result { stretch.has_its_conflicts(road, trend_heights(road)) }
   }
 
   claim if succeeds { meet_without_steps(result) }
@@ -84,17 +76,17 @@ export fn estimate(road: Road, boundaries: [Int], materials: Materials) -> List<
     every stretch in result { stretch.is_well_divided(road) }
   }
 
-  claim if succeeds { take_the_least(result, road, trend_rises(road)) }
+  claim if succeeds { take_the_least(result, road, trend_heights(road)) }
 
   // If the whole road can be paved, nothing is left out of the bid, and nobody can do with less
   // asphalt.
-  claim if succeeds { underbid_every_plan(result, road, trend_rises(road)) }
+  claim if succeeds { underbid_every_plan(result, road, trend_heights(road)) }
 
   check_road(road)
   check_materials(materials)
   ends = stretch_ends(boundaries, road.sections.size)
 
-  trend = trend_rises(road)
+  trend = trend_heights(road)
   rows = height_rows(road, trend)
   conflicts = road_conflicts(road, trend, rows)
   affecting = List.filled_by(
@@ -142,12 +134,6 @@ export fn estimate(road: Road, boundaries: [Int], materials: Materials) -> List<
     }
   }
 
-  prove every stretch in stretches { stretch.keeps_grade(road, trend) } by {
-    if stretch.outcome is :itemized(work) {
-      limits_keep_grade(work.depths, stretch.first_section, road, trend)
-    }
-  }
-
   proof least_underbids(stretches, ends, road, trend, rows)
   stretches
 }
@@ -155,12 +141,12 @@ export fn estimate(road: Road, boundaries: [Int], materials: Materials) -> List<
 // Returns the road's trouble spots in order, each with the least changes that would clear it.
 export fn trouble_spots(road: Road) -> List<Spot> fails BadInput {
   claim succeeds == is_accepted_road(road)
-  claim if succeeds { cover_the_conflicts(result, road, trend_rises(road)) }
-  claim if succeeds { have_their_remedies(result, road, trend_rises(road)) }
+  claim if succeeds { cover_the_conflicts(result, road, trend_heights(road)) }
+  claim if succeeds { have_their_remedies(result, road, trend_heights(road)) }
 
   check_road(road)
 
-  trend = trend_rises(road)
+  trend = trend_heights(road)
   spots = spot_places(road, trend, height_rows(road, trend))
   List.filled_by(spots.size, at => Spot {
     first_section: spots[at].least,

@@ -4,7 +4,8 @@
 // `lowest` would find these conflicts anyway, but only by going around the circle until the cells
 // run out of room. That can take thousands of sweeps.
 
-import ./grid { Grid, Row, is_rectangle, least_rise_along, solves }
+import ./grid { Grid, Row, is_rectangle, solves }
+import ./rises { Direction }
 
 pub data Cell { row: Int, column: Int }
 
@@ -13,14 +14,14 @@ pub type Cause = own_limit | row(Int) | column(Int)
 
 // Follows the causes back from a cell, and says whether they lead to a circle whose limits would
 // put a cell above itself. It adds those up afresh, so it doesn't matter if a cause is out of date.
-pub fn is_chasing(start: Cell, causes: [List<Cause>], rows: [Row]) -> Bool {
+pub fn is_chasing(raised: Cell, causes: [List<Cause>], rows: [Row]) -> Bool {
   proved require is_rectangle(rows)
   claim if result {
     every grid: Grid { not solves(grid, rows, rows.size) }
   }
 
   // The mark moves up to the cell after 1, 2, 4 and more steps, so it soon lies on any circle.
-  var cell = start, steps = 1
+  var cell = raised, steps = 1
   loop {
     mark = cell
     var gain = 0
@@ -28,7 +29,8 @@ pub fn is_chasing(start: Cell, causes: [List<Cause>], rows: [Row]) -> Bool {
       match causes[cell.row][cell.column] {
         :own_limit => return false
         :row(from) => {
-          gain += least_rise_along(rows, from, cell.row, cell.column)
+          (start, end) = (rows[from].along[cell.column], rows[cell.row].along[cell.column])
+          gain += Direction.toward(from, cell.row).least_rise(start, end)
           cell.row = from
         }
         :column(from) => {

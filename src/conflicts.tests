@@ -1,15 +1,20 @@
 import random
 import ./ranges { Ladder }
+import ./rises { Total }
+import ./samples { total }
 
 type Level = Int where 0 <= it <= 6
 
 // Returns rows of one cell each, which lies between two bounds and may change by 1 a row.
 fn corridor(bounds: [(Level, Level)]) -> List<Row> {
-  bounds.map(((a, b)) => Row {
-    allowed: [Ladder.between(min(a, b), max(a, b))],
-    across: [],
-    along: [Range { least: -1, most: 1 }],
+  List.filled_by(bounds.size, at => {
+    (a, b) = bounds[at]
+    corridor_row(at, min(a, b), max(a, b))
   })
+}
+
+fn corridor_row(at: Int, least: Int, most: Int) -> Row {
+  Row { allowed: [Ladder.between(least, most)], across: [], along: [total(-at, at)] }
 }
 
 fn conflicts_in(bounds: [(Level, Level)]) -> List<(Int, Int)> {
@@ -28,13 +33,7 @@ test "one conflict doesn't hide another that overlaps it" {
 test "a long conflict is found wherever it lies, alone or between two short ones" {
   (first, length) = (each(1, 7, 8, 9, 63, 64), each(8, 9, 16, 17, 64, 65, 129, 600))
   last = first + length - 1
-  free = Row {
-    allowed: [Ladder.between(-999, 999)],
-    across: [],
-    along: [Range { least: -1, most: 1 }],
-  }
-
-  var rows = List.filled(last + 5, free)
+  var rows = List.filled_by(last + 5, at => corridor_row(at, -999, 999))
   rows[first].allowed[0] = Ladder.between(0, 0)
   rows[last].allowed[0] = Ladder.between(length, length)
   expect find_conflicts(rows) == [Range { least: first, most: last }]
@@ -80,12 +79,17 @@ type Width = Int where 2 <= it <= 6
 
 // Returns rows whose cells may each be anything from 0 to `top`, and whose other limits are tight.
 fn tangled_rows(seed: u64, width: Int, top: Int) -> List<Row> {
-  var rng = random.new(seed)
-  List.filled_by(2 + rng.below(30), _ => Row {
-    allowed: List.filled(width, Ladder.between(0, top)),
-    across: List.filled_by(width - 1, _ => tight_range(edit rng)),
-    along: List.filled_by(width, _ => tight_range(edit rng)),
+  var rng = random.new(seed), along = List.filled(width, total(0, 0))
+  List.filled_by(2 + rng.below(30), _ => {
+    along = along.map(before => tight_step(edit rng, before))
+    across = List.filled_by(width - 1, _ => tight_range(edit rng))
+    Row { allowed: List.filled(width, Ladder.between(0, top)), across, along }
   })
+}
+
+fn tight_step(edit rng: random.Rng, before: Total) -> Total {
+  least = rng.below(30_000) - 20_000
+  Total { least: before.least + least, most: before.most + least + rng.below(20_000) }
 }
 
 fn tight_range(edit rng: random.Rng) -> Range {

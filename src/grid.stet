@@ -1,5 +1,5 @@
-// Finds the lowest grid of numbers that meets limits on each number, and on the differences between
-// neighbors.
+// Finds the lowest grid of numbers that meets limits on each number, and on the differences within
+// each row and each column.
 //
 // If two grids meet such limits, so does the one that takes the lower number in each cell. So if
 // there's any solution, one is lowest in every cell. It's found by starting from the bottom, and
@@ -7,6 +7,7 @@
 
 import ./chase { Cause, Cell, is_chasing }
 import ./ranges { Ladder, Range }
+import ./rises { Direction, Leader, Total, can_rise }
 
 // The limits on one row of the grid.
 pub data Row {
@@ -14,8 +15,8 @@ pub data Row {
   allowed: List<Ladder>,
   // How far the value may rise from each cell to the next in this row.
   across: List<Range>,
-  // How far each cell may be above the same cell of the row before. A first row ignores this.
-  along: List<Range>,
+  // How far each column may rise, from some fixed row to this one.
+  along: List<Total>,
 } where across.size == allowed.size - 1 and along.size == allowed.size
 
 pub type Grid = List<List<Int>>
@@ -32,10 +33,13 @@ pub spec fn Row.accepts(self, values: [Int]) -> Bool {
     and every at in 0..@across.size { @across[at].has(values[at + 1] - values[at]) }
 }
 
-pub spec fn Row.can_follow(self, before: [Int], values: [Int]) -> Bool {
-  before.size == @along.size
+pub spec fn Row.can_follow(self, earlier: Row, before: [Int], values: [Int]) -> Bool {
+  earlier.along.size == @along.size
+    and before.size == @along.size
     and values.size == @along.size
-    and every at in 0..@along.size { @along[at].has(values[at] - before[at]) }
+    and every at in 0..@along.size {
+      can_rise(earlier.along[at], @along[at], values[at] - before[at])
+    }
 }
 
 // Says that a grid meets the limits of the first `count` rows.
@@ -43,23 +47,13 @@ pub spec fn solves(grid: [List<Int>], rows: [Row], count: Int) -> Bool {
   count <= grid.size
     and count <= rows.size
     and every at in 0..count { rows[at].accepts(grid[at]) }
-    and every at in 1..count { rows[at].can_follow(grid[at - 1], grid[at]) }
+    and every at in 0..count {
+      every earlier in 0..at { rows[at].can_follow(rows[earlier], grid[earlier], grid[at]) }
+    }
 }
 
 pub spec fn is_under(low: [Int], high: [Int]) -> Bool {
   low.size == high.size and every at in 0..low.size { low[at] <= high[at] }
-}
-
-// The order in which a sweep visits the rows.
-pub type Direction = forward | backward
-
-// Returns the index that's so many steps into a sweep.
-fn Direction.index(self, step: Int, size: Int) -> Int {
-  if self == :forward { step } else { size - 1 - step }
-}
-
-fn Direction.reversed(self) -> Direction {
-  if self == :forward { :backward } else { :forward }
 }
 
 // Returns the lowest solution.
@@ -90,7 +84,7 @@ pub fn lowest(rows: [Row]) -> Grid fails NoSolution {
   grid
 }
 
-// Raises each row in turn as far as the one before it demands. Returns the last cell that it had to
+// Raises each row in turn as far as those before it demand. Returns the last cell that it had to
 // raise for that.
 fn sweep(
   edit grid: Grid,
@@ -98,29 +92,32 @@ fn sweep(
   rows: [Row],
   direction: Direction,
 ) -> Cell? fails NoSolution {
+  start = direction.index(0, rows.size)
+  var leaders = List.filled_by(grid[start].size, column => {
+    Leader(start, grid[start][column], direction.limit(rows[start].along[column]))
+  })
+
   var raised: Cell? = none
   for step in 1..rows.size {
-    (from, at) = (direction.index(step - 1, rows.size), direction.index(step, rows.size))
-    for column in 0..grid[at].size {
-      floor = grid[from][column] + least_rise_along(rows, from, at, column)
-      if floor > grid[at][column] {
-        grid[at][column] = floor
-        causes[at][column] = :row(from)
+    at = direction.index(step, rows.size)
+    row = rows[at]
+    edit values = grid[at]
+    for column, leader in leaders {
+      floor = leader.floor(direction.limit(row.along[column]))
+      if floor > values[column] {
+        values[column] = floor
+        causes[at][column] = :row(leader.index)
         raised = Cell { row: at, column }
       }
     }
 
-    if raised is some(cell) and cell.row == at { rows[at].settle(edit grid[at], edit causes[at]) }
+    if raised is some(cell) and cell.row == at { row.settle(edit values, edit causes[at]) }
+    for column, edit leader in leaders {
+      leader.pass(Leader(at, values[column], direction.limit(row.along[column])))
+    }
   }
 
   raised
-}
-
-// Returns the least that a column may rise from one row to the one before or after it.
-pub fn least_rise_along(rows: [Row], from: Int, to: Int, column: Int) -> Int {
-  require (to - from).abs() == 1
-
-  if from < to { rows[to].along[column].least } else { -rows[from].along[column].most }
 }
 
 // Returns the least that a row may rise from one cell to the one before or after it.

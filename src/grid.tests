@@ -1,19 +1,25 @@
 import random
+import ./samples { total }
 
 fn within(least: Int, most: Int) -> Range { Range { least, most } }
 
-fn single(allowed: Ladder, along: Range) -> Row {
-  Row { allowed: [allowed], across: [], along: [along] }
+// Returns rows of one cell each, which may all rise by the same range from the row before.
+fn column(allowed: [Ladder], least: Int, most: Int) -> List<Row> {
+  List.filled_by(allowed.size, at => Row {
+    allowed: [allowed[at]],
+    across: [],
+    along: [total(at * least, at * most)],
+  })
 }
 
 test "a high cell pulls up the rows on both sides of it" {
-  free = single(Ladder.between(0, 100), within(-3, 4))
-  peak = single(Ladder.between(10, 10), within(-3, 4))
-  expect lowest([free, free, free, peak, free, free]) == [[0], [2], [6], [10], [7], [4]]
+  (free, peak) = (Ladder.between(0, 100), Ladder.between(10, 10))
+  expect lowest(column([free, free, free, peak, free, free], -3, 4))
+    == [[0], [2], [6], [10], [7], [4]]
 }
 
 test "rows that are too far apart have no solution" {
-  rows = [0, 1, 5, 5].map(value => single(Ladder.between(value, value), within(-1, 1)))
+  rows = column([0, 1, 5, 5].map(value => Ladder.between(value, value)), -1, 1)
   expect lowest(rows) fails NoSolution {}
 }
 
@@ -21,10 +27,15 @@ test "limits that chase each other upward have no solution" {
   row = Row {
     allowed: List.filled(2, Ladder.between(0, 1000)),
     across: [within(0, 0)],
-    along: List.filled(2, within(0, 0)),
+    along: List.filled(2, total(0, 0)),
   }
 
   expect lowest([row, Row { ..row, across: [within(1, 1)] }]) fails NoSolution {}
+}
+
+fn random_total(edit rng: random.Rng, after: Total) -> Total {
+  least = rng.below(40_000) - 25_000
+  Total { least: after.least + least, most: after.most + least + rng.below(30_000) }
 }
 
 fn random_rise(edit rng: random.Rng) -> Range {
@@ -33,7 +44,7 @@ fn random_rise(edit rng: random.Rng) -> Range {
 }
 
 // Its values are all below 8.
-fn random_row(edit rng: random.Rng) -> Row {
+fn random_row(edit rng: random.Rng, before: [Total]) -> Row {
   allowed = List.filled_by(2, _ => {
     (least, step) = (rng.below(3), 1 + rng.below(4))
     Ladder { first: within(least, least + rng.below(2)), step: within(step, step), max_steps: 1 }
@@ -42,11 +53,15 @@ fn random_row(edit rng: random.Rng) -> Row {
   Row {
     allowed,
     across: [random_rise(edit rng)],
-    along: List.filled_by(2, _ => random_rise(edit rng)),
+    along: before.map(each => random_total(edit rng, each)),
   }
 }
 
 fn is_in(range: Range, value: Int) -> Bool { range.least <= value <= range.most }
+
+fn is_near(from: Total, to: Total, rise: Int) -> Bool {
+  (to.least - from.least).floor_div(10_000) <= rise <= (to.most - from.most).ceil_div(10_000)
+}
 
 fn every_filling(row: Row) -> List<List<Int>> {
   List.filled_by<List<Int>>(64, code => [code / 8, code % 8]).filter(
@@ -60,11 +75,12 @@ fn every_filling(row: Row) -> List<List<Int>> {
 test "small grids agree with trying every value" {
   var rng = random.new(1), solved = 0
   for _ in 0..2000 {
-    rows = List.filled_by(2, _ => random_row(edit rng))
+    first = random_row(edit rng, List.filled(2, total(0, 0)))
+    rows = [first, random_row(edit rng, first.along)]
     var solutions = List<Grid>()
     for top in every_filling(rows[0]) {
       for bottom in every_filling(rows[1]) {
-        if [0, 1].all(at => is_in(rows[1].along[at], bottom[at] - top[at])) {
+        if [0, 1].all(at => is_near(rows[0].along[at], rows[1].along[at], bottom[at] - top[at])) {
           solutions.push([top, bottom])
         }
       }

@@ -9,6 +9,7 @@ import ./grid { Grid, Row, is_under, lowest, solves }
 import ./heights { restates, restates_section }
 import ./layers { LayerLimits, Treatment }
 import ./ranges { Ladder, Range }
+import ./rises { Total, parts_per_mm }
 import ./road { Road, Section }
 import ./rules { Plan, is_tied_end, is_well_divided, joins_smoothly, keeps_limits, suits_section }
 
@@ -30,7 +31,7 @@ pub fn with_least_grinding(
 
   depth_rows = List.filled_by(plan.size, at => {
     is_tied = road.is_tied_at(first + at)
-    depth_row(rows[first + at], road.sections[first + at], is_tied, plan[max(at - 1, 0)], plan[at])
+    depth_row(rows[first + at], road.sections[first + at], is_tied, plan[at])
   })
 
   depths = lowest(depth_rows) catch _ {
@@ -56,19 +57,10 @@ pub fn with_least_grinding(
   raised
 }
 
-// Turns the limits on a section's heights into limits on its grinding, given its layers and those
-// of the section before.
-fn depth_row(
-  heights: Row,
-  section: Section,
-  is_tied: Bool,
-  before: [Treatment],
-  work: [Treatment],
-) -> Row {
-  require work.size == heights.allowed.size
-    and work.size == section.points.size
-    and work.size == before.size
-  claim limits_depths(result, heights, section, is_tied, before, work)
+// Turns the limits on a section's heights into limits on its grinding, given its layers.
+fn depth_row(heights: Row, section: Section, is_tied: Bool, work: [Treatment]) -> Row {
+  require work.size == heights.allowed.size and work.size == section.points.size
+  claim limits_depths(result, heights, section, is_tied, work)
 
   allowed = List.filled_by(work.size, at => {
     if section.points[at].fixed_height is none and not is_tied {
@@ -80,7 +72,7 @@ fn depth_row(
 
   across =
     List.filled_by(work.size - 1, at => deepening(work[at], work[at + 1], heights.across[at]))
-  along = List.filled_by(work.size, at => deepening(before[at], work[at], heights.along[at]))
+  along = List.filled_by(work.size, at => depth_total(work[at], heights.along[at]))
   Row { allowed, across, along }
 }
 
@@ -90,6 +82,15 @@ fn deepening(from: Treatment, to: Treatment, rise: Range) -> Range {
 
   unground_rise = (to.new_height + to.grinding) - (from.new_height + from.grinding)
   Range { least: unground_rise - rise.most, most: unground_rise - rise.least }
+}
+
+// Turns a total of the surface's rises into one of the grinding's. Grinding deeper lowers the
+// surface, so the least and the most change places.
+fn depth_total(work: Treatment, heights: Total) -> Total {
+  claim is_depth_total(result, work, heights)
+
+  unground = parts_per_mm * (work.new_height + work.grinding)
+  Total { least: unground - heights.most, most: unground - heights.least }
 }
 
 // Changes the grinding at each point, and moves the surface to match.

@@ -3,12 +3,13 @@
 import ./grid { Row, is_rectangle }
 import ./layers { LayerLimits, reachable_heights }
 import ./ranges { Ladder, Range }
+import ./rises { Total, parts_per_mm }
 import ./road { Point, Road, Section, rise_over, to_whole_mm }
-import ./rules { is_tied_end, leeway }
+import ./rules { is_tied_end }
 
 pub fn height_rows(road: Road, trend: [List<Int>]) -> List<Row> {
   proved require road.is_sound() and trend.size == road.sections.size
-  proved require every rises in trend { rises.size == road.sections[0].points.size }
+  proved require every heights in trend { heights.size == road.sections[0].points.size }
   claim restates(result, road, trend)
 
   List.filled_by(road.sections.size, at => height_row(road, at, trend[at]))
@@ -23,7 +24,7 @@ pub spec fn restates(rows: [Row], road: Road, trend: [List<Int>]) -> Bool {
     and every at, row in rows {
       restates_section(row, road.sections[at], is_tied_end(road, at), road.layers)
     }
-    and every at in 1..rows.size { restates_smoothness(rows[at].along, road, at, trend[at]) }
+    and every at, row in rows { restates_smoothness(row.along, road, at, trend[at]) }
 }
 
 // Says the same of rows for just some sections, which begin at section `start`.
@@ -36,8 +37,8 @@ pub spec fn restates_from(start: Int, rows: [Row], road: Road, trend: [List<Int>
     and every at, row in rows {
       restates_section(row, road.sections[start + at], is_tied_end(road, start + at), road.layers)
     }
-    and every at in 1..rows.size {
-      restates_smoothness(rows[at].along, road, start + at, trend[start + at])
+    and every at, row in rows {
+      restates_smoothness(row.along, road, start + at, trend[start + at])
     }
 }
 
@@ -74,10 +75,15 @@ spec fn restates_point(
   }
 }
 
-pub spec fn restates_smoothness(along: [Range], road: Road, end: Int, trend: [Int]) -> Bool {
-  if not 1 <= end < road.sections.size or along.size != trend.size { return false }
-  every line, rise in trend {
-    along[line].least == rise - leeway(road, end) and along[line].most == rise + leeway(road, end)
+pub spec fn restates_smoothness(along: [Total], road: Road, at: Int, trend: [Int]) -> Bool {
+  if not 0 <= at < road.sections.size { return false }
+  distance = road.sections[at].station - road.sections[0].station
+  follows_trend(along, trend, road.smoothness.grade_tolerance * distance)
+}
+
+spec fn follows_trend(along: [Total], trend: [Int], room: Int) -> Bool {
+  along.size == trend.size and every line, height in trend {
+    along[line].least == 10_000 * height - room and along[line].most == 10_000 * height + room
   }
 }
 
@@ -85,13 +91,13 @@ fn height_row(road: Road, at: Int, trend: [Int]) -> Row {
   require 0 <= at < road.sections.size
   proved require road.is_sound() and trend.size == road.sections[at].points.size
   claim restates_section(result, road.sections[at], is_tied_end(road, at), road.layers)
-  claim at == 0 or restates_smoothness(result.along, road, at, trend)
+  claim restates_smoothness(result.along, road, at, trend)
 
-  room = room_before(road, at, road.smoothness.grade_tolerance)
+  room = room_at(road, at, road.smoothness.grade_tolerance)
   section_row(road.sections[at], road.is_tied_at(at), road.layers, trend, room)
 }
 
-// Returns the row for a section whose lines may each rise by `room` more or less than their trend.
+// Returns the row for a section whose lines may each have gained or lost `room` on their trend.
 pub fn section_row(
   section: Section,
   is_tied: Bool,
@@ -101,9 +107,7 @@ pub fn section_row(
 ) -> Row {
   proved require section.is_sound() and layers.is_sound() and trend.size == section.points.size
   claim restates_section(result, section, is_tied, layers)
-  claim every line, rise in trend {
-    result.along[line].least == rise - room and result.along[line].most == rise + room
-  }
+  claim follows_trend(result.along, trend, room)
 
   allowed = section.points.map(point => allowed_heights(point, is_tied, section.grinding, layers))
   across = List.filled_by(section.slopes.size, strip => {
@@ -111,23 +115,17 @@ pub fn section_row(
     Range { least: rise_over(width, slope.least), most: rise_over(width, slope.most) }
   })
 
-  along = trend.map(rise => Range { least: rise - room, most: rise + room })
+  along = trend.map(height => Total {
+    least: parts_per_mm * height - room,
+    most: parts_per_mm * height + room,
+  })
+
   Row { allowed, across, along }
 }
 
-// Returns the room that a grade tolerance leaves in the span before a section.
-pub fn room_before(road: Road, at: Int, tolerance: Int) -> Int {
-  if at == 0 {
-    0
-  } else {
-    allowance_at(road, at, tolerance) - allowance_at(road, at - 1, tolerance)
-  }
-}
-
-// Returns what a grade tolerance adds up to, from the road's first section to this one. It's this
-// total that's rounded, since the errors of rounding each span would add up too.
-fn allowance_at(road: Road, at: Int, tolerance: Int) -> Int {
-  rise_over(road.sections[at].station - road.sections[0].station, tolerance)
+// Returns what a grade tolerance adds up to from the road's first section, in 10,000ths of a mm.
+pub fn room_at(road: Road, at: Int, tolerance: Int) -> Int {
+  tolerance * (road.sections[at].station - road.sections[0].station)
 }
 
 fn allowed_heights(point: Point, is_tied: Bool, grinding: Range, layers: LayerLimits) -> Ladder {

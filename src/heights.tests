@@ -1,9 +1,9 @@
-import ./samples { between, level_road }
+import ./samples { between, level_road, total }
 
 test "slopes become rises in mm" {
   row = height_rows(level_road(2), [[0, 0, 0], [5, 0, -30]])[1]
   expect row.across == [between(80, 120), between(-120, -80)]
-  expect row.along == [between(-5, 15), between(-10, 10), between(-40, -20)]
+  expect row.along == [total(-5, 15), total(-10, 10), total(-40, -20)]
 }
 
 // Returns the lowest height that's allowed at a point which is now at 1000.

@@ -10,8 +10,8 @@ import ./input { max_depth, max_layers, max_slope }
 import ./ranges { Range }
 import ./remedy { Dial, Remedy, RemedyKind, fits }
 import ./remedy_rules {
-  adds_a_mm, are_remedies, can_apply, can_clear, clears, clears_each_part, gives_up_less, is_least,
-  is_looser, looser_clears, rank, with_remedy, works,
+  are_remedies, can_apply, can_clear, clears, clears_each_part, gives_up_less, is_least, is_looser,
+  looser_clears, rank, with_remedy, works,
 }
 import ./road { Road }
 import ./surface { conflicts_match_from }
@@ -97,7 +97,7 @@ fn Site.turn_down(self, loosest: Remedy, dial: Dial) -> Remedy? {
   }
 
   claim every other: Remedy {
-    if clears(other, @around, @road, @trend) and is_looser(loosest, other, @around, @road) {
+    if clears(other, @around, @road, @trend) and is_looser(loosest, other, @road) {
       result is some(remedy) and remedy.setting(dial) <= setting_for(other, loosest, dial)
     }
   } by {
@@ -153,31 +153,8 @@ fn Site.next_setting(self, loosest: Remedy, dial: Dial, failed: Int, run: Range)
     if @clears(loosest.turned(dial, middle), run) { high = middle } else { low = middle }
   }
 
-  // Bisection may have jumped over a setting that clears the run, but only just below `low`.
-  step = @sure_step(dial, run)
-  proof lower_settings_fail(self, loosest, dial, low, step, run)
-  for setting in max(failed, low - step) + 1..low {
-    if @clears(loosest.turned(dial, setting), run) { return setting }
-  }
-
+  proof lower_settings_fail(self, loosest, dial, low, run)
   high
-}
-
-// Returns how far a dial has to go up, to be sure that no limit in a run gets tighter. Allowances
-// are rounded, so a larger tolerance can leave a span less room, unless it adds a whole mm to it.
-fn Site.sure_step(self, dial: Dial, run: Range) -> Int {
-  proved require @is_sound() and @has(run)
-  claim result >= 1 and (dial != :tolerance or adds_a_mm(result, run, @road))
-
-  var step = 1
-  if dial == :tolerance {
-    for at in run.least..run.most {
-      span = @road.sections[at + 1].station - @road.sections[at].station
-      step = max(step, max_slope.ceil_div(span))
-    }
-  }
-
-  step
 }
 
 fn Site.clears(self, remedy: Remedy, run: Range) -> Bool {

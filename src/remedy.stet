@@ -1,7 +1,7 @@
 // A change to a road's limits, and the rows that the road would have with it.
 
 import ./grid { Row }
-import ./heights { restates_from, room_before, section_row }
+import ./heights { restates_from, room_at, section_row }
 import ./input { max_depth, max_slope }
 import ./layers { LayerLimits }
 import ./ranges { Range }
@@ -55,7 +55,7 @@ pub fn Remedy.turned(self, dial: Dial, to: Int) -> Remedy {
 pub spec fn fits(trend: [List<Int>], road: Road) -> Bool {
   road.sections.size > 0
     and trend.size == road.sections.size
-    and every rises in trend { rises.size == road.sections[0].points.size }
+    and every heights in trend { heights.size == road.sections[0].points.size }
 }
 
 // Returns the rows that some sections would have with the remedy applied.
@@ -69,7 +69,7 @@ pub fn Remedy.rows(self, road: Road, trend: [List<Int>], run: Range) -> List<Row
   layers = LayerLimits { ..road.layers, max_leveling_layers }
   List.filled_by(run.most - run.least + 1, index => {
     at = run.least + index
-    room = room_before(road, at, road.smoothness.grade_tolerance + @tolerance)
+    room = room_at(road, at, road.smoothness.grade_tolerance + @tolerance)
     if @first_section <= at <= @last_section {
       section_row(@loosen(road.sections[at]), road.is_tied_at(at), layers, trend[at], room)
     } else {

@@ -15,51 +15,12 @@ pub spec fn drains(section: Section, strip: Int, rise: Int) -> Bool {
   to_whole_mm(width * slope.least) <= rise <= to_whole_mm(width * slope.most)
 }
 
-// Returns the grade tolerance times a section's distance from the road's first, to the nearest mm.
-spec fn allowance(road: Road, at: Int) -> Int {
-  if not 0 <= at < road.sections.size { return 0 }
-  distance = road.sections[at].station - road.sections[0].station
-  to_whole_mm(distance * road.smoothness.grade_tolerance)
-}
-
-// Returns how far a line's rise may be from the trend's, over the span before section `end`.
-pub spec fn leeway(road: Road, end: Int) -> Int { allowance(road, end) - allowance(road, end - 1) }
-
-// Says that a line's rise to section `end`, from the one before, is close enough to the trend's.
-pub spec fn is_smooth(road: Road, end: Int, rise: Int, trend_rise: Int) -> Bool {
-  if not 1 <= end < road.sections.size { return false }
-  trend_rise - leeway(road, end) <= rise <= trend_rise + leeway(road, end)
-}
-
-// Returns the most that a line may gain or lose on the trend, from one section to a later one.
-spec fn ramp_room(road: Road, from: Int, to: Int) -> Int {
-  decreases max(to - from, 0)
-
-  if to <= from { 0 } else { ramp_room(road, from, to - 1) + leeway(road, to) }
-}
-
-// Two surveys that begin at the same station leave the same room for a ramp between any two
-// stations that they share, whatever other sections they have.
-pub proof fn room_ignores_other_sections(
-  road: Road,
-  from: Int,
-  to: Int,
-  other: Road,
-  other_from: Int,
-  other_to: Int,
-) {
-  require 0 <= from <= to < road.sections.size and 0 <= other_from <= other_to < other.sections.size
-  require road.smoothness.grade_tolerance == other.smoothness.grade_tolerance
-  require road.sections[0].station == other.sections[0].station
-  require road.sections[from].station == other.sections[other_from].station
-  require road.sections[to].station == other.sections[other_to].station
-  claim ramp_room(road, from, to) == ramp_room(other, other_from, other_to)
-
-  // The room is the difference between two allowances.
-  leeways_add_up(road, from, to)
-
-  // In the other survey, it's the difference between the same two.
-  leeways_add_up(other, other_from, other_to)
+// Says that from one section to a later one, a line's rise differs from the trend's by less than
+// the tolerance times their distance, plus 1 mm.
+pub spec fn is_smooth(road: Road, from: Int, to: Int, rise: Int, trend_rise: Int) -> Bool {
+  if not 0 <= from < to < road.sections.size { return false }
+  distance = road.sections[to].station - road.sections[from].station
+  10_000 * (rise - trend_rise).abs() < road.smoothness.grade_tolerance * distance + 10_000
 }
 
 // Says that a section has to be flush with the old road. It doesn't call `Road.is_tied_at`, so that
@@ -87,16 +48,23 @@ pub spec fn suits_section(
     }
 }
 
+// Says that each line is smooth between the work at section `from` and that at section `to`.
 pub spec fn joins_smoothly(
   before: [Treatment],
   after: [Treatment],
+  from: Int,
+  to: Int,
   road: Road,
-  end: Int,
-  trend: [Int],
+  trend: [List<Int>],
 ) -> Bool {
-  before.size == trend.size and after.size == trend.size and every line in 0..trend.size {
-    is_smooth(road, end, after[line].new_height - before[line].new_height, trend[line])
-  }
+  0 <= from < to < trend.size
+    and before.size == after.size
+    and trend[from].size == after.size
+    and trend[to].size == after.size
+    and every line in 0..after.size {
+      rise = after[line].new_height - before[line].new_height
+      is_smooth(road, from, to, rise, trend[to][line] - trend[from][line])
+    }
 }
 
 // Says that a plan which begins at section `first` keeps every limit.
@@ -112,48 +80,11 @@ pub spec fn keeps_limits(
     and every at in 0..plan.size {
       suits_section(plan[at], road.sections[first + at], is_tied_end(road, first + at), road.layers)
     }
-    and every at in 1..plan.size {
-      joins_smoothly(plan[at - 1], plan[at], road, first + at, trend[first + at])
+    and every at in 0..plan.size {
+      every earlier in 0..at {
+        joins_smoothly(plan[earlier], plan[at], first + earlier, first + at, road, trend)
+      }
     }
-}
-
-// Says that between any two sections of a plan, each line's rise differs from the trend's by less
-// than the tolerance times their distance, plus 1 mm.
-pub spec fn keeps_grade(
-  plan: [List<Treatment>],
-  first: Int,
-  road: Road,
-  trend: [List<Int>],
-) -> Bool {
-  opaque
-  every from in 0..plan.size {
-    every to in from..plan.size {
-      every line in 0..plan[from].size { is_gentle(plan, from, to, line, first, road, trend) }
-    }
-  }
-}
-
-spec fn is_gentle(
-  plan: [List<Treatment>],
-  from: Int,
-  to: Int,
-  line: Int,
-  first: Int,
-  road: Road,
-  trend: [List<Int>],
-) -> Bool {
-  if not (0 <= from <= to < plan.size and 0 <= first < road.sections.size - to) { return false }
-  if not 0 <= line < min(plan[from].size, plan[to].size) { return false }
-  rise = plan[to][line].new_height - plan[from][line].new_height
-  distance = road.sections[first + to].station - road.sections[first + from].station
-  10_000 * (rise - total_rise(trend, first + from, first + to, line)).abs()
-    < road.smoothness.grade_tolerance * distance + 10_000
-}
-
-// Returns how far a line's trend rises from one section to a later one.
-spec fn total_rise(trend: [List<Int>], from: Int, to: Int, line: Int) -> Int {
-  if not (0 <= from < to < trend.size and 0 <= line < trend[to].size) { return 0 }
-  total_rise(trend, from, to - 1, line) + trend[to][line]
 }
 
 pub spec fn is_well_divided(plan: [List<Treatment>], layers: LayerLimits) -> Bool {

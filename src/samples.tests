@@ -5,9 +5,16 @@ import ./layers { LayerLimits }
 import ./quantities { Material, Materials }
 import ./ranges { Range }
 import ./remedy { Remedy }
+import ./rises { Total }
 import ./road { Point, Road, Section, Smoothness }
+import ./trend { trend_heights }
 
 pub fn between(least: Int, most: Int) -> Range { Range { least, most } }
+
+// A total that comes to whole millimeters.
+pub fn total(least: Int, most: Int) -> Total {
+  Total { least: 10_000 * least, most: 10_000 * most }
+}
 
 // A level road, 8 m wide, with a section every 10 m. Its crown is at 1100 and its edges are at
 // 1000, which is a fall of 2.5%. The new fall may be 80 to 120 mm, and the new surface may gain or
@@ -66,6 +73,14 @@ pub fn road_of(sections: [Section], grade_tolerance: Int) -> Road {
     },
     smoothness: Smoothness { trend_length: 150_000, grade_tolerance },
   }
+}
+
+// Returns how far the trend of each line rises from the section before, which is 0 for the first.
+pub fn trend_rises(road: Road) -> List<List<Int>> {
+  trend = trend_heights(road)
+  List.filled_by(trend.size, at => {
+    List.filled_by(trend[at].size, line => trend[at][line] - trend[max(at - 1, 0)][line])
+  })
 }
 
 // Whether the start is tied, and whether the end is.

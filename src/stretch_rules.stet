@@ -9,11 +9,6 @@ spec fn Stretch.keeps_limits(self, road: Road, trend: [List<Int>]) -> Bool {
     and keeps_limits(work.depths, @first_section, road, trend)
 }
 
-spec fn Stretch.keeps_grade(self, road: Road, trend: [List<Int>]) -> Bool {
-  :itemized(work) = @outcome else return true
-  keeps_grade(work.depths, @first_section, road, trend)
-}
-
 spec fn Stretch.is_well_divided(self, road: Road) -> Bool {
   :itemized(work) = @outcome else return true
   is_well_divided(work.depths, road.layers)

@@ -6,11 +6,10 @@
 
 import ./road { Point, Road, Section }
 
-// Returns how far the trend of each line rises from the section before, for each section. The
-// first section's rises are 0.
-pub fn trend_rises(road: Road) -> List<List<Int>> {
+// Returns the height of each line's trend at each section, above its height at the first.
+pub fn trend_heights(road: Road) -> List<List<Int>> {
   claim result.size == road.sections.size
-  claim every rises in result { rises.size == road.sections[0].points.size }
+  claim every heights in result { heights.size == road.sections[0].points.size }
 
   line_count = road.sections[0].points.size
   var trend: List<List<Int>> = [List.filled(line_count, 0)]
@@ -24,7 +23,8 @@ pub fn trend_rises(road: Road) -> List<List<Int>> {
     // A parabola goes through any three points, so there's nothing to fit, or to round.
     if window.size < 4 {
       (before, after) = (road.sections[end - 1].points, road.sections[end].points)
-      trend.push(List.filled_by(line_count, line => after[line].height - before[line].height))
+      rises = List.filled_by(line_count, line => after[line].height - before[line].height)
+      trend.push(List.filled_by(line_count, line => trend[end - 1][line] + rises[line]))
       continue
     }
 
@@ -32,7 +32,7 @@ pub fn trend_rises(road: Road) -> List<List<Int>> {
     weights = shapes.rise_weights(end - first)
     sideways = sideways_rises(window, end - first, shapes)
 
-    var rises = List<Int>()
+    var heights = List<Int>()
     for line in 0..line_count {
       exact = carried[line] + weighted_height(window, weights, line) + sideways[line]
 
@@ -40,10 +40,10 @@ pub fn trend_rises(road: Road) -> List<List<Int>> {
       rise = (exact + 0.5).floor().to_int()
         else panic("a fit stays near the heights that it's fitted to")
       carried[line] = exact - F64(rise)
-      rises.push(rise)
+      heights.push(trend[end - 1][line] + rise)
     }
 
-    trend.push(rises)
+    trend.push(heights)
   }
 
   trend

@@ -1,6 +1,6 @@
 import random
 import ./road { Point }
-import ./samples { between, level_road }
+import ./samples { between, level_road, trend_rises }
 
 // Returns the trend of a line that has these heights at these stations. Lengths are in meters.
 fn trend_of(stations: [Int], heights: [Int], trend_length: Int) -> List<Int> {

@@ -1,5 +1,5 @@
-// The grade tolerance adds up along the road, so a ramp has the same room however closely the road
-// is surveyed.
+// The grade tolerance holds between any two sections, so a ramp has the same room however closely
+// the road is surveyed.
 
 import random
 import /resurfacing { Conflict, Outcome, Spot, Work, estimate, trouble_spots }
@@ -44,10 +44,10 @@ test "sections every 250 mm leave room for a ramp, even to a fixed height" {
   var road = from_bridge(250, 1_000_000)
   if each(false, true) { fix(edit road.sections[4000], 1040) }
   work = work_of(outcome_of(road))
-  expect new_heights(work)[..7] == [1000, 1000, 1001, 1001, 1001, 1001, 1002]
-  expect new_heights(work).find(1040) == 39_500 / 250
+  expect new_heights(work)[..7] == [1000, 1001, 1001, 1001, 1001, 1002, 1002]
+  expect new_heights(work).find(1040) == 39_250 / 250
   expect work.quantities == Quantities {
-    millings: Amount { kilograms: 7950, truckloads: 1 },
+    millings: Amount { kilograms: 7850, truckloads: 1 },
     leveling: [],
     surface: Amount { kilograms: 400_000, truckloads: 20 },
   }
@@ -66,8 +66,8 @@ test "sections every 500 mm allow a ramp that's as steep as the tolerance" {
   expect quantities.millings.kilograms == 5950 and quantities.surface.kilograms == 8000
 }
 
-test "the tolerance is counted from the first section, and halves go up" {
-  work = work_of(outcome_of(from_bridge(500, 1500, start: -300)))
+test "a ramp may be less than 1 mm ahead of the tolerance, wherever the road begins" {
+  work = work_of(outcome_of(from_bridge(500, 1500, start: each(-300, 0, 700))))
   expect new_heights(work) == [1000, 1001, 1001, 1002]
   expect work.quantities.millings.kilograms == 585 and work.quantities.surface.kilograms == 600
 }
@@ -78,12 +78,12 @@ test "sections every 10 m get a ramp at just the tolerance" {
   expect work.quantities.millings.kilograms == 8000 and work.quantities.surface.kilograms == 400_000
 }
 
-test "the count doesn't start again at a boundary or a conflict" {
+test "a ramp doesn't gain another millimeter at a boundary" {
   var road = flat_road(List.filled_by(9, at => at * 250))
   fix(edit road.sections[3], 1000)
   if each(false, true) { fix(edit road.sections[0], 0) }
-  work = work_of(estimate(road, [3], like_materials)[1].outcome)
-  expect new_heights(work) == [1000, 1000, 1000, 1001, 1001, 1001]
+  work = work_of(estimate(road, [4], like_materials)[1].outcome)
+  expect new_heights(work) == [1001, 1001, 1001, 1001, 1002]
 }
 
 test "two fixed heights can be joined just when the ramp is under 1 mm too steep, in any survey" (

@@ -8,7 +8,7 @@ import /src/layers { LayerLimits }
 import /src/ranges { Range }
 import /src/road { Point, Road, Section, Smoothness }
 import /src/samples { between, every_tie, materials, with_ties }
-import /src/trend { trend_rises }
+import /src/trend { trend_heights }
 import ./model { Choice, every_choice }
 
 // The tolerance allows 1 mm in 10 m, which is 12 to 200 spans. So ramps are slow, and fixed heights
@@ -48,18 +48,16 @@ data Place { at: Int, line: Int }
 // What can still be done at each point of each section, with the best first.
 type Options = List<List<List<Choice>>>
 
-// `trend` has each line's heights, and `options` begins with each point's lowest.
+// `options` begins with each point's lowest choice.
 data Model { road: Road, trend: List<List<Int>>, options: Options }
 
 fn Model.of(road: Road) -> Model {
-  (rises, size) = (trend_rises(road), road.sections.size)
   lines = List.filled_by(road.sections[0].points.size, line => line)
-  trend = List.filled_by(size, at => lines.map(line => rises[..=at].sum(each => each[line])))
-  options = List.filled_by(size, at => lines.map(line => {
+  options = List.filled_by(road.sections.size, at => lines.map(line => {
     every_choice(road, at, line).sorted_by(choice => (choice.lift(), choice.fill))
   }))
 
-  Model { road, trend, options }
+  Model { road, trend: trend_heights(road), options }
 }
 
 // Returns -1 if the rise from a point to a later one is too small, 1 if it's too large, or else 0.

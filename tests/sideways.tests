@@ -4,8 +4,9 @@
 import random
 import /resurfacing { estimate }
 import /src/road { Point, Road }
-import /src/samples { between, every_tie, level_road, materials, uneven_road, with_ties }
-import /src/trend { trend_rises }
+import /src/samples {
+  between, every_tie, level_road, materials, trend_rises, uneven_road, with_ties,
+}
 
 // Returns the most that any point is ground, and the most that any is filled.
 fn deepest_work(road: Road) -> (Int, Int)? {

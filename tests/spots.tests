@@ -141,20 +141,20 @@ test "there may be 100 leveling layers in all, and no more" {
   expect trouble_spots(with_fixed(road, [(10, 9061)])) == [spot(10, 10, [])]
 }
 
-test "the least tolerance is given, even where a larger one doesn't clear the spot" {
-  var road = with_fixed(flat_road(spacing: 500), [(3, 0), (18, 1040), (19, 1041)])
+test "the least tolerance is given, and any larger one clears the spot too" {
+  var road = with_fixed(flat_road(spacing: 500), [(3, 0), (18, 1040), (19, 1042)])
   road.smoothness.grade_tolerance = 2
-  expect trouble_spots(road) == [spot(3, 3, []), spot(18, 19, [tolerance(4)])]
 
-  expect places(applied(road, tolerance(4))) == [(3, 3)]
-  expect places(applied(road, tolerance(each(9..=13)))) == [(3, 3), (18, 19)]
+  // A tolerance of 0.2% comes to just 1 mm, which leaves the step a whole mm too high.
+  expect trouble_spots(road) == [spot(3, 3, []), spot(18, 19, [tolerance(19)])]
+  expect places(applied(road, tolerance(each(19..=45)))) == [(3, 3)]
 }
 
-test "a tolerance that clears a spot's own sections mustn't make a conflict near them" {
-  var road = with_fixed(flat_road(spacing: 500), [(3, 1040), (4, 1041), (18, 1040), (19, 1041)])
+test "a tolerance that clears a spot's own sections makes no conflict near them" {
+  var road = with_fixed(flat_road(spacing: 500), [(3, 1040), (4, 1041), (18, 1040), (19, 1042)])
   road.smoothness.grade_tolerance = 3
-  expect places(applied(road, tolerance(each(3, 4)))) == [(3, 4)]
-  expect trouble_spots(road) == [spot(18, 19, [tolerance(5)])]
+  expect trouble_spots(road) == [spot(18, 19, [tolerance(18)])]
+  expect places(applied(road, tolerance(each(18..=45)))) == []
 }
 
 test "the tolerance may go up to 100%, and no further" {

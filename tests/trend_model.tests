@@ -4,7 +4,7 @@
 import random
 import /src/road { Point, Road, Section }
 import /src/samples { between, level_road }
-import /src/trend { trend_rises }
+import /src/trend { trend_heights }
 
 // A bumpy road whose five lines wander, apart from the `unmoved` ones. Stations and offsets are
 // whole meters, and it falls away from the center line by `fall` mm a meter.
@@ -152,12 +152,10 @@ fn exact_trend(road: Road, line: Int) -> List<F64> {
 }
 
 fn expect_exact_trend(road: Road) {
-  trend = trend_rises(road)
+  trend = trend_heights(road)
   for line in 0..5 {
-    var height = 0
     for at, exact in exact_trend(road, line) {
-      height += trend[at][line]
-      expect (F64(height) - exact).abs() < 0.500_001
+      expect (F64(trend[at][line]) - exact).abs() < 0.500_001
     }
   }
 }

@@ -4,8 +4,7 @@ import random
 import /resurfacing { Work, estimate }
 import /src/quantities { Amount }
 import /src/road { Point, Road, Section }
-import /src/samples { between, like_materials, road_of }
-import /src/trend { trend_rises }
+import /src/samples { between, like_materials, road_of, trend_rises }
 
 // A level road of 600 m, with a section every 10 m. To the right of its crown a lane falls 2%, and
 // then a shoulder falls 6%. `widths` gives those two strips' widths at each section.

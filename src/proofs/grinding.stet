@@ -9,19 +9,17 @@ spec fn limits_depths(
   heights: Row,
   section: Section,
   is_tied: Bool,
-  before: [Treatment],
   work: [Treatment],
 ) -> Bool {
   opaque
   work.size == depths.allowed.size
     and work.size == heights.allowed.size
     and work.size == section.points.size
-    and work.size == before.size
     and every at in 0..work.size - 1 {
       is_deepening(depths.across[at], work[at], work[at + 1], heights.across[at])
     }
     and every at in 0..work.size {
-      is_deepening(depths.along[at], before[at], work[at], heights.along[at])
+      is_depth_total(depths.along[at], work[at], heights.along[at])
     }
     and every at, point in section.points {
       every depth: Int {
@@ -35,6 +33,11 @@ spec fn limits_depths(
 spec fn is_deepening(deeper: Range, from: Treatment, to: Treatment, rise: Range) -> Bool {
   unground_rise = (to.new_height + to.grinding) - (from.new_height + from.grinding)
   deeper.least + rise.most == unground_rise and deeper.most + rise.least == unground_rise
+}
+
+spec fn is_depth_total(depths: Total, work: Treatment, heights: Total) -> Bool {
+  unground = 10_000 * (work.new_height + work.grinding)
+  depths.least + heights.most == unground and depths.most + heights.least == unground
 }
 
 spec fn is_reground(moved: [Treatment], work: [Treatment], depths: [Int]) -> Bool {
@@ -63,7 +66,6 @@ spec fn limits_all_depths(
         rows[first + at],
         road.sections[first + at],
         is_tied_end(road, first + at),
-        plan[max(at - 1, 0)],
         plan[at],
       )
     }
@@ -96,22 +98,8 @@ proof fn solution_keeps_limits(
       road.sections[first + at],
       is_tied_end(road, first + at),
       road.layers,
-      plan[max(at - 1, 0)],
       plan[at],
     )
-  }
-
-  prove every at in 1..plan.size {
-    joins_smoothly(raised[at - 1], raised[at], road, first + at, trend[first + at])
-  } by {
-    prove every line in 0..raised[at].size {
-      is_deepening(
-        depth_rows[at].along[line],
-        plan[at - 1][line],
-        plan[at][line],
-        rows[first + at].along[line],
-      )
-    }
   }
 }
 
@@ -123,12 +111,11 @@ proof fn accepted_depths_suit(
   section: Section,
   is_tied: Bool,
   layers: LayerLimits,
-  before: [Treatment],
   work: [Treatment],
 ) {
   require restates_section(heights, section, is_tied, layers)
     and suits_section(work, section, is_tied, layers)
-  require limits_depths(limits, heights, section, is_tied, before, work)
+  require limits_depths(limits, heights, section, is_tied, work)
   require limits.accepts(depths) and is_reground(moved, work, depths)
   claim suits_section(moved, section, is_tied, layers)
 }
@@ -155,17 +142,8 @@ proof fn plan_is_solution(
       road.sections[first + at],
       is_tied_end(road, first + at),
       road.layers,
-      plan[max(at - 1, 0)],
       plan[at],
     )
-  }
-
-  prove every at in 1..plan.size {
-    depth_rows[at].can_follow(depths_of(other)[at - 1], depths_of(other)[at])
-  } by {
-    prove every line in 0..other[at].size {
-      rows[first + at].along[line].has(other[at][line].new_height - other[at - 1][line].new_height)
-    }
   }
 }
 
@@ -176,12 +154,11 @@ proof fn suitable_depths_are_accepted(
   section: Section,
   is_tied: Bool,
   layers: LayerLimits,
-  before: [Treatment],
   work: [Treatment],
 ) {
   require restates_section(heights, section, is_tied, layers)
     and suits_section(work, section, is_tied, layers)
-  require limits_depths(limits, heights, section, is_tied, before, work)
+  require limits_depths(limits, heights, section, is_tied, work)
   require fills_the_same(other, work) and suits_section(other, section, is_tied, layers)
   claim limits.accepts(other.map(each => each.grinding))
 }

@@ -47,18 +47,10 @@ spec fn setting_for(other: Remedy, loosest: Remedy, dial: Dial) -> Int {
   }
 }
 
-proof fn lower_settings_fail(
-  site: Site,
-  loosest: Remedy,
-  dial: Dial,
-  failed: Int,
-  step: Int,
-  run: Range,
-) {
+proof fn lower_settings_fail(site: Site, loosest: Remedy, dial: Dial, failed: Int, run: Range) {
   require site.can_turn(loosest) and site.has(run) and 0 <= failed <= loosest.setting(dial)
   require not clears(loosest.turned(dial, failed), run, site.road, site.trend)
-  require step >= 1 and (dial != :tolerance or adds_a_mm(step, run, site.road))
-  claim every lower in 0..=failed - step {
+  claim every lower in 0..=failed {
     not clears(loosest.turned(dial, lower), run, site.road, site.trend)
   } by {
     if clears(loosest.turned(dial, lower), run, site.road, site.trend) {
@@ -77,8 +69,7 @@ proof fn lower_settings_fail(
 proof fn needs_no_less(site: Site, other: Remedy, loosest: Remedy, dial: Dial, setting: Int) {
   require site.can_turn(loosest) and 0 <= setting <= loosest.setting(dial)
   require site.fails_between(loosest, dial, 0, setting, site.around)
-  require clears(other, site.around, site.road, site.trend)
-    and is_looser(loosest, other, site.around, site.road)
+  require clears(other, site.around, site.road, site.trend) and is_looser(loosest, other, site.road)
   claim setting <= setting_for(other, loosest, dial)
 
   needed = setting_for(other, loosest, dial)

@@ -1,0 +1,56 @@
+// Limits on how far a line of whole numbers may rise, which aren't themselves whole.
+//
+// Rounding each step's limits would add up along the line. So each number comes with a total: the
+// least and the most that the line may rise from its start to there, exactly. The rise between any
+// two numbers has to be less than 1 outside the difference of their totals.
+
+// Both are in 10,000ths, as a length in mm times a slope is.
+pub data Total { least: Int, most: Int }
+
+pub const parts_per_mm = 10_000
+
+// Says that a line may rise so far from one number to a later one.
+pub spec fn can_rise(from: Total, to: Total, rise: Int) -> Bool {
+  to.least - from.least - 10_000 < 10_000 * rise < to.most - from.most + 10_000
+}
+
+// The order in which a sweep visits a line's numbers.
+pub type Direction = forward | backward
+
+pub fn Direction.toward(from: Int, to: Int) -> Direction {
+  if from < to { :forward } else { :backward }
+}
+
+pub fn Direction.reversed(self) -> Direction {
+  if self == :forward { :backward } else { :forward }
+}
+
+// Returns the index that's so many steps into a sweep.
+pub fn Direction.index(self, step: Int, size: Int) -> Int {
+  if self == :forward { step } else { size - 1 - step }
+}
+
+// Returns the end of a total that holds up the numbers further on. Going backward, that's its most.
+pub fn Direction.limit(self, total: Total) -> Int {
+  if self == :forward { total.least } else { total.most }
+}
+
+// Returns the least that a line may rise from one number to another that's further on.
+pub fn Direction.least_rise(self, from: Total, to: Total) -> Int {
+  (@limit(to) - @limit(from)).floor_div(parts_per_mm)
+}
+
+// Of the numbers that a sweep has passed, the one that's furthest above its limit. No other holds
+// up any number further on by more, so the sweep needn't remember them.
+pub data Leader { index: Int, lead: Int }
+
+pub fn Leader.new(index: Int, value: Int, limit: Int) -> Leader {
+  Leader { index, lead: parts_per_mm * value - limit }
+}
+
+// Returns the least that a number further on can be, if it has this limit.
+pub fn Leader.floor(self, limit: Int) -> Int { (@lead + limit).floor_div(parts_per_mm) }
+
+pub fn Leader.pass(edit self, next: Leader) {
+  if next.lead > @lead { self = next }
+}
