@@ -12,9 +12,15 @@ import /src/trend { trend_heights }
 import ./model { Choice, every_choice }
 
 // The tolerance allows 1 mm in 10 m, which is 12 to 200 spans. So ramps are slow, and fixed heights
-// can conflict from far away.
+// can conflict from far away. Half of the roads have strips whose limits aren't whole millimeters.
 fn long_road(edit rng: random.Rng) -> Road {
   var station = 0
+  offsets: List<Int> = if rng.below(2) == 0 {
+    [0, 10_000]
+  } else {
+    [0, 1 + rng.below(7000), 7001 + rng.below(7000)]
+  }
+
   (rarity, size) = ([5, 15, 40, 80][rng.below(4)], 10 + rng.below(190))
   sections = List.filled_by(size, at => {
     station += (2000 + rng.below(4000)) / rarity
@@ -23,12 +29,12 @@ fn long_road(edit rng: random.Rng) -> Road {
     odds = if at == 0 or at == size - 1 { 3 } else { 2 * rarity }
     Section {
       station,
-      points: List.filled_by(2, line => Point {
-        offset: line * 10_000,
+      points: offsets.map(offset => Point {
+        offset,
         height: at + rng.below(2),
         fixed_height: if rng.below(odds) == 0 { at + 1 + rng.below(5) } else { none },
       }),
-      slopes: [between(-2, 2)],
+      slopes: List.filled(offsets.size - 1, between(-2, 2)),
       grinding: between(0, 1),
     }
   })
@@ -68,8 +74,10 @@ fn Model.excess(self, options: Options, from: Place, to: Place) -> Int {
     - start.points[from.line].height
     - options[from.at][from.line][0].lift()
   if from.at == to.at {
-    // The points are 10 m apart, so a slope is also its rise in mm.
-    return (rise - rise.clamp(start.slopes[0].least, start.slopes[0].most)).sign()
+    // Every strip has the same limits.
+    width = start.points[to.line].offset - start.points[from.line].offset
+    if 10_000 * rise <= width * start.slopes[0].least - 10_000 { return -1 }
+    return if 10_000 * rise >= width * start.slopes[0].most + 10_000 { 1 } else { 0 }
   }
 
   gain = rise - (@trend[to.at][to.line] - @trend[from.at][from.line])

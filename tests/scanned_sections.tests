@@ -1,6 +1,8 @@
 // The slope limits hold between any two points, so a section drains however many points it has.
 
+import random
 import /resurfacing { Work, estimate }
+import /src/ranges { Range }
 import /src/road { Point, Road, Section }
 import /src/samples { between, like_materials, road_of }
 
@@ -50,4 +52,65 @@ test "a scanned road that's flat is made to drain" {
   expect new_edges(work) == List.filled(21, (990, 1044))
   expect work.quantities.millings.kilograms == 42_400
   expect work.quantities.surface.kilograms == 72_213
+}
+
+// A flat road with strips as narrow as 1 mm, whose limits all differ. Its layers can reach any
+// surface that drains.
+fn ragged_road(edit rng: random.Rng) -> Road {
+  var offset = -rng.below(5000)
+  widest = [3, 30, 300][rng.below(3)]
+  points = List.filled_by(2 + rng.below(30), _ => {
+    offset += 1 + rng.below(widest)
+    Point { offset, height: 1000 }
+  })
+
+  slopes = List.filled_by(points.size - 1, _ => {
+    least = rng.below(1200) - 600
+    between(least, least + rng.below(3) * rng.below(100))
+  })
+
+  var road = road_of(
+    [0, 10_000].map(station => Section { station, points, slopes, grinding: between(0, 1000) }),
+    10,
+  )
+  road.layers.max_leveling_layers = 100
+  road
+}
+
+// Returns the whole rises from one point to another that are less than 1 mm outside their limits.
+fn draining_rises(section: Section, from: Int, to: Int) -> Range {
+  var least = 0, most = 0
+  for strip in from..to {
+    width = section.points[strip + 1].offset - section.points[strip].offset
+    least += width * section.slopes[strip].least
+    most += width * section.slopes[strip].most
+  }
+
+  between(least.floor_div(10_000), most.ceil_div(10_000))
+}
+
+test "a new section drains between every two of its points" (seed: u64) {
+  var rng = random.new(seed)
+  road = ragged_road(edit rng)
+  heights = work_on(road).depths[0].map(each => each.new_height)
+  for to in 0..heights.size {
+    for from in 0..to {
+      rises = draining_rises(road.sections[0], from, to)
+      expect rises.least <= heights[to] - heights[from] <= rises.most
+    }
+  }
+}
+
+test "two points can be fixed just when their rise is under 1 mm outside the limits" (seed: u64) {
+  var rng = random.new(seed)
+  var road = ragged_road(edit rng)
+  to = 1 + rng.below(road.sections[0].points.size - 1)
+  from = rng.below(to)
+  rises = draining_rises(road.sections[0], from, to)
+  road.sections[0].points[from].fixed_height = 1500
+  for rise in [rises.least - 1, rises.least, rises.most, rises.most + 1] {
+    road.sections[0].points[to].fixed_height = 1500 + rise
+    is_itemized = estimate(road, [], like_materials)[0].outcome is :itemized(_)
+    expect is_itemized == (rises.least <= rise <= rises.most)
+  }
 }
