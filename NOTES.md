@@ -12,7 +12,7 @@ None.
 6. I never bid for more asphalt than the limits call for.
 7. The tonnage covers the depths, and the trucks carry the tonnage with none to spare.
 8. A line is smooth just when, between any two of its sections, its rise differs from the trend's by less than the tolerance times their distance, plus 1 mm, however closely I survey.
-9. Surveying more sections between two of them never changes the total room for a ramp between those two.
+9. A section drains just when, between any two of its points, the rise is less than 1 mm outside the range that the strips between them add up to, however many points I survey.
 10. A road is its own trend if one line keeps its offset and lies on one grade, and each strip keeps one cross slope, all exact to the millimeter. If its slopes are within their limits, and it has no fixed height, tied end or required grinding, it gets the thinnest surface layer and nothing else.
 11. A remedy works. Applied just as given, it leaves no conflict within its spot's surroundings. So if a road has one spot, any of its remedies gets me a quantity for every stretch.
 12. I never give up more than I have to. No smaller amount would do, the run can't lose either end, and no remedy that would clear a spot alone is left out.

@@ -34,7 +34,8 @@ pub fn is_chasing(raised: Cell, causes: [List<Cause>], rows: [Row]) -> Bool {
           cell.row = from
         }
         :column(from) => {
-          gain += rows[cell.row].least_rise_across(from, cell.column)
+          (start, end) = (rows[cell.row].across[from], rows[cell.row].across[cell.column])
+          gain += Direction.toward(from, cell.column).least_rise(start, end)
           cell.column = from
         }
       }

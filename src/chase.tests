@@ -1,12 +1,12 @@
 import ./grid { NoSolution, lowest }
-import ./ranges { Ladder, Range }
+import ./ranges { Ladder }
 import ./samples { total }
 
 // Each cell may change by 1 a row, so a gap may change by 2. There's too much room to climb.
 fn row_with_second_gap(at: Int, least: Int, most: Int) -> Row {
   Row {
     allowed: List.filled(3, Ladder.between(0, 1_000_000_000_000)),
-    across: [Range { least: -9, most: 9 }, Range { least, most }],
+    across: [total(0, 0), total(-9, 9), total(least - 9, most + 9)],
     along: List.filled(3, total(-at, at)),
   }
 }

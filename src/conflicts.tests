@@ -14,7 +14,7 @@ fn corridor(bounds: [(Level, Level)]) -> List<Row> {
 }
 
 fn corridor_row(at: Int, least: Int, most: Int) -> Row {
-  Row { allowed: [Ladder.between(least, most)], across: [], along: [total(-at, at)] }
+  Row { allowed: [Ladder.between(least, most)], across: [total(0, 0)], along: [total(-at, at)] }
 }
 
 fn conflicts_in(bounds: [(Level, Level)]) -> List<(Int, Int)> {
@@ -82,7 +82,8 @@ fn tangled_rows(seed: u64, width: Int, top: Int) -> List<Row> {
   var rng = random.new(seed), along = List.filled(width, total(0, 0))
   List.filled_by(2 + rng.below(30), _ => {
     along = along.map(before => tight_step(edit rng, before))
-    across = List.filled_by(width - 1, _ => tight_range(edit rng))
+    var across: List<Total> = [total(0, 0)]
+    for at in 1..width { across.push(tight_step(edit rng, across[at - 1])) }
     Row { allowed: List.filled(width, Ladder.between(0, top)), across, along }
   })
 }
@@ -90,11 +91,6 @@ fn tangled_rows(seed: u64, width: Int, top: Int) -> List<Row> {
 fn tight_step(edit rng: random.Rng, before: Total) -> Total {
   least = rng.below(30_000) - 20_000
   Total { least: before.least + least, most: before.most + least + rng.below(20_000) }
-}
-
-fn tight_range(edit rng: random.Rng) -> Range {
-  least = rng.below(3) - 2
-  Range { least, most: least + 1 + rng.below(2) }
 }
 
 // No solution needs to go as high as 1000, so more room than that can't change the answer.

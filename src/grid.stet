@@ -6,18 +6,18 @@
 // raising a cell only when it's forced up.
 
 import ./chase { Cause, Cell, is_chasing }
-import ./ranges { Ladder, Range }
+import ./ranges { Ladder }
 import ./rises { Direction, Leader, Total, can_rise }
 
 // The limits on one row of the grid.
 pub data Row {
   // The values that each cell may have.
   allowed: List<Ladder>,
-  // How far the value may rise from each cell to the next in this row.
-  across: List<Range>,
+  // How far this row may rise, from its start to each cell.
+  across: List<Total>,
   // How far each column may rise, from some fixed row to this one.
   along: List<Total>,
-} where across.size == allowed.size - 1 and along.size == allowed.size
+} where allowed.size > 0 and across.size == allowed.size and along.size == allowed.size
 
 pub type Grid = List<List<Int>>
 
@@ -30,7 +30,11 @@ pub spec fn is_rectangle(rows: [Row]) -> Bool {
 pub spec fn Row.accepts(self, values: [Int]) -> Bool {
   values.size == @allowed.size
     and every at in 0..values.size { @allowed[at].has(values[at]) }
-    and every at in 0..@across.size { @across[at].has(values[at + 1] - values[at]) }
+    and every at in 0..values.size {
+      every left in 0..at {
+        can_rise(@across[left], @across[at], values[at] - values[left])
+      }
+    }
 }
 
 pub spec fn Row.can_follow(self, earlier: Row, before: [Int], values: [Int]) -> Bool {
@@ -120,32 +124,28 @@ fn sweep(
   raised
 }
 
-// Returns the least that a row may rise from one cell to the one before or after it.
-pub fn Row.least_rise_across(self, from: Int, to: Int) -> Int {
-  require (to - from).abs() == 1
-
-  if from < to { @across[from].least } else { -@across[to].most }
-}
-
 // Raises a row's values to the lowest that it accepts.
 fn Row.settle(self, edit values: List<Int>, edit causes: List<Cause>) fails NoSolution {
-  // A cell that's raised may force up the one before it, so the search steps back to that.
-  var at = 0
-  while at < values.size {
-    var needed = values[at]
-    for from in [at - 1, at + 1] {
-      if 0 <= from < values.size and values[from] + @least_rise_across(from, at) > needed {
-        needed = values[from] + @least_rise_across(from, at)
-        causes[at] = :column(from)
-      }
-    }
+  var direction = Direction.forward
+  _ = @sweep(edit values, edit causes, :backward)
+  while @sweep(edit values, edit causes, direction) { direction = direction.reversed() }
+}
 
-    raised = @allowed[at].lowest_from(needed) else fail NoSolution {}
-    if raised == values[at] {
-      at += 1
-    } else {
-      values[at] = raised
-      at = max(at - 1, 0)
-    }
+// Raises each cell in turn to an allowed value, and as far as those before it demand. Returns
+// whether any was raised.
+fn Row.sweep(self, edit values: List<Int>, edit causes: List<Cause>, direction: Direction) -> Bool
+    fails NoSolution {
+  start = direction.index(0, values.size)
+  var leader = Leader(start, values[start], direction.limit(@across[start])), is_raised = false
+  for step in 0..values.size {
+    at = direction.index(step, values.size)
+    limit = direction.limit(@across[at])
+    floor = leader.floor(limit)
+    if floor > values[at] { causes[at] = :column(leader.index) }
+    value = @allowed[at].lowest_from(max(floor, values[at])) else fail NoSolution {}
+    if value > values[at] { (values[at], is_raised) = (value, true) }
+    leader.pass(Leader(at, value, limit))
   }
+
+  is_raised
 }

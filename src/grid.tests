@@ -1,4 +1,5 @@
 import random
+import ./ranges { Range }
 import ./samples { total }
 
 fn within(least: Int, most: Int) -> Range { Range { least, most } }
@@ -7,7 +8,7 @@ fn within(least: Int, most: Int) -> Range { Range { least, most } }
 fn column(allowed: [Ladder], least: Int, most: Int) -> List<Row> {
   List.filled_by(allowed.size, at => Row {
     allowed: [allowed[at]],
-    across: [],
+    across: [total(0, 0)],
     along: [total(at * least, at * most)],
   })
 }
@@ -26,21 +27,16 @@ test "rows that are too far apart have no solution" {
 test "limits that chase each other upward have no solution" {
   row = Row {
     allowed: List.filled(2, Ladder.between(0, 1000)),
-    across: [within(0, 0)],
+    across: [total(0, 0), total(0, 0)],
     along: List.filled(2, total(0, 0)),
   }
 
-  expect lowest([row, Row { ..row, across: [within(1, 1)] }]) fails NoSolution {}
+  expect lowest([row, Row { ..row, across: [total(0, 0), total(1, 1)] }]) fails NoSolution {}
 }
 
 fn random_total(edit rng: random.Rng, after: Total) -> Total {
   least = rng.below(40_000) - 25_000
   Total { least: after.least + least, most: after.most + least + rng.below(30_000) }
-}
-
-fn random_rise(edit rng: random.Rng) -> Range {
-  least = rng.below(5) - 3
-  within(least, least + rng.below(5))
 }
 
 // Its values are all below 8.
@@ -52,7 +48,7 @@ fn random_row(edit rng: random.Rng, before: [Total]) -> Row {
 
   Row {
     allowed,
-    across: [random_rise(edit rng)],
+    across: [total(0, 0), random_total(edit rng, total(0, 0))],
     along: before.map(each => random_total(edit rng, each)),
   }
 }
@@ -65,7 +61,7 @@ fn is_near(from: Total, to: Total, rise: Int) -> Bool {
 
 fn every_filling(row: Row) -> List<List<Int>> {
   List.filled_by<List<Int>>(64, code => [code / 8, code % 8]).filter(
-    values => is_in(row.across[0], values[1] - values[0]) and [0, 1].all(at => {
+    values => is_near(row.across[0], row.across[1], values[1] - values[0]) and [0, 1].all(at => {
       ladder = row.allowed[at]
       is_in(ladder.first, values[at]) or is_in(ladder.first, values[at] - ladder.step.least)
     })

@@ -8,7 +8,7 @@ part proofs/grinding
 import ./grid { Grid, Row, is_under, lowest, solves }
 import ./heights { restates, restates_section }
 import ./layers { LayerLimits, Treatment }
-import ./ranges { Ladder, Range }
+import ./ranges { Ladder }
 import ./rises { Total, parts_per_mm }
 import ./road { Road, Section }
 import ./rules { Plan, is_tied_end, is_well_divided, joins_smoothly, keeps_limits, suits_section }
@@ -70,18 +70,9 @@ fn depth_row(heights: Row, section: Section, is_tied: Bool, work: [Treatment]) -
     }
   })
 
-  across =
-    List.filled_by(work.size - 1, at => deepening(work[at], work[at + 1], heights.across[at]))
+  across = List.filled_by(work.size, at => depth_total(work[at], heights.across[at]))
   along = List.filled_by(work.size, at => depth_total(work[at], heights.along[at]))
   Row { allowed, across, along }
-}
-
-// Returns how much deeper `to` may be ground than `from`, for the surface to have this rise.
-fn deepening(from: Treatment, to: Treatment, rise: Range) -> Range {
-  claim is_deepening(result, from, to, rise)
-
-  unground_rise = (to.new_height + to.grinding) - (from.new_height + from.grinding)
-  Range { least: unground_rise - rise.most, most: unground_rise - rise.least }
 }
 
 // Turns a total of the surface's rises into one of the grinding's. Grinding deeper lowers the

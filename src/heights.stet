@@ -4,8 +4,8 @@ import ./grid { Row, is_rectangle }
 import ./layers { LayerLimits, reachable_heights }
 import ./ranges { Ladder, Range }
 import ./rises { Total, parts_per_mm }
-import ./road { Point, Road, Section, rise_over, to_whole_mm }
-import ./rules { is_tied_end }
+import ./road { Point, Road, Section }
+import ./rules { is_tied_end, least_rise, most_rise }
 
 pub fn height_rows(road: Road, trend: [List<Int>]) -> List<Row> {
   proved require road.is_sound() and trend.size == road.sections.size
@@ -54,11 +54,16 @@ pub spec fn restates_section(
     and every at, point in section.points {
       restates_point(row.allowed[at], point, is_tied, section.grinding, layers)
     }
-    and every at, slope in section.slopes {
-      width = section.points[at + 1].offset - section.points[at].offset
-      row.across[at].least == to_whole_mm(width * slope.least)
-        and row.across[at].most == to_whole_mm(width * slope.most)
+    and restates_slopes(row.across, section)
+}
+
+spec fn restates_slopes(across: [Total], section: Section) -> Bool {
+  every at, total in across {
+    every left in 0..at {
+      total.least - across[left].least == least_rise(section, left, at)
+        and total.most - across[left].most == most_rise(section, left, at)
     }
+  }
 }
 
 spec fn restates_point(
@@ -110,17 +115,29 @@ pub fn section_row(
   claim follows_trend(result.along, trend, room)
 
   allowed = section.points.map(point => allowed_heights(point, is_tied, section.grinding, layers))
-  across = List.filled_by(section.slopes.size, strip => {
-    (width, slope) = (section.strip_width(strip), section.slopes[strip])
-    Range { least: rise_over(width, slope.least), most: rise_over(width, slope.most) }
-  })
-
   along = trend.map(height => Total {
     least: parts_per_mm * height - room,
     most: parts_per_mm * height + room,
   })
 
-  Row { allowed, across, along }
+  Row { allowed, across: slope_totals(section), along }
+}
+
+// Adds up a section's slope limits, from its left edge to each point.
+fn slope_totals(section: Section) -> List<Total> {
+  proved require section.is_sound()
+  claim result.size == section.points.size and restates_slopes(result, section)
+
+  var totals = List.filled(section.points.size, Total { least: 0, most: 0 })
+  for strip, slope in section.slopes {
+    width = section.strip_width(strip)
+    totals[strip + 1] = Total {
+      least: totals[strip].least + width * slope.least,
+      most: totals[strip].most + width * slope.most,
+    }
+  }
+
+  totals
 }
 
 // Returns what a grade tolerance adds up to from the road's first section, in 10,000ths of a mm.

@@ -1,8 +1,8 @@
 import ./samples { between, level_road, total }
 
-test "slopes become rises in mm" {
+test "slopes and the tolerance become totals" {
   row = height_rows(level_road(2), [[0, 0, 0], [5, 0, -30]])[1]
-  expect row.across == [between(80, 120), between(-120, -80)]
+  expect row.across == [total(0, 0), total(80, 120), total(-40, 40)]
   expect row.along == [total(-5, 15), total(-10, 10), total(-40, -20)]
 }
 

@@ -67,21 +67,3 @@ pub fn Road.is_tied_at(self, at: Int) -> Bool {
 pub fn Section.strip_width(self, strip: Int) -> Int {
   @points[strip + 1].offset - @points[strip].offset
 }
-
-// Rounds a rise from 10,000ths of a mm to the nearest mm, with halves going away from zero.
-pub spec fn to_whole_mm(rise: Int) -> Int {
-  if rise >= 0 { (rise + 5000) / 10_000 } else { -((5000 - rise) / 10_000) }
-}
-
-// Returns how much a slope rises over a distance, to the nearest mm. Halves are rounded away from
-// zero, so that the two sides of a crown match.
-pub fn rise_over(distance: Int, slope: Int) -> Int {
-  claim result == to_whole_mm(distance * slope)
-  claim -5000 <= result * 10_000 - distance * slope <= 5000
-
-  exact = distance * slope
-  (exact + exact.sign() * 5000) / 10_000
-}
-
-expect rise_over(3650, 250) == 91
-expect rise_over(3500, 250) == 88 and rise_over(3500, -250) == -88

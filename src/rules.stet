@@ -3,16 +3,28 @@
 part proofs/rules
 
 import ./layers { LayerLimits, Treatment }
-import ./road { Road, Section, to_whole_mm }
+import ./road { Road, Section }
 
 // The work at each point of each of some consecutive sections.
 pub type Plan = List<List<Treatment>>
 
-pub spec fn drains(section: Section, strip: Int, rise: Int) -> Bool {
-  if not (0 <= strip < section.slopes.size < section.points.size) { return false }
-  width = section.points[strip + 1].offset - section.points[strip].offset
-  slope = section.slopes[strip]
-  to_whole_mm(width * slope.least) <= rise <= to_whole_mm(width * slope.most)
+// Says that the rise from one point to a later one is less than 1 mm outside the range that the
+// strips between them add up to.
+pub spec fn drains(section: Section, from: Int, to: Int, rise: Int) -> Bool {
+  least_rise(section, from, to) - 10_000 < 10_000 * rise < most_rise(section, from, to) + 10_000
+}
+
+// Adds up the least rises of the strips between two points, in 10,000ths of a mm.
+pub spec fn least_rise(section: Section, from: Int, to: Int) -> Int {
+  if not 0 <= from < to <= section.slopes.size < section.points.size { return 0 }
+  width = section.points[to].offset - section.points[to - 1].offset
+  least_rise(section, from, to - 1) + width * section.slopes[to - 1].least
+}
+
+pub spec fn most_rise(section: Section, from: Int, to: Int) -> Int {
+  if not 0 <= from < to <= section.slopes.size < section.points.size { return 0 }
+  width = section.points[to].offset - section.points[to - 1].offset
+  most_rise(section, from, to - 1) + width * section.slopes[to - 1].most
 }
 
 // Says that from one section to a later one, a line's rise differs from the trend's by less than
@@ -43,8 +55,10 @@ pub spec fn suits_section(
       point.fixed_height is none or point.fixed_height == work[at].new_height
     }
     and every at, point in section.points { not is_tied or work[at].new_height == point.height }
-    and every at in 0..work.size - 1 {
-      drains(section, at, work[at + 1].new_height - work[at].new_height)
+    and every at in 0..work.size {
+      every left in 0..at {
+        drains(section, left, at, work[at].new_height - work[left].new_height)
+      }
     }
 }
 

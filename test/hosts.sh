@@ -42,7 +42,7 @@ Trouble spot from 40 to 80 m, with a choice of remedies:
 Trouble spot from 160 to 180 m, with this remedy:
   grind up to 2 mm deeper from 160 to 180 m
 Trouble spot from 240 to 240 m, with this remedy:
-  grind up to 2 mm deeper and widen the slope limits by 1.01% each way from 240 to 240 m
+  grind up to 2 mm deeper and widen the slope limits by 0.99% each way from 240 to 240 m
 $0.00 for 0 of 3 stretches
 Resolve the conflicts and estimate again: the other quantities may change.
 END

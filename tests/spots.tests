@@ -93,7 +93,7 @@ test "a sunken point can be cleared in several ways" {
   var road = flat_road()
   road.layers.max_leveling_layers = 0
   road.sections[10].points[1].height = 960
-  expect trouble_spots(road) == [spot(10, 10, [grinding(5, 10, 10), slopes(12, 10, 10), layers(1)])]
+  expect trouble_spots(road) == [spot(10, 10, [grinding(5, 10, 10), slopes(11, 10, 10), layers(1)])]
 }
 
 test "remedies for two spots may leave a conflict that reaches from one to the other" {
@@ -122,8 +122,8 @@ test "a slope can widen from 100% one way to 100% the other, and no further" {
     section.slopes[0] = between(-10_000, -10_000)
   }
 
-  // A slope of 99.99% rises by 3,999.6 mm, which is rounded up.
-  expect trouble_spots(road) == [spot(0, 1, [slopes(19_999, 0, 1)])]
+  // A slope of 99.98% rises by 3,999.2 mm, which is less than 1 mm short.
+  expect trouble_spots(road) == [spot(0, 1, [slopes(19_998, 0, 1)])]
 
   for edit section in road.sections { section.points[1].fixed_height = 5041 }
   expect trouble_spots(road) == [spot(0, 1, [])]
@@ -168,6 +168,6 @@ test "the tolerance may go up to 100%, and no further" {
 test "a tilted bridge joint needs grinding and slopes together" {
   var road = with_fixed(flat_road(), [(10, 1000)])
   road.sections[10].points[1].fixed_height = 1010
-  both = Remedy { ..grinding(25, 8, 12), kind: :grinding_and_slopes, slopes: 24 }
+  both = Remedy { ..grinding(25, 8, 12), kind: :grinding_and_slopes, slopes: 23 }
   expect trouble_spots(road) == [spot(10, 10, [both])]
 }

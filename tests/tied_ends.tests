@@ -109,7 +109,7 @@ test "ties that need deeper grinding cost only their own stretches, and stay tie
 test "an end whose old surface doesn't drain is a spot only if it's tied" {
   var road = flat_road()
   road.sections[20].points[1].height = 990
-  wider = Remedy { kind: :slopes, slopes: 24, first_section: 20, last_section: 20 }
+  wider = Remedy { kind: :slopes, slopes: 23, first_section: 20, last_section: 20 }
   expect trouble_spots(Road { ..road, is_end_tied: true }) == [spot(20, 20, [wider])]
   expect trouble_spots(Road { ..road, is_start_tied: true }) == []
 }

@@ -19,6 +19,6 @@
 180 to 240 m
   no quantity: the limits conflict from 240 to 240 m
 Trouble spot from 240 to 240 m, with this remedy:
-  widen the slope limits by 1.01% each way from 240 to 240 m
+  widen the slope limits by 0.99% each way from 240 to 240 m
 $16855.18 for 2 of 3 stretches
 Resolve the conflicts and estimate again: the other quantities may change.

@@ -103,12 +103,15 @@ static void check_section(const Highway *highway, int at, resurfacing_TreatmentL
     assert(!old.fixed_height.is_some || height == old.fixed_height.value);
     assert(!is_tied || height == old.height);
     assert(is_in(section->grinding, work.grinding) && is_in(layers->surface, work.surface));
-    if (point == 0) continue;
 
-    int64_t rise = height - depths.data[point - 1].new_height;
-    resurfacing_Range slope = section->slopes.data[point - 1];
-    assert(rise >= llround(slope.least * strip_width / 10000.0));
-    assert(rise <= llround(slope.most * strip_width / 10000.0));
+    // These are in 10,000ths of a mm.
+    int64_t least = 0, most = 0;
+    for (int left = point - 1; left >= 0; left--) {
+      least += section->slopes.data[left].least * strip_width;
+      most += section->slopes.data[left].most * strip_width;
+      int64_t rise = 10000 * (height - depths.data[left].new_height);
+      assert(least - 10000 < rise && rise < most + 10000);
+    }
   }
 }
 
@@ -189,7 +192,7 @@ static void a_mistyped_height_costs_one_stretch(Highway *highway) {
 static void a_sudden_change_of_slope_costs_one_stretch(Highway *highway) {
   resurfacing_Range slopes[point_count - 1];
   memcpy(slopes, highway->slopes, sizeof slopes);
-  slopes[0] = (resurfacing_Range){.least = 360, .most = 400};
+  slopes[0] = (resurfacing_Range){.least = 365, .most = 400};
   highway->sections[19920].slopes.data = slopes;
   check_estimate(highway, 199, 200);
 

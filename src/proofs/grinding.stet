@@ -15,8 +15,8 @@ spec fn limits_depths(
   work.size == depths.allowed.size
     and work.size == heights.allowed.size
     and work.size == section.points.size
-    and every at in 0..work.size - 1 {
-      is_deepening(depths.across[at], work[at], work[at + 1], heights.across[at])
+    and every at in 0..work.size {
+      is_depth_total(depths.across[at], work[at], heights.across[at])
     }
     and every at in 0..work.size {
       is_depth_total(depths.along[at], work[at], heights.along[at])
@@ -28,11 +28,6 @@ spec fn limits_depths(
           == if is_free { section.grinding.has(depth) } else { depth == work[at].grinding }
       }
     }
-}
-
-spec fn is_deepening(deeper: Range, from: Treatment, to: Treatment, rise: Range) -> Bool {
-  unground_rise = (to.new_height + to.grinding) - (from.new_height + from.grinding)
-  deeper.least + rise.most == unground_rise and deeper.most + rise.least == unground_rise
 }
 
 spec fn is_depth_total(depths: Total, work: Treatment, heights: Total) -> Bool {
