@@ -53,11 +53,12 @@ pub fn find_conflicts(rows: [Row]) -> List<Range> {
   claim are_shortest(result, rows, 0, rows.size)
   claim misses_none(result, rows, 0, rows.size, rows.size, rows.size)
 
-  // Limits that chase each other upward drag all the rows around them along, bit by bit, until they
-  // run out of room. So short conflicts are found first, and longer searches stay out of them.
+  // Cells that push each other across the gaps in their ladders drag all the rows around them
+  // along, until they run out of rungs. So short conflicts are found first, and longer searches
+  // stay out of them.
   var conflicts = List<Range>(), length = 1
   loop {
-    length *= 8
+    length *= 32
     conflicts = with_short_conflicts(rows, conflicts, length)
     if length >= rows.size { return conflicts }
   }
@@ -65,7 +66,7 @@ pub fn find_conflicts(rows: [Row]) -> List<Range> {
 
 // Returns a run of rows that has no solution, or none if they all have one. It tries short runs
 // first, for the same reason.
-pub fn any_conflict(rows: [Row]) -> Range? {
+fn any_conflict(rows: [Row]) -> Range? {
   require rows.size > 0
   proved require is_rectangle(rows)
   claim match result {
@@ -73,14 +74,14 @@ pub fn any_conflict(rows: [Row]) -> Range? {
     none => not is_conflict(rows, 0, rows.size - 1)
   }
 
-  var length = 8
+  var length = 32
   while 4 * length < rows.size {
     for first in 0..rows.size - length by length {
       last = min(first + 2 * length, rows.size) - 1
       if has_conflict(rows, first, last) { return Range { least: first, most: last } }
     }
 
-    length *= 16
+    length *= 32
   }
 
   if has_conflict(rows, 0, rows.size - 1) { Range { least: 0, most: rows.size - 1 } } else { none }
@@ -212,7 +213,7 @@ fn latest_start(rows: [Row], start: Int, last: Int) -> Int {
   stuck
 }
 
-fn has_conflict(rows: [Row], first: Int, last: Int) -> Bool {
+pub fn has_conflict(rows: [Row], first: Int, last: Int) -> Bool {
   require 0 <= first <= last < rows.size
   proved require is_rectangle(rows)
   claim result == is_conflict(rows, first, last)

@@ -31,9 +31,10 @@ test "one conflict doesn't hide another that overlaps it" {
 }
 
 test "a long conflict is found wherever it lies, alone or between two short ones" {
-  (first, length) = (each(1, 7, 8, 9, 63, 64), each(8, 9, 16, 17, 64, 65, 129, 600))
+  (first, length) =
+    (each(1, 7, 8, 9, 31, 32, 33, 63, 64), each(8, 9, 16, 17, 32, 33, 64, 65, 129, 600, 1025))
   last = first + length - 1
-  var rows = List.filled_by(last + 5, at => corridor_row(at, -999, 999))
+  var rows = List.filled_by(last + 5, at => corridor_row(at, -9999, 9999))
   rows[first].allowed[0] = Ladder.between(0, 0)
   rows[last].allowed[0] = Ladder.between(length, length)
   expect find_conflicts(rows) == [Range { least: first, most: last }]

@@ -72,7 +72,7 @@ pub fn lowest(rows: [Row]) -> Grid fails NoSolution {
 
   if rows.is_empty() { return [] }
 
-  var grid = rows.map(row => row.allowed.map(ladder => ladder.first.least))
+  var grid = rows.map(row => row.allowed.map(ladder => raise(ladder, ladder.first.least)))
   var causes = rows.map(row => List.filled(row.allowed.size, Cause.own_limit))
   for at, row in rows { row.settle(edit grid[at], edit causes[at]) }
 
@@ -107,9 +107,8 @@ fn sweep(
     row = rows[at]
     edit values = grid[at]
     for column, leader in leaders {
-      floor = leader.floor(direction.limit(row.along[column]))
-      if floor > values[column] {
-        values[column] = floor
+      if leader.floor_above(values[column], direction.limit(row.along[column])) is some(floor) {
+        values[column] = raise(row.allowed[column], floor)
         causes[at][column] = :row(leader.index)
         raised = Cell { row: at, column }
       }
@@ -126,26 +125,35 @@ fn sweep(
 
 // Raises a row's values to the lowest that it accepts.
 fn Row.settle(self, edit values: List<Int>, edit causes: List<Cause>) fails NoSolution {
-  var direction = Direction.forward
   _ = @sweep(edit values, edit causes, :backward)
-  while @sweep(edit values, edit causes, direction) { direction = direction.reversed() }
+  while @sweep(edit values, edit causes, :forward)
+    and @sweep(edit values, edit causes, :backward) {}
 }
 
-// Raises each cell in turn to an allowed value, and as far as those before it demand. Returns
-// whether any was raised.
-fn Row.sweep(self, edit values: List<Int>, edit causes: List<Cause>, direction: Direction) -> Bool
-    fails NoSolution {
+// Raises each cell in turn as far as those before it demand. Returns whether any was raised.
+inline fn Row.sweep(
+  self,
+  edit values: List<Int>,
+  edit causes: List<Cause>,
+  direction: Direction,
+) -> Bool fails NoSolution {
   start = direction.index(0, values.size)
   var leader = Leader(start, values[start], direction.limit(@across[start])), is_raised = false
-  for step in 0..values.size {
+  for step in 1..values.size {
     at = direction.index(step, values.size)
     limit = direction.limit(@across[at])
-    floor = leader.floor(limit)
-    if floor > values[at] { causes[at] = :column(leader.index) }
-    value = @allowed[at].lowest_from(max(floor, values[at])) else fail NoSolution {}
-    if value > values[at] { (values[at], is_raised) = (value, true) }
-    leader.pass(Leader(at, value, limit))
+    if leader.floor_above(values[at], limit) is some(floor) {
+      values[at] = raise(@allowed[at], floor)
+      causes[at] = :column(leader.index)
+      is_raised = true
+    }
+
+    leader.pass(Leader(at, values[at], limit))
   }
 
   is_raised
+}
+
+fn raise(allowed: Ladder, floor: Int) -> Int fails NoSolution {
+  allowed.lowest_from(floor) else fail NoSolution {}
 }

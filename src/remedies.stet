@@ -5,7 +5,7 @@
 part proofs/remedies
 
 import ./accepted { is_accepted_road }
-import ./conflicts { any_conflict, conflict_widens, one_conflict }
+import ./conflicts { has_conflict, one_conflict }
 import ./input { max_depth, max_layers, max_slope }
 import ./ranges { Range }
 import ./remedy { Dial, Remedy, RemedyKind, fits }
@@ -163,9 +163,7 @@ fn Site.clears(self, remedy: Remedy, run: Range) -> Bool {
 
   rows = remedy.rows(@road, @trend, run)
   proof conflicts_match_from(0, rows.size - 1, with_remedy(@road, remedy), @trend, rows, run.least)
-  found = any_conflict(rows) else return true
-  proof conflict_widens(rows, found.least, found.most, 0, rows.size - 1)
-  false
+  not has_conflict(rows, 0, rows.size - 1)
 }
 
 // Returns a conflict that the surroundings would still have with a remedy. It's usually in the spot

@@ -48,8 +48,12 @@ pub fn Leader.new(index: Int, value: Int, limit: Int) -> Leader {
   Leader { index, lead: parts_per_mm * value - limit }
 }
 
-// Returns the least that a number further on can be, if it has this limit.
-pub fn Leader.floor(self, limit: Int) -> Int { (@lead + limit).floor_div(parts_per_mm) }
+// Returns the least that a number further on can be, if that's more than it is. Most aren't raised,
+// so this saves them a division.
+pub fn Leader.floor_above(self, value: Int, limit: Int) -> Int? {
+  if @lead - (parts_per_mm * value - limit) < parts_per_mm { return none }
+  (@lead + limit).floor_div(parts_per_mm)
+}
 
 pub fn Leader.pass(edit self, next: Leader) {
   if next.lead > @lead { self = next }

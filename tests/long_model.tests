@@ -216,7 +216,7 @@ test "each stretch of a long road gets the model's conflicts, or else its plan" 
     }
   }
 
-  // The search looks for conflicts of up to 8 sections, then 64, and then 512.
+  // The search looks for conflicts of up to 32 sections, in runs of 64, and then for longer ones.
   expect lengths.count(n => n <= 8) > 20 and lengths.count(n => 8 < n <= 64) > 20
   expect lengths.count(n => n > 64) > 2 and beside_conflict > 100
 }
