@@ -1,0 +1,95 @@
+// A strip that changes width near a crest or a banked curve costs no more than at a constant width.
+
+import /resurfacing { Outcome, Work, estimate }
+import /src/road { Point, Road, Section }
+import /src/samples { between, like_materials, road_of }
+
+// A slope is in hundredths of a percent, and its limits are `slack` either way.
+data Strip { width: Int, slope: Int, slack: Int = 50 }
+
+// A road of 600 m with a crown at offset 0, and strips to its right. Heights are rounded.
+fn road_with(spacing: Int, crown: fn(Int) -> Int, strips: fn(Int) -> List<Strip>) -> Road {
+  sections = List.filled_by(600_000 / spacing + 1, at => {
+    (meters, across) = (at * spacing / 1000, strips(at * spacing / 1000))
+    points = List.filled_by(across.size + 1, line => Point {
+      offset: across[..line].sum(each => each.width),
+      height: crown(meters)
+        + (across[..line].sum(each => each.width * each.slope) + 5000).floor_div(10_000),
+    })
+
+    slopes = across.map(each => between(each.slope - each.slack, each.slope + each.slack))
+    Section { station: at * spacing, points, slopes, grinding: between(0, 50) }
+  })
+
+  road_of(sections, 10)
+}
+
+// It climbs at 1% to 200 m, curves over to 400 m, and then falls at 1%.
+fn crest(meters: Int) -> Int {
+  if meters > 400 { return 16_000 - 10 * meters }
+  10_000 + 10 * meters + (10 - max(meters - 200, 0).pow(2)).floor_div(20)
+}
+
+// The shoulder is 1000 wide up to `narrow_until` meters, and 2500 after that.
+fn over_crest(spacing: Int, narrow_until: Int, slack: Int = 50) -> Road {
+  road_with(spacing, crest, meters => [
+    Strip { width: 3600, slope: -200 },
+    Strip { width: if meters <= narrow_until { 1000 } else { 2500 }, slope: -400, slack },
+  ])
+}
+
+// The lane's slope goes from -2% at 200 m to 6% at 300 m, and the shoulder's is 2% less.
+fn banked(spacing: Int, shoulder: fn(Int) -> Int) -> Road {
+  road_with(
+    spacing,
+    _ => 10_000,
+    meters => {
+      slope = -200 + 8 * (meters - 200).clamp(0, 100)
+      [Strip { width: 3600, slope }, Strip { width: shoulder(meters), slope: slope - 200 }]
+    },
+  )
+}
+
+fn outcome_of(road: Road) -> Outcome { estimate(road, [], like_materials)[0].outcome }
+
+fn work_on(road: Road) -> Work {
+  :itemized(work) = outcome_of(road) else panic("the stretch is in conflict")
+  work
+}
+
+fn expect_like_grinding(work: Work, other: Work) {
+  for at, section in work.depths {
+    for line, each in section {
+      expect (each.grinding - other.depths[at][line].grinding).abs() <= 2
+    }
+  }
+}
+
+test "a shoulder that widens just before a crest is ground as at a constant width" {
+  (work, wide) = (work_on(over_crest(10_000, 180)), work_on(over_crest(10_000, -1)))
+  expect work.quantities.surface.kilograms == 338_250 and work.quantities.leveling.is_empty()
+  expect 3000 < wide.quantities.millings.kilograms < 4000
+  expect_like_grinding(work, wide)
+}
+
+test "it gets a quantity if it widens where the curve begins, too" {
+  expect outcome_of(over_crest(10_000, each(190, 200, 210))) is :itemized(_)
+}
+
+test "a shoulder that widens within 1 m, near a crest, gets no step" {
+  road = over_crest(1000, 180, slack: 200)
+  work = work_on(road)
+  for at in 178..=183 {
+    for line, point in road.sections[at].points {
+      expect work.depths[at][line].new_height == point.height + 40
+    }
+  }
+
+  expect work.quantities.surface.kilograms == 338_925
+  expect 2250 < work.quantities.millings.kilograms < 2350
+}
+
+test "a shoulder that narrows on a banked curve gets a quantity" {
+  expect outcome_of(banked(10_000, meters => if meters <= 260 { 2500 } else { 1000 }))
+    is :itemized(_)
+}
