@@ -93,3 +93,38 @@ test "a shoulder that narrows on a banked curve gets a quantity" {
   expect outcome_of(banked(10_000, meters => if meters <= 260 { 2500 } else { 1000 }))
     is :itemized(_)
 }
+
+test "so does one that widens or narrows anywhere near the curve, at once or by degrees" {
+  (spacing, taper, is_widening) = (each(10_000, 5000), each(5, 30), each(false, true))
+  for start in 150..350 by 10 {
+    road = banked(spacing, meters => {
+      change = 1500 * (meters - start).clamp(0, taper) / taper
+      if is_widening { 1000 + change } else { 2500 - change }
+    })
+
+    expect outcome_of(road) is :itemized(_)
+  }
+}
+
+// The edge keeps its offset just as the crown does, but it's the edge that has a step.
+test "a lane that takes over its shoulder near a crest is ground as at a constant width" {
+  (spacing, gain) = (each(10_000, 5000), each(1000, 3000))
+  constant = work_on(over_crest(spacing, -1))
+  for start in 150..450 by 10 {
+    road = road_with(spacing, crest, meters => {
+      taken = if meters <= start { 0 } else { gain }
+      [Strip { width: 3600 + taken, slope: -200 }, Strip { width: 3500 - taken, slope: -400 }]
+    })
+
+    expect_like_grinding(work_on(road), constant)
+  }
+}
+
+test "a dip near a widening on a crest is evened out" {
+  var road = over_crest(10_000, 180)
+  for edit section in road.sections { section.grinding = between(0, 0) }
+  (at, line) = (each(14..24), each(0..3))
+  road.sections[at].points[line].height -= 40
+  dip = work_on(road).depths[at][line]
+  expect dip.leveling.sum() + dip.surface >= 60
+}

@@ -5,6 +5,7 @@ import /resurfacing { Work, estimate }
 import /src/quantities { Amount }
 import /src/road { Point, Road, Section }
 import /src/samples { between, like_materials, road_of, trend_rises }
+import /src/trend { trend_heights }
 
 // A level road of 600 m, with a section every 10 m. To the right of its crown a lane falls 2%, and
 // then a shoulder falls 6%. `widths` gives those two strips' widths at each section.
@@ -124,5 +125,25 @@ test "a sound road is its own trend, and gets just the surface, whichever strips
     }
 
     expect is_just_surface(work_on(road))
+  }
+}
+
+test "however a road climbs and falls, the trends of all its lines depart from it alike" (
+  seed: u64,
+) {
+  var rng = random.new(seed)
+  var road = sound_road(edit rng, [100, 10_000][rng.below(2)], 100), height = 0, climb = 0
+  roughness = 1 + rng.below(200)
+  for edit section in road.sections {
+    if rng.below(4) == 0 { climb += rng.below(2 * roughness + 1) - roughness }
+    height += climb
+    for edit point in section.points { point.height += height }
+  }
+
+  for at, heights in trend_heights(road) {
+    (start, here) = (road.sections[0].points, road.sections[at].points)
+    departures =
+      List.filled_by(here.size, line => heights[line] - (here[line].height - start[line].height))
+    expect departures.all(each => departures.all(other => each - other <= 1))
   }
 }
