@@ -19,6 +19,7 @@ None.
 13. The spots cover just the sections of the conflicts that the estimate reports.
 14. A tied end that gets a quantity leaves no lip against the old road.
 15. With neither end tied, every answer is what it would be if ends couldn't be tied.
+16. Where one line keeps its offset and each strip keeps one cross slope, exact to the millimeter, a change of width puts no step in the trend. Every line's trend departs from its old heights just as that line's does, to within 1 mm, however the road climbs and falls.
 
 ## Other rules
 - The trend is in whole millimeters, and may round off the ends of a vertical curve.
@@ -31,9 +32,11 @@ None.
 - A point's fill goes into the fewest layers. The surface layer is as thin as it then can be, and the leveling layers differ by at most 1 mm, with the thicker ones at the bottom.
 - A fill that's too thick for one count of layers and too thin for the next is made deeper, by grinding more or by raising the surface.
 - The trend is a parabola that's fitted by least squares around each span, for each line of points. If the trend length takes in fewer than four sections, the trend is just the old surface.
-- The height that a line gains or loses where lines move sideways, as an edge does where the road widens, isn't a bump, and stays in the trend. With each parabola, it's worked out in whichever of two ways leaves that line the smaller bumps, by least squares:
-  - The line moves along a slope of its own. That's fitted together with the parabola, and is at most the old road's mean slope across its steepest strip in those sections.
-  - The line follows the strips between it and an anchor, and each of those keeps its mean slope as it changes width. Of the lines that keep their offsets in those sections, the anchor is the one that would leave the smallest bumps if all lines followed it. If every line moves, there's only the first way.
+- The height that a line gains or loses where lines move sideways, as an edge does where the road widens, isn't a bump, and stays in the trend. With each parabola, it's worked out in the first of these two ways, unless the second leaves that line's bumps both smaller, by least squares, and less rough. If the first way leaves them smaller with the anchor's bumps taken off, those are taken off for both.
+  - The line follows the strips between it and the anchor. A strip that changes width in a span does so at its slope there. That comes from a parabola that's fitted to its slopes around the span, with each section counting for its width.
+  - The line moves along a slope of its own. That's fitted together with the parabola, and is at most the old road's mean slope across its steepest strip in those sections. If every line moves, there's no anchor, and only this way.
+- Of the lines that keep their offsets within a trend length, the anchor is the one that would leave the mean of all lines' bumps the least rough if they all followed it. If several would, it's the one whose own bumps are smallest.
+- Bumps' roughness is the sum of each span's length times its squared grade, times the sum of the squared changes of grade.
 - A road where no line keeps its offset needn't be its own trend. It can get a conflict if two strips change width within one trend length, even if its crown is only a few millimeters off its line.
 - A dip that follows a line's sideways move may pass for a slope.
 - The trend depends only on the survey and the trend length, and not on the limits or on where the center line is.

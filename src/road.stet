@@ -67,3 +67,8 @@ pub fn Road.is_tied_at(self, at: Int) -> Bool {
 pub fn Section.strip_width(self, strip: Int) -> Int {
   @points[strip + 1].offset - @points[strip].offset
 }
+
+// Returns how far the old surface rises from one point to the next.
+pub fn Section.strip_rise(self, strip: Int) -> Int {
+  @points[strip + 1].height - @points[strip].height
+}

@@ -4,7 +4,7 @@
 // squares. Roads are designed from straight grades and parabolas, so that doesn't flatten either,
 // though it does round off the place where one meets the other.
 
-import ./road { Point, Road, Section }
+import ./road { Road, Section }
 
 // Returns the height of each line's trend at each section, above its height at the first.
 pub fn trend_heights(road: Road) -> List<List<Int>> {
@@ -12,6 +12,7 @@ pub fn trend_heights(road: Road) -> List<List<Int>> {
   claim every heights in result { heights.size == road.sections[0].points.size }
 
   line_count = road.sections[0].points.size
+  gains = widening_gains(road)
   var trend: List<List<Int>> = [List.filled(line_count, 0)]
 
   // What's lost in rounding is carried to the next span, or a gentle grade would come out level.
@@ -30,7 +31,7 @@ pub fn trend_heights(road: Road) -> List<List<Int>> {
 
     shapes = Shapes.over(window)
     weights = shapes.rise_weights(end - first)
-    sideways = sideways_rises(window, end - first, shapes)
+    sideways = sideways_rises(window, gains[first..=last], end - first, shapes)
 
     var heights = List<Int>()
     for line in 0..line_count {
@@ -86,10 +87,10 @@ fn Shapes.rise_weights(self, end: Int) -> List<F64> {
   List.filled_by(@tilt.size, at => @tilt[at] * tilt_share + @bend[at] * bend_share)
 }
 
-// Returns how far a line's heights, or its offsets, are from the parabola that fits them best.
-fn Shapes.departures(self, window: [Section], line: Int, measure: fn(Point) -> Int) -> List<F64> {
-  datum = measure(window[0].points[line])
-  var values = window.map(section => F64(measure(section.points[line]) - datum))
+// Returns how far a measure of each section is from the parabola that fits it best.
+fn Shapes.departures(self, measure: fn(Int) -> F64) -> List<F64> {
+  datum = measure(0)
+  var values = List.filled_by(@tilt.size, at => measure(at) - datum)
 
   // Where lines move, much of a call's time is spent here, so the sums share one pass.
   var total = 0.0, tilted = 0.0, bent = 0.0
@@ -106,9 +107,8 @@ fn Shapes.departures(self, window: [Section], line: Int, measure: fn(Point) -> I
 
 // Returns what sideways moves add to each line's fitted rise over the span before `end`. An edge
 // drops where the road widens, and that isn't a bump to be evened out. But a crown that shifts may
-// stay level. So a line either follows the strips, or moves along a slope of its own, whichever is
-// closer to its heights.
-fn sideways_rises(window: [Section], end: Int, shapes: Shapes) -> List<F64> {
+// stay level. So a line either follows the strips, or moves along a slope of its own.
+fn sideways_rises(window: [Section], gains: [List<F64>], end: Int, shapes: Shapes) -> List<F64> {
   lines = List.filled_by(window[0].points.size, line => line)
   is_unmoved = lines.map(line => keeps_offset(window, line))
 
@@ -118,25 +118,47 @@ fn sideways_rises(window: [Section], end: Int, shapes: Shapes) -> List<F64> {
   // The parabola already follows a steady taper, so only the rest of the movement counts.
   swerves = lines.map(line => {
     if is_unmoved[line] { return List.filled(window.size, 0.0) }
-    shapes.departures(window, line, point => point.offset)
+    shapes.departures(at => F64(window[at].points[line].offset))
   })
 
-  bumps = lines.map(line => shapes.departures(window, line, point => point.height))
-  slopes = mean_slopes(window)
-  steepest = slopes.map(slope => slope.abs()).max() else panic("a section has a strip")
-  var steps = lines.map(line => along_own_slope(swerves[line], bumps[line], steepest))
+  bumps = lines.map(line => shapes.departures(at => F64(window[at].points[line].height)))
+  steepest = lines[..lines.size - 1].map(strip => mean_slope(window, strip).abs()).max()
+    else panic("a section has a strip")
 
   // A line that moves can't be the anchor, or it would pass its scatter on to all the others.
-  if is_unmoved.has(true) {
-    lifts = lifts_over_left_edge(swerves, slopes)
-    anchor = best_anchor(lines.filter(line => is_unmoved[line]), bumps, lifts)
-    for line, edit best in steps {
-      following = less(lifts[line], lifts[anchor])
-      if misfit(bumps[line], following) < misfit(bumps[line], best) { best = following }
-    }
+  if not is_unmoved.has(true) {
+    steps = lines.map(line => along_own_slope(swerves[line], bumps[line], steepest))
+    return steps.map(each => each[end] - each[end - 1])
   }
 
-  steps.map(each => each[end] - each[end - 1])
+  lifts = lines.map(line => shapes.departures(at => gains[at][line]))
+  anchor = best_anchor(window, lines.filter(line => is_unmoved[line]), bumps, lifts)
+  lines.map(line => {
+    following = less(lifts[line], lifts[anchor])
+    steps = smoother_way(window, bumps[line], bumps[anchor], following, swerves[line], steepest)
+    steps[end] - steps[end - 1]
+  })
+}
+
+// Returns a line's steps from following the strips, unless a slope of its own leaves it smoother.
+fn smoother_way(
+  window: [Section],
+  bumps: [F64],
+  anchor_bumps: [F64],
+  following: [F64],
+  swerve: [F64],
+  steepest: F64,
+) -> List<F64> {
+  // Bumps that the line shares with the anchor, as where a crest begins, are taken off first, or a
+  // slope of its own would take part of them for a step. A dip in the anchor alone isn't shared.
+  apart = less(bumps, anchor_bumps)
+  own_bumps = if misfit(apart, following) < misfit(bumps, following) { apart[..] } else { bumps }
+  own = along_own_slope(swerve, own_bumps, steepest)
+
+  // A wrong step can make gentle bumps lower, or a dip less rough, but it seldom does both.
+  is_own = misfit(own_bumps, own) < misfit(own_bumps, following)
+    and roughness(window, own_bumps, own) < roughness(window, own_bumps, following)
+  if is_own { own } else { following }
 }
 
 fn keeps_offset(window: [Section], line: Int) -> Bool {
@@ -144,36 +166,115 @@ fn keeps_offset(window: [Section], line: Int) -> Bool {
   window.all(section => section.points[line].offset == start)
 }
 
-// Returns the old road's mean slope across each strip, as a fraction.
-fn mean_slopes(window: [Section]) -> List<F64> {
-  List.filled_by(window[0].points.size - 1, strip => {
-    rise = window.sum(section => section.points[strip + 1].height - section.points[strip].height)
-    F64(rise) / F64(window.sum(section => section.strip_width(strip)))
+// Returns the old road's mean slope across a strip, as a fraction.
+fn mean_slope(sections: [Section], strip: Int) -> F64 {
+  rise = sections.sum(section => section.strip_rise(strip))
+  F64(rise) / F64(sections.sum(section => section.strip_width(strip)))
+}
+
+// Returns the height that each line has gained on the left edge by each section, just from strips
+// that changed width.
+fn widening_gains(road: Road) -> List<List<F64>> {
+  line_count = road.sections[0].points.size
+  var gains: List<List<F64>> = [List.filled(line_count, 0.0)]
+  for end in 1..road.sections.size {
+    var totals = copy gains[end - 1], gain = 0.0
+
+    // Where every line moves there's no anchor, so nothing follows the strips.
+    is_unmoved =
+      List.filled_by(line_count, line => keeps_offset(road.sections[end - 1..=end], line))
+    if is_unmoved.has(false) and is_unmoved.has(true) {
+      for strip, strip_gain in strip_gains(road, end) {
+        gain += strip_gain
+        totals[strip + 1] += gain
+      }
+    }
+
+    gains.push(totals)
+  }
+
+  gains
+}
+
+// Returns how much more each strip rises for having changed width in the span before `end`.
+fn strip_gains(road: Road, end: Int) -> List<F64> {
+  (first, last) = window_around(road, end)
+  (window, span) = (road.sections[first..=last], road.sections[end - 1..=end])
+  widenings = List.filled_by(
+    span[0].points.size - 1,
+    at => F64(span[1].strip_width(at) - span[0].strip_width(at)),
+  )
+  if window.size < 4 {
+    return List.filled_by(widenings.size, strip => widenings[strip] * mean_slope(span, strip))
+  }
+
+  shapes = Shapes.over(window)
+  List.filled_by(widenings.size, strip => {
+    if widenings[strip] == 0.0 { return 0.0 }
+    widenings[strip] * shapes.strip_slope(window, strip, end - first)
   })
 }
 
-// Returns how far each line would be lifted at each section, if the strips kept their slopes as
-// they changed width, and the left edge stayed on its parabola.
-fn lifts_over_left_edge(swerves: [List<F64>], slopes: [F64]) -> List<List<F64>> {
-  var lifts: List<List<F64>> = [List.filled(swerves[0].size, 0.0)]
-  for strip, slope in slopes {
-    (inner, left, right) = (lifts[strip], swerves[strip], swerves[strip + 1])
-    lifts.push(List.filled_by(inner.size, at => inner[at] + slope * (right[at] - left[at])))
+// Returns a strip's slope in the span before `end`, as a fraction. The slope at those two sections
+// may be a dip's, and the mean slope is far off where a curve is banked, so this fits a parabola to
+// its slopes. A narrow strip says little about its slope, so each section counts for its width.
+fn Shapes.strip_slope(self, window: [Section], strip: Int, end: Int) -> F64 {
+  widths = window.map(section => F64(section.strip_width(strip)))
+  (tilt, bend) = (less_weighted_mean(@tilt, widths), less_weighted_mean(@bend, widths))
+
+  // With those weights the two shapes aren't orthogonal, so there are two equations to solve.
+  var tilt_spread = 0.0, bend_spread = 0.0, overlap = 0.0, tilted = 0.0, bent = 0.0
+  for at, width in widths {
+    rise = F64(window[at].strip_rise(strip))
+    tilt_spread += width * tilt[at] * tilt[at]
+    bend_spread += width * bend[at] * bend[at]
+    overlap += width * tilt[at] * bend[at]
+    tilted += rise * tilt[at]
+    bent += rise * bend[at]
   }
 
-  lifts
+  determinant = tilt_spread * bend_spread - overlap * overlap
+  grade = (tilted * bend_spread - bent * overlap) / determinant
+  curve = (bent * tilt_spread - tilted * overlap) / determinant
+  span = widths[end - 1..=end]
+  mean_slope(window, strip)
+    + grade * weighted_mean(tilt[end - 1..=end], span)
+    + curve * weighted_mean(bend[end - 1..=end], span)
 }
 
-// Returns the line that the strips should hang from, so that the least is left of all the bumps.
+// Returns the line that the strips should hang from, so that the road as a whole is smoothest.
 // Keeping its offset isn't enough, since an edge rises where a lane takes over its shoulder.
-fn best_anchor(candidates: [Int], bumps: [List<F64>], lifts: [List<F64>]) -> Int {
+fn best_anchor(
+  window: [Section],
+  candidates: [Int],
+  bumps: [List<F64>],
+  lifts: [List<F64>],
+) -> Int {
   // The anchor's lift is taken off every line's, so the best is the nearest to their mean excess.
   var excess = List.filled(bumps[0].size, 0.0)
   for line, lift in lifts {
     for at, bump in bumps[line] { excess[at] += (lift[at] - bump) / F64(lifts.size) }
   }
 
-  candidates.min_by(line => misfit(excess, lifts[line])) else panic("there's a candidate")
+  // Lines with no change of width between them tie on that, and then their own bumps decide.
+  candidates.min_by(line => (roughness(window, excess, lifts[line]), dot(bumps[line], bumps[line])))
+    else panic("there's a candidate")
+}
+
+// Measures what a fit leaves by its grades, and by the changes in those. The end of a vertical
+// curve leaves high but gentle bumps, which by height alone can hide a step. The changes show a
+// sudden step best, and the grades show a gradual one on a worn road, so the two are multiplied.
+fn roughness(window: [Section], values: [F64], fit: [F64]) -> F64 {
+  var grades = 0.0, changes = 0.0, before = 0.0
+  for at in 1..window.size {
+    rise = (values[at] - fit[at]) - (values[at - 1] - fit[at - 1])
+    grade = rise / F64(window[at].station - window[at - 1].station)
+    grades += rise * grade
+    if at > 1 { changes += (grade - before) * (grade - before) }
+    before = grade
+  }
+
+  grades * changes
 }
 
 // Returns the part of a line's bumps that comes from swerving along one slope.
@@ -214,6 +315,13 @@ fn less_mean(values: [F64]) -> List<F64> {
   mean = values.sum() / F64(values.size)
   values.map(value => value - mean)
 }
+
+fn less_weighted_mean(values: [F64], weights: [F64]) -> List<F64> {
+  mean = weighted_mean(values, weights)
+  values.map(value => value - mean)
+}
+
+fn weighted_mean(values: [F64], weights: [F64]) -> F64 { dot(values, weights) / weights.sum() }
 
 fn dot(a: [F64], b: [F64]) -> F64 {
   var total = 0.0

@@ -53,18 +53,22 @@ fn determinant(rows: [List<i128>]) -> i128 {
 }
 
 // Returns the multiples of these terms whose sum is nearest to the values, by Cramer's rule, or
-// none if several are as near.
-fn least_squares(terms: [List<Int>], values: [Int]) -> List<F64>? {
-  normal = terms.map(term => products(terms, term))
+// none if several are as near. Each value's square counts for its weight.
+fn least_squares(terms: [List<Int>], values: [F64], weights: [Int]) -> List<F64>? {
+  indexes = List.filled_by(values.size, at => at)
+  normal = terms.map(a => terms.map(b => i128(indexes.sum(at => weights[at] * a[at] * b[at]))))
   whole = determinant(normal)
   if whole == 0 { return none }
-  List.filled_by(terms.size, at => {
-    F64(determinant(normal[..at] + [products(terms, values)] + normal[at + 1..])) / F64(whole)
-  })
-}
+  List.filled_by(terms.size, row => {
+    var total = 0.0
+    for column, term in terms {
+      unit = List.filled_by(terms.size, at => i128(Int(at == column)))
+      cofactor = determinant(normal[..row] + [unit] + normal[row + 1..])
+      total += F64(cofactor) * indexes.sum(at => F64(weights[at] * term[at]) * values[at])
+    }
 
-fn products(terms: [List<Int>], values: [Int]) -> List<i128> {
-  terms.map(term => i128(List.filled_by(values.size, at => term[at] * values[at]).sum()))
+    total / F64(whole)
+  })
 }
 
 // Returns the mean slope of each strip, in mm a meter.
@@ -78,71 +82,114 @@ fn powers(sections: [Section]) -> List<List<Int>> {
   List.filled_by(3, n => sections.map(each => ((each.station - sections[0].station) / 1000).pow(n)))
 }
 
-// Returns what's left of a measure at each section, once its parabola is taken away.
-fn residuals(sections: [Section], measure: fn(Section) -> Int) -> List<F64> {
-  (terms, values) = (powers(sections), sections.map(each => measure(each)))
-  fit = least_squares(terms, values) else panic("the stations differ")
-  List.filled_by(
-    values.size,
-    at => F64(values[at]) - [0, 1, 2].sum(n => fit[n] * F64(terms[n][at])),
-  )
+// Returns the value at each section of the parabola that's nearest to these.
+fn parabola(sections: [Section], values: [F64], weights: [Int]) -> List<F64> {
+  terms = powers(sections)
+  fit = least_squares(terms, values, weights) else panic("the stations differ")
+  List.filled_by(values.size, at => [0, 1, 2].sum(n => fit[n] * F64(terms[n][at])))
 }
 
-// Returns the bumps that are left on a line if it moves along a slope of its own.
-fn bumps_by_own_slope(sections: [Section], line: Int) -> List<F64> {
-  heights = sections.map(each => each.points[line].height)
-  offsets = sections.map(each => each.points[line].offset / 1000)
-  steepest = mean_slopes(sections).map(each => each.abs()).max() else panic("there are four strips")
-  slope = match least_squares(powers(sections) + [offsets], heights) {
+// Returns what's left of the values, once their parabola is taken away.
+fn residuals(sections: [Section], values: [F64]) -> List<F64> {
+  minus(values, parabola(sections, values, List.filled(values.size, 1)))
+}
+
+fn minus(a: [F64], b: [F64]) -> List<F64> { List.filled_by(a.size, at => a[at] - b[at]) }
+
+fn heights_of(sections: [Section], line: Int) -> List<F64> {
+  sections.map(each => F64(each.points[line].height))
+}
+
+// Returns the height that a strip gains by changing width, in the span before `end`.
+fn span_gain(road: Road, end: Int, strip: Int) -> F64 {
+  nearby = window(road, end)
+  sections = nearby.map(at => road.sections[at])
+  widths = sections.map(each => (each.points[strip + 1].offset - each.points[strip].offset) / 1000)
+  rises = minus(heights_of(sections, strip + 1), heights_of(sections, strip))
+  var slopes = List.filled_by(widths.size, at => rises[at] / F64(widths[at]))
+  if nearby.size >= 4 { slopes = parabola(sections, slopes, widths) }
+
+  after = end - nearby[0]
+  (near, far) = (F64(widths[after - 1]), F64(widths[after]))
+  F64(widths[after] - widths[after - 1]) * (near * slopes[after - 1] + far * slopes[after])
+    / (near + far)
+}
+
+// Some sections, and what each strip gains in the span before each of them.
+data Window { sections: [Section], gains: [List<F64>] }
+
+// Returns the bumps that are left on a line if it moves along a slope of its own, which is fitted
+// to its heights above a base.
+fn Window.bumps_by_own_slope(self, line: Int, base: [F64]) -> List<F64> {
+  heights = heights_of(@sections, line)
+  offsets = @sections.map(each => each.points[line].offset / 1000)
+  steepest =
+    mean_slopes(@sections).map(each => each.abs()).max() else panic("there are four strips")
+  weights = List.filled(offsets.size, 1)
+  slope = match least_squares(powers(@sections) + [offsets], minus(heights, base), weights) {
     some(fit) => fit[3].clamp(-steepest, steepest)
     none => 0.0
   }
 
-  var bumps = residuals(sections, each => each.points[line].height)
-  for at, move in residuals(sections, each => each.points[line].offset / 1000) {
-    bumps[at] -= slope * move
-  }
-
-  bumps
+  residuals(@sections, minus(heights, offsets.map(offset => slope * F64(offset))))
 }
 
 // Returns the bumps that are left on a line if it follows the strips between it and an anchor.
-fn bumps_by_strips(sections: [Section], line: Int, anchor: Int) -> List<F64> {
-  var bumps = residuals(sections, each => each.points[line].height)
-  for strip in min(line, anchor)..max(line, anchor) {
-    outward = mean_slopes(sections)[strip] * F64((line - anchor).sign())
-    gains = residuals(
-      sections,
-      each => (each.points[strip + 1].offset - each.points[strip].offset) / 1000,
-    )
-    for at, gain in gains { bumps[at] -= outward * gain }
-  }
+fn Window.bumps_by_strips(self, line: Int, anchor: Int) -> List<F64> {
+  lifts = List.filled_by(@gains.size, at => {
+    gain = @gains[1..at + 1].sum(strips => strips[min(line, anchor)..max(line, anchor)].sum())
+    gain * F64((line - anchor).sign())
+  })
 
-  bumps
+  residuals(@sections, minus(heights_of(@sections, line), lifts))
 }
 
 fn squares(bumps: [F64]) -> F64 { bumps.sum(bump => bump * bump) }
 
-fn least_bumps(sections: [Section], line: Int) -> List<F64> {
-  own = bumps_by_own_slope(sections, line)
+fn Window.roughness(self, bumps: [F64]) -> F64 {
+  spans = List.filled_by(bumps.size - 1, at => at)
+  lengths = spans.map(at => F64(@sections[at + 1].station - @sections[at].station))
+  grades = spans.map(at => (bumps[at + 1] - bumps[at]) / lengths[at])
+  spans.sum(at => lengths[at] * grades[at].powi(2))
+    * spans[1..].sum(at => (grades[at] - grades[at - 1]).powi(2))
+}
+
+fn Window.anchor(self) -> Int? {
   lines = [0, 1, 2, 3, 4]
-  unmoved = lines.filter(at => Set.of(sections.map(each => each.points[at].offset)).size == 1)
-  anchor = unmoved.min_by(at => lines.sum(each => squares(bumps_by_strips(sections, each, at))))
-    else return own
-  by_strips = bumps_by_strips(sections, line, anchor)
-  if squares(by_strips) < squares(own) { by_strips } else { own }
+  unmoved = lines.filter(at => Set.of(@sections.map(each => each.points[at].offset)).size == 1)
+  unmoved.min_by(anchor => {
+    all = lines.map(line => @bumps_by_strips(line, anchor))
+    mean = List.filled_by(@sections.size, at => all.sum(bumps => bumps[at]) / 5.0)
+    (@roughness(mean), squares(all[anchor]))
+  })
+}
+
+fn Window.least_bumps(self, line: Int) -> List<F64> {
+  level = List.filled(@sections.size, 0.0)
+  anchor = @anchor() else return @bumps_by_own_slope(line, level)
+  (by_strips, anchor_bumps) = (@bumps_by_strips(line, anchor), @bumps_by_strips(anchor, anchor))
+  is_shared = squares(minus(by_strips, anchor_bumps)) < squares(by_strips)
+  shared = if is_shared { anchor_bumps } else { level }
+  own = @bumps_by_own_slope(line, shared)
+  (left, rival) = (minus(own, shared), minus(by_strips, shared))
+  is_own = squares(left) < squares(rival) and @roughness(left) < @roughness(rival)
+  if is_own { own } else { by_strips }
 }
 
 // Returns the height of a line's trend at each section, above its height at the first.
 fn exact_trend(road: Road, line: Int) -> List<F64> {
   sections = road.sections
+  gains =
+    List.filled_by(sections.size, end => List.filled_by(4, at => span_gain(road, max(end, 1), at)))
   var heights: List<F64> = [0.0]
   for end in 1..sections.size {
     var rise = F64(sections[end].points[line].height - sections[end - 1].points[line].height)
     nearby = window(road, end)
     if nearby.size >= 4 {
-      bumps = least_bumps(nearby.map(at => sections[at]), line)
-      rise -= bumps[end - nearby[0]] - bumps[end - 1 - nearby[0]]
+      (first, stop) = (nearby[0], nearby[0] + nearby.size)
+      bumps =
+        Window { sections: sections[first..stop], gains: gains[first..stop] }.least_bumps(line)
+      rise -= bumps[end - first] - bumps[end - 1 - first]
     }
 
     heights.push(heights[end - 1] + rise)
