@@ -26,6 +26,10 @@ pub fn is_chasing(raised: Cell, causes: [List<Cause>], rows: [Row]) -> Bool {
     mark = cell
     var gain = 0
     for _ in 0..steps {
+      invariant every grid: Grid {
+        if solves(grid, rows, rows.size) { gain <= value_at(grid, mark) - value_at(grid, cell) }
+      }
+
       match causes[cell.row][cell.column] {
         :own_limit => return false
         :row(from) => {
@@ -45,4 +49,9 @@ pub fn is_chasing(raised: Cell, causes: [List<Cause>], rows: [Row]) -> Bool {
 
     steps *= 2
   }
+}
+
+spec fn value_at(grid: Grid, cell: Cell) -> Int {
+  if not (0 <= cell.row < grid.size and 0 <= cell.column < grid[cell.row].size) { return 0 }
+  grid[cell.row][cell.column]
 }

@@ -5,6 +5,8 @@
 // there's any solution, one is lowest in every cell. It's found by starting from the bottom, and
 // raising a cell only when it's forced up.
 
+part proofs/grid
+
 import ./chase { Cause, Cell, is_chasing }
 import ./ranges { Ladder }
 import ./rises { Direction, Leader, Total, can_rise }
@@ -72,15 +74,21 @@ pub fn lowest(rows: [Row]) -> Grid fails NoSolution {
 
   if rows.is_empty() { return [] }
 
-  var grid = rows.map(row => row.allowed.map(ladder => raise(ladder, ladder.first.least)))
-  var causes = rows.map(row => List.filled(row.allowed.size, Cause.own_limit))
-  for at, row in rows { row.settle(edit grid[at], edit causes[at]) }
+  var grid = Grid(), causes = rows.map(row => List.filled(row.allowed.size, Cause.own_limit))
+  for at, row in rows {
+    invariant grid.size == at and is_lower_bound(grid, rows)
+
+    grid.push(row.lowest(edit causes[at]))
+  }
 
   // A sweep meets every limit in its own direction, so the search ends when the next raises
   // nothing.
   var direction = Direction.forward
   _ = sweep(edit grid, edit causes, rows, :backward)
   while sweep(edit grid, edit causes, rows, direction) is some(raised) {
+    invariant grid.size == rows.size and is_lower_bound(grid, rows)
+    invariant is_swept(grid, rows, direction.reversed(), rows.size)
+
     if is_chasing(raised, causes, rows) { fail NoSolution {} }
     direction = direction.reversed()
   }
@@ -96,6 +104,18 @@ fn sweep(
   rows: [Row],
   direction: Direction,
 ) -> Cell? fails NoSolution {
+  proved require is_rectangle(rows) and grid.size == rows.size > 0 and is_lower_bound(grid, rows)
+  claim if succeeds {
+    grid.size == rows.size
+      and is_lower_bound(grid, rows)
+      and is_swept(grid, rows, direction, rows.size)
+      and (result is not none or grid == old grid)
+  }
+
+  claim if fails {
+    every other: Grid { not solves(other, rows, rows.size) }
+  }
+
   start = direction.index(0, rows.size)
   var leaders = List.filled_by(grid[start].size, column => {
     Leader(start, grid[start][column], direction.limit(rows[start].along[column]))
@@ -103,31 +123,112 @@ fn sweep(
 
   var raised: Cell? = none
   for step in 1..rows.size {
+    invariant grid.size == rows.size and is_lower_bound(grid, rows)
+    invariant is_swept(grid, rows, direction, step)
+      and are_leaders(leaders, grid, rows, direction, step)
+    invariant raised is not none or grid == old grid
+
     at = direction.index(step, rows.size)
-    row = rows[at]
-    edit values = grid[at]
-    for column, leader in leaders {
-      if leader.floor_above(values[column], direction.limit(row.along[column])) is some(floor) {
-        values[column] = raise(row.allowed[column], floor)
-        causes[at][column] = :row(leader.index)
-        raised = Cell { row: at, column }
-      }
+    proof solutions_keep_up(leaders, grid, rows, direction, step)
+    spec before = grid
+    spec earlier = leaders
+    if rows[at].follow(leaders, direction, edit grid[at], edit causes[at]) is some(column) {
+      raised = Cell { row: at, column }
     }
 
-    if raised is some(cell) and cell.row == at { row.settle(edit values, edit causes[at]) }
-    for column, edit leader in leaders {
-      leader.pass(Leader(at, values[column], direction.limit(row.along[column])))
-    }
+    rows[at].pass(edit leaders, direction, at, grid[at])
+    proof sweep_goes_on(earlier, before, leaders, grid, rows, direction, step)
   }
 
   raised
 }
 
+// Raises a row as far as the leaders of its columns demand. Returns the last column that did.
+fn Row.follow(
+  self,
+  leaders: [Leader],
+  direction: Direction,
+  edit values: List<Int>,
+  edit causes: List<Cause>,
+) -> Int? fails NoSolution {
+  proved require @accepts(values) and leaders.size == values.size
+  claim if succeeds {
+    @accepts(values)
+      and @keeps_up(values, leaders, direction)
+      and (result is not none or values == old values)
+  }
+
+  claim every other: List<Int> {
+    if @accepts(other) and is_under(old values, other) and @keeps_up(other, leaders, direction) {
+      succeeds and is_under(values, other)
+    }
+  }
+
+  var raised: Int? = none
+  for column, leader in leaders {
+    invariant @allows(values) and (raised is not none or values == old values)
+    invariant every done in 0..column {
+      leaders[done].lets_be(direction.lead(values[done], @along[done]))
+    }
+
+    invariant every other: List<Int> {
+      if @accepts(other) and is_under(old values, other) and @keeps_up(other, leaders, direction) {
+        is_under(values, other)
+      }
+    }
+
+    if leader.floor_above(values[column], direction.limit(@along[column])) is some(floor) {
+      values[column] = raise(@allowed[column], floor)
+      causes[column] = :row(leader.index)
+      raised = column
+    }
+  }
+
+  if raised is not none { @settle(edit values, edit causes) }
+  raised
+}
+
+// Lets a row's cells take the lead in their columns.
+fn Row.pass(self, edit leaders: List<Leader>, direction: Direction, at: Int, values: [Int]) {
+  proved require leaders.size == values.size == @along.size
+  claim @has_passed(old leaders, leaders, direction, at, values)
+
+  for column, edit leader in leaders {
+    leader.pass(Leader(at, values[column], direction.limit(@along[column])))
+  }
+}
+
+// Returns the lowest values that a row accepts by itself.
+fn Row.lowest(self, edit causes: List<Cause>) -> List<Int> fails NoSolution {
+  claim if succeeds { @accepts(result) }
+  claim every other: List<Int> {
+    if @accepts(other) { succeeds and is_under(result, other) }
+  }
+
+  var values = @allowed.map(ladder => raise(ladder, ladder.first.least))
+  @settle(edit values, edit causes)
+  values
+}
+
 // Raises a row's values to the lowest that it accepts.
 fn Row.settle(self, edit values: List<Int>, edit causes: List<Cause>) fails NoSolution {
+  proved require @allows(values)
+  claim if succeeds { @accepts(values) and is_under(old values, values) }
+  claim every other: List<Int> {
+    if @accepts(other) and is_under(old values, other) { succeeds and is_under(values, other) }
+  }
+
   _ = @sweep(edit values, edit causes, :backward)
-  while @sweep(edit values, edit causes, :forward)
-    and @sweep(edit values, edit causes, :backward) {}
+  loop {
+    invariant @allows(values) and is_under(old values, values)
+    invariant @is_swept(values, :backward, values.size)
+    invariant every other: List<Int> {
+      if @accepts(other) and is_under(old values, other) { is_under(values, other) }
+    }
+
+    if not @sweep(edit values, edit causes, :forward) { return }
+    if not @sweep(edit values, edit causes, :backward) { return }
+  }
 }
 
 // Raises each cell in turn as far as those before it demand. Returns whether any was raised.
@@ -137,9 +238,29 @@ inline fn Row.sweep(
   edit causes: List<Cause>,
   direction: Direction,
 ) -> Bool fails NoSolution {
+  proved require @allows(values)
+  claim if succeeds {
+    @allows(values)
+      and is_under(old values, values)
+      and @is_swept(values, direction, values.size)
+      and (result or values == old values)
+  }
+
+  claim every other: List<Int> {
+    if @accepts(other) and is_under(old values, other) { succeeds and is_under(values, other) }
+  }
+
   start = direction.index(0, values.size)
   var leader = Leader(start, values[start], direction.limit(@across[start])), is_raised = false
   for step in 1..values.size {
+    invariant @allows(values)
+      and is_under(old values, values)
+      and (is_raised or values == old values)
+    invariant @is_swept(values, direction, step) and @is_leader(leader, values, direction, step)
+    invariant every other: List<Int> {
+      if @accepts(other) and is_under(old values, other) { is_under(values, other) }
+    }
+
     at = direction.index(step, values.size)
     limit = direction.limit(@across[at])
     if leader.floor_above(values[at], limit) is some(floor) {

@@ -8,7 +8,10 @@ import ./layers { LayerLimits, Treatment }
 import ./ranges { Range }
 import ./remedy { Remedy, RemedyKind }
 import ./road { Road, Section, Smoothness }
-import ./rules { Plan, impossible_widens, is_impossible, is_tied_end, keeps_limits, suits_section }
+import ./rules {
+  Plan, impossible_widens, is_impossible, is_tied_end, keeps_limits, least_rise, most_rise,
+  suits_section,
+}
 
 // Says that a remedy only loosens limits, and asks for no more layers or tolerance than are
 // accepted.

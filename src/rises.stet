@@ -30,6 +30,16 @@ pub fn Direction.index(self, step: Int, size: Int) -> Int {
   if self == :forward { step } else { size - 1 - step }
 }
 
+// Returns how many steps into a sweep an index is.
+pub spec fn Direction.step(self, index: Int, size: Int) -> Int {
+  if self == :forward { index } else { size - 1 - index }
+}
+
+// Returns how far a number is above its limit.
+pub spec fn Direction.lead(self, value: Int, total: Total) -> Int {
+  10_000 * value - if self == :forward { total.least } else { total.most }
+}
+
 // Returns the end of a total that holds up the numbers further on. Going backward, that's its most.
 pub fn Direction.limit(self, total: Total) -> Int {
   if self == :forward { total.least } else { total.most }
@@ -47,6 +57,9 @@ pub data Leader { index: Int, lead: Int }
 pub fn Leader.new(index: Int, value: Int, limit: Int) -> Leader {
   Leader { index, lead: parts_per_mm * value - limit }
 }
+
+// Says that a number further on, which has this lead, needn't be any higher.
+pub spec fn Leader.lets_be(self, lead: Int) -> Bool { @lead - lead < 10_000 }
 
 // Returns the least that a number further on can be, if that's more than it is. Most aren't raised,
 // so this saves them a division.

@@ -67,6 +67,28 @@ proof fn still_suits(
   require many.surface == few.surface and many.leveling == few.leveling
   require many.max_leveling_layers >= few.max_leveling_layers
   claim suits_section(work, loose, is_tied, many)
+
+  prove every to in 0..work.size {
+    every from in 0..to {
+      least_rise(loose, from, to) <= least_rise(tight, from, to)
+        and most_rise(loose, from, to) >= most_rise(tight, from, to)
+    }
+  } by {
+    rises_widen(tight, loose, from, to)
+  }
+}
+
+proof fn rises_widen(tight: Section, loose: Section, from: Int, to: Int) {
+  require is_accepted_section(tight) and 0 <= from <= to < tight.points.size
+  require loose.points == tight.points and loose.slopes.size == tight.slopes.size
+  require every at, slope in loose.slopes {
+    slope.least <= tight.slopes[at].least and slope.most >= tight.slopes[at].most
+  }
+
+  claim least_rise(loose, from, to) <= least_rise(tight, from, to)
+    and most_rise(loose, from, to) >= most_rise(tight, from, to)
+
+  if from < to { rises_widen(tight, loose, from, to - 1) }
 }
 
 // A remedy that clears a run clears each part of it.
