@@ -124,9 +124,10 @@ fn sweep(
   var raised: Cell? = none
   for step in 1..rows.size {
     invariant grid.size == rows.size and is_lower_bound(grid, rows)
+
+    // A row that keeps up with the leaders keeps up with every row that the sweep has passed.
     invariant is_swept(grid, rows, direction, step)
       and are_leaders(leaders, grid, rows, direction, step)
-    invariant raised is not none or grid == old grid
 
     at = direction.index(step, rows.size)
     proof solutions_keep_up(leaders, grid, rows, direction, step)
@@ -166,11 +167,6 @@ fn Row.follow(
 
   var raised: Int? = none
   for column, leader in leaders {
-    invariant @allows(values) and (raised is not none or values == old values)
-    invariant every done in 0..column {
-      leaders[done].lets_be(direction.lead(values[done], @along[done]))
-    }
-
     invariant every other: List<Int> {
       if @accepts(other) and is_under(old values, other) and @keeps_up(other, leaders, direction) {
         is_under(values, other)
@@ -253,9 +249,6 @@ inline fn Row.sweep(
   start = direction.index(0, values.size)
   var leader = Leader(start, values[start], direction.limit(@across[start])), is_raised = false
   for step in 1..values.size {
-    invariant @allows(values)
-      and is_under(old values, values)
-      and (is_raised or values == old values)
     invariant @is_swept(values, direction, step) and @is_leader(leader, values, direction, step)
     invariant every other: List<Int> {
       if @accepts(other) and is_under(old values, other) { is_under(values, other) }

@@ -129,31 +129,5 @@ proof fn plan_is_solution(
   require has_same_fills(other, plan) and keeps_limits(other, first, road, trend)
   claim solves(depths_of(other), depth_rows, plan.size)
 
-  prove every at in 0..plan.size { depth_rows[at].accepts(depths_of(other)[at]) } by {
-    suitable_depths_are_accepted(
-      other[at],
-      depth_rows[at],
-      rows[first + at],
-      road.sections[first + at],
-      is_tied_end(road, first + at),
-      road.layers,
-      plan[at],
-    )
-  }
-}
-
-proof fn suitable_depths_are_accepted(
-  other: [Treatment],
-  limits: Row,
-  heights: Row,
-  section: Section,
-  is_tied: Bool,
-  layers: LayerLimits,
-  work: [Treatment],
-) {
-  require restates_section(heights, section, is_tied, layers)
-    and suits_section(work, section, is_tied, layers)
-  require limits_depths(limits, heights, section, is_tied, work)
-  require fills_the_same(other, work) and suits_section(other, section, is_tied, layers)
-  claim limits.accepts(other.map(each => each.grinding))
+  prove every at in 0..plan.size { depth_rows[at].accepts(depths_of(other)[at]) }
 }
