@@ -3,15 +3,12 @@
 
 part proofs/remedy_rules
 
-import ./accepted { is_accepted_road, is_accepted_section }
-import ./layers { LayerLimits, Treatment }
+import ./accepted { is_accepted_road }
+import ./layers { LayerLimits }
 import ./ranges { Range }
 import ./remedy { Remedy, RemedyKind }
 import ./road { Road, Section, Smoothness }
-import ./rules {
-  Plan, impossible_widens, is_impossible, is_tied_end, keeps_limits, least_rise, most_rise,
-  suits_section,
-}
+import ./rules { impossible_widens, is_impossible, looser_makes_no_conflict }
 
 // Says that a remedy only loosens limits, and asks for no more layers or tolerance than are
 // accepted.

@@ -2,7 +2,9 @@
 
 part proofs/rules
 
+import ./accepted { is_accepted_road, is_accepted_section }
 import ./layers { LayerLimits, Treatment }
+import ./ranges { Range }
 import ./road { Road, Section }
 
 // The work at each point of each of some consecutive sections.
@@ -121,4 +123,55 @@ pub spec fn is_shortest_conflict(first: Int, last: Int, road: Road, trend: [List
   is_impossible(first, last, road, trend)
     and not is_impossible(first + 1, last, road, trend)
     and not is_impossible(first, last - 1, road, trend)
+}
+
+// A looser limit never makes a conflict: sections that are impossible with it were so already.
+pub proof fn looser_makes_no_conflict(
+  loose: Road,
+  tight: Road,
+  first: Int,
+  last: Int,
+  trend: [List<Int>],
+) {
+  require is_accepted_road(tight) and is_looser_road(loose, tight)
+  claim if is_impossible(first, last, loose, trend) { is_impossible(first, last, tight, trend) }
+
+  prove every plan: Plan {
+    if keeps_limits(plan, first, tight, trend) { keeps_limits(plan, first, loose, trend) }
+  } by {
+    still_keeps_limits(plan, first, loose, tight, trend)
+  }
+}
+
+// Says that two roads have the same survey, and that no limit of `loose` is the tighter.
+spec fn is_looser_road(loose: Road, tight: Road) -> Bool {
+  loose.sections.size == tight.sections.size
+    and every at, section in loose.sections { is_looser_section(section, tight.sections[at]) }
+    and are_looser_layers(loose.layers, tight.layers)
+    and loose.smoothness.grade_tolerance >= tight.smoothness.grade_tolerance
+    and (tight.is_start_tied or not loose.is_start_tied)
+    and (tight.is_end_tied or not loose.is_end_tied)
+}
+
+spec fn is_looser_section(loose: Section, tight: Section) -> Bool {
+  loose.station == tight.station
+    and loose.points.size == tight.points.size
+    and loose.slopes.size == tight.slopes.size
+    and takes_in(loose.grinding, tight.grinding)
+    and every at, slope in loose.slopes { takes_in(slope, tight.slopes[at]) }
+    and every at, point in loose.points {
+      point.offset == tight.points[at].offset
+        and point.height == tight.points[at].height
+        and (point.fixed_height is none or point.fixed_height == tight.points[at].fixed_height)
+    }
+}
+
+spec fn are_looser_layers(loose: LayerLimits, tight: LayerLimits) -> Bool {
+  takes_in(loose.surface, tight.surface)
+    and takes_in(loose.leveling, tight.leveling)
+    and loose.max_leveling_layers >= tight.max_leveling_layers
+}
+
+spec fn takes_in(wide: Range, narrow: Range) -> Bool {
+  wide.least <= narrow.least and narrow.most <= wide.most
 }
