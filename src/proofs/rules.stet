@@ -35,12 +35,6 @@ proof fn still_keeps_limits(plan: Plan, first: Int, loose: Road, tight: Road, tr
       loose.layers,
     )
   } by {
-    prove suits_section(
-      plan[at],
-      tight.sections[first + at],
-      is_tied_end(loose, first + at),
-      tight.layers,
-    )
     still_suits(
       plan[at],
       is_tied_end(loose, first + at),
