@@ -42,7 +42,14 @@ The trend rounds off the ends of a vertical curve, so too long a trend adds work
 
 Strips may change width anywhere. A road is its own trend if one line keeps its offset and lies on one grade, and each strip keeps a cross slope of its own, all exact to the millimeter. So survey one line, such as the crown, at the same offset in every section. Without that, two strips that change width close together can add work to a sound road, or put it in conflict.
 
-A dip that follows a line's sideways move may pass for a slope, and then it isn't evened out. A pothole that's surveyed 500 mm off its line, on a 2.5% road, keeps up to 25 mm of its depth in the trend.
+A dip that follows a line's sideways move may pass for a slope, and **it can keep its whole depth**, with no warning. The trend may keep as much of it as the distance off the line times the slope of the section's steepest strip, wherever that strip is, and somewhat more beside a very narrow strip. That's measured from the line's usual height, and it's on top of what the tolerance leaves in any dip. With sections every 10 m and a tolerance of 0.1%, a 50 mm pothole keeps this much in the new surface:
+
+| Surveyed | On a 2.5% road | With a curb of 75% as well |
+|-|-|-|
+| On its line | 10 mm | 10 mm |
+| 100 mm off its line | 13 mm | All 50 mm |
+
+With that curb, even 20 mm off the line keeps 25 mm. To avoid this, survey each line at exactly the same offset in every section, and move it only where a strip really changes width. To take in a pothole that lies between two lines, add a line through it to every section, and don't move a point over to it. Leave out curbs and other steep strips that won't be paved.
 
 A 100 km highway with 180,000 points takes about 0.2 s and 50 MB. Three things make a call slower:
 - **A long trend.** The time grows with the count of sections times the count in one trend length. On that highway a trend of the whole length took 45 s. Where lines move sideways it takes several times as long: with widenings all along, a 1 km trend took 0.5 s and a 20 km one took 12 s.

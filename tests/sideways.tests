@@ -5,7 +5,7 @@ import random
 import /resurfacing { estimate }
 import /src/road { Point, Road }
 import /src/samples {
-  between, every_tie, level_road, materials, trend_rises, uneven_road, with_ties,
+  between, every_tie, level_road, materials, road_of, trend_rises, uneven_road, with_ties,
 }
 
 // Returns the most that any point is ground, and the most that any is filled.
@@ -113,4 +113,28 @@ test "the trend doesn't depend on the limits, or on where the center line is" (s
   }
 
   for ties in every_tie { expect trend_rises(with_ties(road, ties)) == trend }
+}
+
+// Returns how much of a 50 mm pothole stays in the new surface, if it's surveyed off its line.
+fn pothole_depth_left(off_line: Int, has_curb: Bool) -> Int {
+  var road = road_of(level_road(41).sections, 10)
+  for edit section in road.sections {
+    section.points = [Point { offset: 0, height: 1000 }, Point { offset: 4000, height: 900 }]
+    (section.slopes, section.grinding) = ([between(-500, 0)], between(0, 0))
+    if has_curb {
+      section.points.push(Point { offset: 4200, height: 1050 })
+      section.slopes.push(between(5000, 10_000))
+    }
+  }
+
+  road.sections[20].points[0] = Point { offset: off_line, height: 950 }
+  :itemized(work) = estimate(road, [], materials)[0].outcome else panic("the limits conflict")
+  work.depths[19][0].new_height - work.depths[20][0].new_height
+}
+
+test "a pothole that's surveyed off its line keeps as much of its depth as README.md says" {
+  expect pothole_depth_left(0, each(false, true)) == 10
+  expect pothole_depth_left(100, has_curb: false) == 13
+  expect pothole_depth_left(20, has_curb: true) == 25
+  expect pothole_depth_left(100, has_curb: true) == 50
 }
