@@ -22,7 +22,7 @@ None.
 16. Where one line keeps its offset and each strip keeps one cross slope, exact to the millimeter, a change of width puts no step in the trend. Every line's trend departs from its old heights just as that line's does, to within 1 mm, however the road climbs and falls.
 
 ## Other rules
-- The trend is in whole millimeters, and may round off the ends of a vertical curve.
+- The trend is rounded to whole millimeters from the road's first section on, with halves going up.
 - The least asphalt comes first, and then the least grinding.
 - The road's start, its end or both may be tied in, and neither is unless I ask. Each point of a tied end's section gets its old height as its new one. A boundary between stretches is never tied.
 - The ramp to a tied end keeps the usual limits, and a tie doesn't change the trend.
@@ -38,7 +38,6 @@ None.
 - Of the lines that keep their offsets within a trend length, the anchor is the one that would leave the mean of all lines' bumps the least rough if they all followed it. If several would, it's the one whose own bumps are smallest.
 - Bumps' roughness is the sum of each span's length times its squared grade, times the sum of the squared changes of grade.
 - A road where no line keeps its offset needn't be its own trend. It can get a conflict if two strips change width within one trend length, even if its crown is only a few millimeters off its line.
-- A dip that follows a line's sideways move may pass for a slope.
 - The trend depends only on the survey and the trend length, and not on the limits or on where the center line is.
 - A conflict costs each stretch that it runs through. One within a single section affects both stretches if that section is their boundary. A longer one that only ends at a boundary doesn't affect the stretch beyond it.
 - A stretch beside one that's in conflict is fitted along with its neighbor's sections up to the conflict, so it keeps its ramp to a bridge there. It leaves out the ramp to a bridge that's part of that conflict, unless the bridge is at their boundary. It also leaves out the ramp to a tied end that's in that conflict or beyond it.

@@ -36,11 +36,15 @@ Bad input gives `failed` instead, which `resurfacing_BadInput_message` puts into
 
 The limits hold at the surveyed points. Between them, a leveling layer is measured as tapering to nothing toward a point that doesn't have it.
 
-The grade tolerance adds up along the road, so a ramp has the same room however closely you survey. A section's *allowance* is the tolerance times its distance from the road's first section, rounded to the nearest millimeter, with halves going up. Over a span, each line's rise may differ from the trend's, either way, by the later section's allowance minus the earlier one's. The count doesn't start again at a boundary or a conflict. A single span may be up to 1 mm off its exact share, so a looser tolerance can leave one span with less room.
+The limits aren't rounded, so however many points and sections you survey, rounding never adds up to 1 mm past them:
+- **A line is smooth** just when, between any two of its sections, its rise differs from the trend's by less than the tolerance times their distance, plus 1 mm. The trend is in whole millimeters.
+- **A section drains** just when, between any two of its points, the new rise is less than 1 mm outside the range that the strips between them add up to.
 
 The trend rounds off the ends of a vertical curve, so too long a trend adds work to a sound road.
 
-Strips may change width anywhere. A road is its own trend if one line keeps its offset and lies on one grade, and each strip keeps a cross slope of its own, all exact to the millimeter. So survey one line, such as the crown, at the same offset in every section. Without that, two strips that change width close together can add work to a sound road, or put it in conflict.
+Strips may change width anywhere. If one line keeps its offset and each strip keeps a cross slope of its own, exact to the millimeter, then every line's trend departs from its old heights just as that line's does, to within 1 mm, however the road climbs and falls. If that line lies on one grade, the road is its own trend. So survey one line, such as the crown, at the same offset in every section. Without that, two strips that change width close together, or one that does near a crest, can add work to a sound road, or put it in conflict.
+
+On a banked curve, or where a lane gradually takes over its shoulder near a crest, the trend has to guess what the change of width does. The grinding nearby can then differ from that at a constant width, by up to about 25 mm on the banked curves that were tried and 10 mm at the crests.
 
 A dip that follows a line's sideways move may pass for a slope, and **it can keep its whole depth**, with no warning. The trend may keep as much of it as the distance off the line times the slope of the section's steepest strip, wherever that strip is, and somewhat more beside a very narrow strip. That's measured from the line's usual height, and it's on top of what the tolerance leaves in any dip. With sections every 10 m and a tolerance of 0.1%, a 50 mm pothole keeps this much in the new surface:
 
@@ -51,9 +55,9 @@ A dip that follows a line's sideways move may pass for a slope, and **it can kee
 
 With that curb, even 20 mm off the line keeps 25 mm. To avoid this, survey each line at exactly the same offset in every section, and move it only where a strip really changes width. To take in a pothole that lies between two lines, add a line through it to every section, and don't move a point over to it. Leave out curbs and other steep strips that won't be paved.
 
-A 100 km highway with 180,000 points takes about 0.2 s and 50 MB. Three things make a call slower:
-- **A long trend.** The time grows with the count of sections times the count in one trend length. On that highway a trend of the whole length took 45 s. Where lines move sideways it takes several times as long: with widenings all along, a 1 km trend took 0.5 s and a 20 km one took 12 s.
-- **Many conflicts,** more so if they're long or many layers are allowed. With as many points, 4,400 conflicts of up to 1,000 sections took 7 s, and a survey every 250 mm with very tight slopes and 100 layers took 14 s.
+A 100 km highway with 180,000 points takes about 0.2 s and 55 MB. A 5 km road with 500,000 points, in sections every 250 mm, and with 20 spots where its curves are banked too fast, takes about 2 s for its estimate and 5 s for its spots. Three things make a call slower:
+- **A long trend.** The time grows with the count of sections times the count in one trend length. On that highway a trend of the whole length took 43 s. Where lines move sideways it takes several times as long: with widenings all along, a 1 km trend took 0.6 s and a 20 km one took 14 s.
+- **Many conflicts,** more so if they're long, or if there are gaps between the depths that the layers can have. With the highway's count of points, 3,600 long conflicts took 3 s. With sections every 25 mm, just one of the 5 km road's ten curves took 9 s.
 - **Very many stretches in conflict.** 80,000 of them took 4 s.
 
 ## Tie in the ends
@@ -72,7 +76,7 @@ resurfacing_Road road = {
 
 An end that your initializer leaves out isn't tied. If you fill in a road field by field, set both.
 
-At a tied end, each point of the first or the last section is still paved, and its new height is its old one. The ramp keeps the usual limits, and even a sound road gets it: with a 40 mm surface and a tolerance of 0.1%, the grinding tapers from 40 mm to nothing over 40 m. The trend and the allowances don't change, and a boundary between stretches is never tied.
+At a tied end, each point of the first or the last section is still paved, and its new height is its old one. The ramp keeps the usual limits, and even a sound road gets it: with a 40 mm surface and a tolerance of 0.1%, the grinding tapers from 40 mm to nothing over 40 m. The trend doesn't change, and a boundary between stretches is never tied.
 
 A tie that your limits don't allow is a conflict like any other. The drainage slopes hold at the tied section too, so a worn end may need wider ones. If a point there is fixed at any height but its old one, no remedy clears the conflict.
 
@@ -89,10 +93,10 @@ A spot has a remedy of each kind that can clear it alone, in this order, with th
 | `grinding` | The deepest grinding goes up by `grinding` mm, stopping at 1 m. The required grinding stays | A run of sections |
 | `slopes` | Each slope range widens at both ends by `slopes`, stopping at 100% either way | A run of sections |
 | `layers` | `layers` more leveling layers are allowed, up to 100 in all | The whole road |
-| `tolerance` | The grade tolerance goes up by `tolerance`, to 100% at most. Don't round it up: allowances are rounded, so a larger one may not clear the spot | The whole road |
+| `tolerance` | The grade tolerance goes up by `tolerance`, to 100% at most | The whole road |
 | `grinding_and_slopes` | Both, and only if none of the four clears the spot. It has the least widening that works when grinding may be 1 m deep, and the least grinding with that | A run of sections |
 
-If nothing clears a spot, it has no remedies. No remedy moves a fixed height, unties an end or changes a layer's thickness limits.
+You may round an amount up, since a looser limit never makes a conflict. If nothing clears a spot, it has no remedies. No remedy moves a fixed height, unties an end or changes a layer's thickness limits.
 
 A run goes from the remedy's `first_section` to its `last_section`. With those amounts, it begins as late as it can, and then ends as early as it can. It may reach past the spot for a ramp, and it needn't cover the whole spot.
 
@@ -117,9 +121,9 @@ static void apply(resurfacing_Road *road, resurfacing_Remedy remedy) {
 }
 ```
 
-If a road has one spot, any of its remedies gets you a quantity for every stretch. But each spot is worked out by itself, from the limits that you passed, with the whole road's trend and allowances. So **a remedy for every spot may still leave a conflict** that reaches from one spot to another. Take two joints that are 20 m apart, and both too low for the grinding: deeper grinding clears each, but if one is 22 mm above the other, a tolerance of 0.1% can't join them. Estimate again after you apply remedies, and ask for the spots again if a conflict is left. Where two remedies change the same limit, `apply` adds their amounts, so you may give up less by asking again after each one.
+If a road has one spot, any of its remedies gets you a quantity for every stretch. But each spot is worked out by itself, from the limits that you passed, with the whole road's trend. So **a remedy for every spot may still leave a conflict** that reaches from one spot to another. Take two joints that are 20 m apart, and both too low for the grinding: deeper grinding clears each, but if one is 22 mm above the other, a tolerance of 0.1% can't join them. Estimate again after you apply remedies, and ask for the spots again if a conflict is left. Where two remedies change the same limit, `apply` adds their amounts, so you may give up less by asking again after each one.
 
-On the 100 km highway, with a spot every kilometer, the call takes from 0.2 s, if nothing clears them, to a little over 1 s. Whatever slows the estimate slows this too, often by several times as much. The slowest spots are those where the whole cross section has to twist too fast, if the layers have a lot of room. With 100 layers allowed, 100 of those took 23 s, against 6 s for the estimate.
+On the 100 km highway, with a spot every kilometer, the call takes from 0.1 s, if nothing clears them, to about 1 s. On the closely surveyed 5 km road it takes about 5 s. Whatever slows the estimate slows this too, often by several times as much: with layers of exact thickness and thousands of conflicts, the highway's spots took 8 s.
 
 ## What's proved
 
@@ -130,8 +134,8 @@ Each of these is proved of `resurfacing_estimate` itself, for every call that re
 - **Depths.** At every point of an itemized stretch, the old height minus grinding plus layers is the new height. Fixed heights don't move. Every layer, the count of layers and the grinding are within their limits.
 - **Tied ends.** If the stretch at a tied end is itemized, each point of that end's section is paved with just as much as is ground off it, and so leaves no lip. A tie counts as one of the limits in all that follows, at just the ends that you tied.
 - **Layers.** A point's fill is in the fewest layers that can hold it. The surface layer is then as thin as it can be, and the leveling layers differ by at most 1 mm, with the thicker ones at the bottom.
-- **Slopes.** The new surface keeps the drainage slopes, with each limit's rise rounded to the nearest millimeter.
-- **Grades.** Over each span, a line's rise differs from the trend's by no more than the allowances permit. Between any two sections of an itemized stretch, it differs by less than the tolerance times their distance, plus 1 mm.
+- **Slopes.** Each section of an itemized stretch drains, between every two of its points, as [Call it](#call-it) defines that.
+- **Grades.** Each line is smooth, between every two sections of an itemized stretch. These two rules are also just what counts as a limit in the claims on conflicts, asphalt and remedies, so nothing stricter costs you a quantity.
 - **Quantities.** Each mass comes from the stretch's own depths, stations and widths by average end area. It's never short, and is less than 1 kg over. Its trucks can carry it, and one fewer couldn't. No leveling layer is left out.
 - **Conflicts.** A conflict is a run of sections whose limits no surface can keep, though one could without its first or its last section. A stretch goes without a quantity just when a conflict lies within it or shares a span with it, and then it lists all of those, in order.
 - **The least asphalt.** If any plan keeps the whole road's limits, every stretch is itemized. No such plan has less asphalt at any point, and none with the same asphalt has less grinding at any point. If the road has conflicts, the same holds of each part between them, taken by itself, so a quantity may change once they're resolved.
@@ -140,16 +144,16 @@ These are proved of `resurfacing_trouble_spots` in the same way. Their terms are
 
 - **Input.** A road is refused just when the estimate would refuse that road.
 - **Spots.** They're in order, no two touch, and they cover just the sections of the conflicts that the estimate reports.
-- **A remedy works.** It changes only what its kind names. With it applied, the road is still accepted, and some plan keeps every limit throughout the spot's surroundings, including any tie there. That says nothing of the rest of the road, where a larger tolerance can make a new conflict.
+- **A remedy works.** It changes only what its kind names. With it applied, the road is still accepted, and some plan keeps every limit throughout the spot's surroundings, including any tie there.
 - **It's the least.** No smaller amount of its kind clears the spot. With that amount, its run begins as late as it can, and then ends as early as it can. For grinding and slopes together, the widening is the least, and then the grinding.
 - **None is left out.** Each of the four kinds is listed, once and in order, just when it can clear the spot. Grinding and slopes together are listed just when they can and none of the four can.
 
-It's also proved, in [src/rules.stet](src/rules.stet), that surveying more sections between two of them doesn't change the total room that the tolerance gives a ramp between those two. A closer survey can still change the trend, the quantities and the conflicts.
+It's also proved, in [src/rules.stet](src/rules.stet), that a looser limit never makes a conflict: with the same survey and trend, sections that some plan suits still have one if any range is widened, the tolerance or the count of layers goes up, or a fixed height or a tie is dropped.
 
 ### Where the proofs stop
 
-- **They take the trend as given.** Smoothness is one of the limits, so a wrong trend would mean wrong depths and conflicts, and leave all of the above true. The trend is fitted with floats, and is only tested. So is the fact that a remedy leaves the trend as it was, which your next estimate relies on.
-- **A conflict may come from rounding alone.** The trend is rounded to whole millimeters, and a span that adds nothing to the allowance has to follow it exactly. At a tolerance of 0.1%, that can happen to any span under 1 m. So on a close survey, a sound road can be in conflict along a fixed bridge deck, or where a slope has to be exact. [REVIEWS.md](REVIEWS.md) has examples.
+- **They take the trend as given.** Smoothness is one of the limits, so a wrong trend would mean wrong depths and conflicts, and leave all of the above true. The trend is fitted with floats, and is only tested. So is the fact that a remedy, or any other change of limits, leaves the trend as it was, which your next estimate relies on.
+- **The trend is rounded to whole millimeters.** With a tolerance of 0, each line has to follow it exactly, so its rounding alone can put a sound road in conflict.
 - **The least asphalt is a depth at each point.** It isn't the lowest price, or the least of each mix by itself.
 - **They don't say that a call returns.** It's proved that no conflict is missed and that the grinding always has a solution, so neither of those checks can abort a call. Some indexes and arithmetic, and the rounding of the trend, are still checked at run time. A check that fails, or running out of memory, aborts the process unless the call is inside `resurfacing_TRY`.
 - **They're about the Stet source.** The built library and its C interface are only tested.
@@ -158,8 +162,8 @@ It's also proved, in [src/rules.stet](src/rules.stet), that surveying more secti
 
 | What | How |
 |-|-|
-| The trend | It stays within half a millimeter of an exact least squares fit, on generated roads whose spacing, widths and slopes all vary. A road whose heights lie exactly on one grade or one vertical curve, with no rounding, is its own trend, even where a strip widens or some lines shift. So are generated roads with one steady line and any number of strips that change width, and they get just the thinnest surface layer. A dip near a widening is evened out. Neither the limits nor a tied end affects the trend |
-| That a call finishes, and doesn't abort | The extremes of the ranges above, generated input, and the 100 km highway. 50 closely surveyed roads each have a time limit for the estimate, and 48 of them for their spots, as do five highways with a spot every kilometer |
+| The trend | It stays within half a millimeter of an exact least squares fit, on generated roads whose spacing, widths and slopes all vary. A road whose heights lie exactly on one grade or one vertical curve, with no rounding, is its own trend, even where a strip widens or some lines shift. So are generated roads with one steady line and any number of strips that change width, and they get just the thinnest surface layer. With any climbs and falls added to those, all their lines' trends depart alike, to within 1 mm. A change of width at many places along one crest and one banked curve makes no conflict. A dip near a widening is evened out, and the potholes above keep the depths that are given. Neither the limits nor a tied end affects the trend |
+| That a call finishes, and doesn't abort | The extremes of the ranges above, generated input, and the 100 km highway. 50 closely surveyed roads each have a time limit for the estimate, and 48 of them for their spots, as do five highways with a spot every kilometer, and the 5 km road for both. Generated limits that chase each other upward are given up on, however much room they have |
 | Which fault is reported for bad input | Examples |
 | The C interface, freeing a result, and calls from several threads | [hosts/c/tests.c](hosts/c/tests.c), on a release build |
 
