@@ -1,7 +1,7 @@
 # Notes
 
 ## Open questions about the spec
-None.
+Where a lane takes over its shoulder, the crown and the edge both keep their offsets, so either can be the line of rule 16, and the survey doesn't say which the road was built from. The trend takes the smoother. Near the end of a vertical curve that may be the edge, and then the crown's trend gets some of the edge's rise. Should a caller be able to name the line? That would change what a caller passes.
 
 ## Rules that must always hold
 1. At every point, the old height minus grinding plus layers is the new height, in whole millimeters.
