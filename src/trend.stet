@@ -12,7 +12,7 @@ pub fn trend_heights(road: Road) -> List<List<Int>> {
   claim every heights in result { heights.size == road.sections[0].points.size }
 
   line_count = road.sections[0].points.size
-  gains = widening_gains(road)
+  gains = List.filled_by(road.sections.size - 1, span => widening_gains(road, span + 1))
   var trend: List<List<Int>> = [List.filled(line_count, 0)]
 
   // What's lost in rounding is carried to the next span, or a gentle grade would come out level.
@@ -31,7 +31,7 @@ pub fn trend_heights(road: Road) -> List<List<Int>> {
 
     shapes = Shapes.over(window)
     weights = shapes.rise_weights(end - first)
-    sideways = sideways_rises(window, gains[first..=last], end - first, shapes)
+    sideways = sideways_rises(window, gains[first..last], end - first, shapes)
 
     var heights = List<Int>()
     for line in 0..line_count {
@@ -131,7 +131,14 @@ fn sideways_rises(window: [Section], gains: [List<F64>], end: Int, shapes: Shape
     return steps.map(each => each[end] - each[end - 1])
   }
 
-  lifts = lines.map(line => shapes.departures(at => gains[at][line]))
+  // Only this window's gains are added up, so that lines with the same ones get just the same
+  // lifts.
+  lifts = lines.map(line => {
+    var totals = List.filled(window.size, 0.0)
+    for span, gain in gains { totals[span + 1] = totals[span] + gain[line] }
+    shapes.departures(at => totals[at])
+  })
+
   anchor = best_anchor(window, lines.filter(line => is_unmoved[line]), bumps, lifts)
   lines.map(line => {
     following = less(lifts[line], lifts[anchor])
@@ -172,25 +179,16 @@ fn mean_slope(sections: [Section], strip: Int) -> F64 {
   F64(rise) / F64(sections.sum(section => section.strip_width(strip)))
 }
 
-// Returns the height that each line has gained on the left edge by each section, just from strips
-// that changed width.
-fn widening_gains(road: Road) -> List<List<F64>> {
-  line_count = road.sections[0].points.size
-  var gains: List<List<F64>> = [List.filled(line_count, 0.0)]
-  for end in 1..road.sections.size {
-    var totals = copy gains[end - 1], gain = 0.0
+// Returns the height that each line gains on the left edge in the span before `end`, just from
+// strips that change width.
+fn widening_gains(road: Road, end: Int) -> List<F64> {
+  span = road.sections[end - 1..=end]
+  var gains = List.filled(span[0].points.size, 0.0)
 
-    // Where every line moves there's no anchor, so nothing follows the strips.
-    is_unmoved =
-      List.filled_by(line_count, line => keeps_offset(road.sections[end - 1..=end], line))
-    if is_unmoved.has(false) and is_unmoved.has(true) {
-      for strip, strip_gain in strip_gains(road, end) {
-        gain += strip_gain
-        totals[strip + 1] += gain
-      }
-    }
-
-    gains.push(totals)
+  // Where every line moves there's no anchor, so nothing follows the strips.
+  is_unmoved = List.filled_by(gains.size, line => keeps_offset(span, line))
+  if is_unmoved.has(false) and is_unmoved.has(true) {
+    for strip, gain in strip_gains(road, end) { gains[strip + 1] = gains[strip] + gain }
   }
 
   gains

@@ -212,11 +212,19 @@ test "the trend of a wandering road stays within half a mm of the exact one" (se
   expect_exact_trend(wandering_road(edit rng, [], 0))
 }
 
-test "so does that of a crowned road where some lines keep their offsets" (seed: u64) {
+fn crowned_road(seed: u64) -> Road {
   var rng = random.new(seed)
   unmoved = List.filled_by(1 + rng.below(8), _ => rng.below(5))
   fall = rng.below(100)
-  expect_exact_trend(wandering_road(edit rng, unmoved, fall))
+  wandering_road(edit rng, unmoved, fall)
+}
+
+test "so does that of a crowned road where some lines keep their offsets" (seed: u64) {
+  expect_exact_trend(crowned_road(seed))
+}
+
+test "so does that of one where two anchors tie, though one of them moved further back" {
+  expect_exact_trend(crowned_road(16_684_264_389_190_605_751))
 }
 
 test "so does that of a road whose offsets never change" (seed: u64) {
