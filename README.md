@@ -42,11 +42,11 @@ The limits aren't rounded, so however many points and sections you survey, round
 
 The trend rounds off the ends of a vertical curve, so too long a trend adds work to a sound road.
 
-Strips may change width anywhere. If one line keeps its offset and each strip keeps a cross slope of its own, exact to the millimeter, then every line's trend departs from its old heights just as that line's does, to within 1 mm, however the road climbs and falls. If that line lies on one grade, the road is its own trend. So survey one line, such as the crown, at the same offset in every section. Without that, two strips that change width close together, or one that does near a crest, can add work to a sound road, or put it in conflict.
+Strips may change width anywhere. If one line keeps its offset and each strip keeps a cross slope of its own, exact to the millimeter, then every line's trend departs from its old heights just as that line's does, to within 1 mm, however the road climbs and falls. If that line lies on one grade, the road is its own trend. So survey one line, such as the crown, at the same offset in every section. Without that, two strips that change width within one trend length, or one that does near a crest, can add work to a sound road, or put it in conflict. That can happen even if the crown is only a few millimeters off its line.
 
 In two places the trend has to guess what a change of width does:
 - **On a banked curve,** the grinding nearby differed from that at a constant width by up to about 25 mm, on the curves that were tried.
-- **Where a lane takes over its shoulder,** the crown and the edge both keep their offsets, and the trend follows the smoother of the two. Near the end of a vertical curve that may be the edge, mostly if the taper is gradual or the sections are 20 m apart. All lines still depart alike, but the crown's trend is then off by some of what the edge gains.
+- **Where a lane takes over its shoulder,** the crown and the edge both keep their offsets, and the trend follows the smoother of the two. Near the end of a vertical curve that may be the edge, mostly if the taper is gradual or the sections are 20 m apart. All lines still depart alike, but the crown's trend is then off by some of what the edge gains, and you can't name the line that it should follow. On a crest between grades of 2%, the grinding differed from that at a constant width by up to 38 mm.
 
 A dip that follows a line's sideways move may pass for a slope, and **it can keep its whole depth**, with no warning. The trend may keep as much of it as the distance off the line times the slope of the section's steepest strip, wherever that strip is, and somewhat more beside a very narrow strip. That's measured from the line's usual height, and it's on top of what the tolerance leaves in any dip. With sections every 10 m and a tolerance of 0.1%, a 50 mm pothole keeps this much in the new surface:
 
