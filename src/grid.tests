@@ -1,8 +1,6 @@
 import random
 import ./ranges { Range }
-import ./samples { total }
-
-fn within(least: Int, most: Int) -> Range { Range { least, most } }
+import ./samples { between, total }
 
 // Returns rows of one cell each, which may all rise by the same range from the row before.
 fn column(allowed: [Ladder], least: Int, most: Int) -> List<Row> {
@@ -43,7 +41,7 @@ fn random_total(edit rng: random.Rng, after: Total) -> Total {
 fn random_row(edit rng: random.Rng, before: [Total]) -> Row {
   allowed = List.filled_by(2, _ => {
     (least, step) = (rng.below(3), 1 + rng.below(4))
-    Ladder { first: within(least, least + rng.below(2)), step: within(step, step), max_steps: 1 }
+    Ladder { first: between(least, least + rng.below(2)), step: between(step, step), max_steps: 1 }
   })
 
   Row {

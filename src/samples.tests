@@ -75,6 +75,33 @@ pub fn road_of(sections: [Section], grade_tolerance: Int) -> Road {
   }
 }
 
+// A road that's 4 m wide and has to stay flat across. It's all at 1000, it may be ground by 50 mm,
+// and its tolerance is 0.1%.
+pub fn flat_road(section_count: Int = 21, spacing: Int = 10_000) -> Road {
+  sections = List.filled_by(section_count, at => Section {
+    station: at * spacing,
+    points: [0, 4000].map(offset => Point { offset, height: 1000 }),
+    slopes: [between(0, 0)],
+    grinding: between(0, 50),
+  })
+
+  road_of(sections, 10)
+}
+
+// Fixes every point of each of these sections at a height.
+pub fn with_fixed(take road: Road, heights: [(Int, Int)]) -> Road {
+  for (at, height) in heights {
+    for edit point in road.sections[at].points { point.fixed_height = height }
+  }
+
+  road
+}
+
+pub fn with_grinding(take road: Road, least: Int, most: Int) -> Road {
+  for edit section in road.sections { section.grinding = between(least, most) }
+  road
+}
+
 // Returns how far the trend of each line rises from the section before, which is 0 for the first.
 pub fn trend_rises(road: Road) -> List<List<Int>> {
   trend = trend_heights(road)

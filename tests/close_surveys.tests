@@ -5,30 +5,14 @@ import random
 import /resurfacing { Conflict, Outcome, Spot, Work, estimate, trouble_spots }
 import /src/quantities { Amount, Quantities }
 import /src/remedy { Remedy }
-import /src/road { Point, Road, Section }
-import /src/samples { applied, between, like_materials, road_of }
-
-// A road that's 4 m wide and has to stay flat across. It's all at 1000, and its tolerance is 0.1%.
-fn flat_road(stations: [Int]) -> Road {
-  sections = stations.map(station => Section {
-    station,
-    points: [0, 4000].map(offset => Point { offset, height: 1000 }),
-    slopes: [between(0, 0)],
-    grinding: between(0, 50),
-  })
-
-  road_of(sections, 10)
-}
-
-fn fix(edit section: Section, height: Int) {
-  for edit point in section.points { point.fixed_height = height }
-}
+import /src/road { Road }
+import /src/samples { applied, flat_road, like_materials, with_fixed }
 
 // A flat road that begins at a bridge joint.
 fn from_bridge(spacing: Int, length: Int, start: Int = 0) -> Road {
-  var road = flat_road(List.filled_by(length / spacing + 1, at => start + at * spacing))
-  fix(edit road.sections[0], 1000)
-  road
+  var road = flat_road(length / spacing + 1, spacing)
+  for edit section in road.sections { section.station += start }
+  with_fixed(road, [(0, 1000)])
 }
 
 fn outcome_of(road: Road) -> Outcome { estimate(road, [], like_materials)[0].outcome }
@@ -42,7 +26,7 @@ fn new_heights(work: Work) -> List<Int> { work.depths.map(section => section[0].
 
 test "sections every 250 mm leave room for a ramp, even to a fixed height" {
   var road = from_bridge(250, 1_000_000)
-  if each(false, true) { fix(edit road.sections[4000], 1040) }
+  if each(false, true) { road = with_fixed(road, [(4000, 1040)]) }
   work = work_of(outcome_of(road))
   expect new_heights(work)[..7] == [1000, 1001, 1001, 1001, 1001, 1002, 1002]
   expect new_heights(work).find(1040) == 39_250 / 250
@@ -54,14 +38,12 @@ test "sections every 250 mm leave room for a ramp, even to a fixed height" {
 }
 
 test "sections every 500 mm don't allow a ramp that's steeper than the tolerance" {
-  var road = from_bridge(500, 20_000)
-  fix(edit road.sections[40], each(1021, 1040))
+  road = with_fixed(from_bridge(500, 20_000), [(40, each(1021, 1040))])
   expect outcome_of(road) == :in_conflict([Conflict { first_section: 0, last_section: 40 }])
 }
 
 test "sections every 500 mm allow a ramp that's as steep as the tolerance" {
-  var road = from_bridge(500, 20_000)
-  fix(edit road.sections[40], 1020)
+  road = with_fixed(from_bridge(500, 20_000), [(40, 1020)])
   quantities = work_of(outcome_of(road)).quantities
   expect quantities.millings.kilograms == 5950 and quantities.surface.kilograms == 8000
 }
@@ -79,9 +61,8 @@ test "sections every 10 m get a ramp at just the tolerance" {
 }
 
 test "a ramp doesn't gain another millimeter at a boundary" {
-  var road = flat_road(List.filled_by(9, at => at * 250))
-  fix(edit road.sections[3], 1000)
-  if each(false, true) { fix(edit road.sections[0], 0) }
+  var road = with_fixed(flat_road(9, 250), [(3, 1000)])
+  if each(false, true) { road = with_fixed(road, [(0, 0)]) }
   work = work_of(estimate(road, [4], like_materials)[1].outcome)
   expect new_heights(work) == [1001, 1001, 1001, 1001, 1002]
 }
@@ -96,28 +77,30 @@ test "two fixed heights can be joined just when the ramp is under 1 mm too steep
     station
   })
 
-  var road = flat_road(stations)
+  var road = flat_road(stations.size)
+  for at, edit section in road.sections { section.station = stations[at] }
   tolerance = rng.below(30)
   road.smoothness.grade_tolerance = tolerance
   to = 1 + rng.below(stations.size - 1)
   from = rng.below(to)
   room = ((stations[to] - stations[from]) * tolerance).ceil_div(10_000)
 
-  // Any ramp from this height is within reach of the layers.
-  fix(edit road.sections[from], 1150)
+  // Any ramp from 1150 is within reach of the layers.
   for (direction, excess) in [(1, 0), (1, 1), (-1, 0), (-1, 1)] {
-    fix(edit road.sections[to], 1150 + direction * (room + excess))
-    expect (outcome_of(road) is :itemized(_)) == (excess == 0)
+    fixed = with_fixed(road, [(from, 1150), (to, 1150 + direction * (room + excess))])
+    expect (outcome_of(fixed) is :itemized(_)) == (excess == 0)
   }
 }
 
 // A road of 200 m on one grade, with a bridge from 100 to 120 m that stays at its old height.
 fn bridge_on_grade(spacing: Int, grade: Int) -> Road {
-  var road = flat_road(List.filled_by(200_000 / spacing + 1, at => at * spacing))
+  var road = flat_road(200_000 / spacing + 1, spacing)
   for edit section in road.sections {
     height = 1000 + (section.station * grade + 5000) / 10_000
-    for edit point in section.points { point.height = height }
-    if 100_000 <= section.station <= 120_000 { fix(edit section, height) }
+    for edit point in section.points {
+      point.height = height
+      if 100_000 <= section.station <= 120_000 { point.fixed_height = height }
+    }
   }
 
   road
@@ -137,7 +120,7 @@ test "so does a bridge on any grade up to 3%" {
 }
 
 test "a slight dip makes no conflict on the level pavement around it" {
-  var road = flat_road(List.filled_by(401, at => at * 500))
+  var road = flat_road(401, 500)
   for edit section in road.sections[100..=120] { section.points[1].height = 995 }
   all = estimate(road, [100, 200, 300], like_materials)
     .map(each => work_of(each.outcome).quantities)
@@ -146,11 +129,7 @@ test "a slight dip makes no conflict on the level pavement around it" {
 }
 
 test "a tolerance remedy, or more than that, costs no other stretch its quantity" {
-  var road = flat_road(List.filled_by(41, at => at * 500))
-  for (at, height) in [(2, 1040), (4, 1042), (15, 0), (24, 1040), (25, 1041)] {
-    fix(edit road.sections[at], height)
-  }
-
+  road = with_fixed(flat_road(41, 500), [(2, 1040), (4, 1042), (15, 0), (24, 1040), (25, 1041)])
   remedy = Remedy { kind: :tolerance, tolerance: 1, first_section: 0, last_section: 40 }
   expect trouble_spots(road) == [
     Spot { first_section: 2, last_section: 4, remedies: [remedy] },

@@ -2,7 +2,7 @@
 
 import /resurfacing { Outcome, Work, estimate }
 import /src/road { Point, Road, Section }
-import /src/samples { between, like_materials, road_of }
+import /src/samples { between, like_materials, road_of, with_grinding }
 
 // A slope is in hundredths of a percent, and its limits are `slack` either way.
 data Strip { width: Int, slope: Int, slack: Int = 50 }
@@ -121,8 +121,7 @@ test "a lane that takes over its shoulder near a crest is ground as at a constan
 }
 
 test "a dip near a widening on a crest is evened out" {
-  var road = over_crest(10_000, 180)
-  for edit section in road.sections { section.grinding = between(0, 0) }
+  var road = with_grinding(over_crest(10_000, 180), 0, 0)
   (at, line) = (each(14..24), each(0..3))
   road.sections[at].points[line].height -= 40
   dip = work_on(road).depths[at][line]

@@ -2,54 +2,37 @@
 
 import /resurfacing { Conflict, Spot, estimate, trouble_spots }
 import /src/remedy { Remedy }
-import /src/road { Point, Road, Section }
-import /src/samples { applied, between, like_materials, road_of }
+import /src/road { Road }
+import /src/samples { applied, between, flat_road, like_materials, with_fixed, with_grinding }
 
-// A road that's 4 m wide and has to stay flat across. It's all at 1000, and may be ground by 15 mm.
-fn flat_road(section_count: Int = 21, spacing: Int = 10_000) -> Road {
-  sections = List.filled_by(section_count, at => Section {
-    station: at * spacing,
-    points: [0, 4000].map(offset => Point { offset, height: 1000 }),
-    slopes: [between(0, 0)],
-    grinding: between(0, 15),
-  })
-
-  road_of(sections, 10)
-}
-
-// Fixes both points of each of these sections at a height.
-fn with_fixed(take road: Road, heights: [(Int, Int)]) -> Road {
-  var fixed = road
-  for (at, height) in heights {
-    for edit point in fixed.sections[at].points { point.fixed_height = height }
-  }
-
-  fixed
+// A flat road that may be ground by only 15 mm, which is too little for a joint at its old height.
+fn shallow_road(section_count: Int = 21, spacing: Int = 10_000) -> Road {
+  with_grinding(flat_road(section_count, spacing), 0, 15)
 }
 
 fn places(road: Road) -> List<(Int, Int)> {
   trouble_spots(road).map(spot => (spot.first_section, spot.last_section))
 }
 
-test "a road without conflicts has no spots" { expect trouble_spots(flat_road()) == [] }
+test "a road without conflicts has no spots" { expect trouble_spots(shallow_road()) == [] }
 
 test "a bad road is refused as it is by the estimate" {
-  expect trouble_spots(flat_road(1)) fails :too_few_sections
-  _ = trouble_spots(flat_road(1)) catch problem {
+  expect trouble_spots(shallow_road(1)) fails :too_few_sections
+  _ = trouble_spots(shallow_road(1)) catch problem {
     expect problem.message() == "a road needs at least 2 sections"
   }
 
-  var road = flat_road()
+  var road = shallow_road()
   road.sections[3].grinding.most = 1001
   road.sections[5].station = 0
   expect trouble_spots(road) fails :grinding(3)
 }
 
 test "conflicts are one spot if they overlap or lie side by side" {
-  expect places(with_fixed(flat_road(), [(10, 1000)])) == [(10, 10)]
-  expect places(with_fixed(flat_road(), [(10, 1000), (11, 1005)])) == [(10, 11)]
-  expect places(with_fixed(flat_road(), [(10, 1000), (12, 1022)])) == [(10, 10), (12, 12)]
-  expect places(with_fixed(flat_road(), [(0, 1030), (3, 1100), (6, 1030)])) == [(0, 6)]
+  expect places(with_fixed(shallow_road(), [(10, 1000)])) == [(10, 10)]
+  expect places(with_fixed(shallow_road(), [(10, 1000), (11, 1005)])) == [(10, 11)]
+  expect places(with_fixed(shallow_road(), [(10, 1000), (12, 1022)])) == [(10, 10), (12, 12)]
+  expect places(with_fixed(shallow_road(), [(0, 1030), (3, 1100), (6, 1030)])) == [(0, 6)]
 }
 
 fn spot(first_section: Int, last_section: Int, remedies: [Remedy]) -> Spot {
@@ -73,7 +56,7 @@ fn tolerance(by: Int) -> Remedy {
 }
 
 test "a low bridge joint needs deeper grinding, for its ramps too" {
-  road = with_fixed(flat_road(), [(10, 1000)])
+  road = with_fixed(shallow_road(), [(10, 1000)])
   expect trouble_spots(road) == [spot(10, 10, [grinding(25, 8, 12)])]
 
   outcome = estimate(applied(road, grinding(25, 8, 12)), [], like_materials)[0].outcome
@@ -85,19 +68,19 @@ test "a low bridge joint needs deeper grinding, for its ramps too" {
 }
 
 test "a run stops at the road's end" {
-  expect trouble_spots(with_fixed(flat_road(), [(0, 1000), (20, 1000)]))
+  expect trouble_spots(with_fixed(shallow_road(), [(0, 1000), (20, 1000)]))
     == [spot(0, 0, [grinding(25, 0, 2)]), spot(20, 20, [grinding(25, 18, 20)])]
 }
 
 test "a sunken point can be cleared in several ways" {
-  var road = flat_road()
+  var road = shallow_road()
   road.layers.max_leveling_layers = 0
   road.sections[10].points[1].height = 960
   expect trouble_spots(road) == [spot(10, 10, [grinding(5, 10, 10), slopes(11, 10, 10), layers(1)])]
 }
 
 test "remedies for two spots may leave a conflict that reaches from one to the other" {
-  road = with_fixed(flat_road(), [(10, 1000), (12, 1022)])
+  road = with_fixed(shallow_road(), [(10, 1000), (12, 1022)])
   (first, second) = (grinding(25, 8, 11), grinding(3, 12, 12))
   expect trouble_spots(road) == [spot(10, 10, [first]), spot(12, 12, [second])]
   expect estimate(applied(applied(road, first), second), [], like_materials)[0].outcome
@@ -105,7 +88,7 @@ test "remedies for two spots may leave a conflict that reaches from one to the o
 }
 
 test "grinding stops at 1 m in each section, and what's required stays" {
-  var road = with_fixed(flat_road(), [(10, 40)])
+  var road = with_fixed(shallow_road(), [(10, 40)])
   road.smoothness.grade_tolerance = 990
   road.sections[9].grinding = between(20, 900)
   road.sections[10].grinding = between(0, 0)
@@ -114,7 +97,7 @@ test "grinding stops at 1 m in each section, and what's required stays" {
 }
 
 test "a slope can widen from 100% one way to 100% the other, and no further" {
-  var road = flat_road(2)
+  var road = shallow_road(2)
   for edit section in road.sections {
     section.points[1].height = 5000
     section.points[0].fixed_height = 1040
@@ -130,19 +113,19 @@ test "a slope can widen from 100% one way to 100% the other, and no further" {
 }
 
 test "a spot that nothing clears is listed, and doesn't hold up the next" {
-  expect trouble_spots(with_fixed(flat_road(), [(4, 0), (15, 1320)]))
+  expect trouble_spots(with_fixed(shallow_road(), [(4, 0), (15, 1320)]))
     == [spot(4, 4, []), spot(15, 15, [layers(1)])]
 }
 
 test "there may be 100 leveling layers in all, and no more" {
-  var road = flat_road()
+  var road = shallow_road()
   road.smoothness.grade_tolerance = 10_000
   expect trouble_spots(with_fixed(road, [(10, 9060)])) == [spot(10, 10, [layers(97)])]
   expect trouble_spots(with_fixed(road, [(10, 9061)])) == [spot(10, 10, [])]
 }
 
 test "the least tolerance is given, and any larger one clears the spot too" {
-  var road = with_fixed(flat_road(spacing: 500), [(3, 0), (18, 1040), (19, 1042)])
+  var road = with_fixed(shallow_road(spacing: 500), [(3, 0), (18, 1040), (19, 1042)])
   road.smoothness.grade_tolerance = 2
 
   // A tolerance of 0.2% comes to just 1 mm, which leaves the step a whole mm too high.
@@ -151,14 +134,14 @@ test "the least tolerance is given, and any larger one clears the spot too" {
 }
 
 test "a tolerance that clears a spot's own sections makes no conflict near them" {
-  var road = with_fixed(flat_road(spacing: 500), [(3, 1040), (4, 1041), (18, 1040), (19, 1042)])
+  var road = with_fixed(shallow_road(spacing: 500), [(3, 1040), (4, 1041), (18, 1040), (19, 1042)])
   road.smoothness.grade_tolerance = 3
   expect trouble_spots(road) == [spot(18, 19, [tolerance(18)])]
   expect places(applied(road, tolerance(each(18..=45)))) == []
 }
 
 test "the tolerance may go up to 100%, and no further" {
-  var road = with_fixed(flat_road(), [(10, 1040)])
+  var road = with_fixed(shallow_road(), [(10, 1040)])
   road.layers.leveling.most = 1000
   road.layers.max_leveling_layers = 100
   expect trouble_spots(with_fixed(road, [(11, 11_040)])) == [spot(10, 11, [tolerance(9990)])]
@@ -166,7 +149,7 @@ test "the tolerance may go up to 100%, and no further" {
 }
 
 test "a tilted bridge joint needs grinding and slopes together" {
-  var road = with_fixed(flat_road(), [(10, 1000)])
+  var road = with_fixed(shallow_road(), [(10, 1000)])
   road.sections[10].points[1].fixed_height = 1010
   both = Remedy { ..grinding(25, 8, 12), kind: :grinding_and_slopes, slopes: 23 }
   expect trouble_spots(road) == [spot(10, 10, [both])]

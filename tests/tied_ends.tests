@@ -3,20 +3,8 @@
 import /resurfacing { Conflict, Outcome, Spot, Stretch, Work, estimate, trouble_spots }
 import /src/layers { Treatment }
 import /src/remedy { Remedy }
-import /src/road { Point, Road, Section }
-import /src/samples { applied, between, like_materials, road_of }
-
-// A road that's 4 m wide and has to stay flat across. It's all at 1000, with a section every 10 m.
-fn flat_road(is_start_tied: Bool = false, is_end_tied: Bool = false, size: Int = 21) -> Road {
-  sections = List.filled_by(size, at => Section {
-    station: at * 10_000,
-    points: [0, 4000].map(offset => Point { offset, height: 1000 }),
-    slopes: [between(0, 0)],
-    grinding: between(0, 50),
-  })
-
-  Road { ..road_of(sections, 10), is_start_tied, is_end_tied }
-}
+import /src/road { Road }
+import /src/samples { applied, flat_road, like_materials, with_grinding }
 
 fn work_of(stretch: Stretch) -> Work {
   :itemized(work) = stretch.outcome else panic("the stretch is in conflict")
@@ -48,30 +36,30 @@ fn spot(first_section: Int, last_section: Int, remedies: [Remedy]) -> Spot {
 }
 
 test "neither end is tied unless the caller asks" {
-  work = whole_job(road_of(flat_road().sections, 10))
+  work = whole_job(flat_road())
   expect new_heights(work, each(0, 1)) == List.filled(21, 1040)
   expect masses(work) == (0, 0, 80_000)
 }
 
 test "a sound road is ground down to its tied start, and a tied end is the mirror image" {
-  work = whole_job(flat_road(is_start_tied: true))
+  work = whole_job(Road { ..flat_road(), is_start_tied: true })
   line = each(0, 1)
   expect grinding(work, line) == [40, 30, 20, 10] + List.filled(17, 0)
   expect new_heights(work, line) == [1000, 1010, 1020, 1030] + List.filled(17, 1040)
   expect masses(work) == (8000, 0, 80_000)
-  expect whole_job(flat_road(is_end_tied: true)) == Work { ..work, depths: work.depths.reversed() }
+  expect whole_job(Road { ..flat_road(), is_end_tied: true })
+    == Work { ..work, depths: work.depths.reversed() }
 }
 
 test "a boundary between stretches isn't tied" {
-  road = flat_road(is_start_tied: true, is_end_tied: true)
+  road = Road { ..flat_road(), is_start_tied: true, is_end_tied: true }
   works = estimate(road, [2, 10], like_materials).map(work_of)
   expect works.map(masses) == [(6000, 0, 8000), (2000, 0, 32_000), (8000, 0, 40_000)]
   expect new_heights(works[1], each(0, 1)) == [1020, 1030] + List.filled(7, 1040)
 }
 
 test "a tied end that has to be ground deep is filled back up to the old road" {
-  var road = flat_road(is_start_tied: true)
-  for edit section in road.sections { section.grinding = between(70, 70) }
+  road = Road { ..with_grinding(flat_road(), 70, 70), is_start_tied: true }
   work = whole_job(road)
   line = each(0, 1)
   expect work.depths[..4].map(section => section[line]) == [
@@ -84,16 +72,15 @@ test "a tied end that has to be ground deep is filled back up to the old road" {
 }
 
 test "a road of two sections can be tied at one end or at both" {
-  one = whole_job(flat_road(is_start_tied: true, size: 2))
-  both = whole_job(flat_road(is_start_tied: true, is_end_tied: true, size: 2))
+  one = whole_job(Road { ..flat_road(2), is_start_tied: true })
+  both = whole_job(Road { ..flat_road(2), is_start_tied: true, is_end_tied: true })
   line = each(0, 1)
   expect grinding(one, line) == [40, 30] and masses(one) == (3500, 0, 4000)
   expect grinding(both, line) == [40, 40] and masses(both) == (4000, 0, 4000)
 }
 
 test "ties that need deeper grinding cost only their own stretches, and stay tied in the remedy" {
-  var road = flat_road(is_start_tied: true, is_end_tied: true)
-  for edit section in road.sections { section.grinding.most = 15 }
+  road = Road { ..with_grinding(flat_road(), 0, 15), is_start_tied: true, is_end_tied: true }
   before = estimate(road, [5, 15], like_materials)
   expect before[0].outcome == conflict(0, 0) and before[2].outcome == conflict(20, 20)
   expect masses(work_of(before[1])) == (0, 0, 40_000)
@@ -115,22 +102,21 @@ test "an end whose old surface doesn't drain is a spot only if it's tied" {
 }
 
 test "a tie may need another layer" {
-  var road = flat_road(is_end_tied: true)
-  for edit section in road.sections { section.grinding = between(70, 70) }
+  var road = Road { ..with_grinding(flat_road(), 70, 70), is_end_tied: true }
   road.layers.max_leveling_layers = 0
   more = Remedy { kind: :layers, layers: 1, first_section: 0, last_section: 20 }
   expect trouble_spots(road) == [spot(20, 20, [more])]
 }
 
 test "a tie that's too near a high bridge needs a larger tolerance" {
-  var road = flat_road(is_start_tied: true)
+  var road = Road { ..flat_road(), is_start_tied: true }
   road.sections[2].points[0].fixed_height = 1040
   larger = Remedy { kind: :tolerance, tolerance: 10, first_section: 0, last_section: 20 }
   expect trouble_spots(road) == [spot(0, 2, [larger])]
 }
 
 test "a tied end may be fixed at its old height, but nothing clears any other" {
-  var road = flat_road(is_start_tied: true, is_end_tied: true)
+  var road = Road { ..flat_road(), is_start_tied: true, is_end_tied: true }
   (end, line) = (each(0, 20), each(0, 1))
   just_tied = whole_job(road)
   road.sections[end].points[line].fixed_height = 1000
@@ -142,7 +128,7 @@ test "a tied end may be fixed at its old height, but nothing clears any other" {
 }
 
 test "a stretch leaves out the ramp to a tied end that's in conflict" {
-  var road = flat_road(is_start_tied: true)
+  var road = Road { ..flat_road(), is_start_tied: true }
   road.sections[0].grinding.most = 15
   stretches = estimate(road, [1], like_materials)
   expect stretches[0].outcome == conflict(0, 0)

@@ -4,7 +4,7 @@ import random
 import /resurfacing { Work, estimate }
 import /src/quantities { Amount }
 import /src/road { Point, Road, Section }
-import /src/samples { between, like_materials, road_of, trend_rises }
+import /src/samples { between, like_materials, road_of, trend_rises, with_grinding }
 import /src/trend { trend_heights }
 
 // A level road of 600 m, with a section every 10 m. To the right of its crown a lane falls 2%, and
@@ -61,16 +61,15 @@ test "a turning lane takes over the shoulder" {
 }
 
 test "a dip between two widenings is evened out" {
-  var road = lane_and_shoulder(both_widen)
-  for edit section in road.sections { section.grinding = between(0, 0) }
+  var road = with_grinding(lane_and_shoulder(both_widen), 0, 0)
   road.sections[28].points[2].height = 778
   dip = work_on(road).depths[28][2]
   expect dip.leveling.sum() + dip.surface >= 55
 }
 
 test "a dip is evened out on any line, anywhere near a change of width" {
-  var road = each(lane_and_shoulder(both_widen), lane_and_shoulder(turning_lane))
-  for edit section in road.sections { section.grinding = between(0, 0) }
+  var road =
+    with_grinding(each(lane_and_shoulder(both_widen), lane_and_shoulder(turning_lane)), 0, 0)
   (at, line) = (each(18..38), each(0..3))
   road.sections[at].points[line].height -= 30
   dip = work_on(road).depths[at][line]
