@@ -1,10 +1,6 @@
 import ./src/quantities { Amount }
-import ./src/samples { between, level_road, materials }
-
-fn work_of(stretch: Stretch) -> Work {
-  :itemized(work) = stretch.outcome else panic("the stretch is in conflict")
-  work
-}
+import ./src/samples { level_road, materials }
+import ./tests/answers { new_heights, work_of }
 
 // Returns the first and last sections of each conflict in each stretch.
 fn conflicts_by_stretch(road: Road, boundaries: [Int]) -> List<List<(Int, Int)>> {
@@ -29,8 +25,7 @@ test "a road in good shape gets just the thinnest surface layer" {
 test "the ramp down to a bridge begins in the stretch before it" {
   var road = level_road(7)
   road.sections[5].points[1].fixed_height = 1100
-  crowns = estimate(road, [3], materials)
-    .map(each => work_of(each).depths.map(section => section[1].new_height))
+  crowns = estimate(road, [3], materials).map(each => new_heights(work_of(each), 1))
   expect crowns == [[1140, 1140, 1130, 1120], [1120, 1110, 1100, 1110]]
 }
 

@@ -2,11 +2,12 @@
 // the road is surveyed.
 
 import random
-import /resurfacing { Conflict, Outcome, Spot, Work, estimate, trouble_spots }
+import /resurfacing { estimate, trouble_spots }
 import /src/quantities { Amount, Quantities }
 import /src/remedy { Remedy }
 import /src/road { Road }
 import /src/samples { applied, flat_road, like_materials, with_fixed }
+import ./answers { conflict, new_heights, outcome_of, spot, whole_job, work_of }
 
 // A flat road that begins at a bridge joint.
 fn from_bridge(spacing: Int, length: Int, start: Int = 0) -> Road {
@@ -15,21 +16,12 @@ fn from_bridge(spacing: Int, length: Int, start: Int = 0) -> Road {
   with_fixed(road, [(0, 1000)])
 }
 
-fn outcome_of(road: Road) -> Outcome { estimate(road, [], like_materials)[0].outcome }
-
-fn work_of(outcome: Outcome) -> Work {
-  :itemized(work) = outcome else panic("the stretch is in conflict")
-  work
-}
-
-fn new_heights(work: Work) -> List<Int> { work.depths.map(section => section[0].new_height) }
-
 test "sections every 250 mm leave room for a ramp, even to a fixed height" {
   var road = from_bridge(250, 1_000_000)
   if each(false, true) { road = with_fixed(road, [(4000, 1040)]) }
-  work = work_of(outcome_of(road))
-  expect new_heights(work)[..7] == [1000, 1001, 1001, 1001, 1001, 1002, 1002]
-  expect new_heights(work).find(1040) == 39_250 / 250
+  work = whole_job(road)
+  expect new_heights(work, 0)[..7] == [1000, 1001, 1001, 1001, 1001, 1002, 1002]
+  expect new_heights(work, 0).find(1040) == 39_250 / 250
   expect work.quantities == Quantities {
     millings: Amount { kilograms: 7850, truckloads: 1 },
     leveling: [],
@@ -39,32 +31,32 @@ test "sections every 250 mm leave room for a ramp, even to a fixed height" {
 
 test "sections every 500 mm don't allow a ramp that's steeper than the tolerance" {
   road = with_fixed(from_bridge(500, 20_000), [(40, each(1021, 1040))])
-  expect outcome_of(road) == :in_conflict([Conflict { first_section: 0, last_section: 40 }])
+  expect outcome_of(road) == conflict(0, 40)
 }
 
 test "sections every 500 mm allow a ramp that's as steep as the tolerance" {
   road = with_fixed(from_bridge(500, 20_000), [(40, 1020)])
-  quantities = work_of(outcome_of(road)).quantities
+  quantities = whole_job(road).quantities
   expect quantities.millings.kilograms == 5950 and quantities.surface.kilograms == 8000
 }
 
 test "a ramp may be less than 1 mm ahead of the tolerance, wherever the road begins" {
-  work = work_of(outcome_of(from_bridge(500, 1500, start: each(-300, 0, 700))))
-  expect new_heights(work) == [1000, 1001, 1001, 1002]
+  work = whole_job(from_bridge(500, 1500, start: each(-300, 0, 700)))
+  expect new_heights(work, 0) == [1000, 1001, 1001, 1002]
   expect work.quantities.millings.kilograms == 585 and work.quantities.surface.kilograms == 600
 }
 
 test "sections every 10 m get a ramp at just the tolerance" {
-  work = work_of(outcome_of(from_bridge(10_000, 1_000_000)))
-  expect new_heights(work)[..5] == [1000, 1010, 1020, 1030, 1040]
+  work = whole_job(from_bridge(10_000, 1_000_000))
+  expect new_heights(work, 0)[..5] == [1000, 1010, 1020, 1030, 1040]
   expect work.quantities.millings.kilograms == 8000 and work.quantities.surface.kilograms == 400_000
 }
 
 test "a ramp doesn't gain another millimeter at a boundary" {
   var road = with_fixed(flat_road(9, 250), [(3, 1000)])
   if each(false, true) { road = with_fixed(road, [(0, 0)]) }
-  work = work_of(estimate(road, [4], like_materials)[1].outcome)
-  expect new_heights(work) == [1001, 1001, 1001, 1001, 1002]
+  work = work_of(estimate(road, [4], like_materials)[1])
+  expect new_heights(work, 0) == [1001, 1001, 1001, 1001, 1002]
 }
 
 test "two fixed heights can be joined just when the ramp is under 1 mm too steep, in any survey" (
@@ -107,7 +99,7 @@ fn bridge_on_grade(spacing: Int, grade: Int) -> Road {
 }
 
 test "a bridge on a plain grade gets a quantity with sections every 250 mm" {
-  quantities = work_of(outcome_of(bridge_on_grade(250, 35))).quantities
+  quantities = whole_job(bridge_on_grade(250, 35)).quantities
   expect quantities.millings.kilograms == 23_800 and quantities.surface.kilograms == 80_000
 }
 
@@ -122,8 +114,7 @@ test "so does a bridge on any grade up to 3%" {
 test "a slight dip makes no conflict on the level pavement around it" {
   var road = flat_road(401, 500)
   for edit section in road.sections[100..=120] { section.points[1].height = 995 }
-  all = estimate(road, [100, 200, 300], like_materials)
-    .map(each => work_of(each.outcome).quantities)
+  all = estimate(road, [100, 200, 300], like_materials).map(each => work_of(each).quantities)
   expect all.map(each => each.millings.kilograms) == [107, 357, 0, 0]
   expect all.map(each => each.surface.kilograms) == List.filled(4, 20_000)
 }
@@ -131,14 +122,11 @@ test "a slight dip makes no conflict on the level pavement around it" {
 test "a tolerance remedy, or more than that, costs no other stretch its quantity" {
   road = with_fixed(flat_road(41, 500), [(2, 1040), (4, 1042), (15, 0), (24, 1040), (25, 1041)])
   remedy = Remedy { kind: :tolerance, tolerance: 1, first_section: 0, last_section: 40 }
-  expect trouble_spots(road) == [
-    Spot { first_section: 2, last_section: 4, remedies: [remedy] },
-    Spot { first_section: 15, last_section: 15, remedies: [] },
-  ]
+  expect trouble_spots(road) == [spot(2, 4, [remedy]), spot(15, 15, [])]
 
   looser = applied(road, Remedy { ..remedy, tolerance: each(1, 3) })
-  outcomes = estimate(looser, [10, 18], like_materials).map(each => each.outcome)
-  expect work_of(outcomes[0]).quantities.surface.kilograms == 2020
-  expect outcomes[1] is :in_conflict(_)
-  expect work_of(outcomes[2]).quantities.surface.kilograms == 4405
+  stretches = estimate(looser, [10, 18], like_materials)
+  expect work_of(stretches[0]).quantities.surface.kilograms == 2020
+  expect stretches[1].outcome is :in_conflict(_)
+  expect work_of(stretches[2]).quantities.surface.kilograms == 4405
 }

@@ -1,8 +1,9 @@
 // A strip that changes width near a crest or a banked curve costs no more than at a constant width.
 
-import /resurfacing { Outcome, Work, estimate }
+import /resurfacing { Work }
 import /src/road { Point, Road, Section }
-import /src/samples { between, like_materials, road_of, with_grinding }
+import /src/samples { between, road_of, with_grinding }
+import ./answers { fill_of, outcome_of, whole_job }
 
 // A slope is in hundredths of a percent, and its limits are `slack` either way.
 data Strip { width: Int, slope: Int, slack: Int = 50 }
@@ -50,13 +51,6 @@ fn banked(spacing: Int, shoulder: fn(Int) -> Int) -> Road {
   )
 }
 
-fn outcome_of(road: Road) -> Outcome { estimate(road, [], like_materials)[0].outcome }
-
-fn work_on(road: Road) -> Work {
-  :itemized(work) = outcome_of(road) else panic("the stretch is in conflict")
-  work
-}
-
 fn expect_like_grinding(work: Work, other: Work) {
   for at, section in work.depths {
     for line, each in section {
@@ -66,7 +60,7 @@ fn expect_like_grinding(work: Work, other: Work) {
 }
 
 test "a shoulder that widens just before a crest is ground as at a constant width" {
-  (work, wide) = (work_on(over_crest(10_000, 180)), work_on(over_crest(10_000, -1)))
+  (work, wide) = (whole_job(over_crest(10_000, 180)), whole_job(over_crest(10_000, -1)))
   expect work.quantities.surface.kilograms == 338_250 and work.quantities.leveling.is_empty()
   expect 3000 < wide.quantities.millings.kilograms < 4000
   expect_like_grinding(work, wide)
@@ -78,7 +72,7 @@ test "it gets a quantity if it widens where the curve begins, too" {
 
 test "a shoulder that widens within 1 m, near a crest, gets no step" {
   road = over_crest(1000, 180, slack: 200)
-  work = work_on(road)
+  work = whole_job(road)
   for at in 178..=183 {
     for line, point in road.sections[at].points {
       expect work.depths[at][line].new_height == point.height + 40
@@ -109,14 +103,14 @@ test "so does one that widens or narrows anywhere near the curve, at once or by 
 // The edge keeps its offset just as the crown does, but it's the edge that has a step.
 test "a lane that takes over its shoulder near a crest is ground as at a constant width" {
   (spacing, gain) = (each(10_000, 5000), each(1000, 3000))
-  constant = work_on(over_crest(spacing, -1))
+  constant = whole_job(over_crest(spacing, -1))
   for start in 150..450 by 10 {
     road = road_with(spacing, crest, meters => {
       taken = if meters <= start { 0 } else { gain }
       [Strip { width: 3600 + taken, slope: -200 }, Strip { width: 3500 - taken, slope: -400 }]
     })
 
-    expect_like_grinding(work_on(road), constant)
+    expect_like_grinding(whole_job(road), constant)
   }
 }
 
@@ -124,6 +118,6 @@ test "a dip near a widening on a crest is evened out" {
   var road = with_grinding(over_crest(10_000, 180), 0, 0)
   (at, line) = (each(14..24), each(0..3))
   road.sections[at].points[line].height -= 40
-  dip = work_on(road).depths[at][line]
-  expect dip.leveling.sum() + dip.surface >= 60
+  dip = whole_job(road).depths[at][line]
+  expect fill_of(dip) >= 60
 }

@@ -7,6 +7,7 @@ import /src/quantities { Amount, Material, Materials, Quantities }
 import /src/ranges { Range }
 import /src/road { Point, Road, Section, Smoothness }
 import /src/samples { applied, between, every_tie, level_road, with_ties }
+import ./answers { work_of }
 
 const heavy = Material { density: 100_000, truck_payload: 1 }
 
@@ -37,7 +38,7 @@ test "the longest, widest and deepest road doesn't overflow" {
     smoothness: Smoothness { trend_length: Int.max_value(), grade_tolerance: 10_000 },
   }
 
-  :itemized(work) = estimate(road, [], materials)[0].outcome else panic("the limits conflict")
+  work = work_of(estimate(road, [], materials)[0])
   kilograms = 20_000_000 * 2000 * 100_000
   expect work.quantities.leveling == List.filled(100, Amount { kilograms, truckloads: kilograms })
   expect work.quantities.surface == Amount { kilograms, truckloads: 1 }

@@ -8,6 +8,7 @@ import /src/layers { LayerLimits }
 import /src/ranges { Range }
 import /src/road { Point, Road, Section, Smoothness }
 import /src/samples { between, every_tie, materials, with_ties }
+import ./answers { fill_of }
 import /src/trend { trend_heights }
 import ./model { Choice, every_choice }
 
@@ -202,10 +203,7 @@ test "each stretch of a long road gets the model's conflicts, or else its plan" 
 
           plan = plans.get_or_insert_by((first, last), () => model.best_plan(first, last))
           for at, section in work.depths {
-            choices = section.map(each => Choice {
-              grinding: each.grinding,
-              fill: each.leveling.sum() + each.surface,
-            })
+            choices = section.map(each => Choice { grinding: each.grinding, fill: fill_of(each) })
 
             expect choices == plan[stretch.first_section - first + at]
           }

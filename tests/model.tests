@@ -9,6 +9,7 @@ import /src/layers { LayerLimits }
 import /src/ranges { Range }
 import /src/road { Point, Road, Section, Smoothness }
 import /src/samples { between, every_tie, materials, with_ties }
+import ./answers { fill_of }
 
 pub data Choice { grinding: Int, fill: Int }
 
@@ -143,7 +144,7 @@ test "a tiny road gets the plan with the least asphalt and then grinding, or els
       :itemized(work) => {
         choices = work.depths.flat_map(section => section.map(each => Choice {
           grinding: each.grinding,
-          fill: each.leveling.sum() + each.surface,
+          fill: fill_of(each),
         }))
 
         expect best == choices

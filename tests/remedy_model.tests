@@ -9,8 +9,7 @@ import /src/remedy { Remedy }
 import /src/road { Point, Road, Section, Smoothness }
 import /src/samples { applied, between, every_tie, materials, with_ties }
 
-// Its spans are short enough for rounding to matter, and its layers may have
-// gaps.
+// Its spans are short enough for rounding to matter, and its layers may have gaps.
 fn troubled_road(edit rng: random.Rng) -> Road {
   var station = rng.below(1000)
   (point_count, longest) = (2 + rng.below(2), [300, 1500, 12_000][rng.below(3)])

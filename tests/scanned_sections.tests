@@ -1,10 +1,11 @@
 // The slope limits hold between any two points, so a section drains however many points it has.
 
 import random
-import /resurfacing { Work, estimate }
+import /resurfacing { Work }
 import /src/ranges { Range }
 import /src/road { Point, Road, Section }
-import /src/samples { between, like_materials, road_of }
+import /src/samples { between, road_of }
+import ./answers { outcome_of, whole_job }
 
 // A level road of 200 m that's 3600 wide, and lies on one cross slope.
 fn scanned_road(old_slope: Int, least: Int, most: Int, spacing: Int) -> Road {
@@ -25,12 +26,6 @@ fn scanned_road(old_slope: Int, least: Int, most: Int, spacing: Int) -> Road {
   )
 }
 
-fn work_on(road: Road) -> Work {
-  :itemized(work) =
-    estimate(road, [], like_materials)[0].outcome else panic("the stretch is in conflict")
-  work
-}
-
 fn new_edges(work: Work) -> List<(Int, Int)> {
   work.depths.map(section => (section[0].new_height, section[section.size - 1].new_height))
 }
@@ -42,13 +37,13 @@ test "a scanned road that drains keeps its slope" {
     (scanned_road(200, 200, 300, 25), 1112),
   )
 
-  work = work_on(road)
+  work = whole_job(road)
   expect new_edges(work) == List.filled(21, (1040, right_edge))
   expect work.quantities.millings.kilograms == 0 and work.quantities.surface.kilograms == 72_000
 }
 
 test "a scanned road that's flat is made to drain" {
-  work = work_on(scanned_road(0, 150, 250, 25))
+  work = whole_job(scanned_road(0, 150, 250, 25))
   expect new_edges(work) == List.filled(21, (990, 1044))
   expect work.quantities.millings.kilograms == 42_400
   expect work.quantities.surface.kilograms == 72_213
@@ -92,7 +87,7 @@ fn draining_rises(section: Section, from: Int, to: Int) -> Range {
 test "a new section drains between every two of its points" (seed: u64) {
   var rng = random.new(seed)
   road = ragged_road(edit rng)
-  heights = work_on(road).depths[0].map(each => each.new_height)
+  heights = whole_job(road).depths[0].map(each => each.new_height)
   for to in 0..heights.size {
     for from in 0..to {
       rises = draining_rises(road.sections[0], from, to)
@@ -110,7 +105,7 @@ test "two points can be fixed just when their rise is under 1 mm outside the lim
   road.sections[0].points[from].fixed_height = 1500
   for rise in [rises.least - 1, rises.least, rises.most, rises.most + 1] {
     road.sections[0].points[to].fixed_height = 1500 + rise
-    is_itemized = estimate(road, [], like_materials)[0].outcome is :itemized(_)
+    is_itemized = outcome_of(road) is :itemized(_)
     expect is_itemized == (rises.least <= rise <= rises.most)
   }
 }

@@ -7,6 +7,7 @@ import /src/road { Point, Road }
 import /src/samples {
   between, every_tie, level_road, materials, road_of, trend_rises, uneven_road, with_ties,
 }
+import ./answers { whole_job }
 
 // Returns the most that any point is ground, and the most that any is filled.
 fn deepest_work(road: Road) -> (Int, Int)? {
@@ -128,7 +129,7 @@ fn pothole_depth_left(off_line: Int, has_curb: Bool) -> Int {
   }
 
   road.sections[20].points[0] = Point { offset: off_line, height: 950 }
-  :itemized(work) = estimate(road, [], materials)[0].outcome else panic("the limits conflict")
+  work = whole_job(road)
   work.depths[19][0].new_height - work.depths[20][0].new_height
 }
 

@@ -1,9 +1,10 @@
 // Examples of trouble spots, and of what would clear them.
 
-import /resurfacing { Conflict, Spot, estimate, trouble_spots }
+import /resurfacing { trouble_spots }
 import /src/remedy { Remedy }
 import /src/road { Road }
-import /src/samples { applied, between, flat_road, like_materials, with_fixed, with_grinding }
+import /src/samples { applied, between, flat_road, with_fixed, with_grinding }
+import ./answers { conflict, outcome_of, spot, whole_job }
 
 // A flat road that may be ground by only 15 mm, which is too little for a joint at its old height.
 fn shallow_road(section_count: Int = 21, spacing: Int = 10_000) -> Road {
@@ -35,10 +36,6 @@ test "conflicts are one spot if they overlap or lie side by side" {
   expect places(with_fixed(shallow_road(), [(0, 1030), (3, 1100), (6, 1030)])) == [(0, 6)]
 }
 
-fn spot(first_section: Int, last_section: Int, remedies: [Remedy]) -> Spot {
-  Spot { first_section, last_section, remedies }
-}
-
 fn grinding(by: Int, first_section: Int, last_section: Int) -> Remedy {
   Remedy { kind: :grinding, grinding: by, first_section, last_section }
 }
@@ -59,8 +56,7 @@ test "a low bridge joint needs deeper grinding, for its ramps too" {
   road = with_fixed(shallow_road(), [(10, 1000)])
   expect trouble_spots(road) == [spot(10, 10, [grinding(25, 8, 12)])]
 
-  outcome = estimate(applied(road, grinding(25, 8, 12)), [], like_materials)[0].outcome
-  :itemized(work) = outcome else panic("the remedy left a conflict")
+  work = whole_job(applied(road, grinding(25, 8, 12)))
   expect work.quantities.millings.kilograms == 16_000
   expect work.quantities.surface.kilograms == 80_000
 
@@ -83,8 +79,7 @@ test "remedies for two spots may leave a conflict that reaches from one to the o
   road = with_fixed(shallow_road(), [(10, 1000), (12, 1022)])
   (first, second) = (grinding(25, 8, 11), grinding(3, 12, 12))
   expect trouble_spots(road) == [spot(10, 10, [first]), spot(12, 12, [second])]
-  expect estimate(applied(applied(road, first), second), [], like_materials)[0].outcome
-    == :in_conflict([Conflict { first_section: 10, last_section: 12 }])
+  expect outcome_of(applied(applied(road, first), second)) == conflict(10, 12)
 }
 
 test "grinding stops at 1 m in each section, and what's required stays" {

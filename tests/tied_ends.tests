@@ -1,38 +1,12 @@
 // Examples of roads whose ends are tied in to the old pavement.
 
-import /resurfacing { Conflict, Outcome, Spot, Stretch, Work, estimate, trouble_spots }
+import /resurfacing { Work, estimate, trouble_spots }
 import /src/layers { Treatment }
 import /src/remedy { Remedy }
 import /src/road { Road }
 import /src/samples { applied, flat_road, like_materials, with_grinding }
-
-fn work_of(stretch: Stretch) -> Work {
-  :itemized(work) = stretch.outcome else panic("the stretch is in conflict")
-  work
-}
-
-fn whole_job(road: Road) -> Work { work_of(estimate(road, [], like_materials)[0]) }
-
-fn new_heights(work: Work, line: Int) -> List<Int> {
-  work.depths.map(section => section[line].new_height)
-}
-
-fn grinding(work: Work, line: Int) -> List<Int> {
-  work.depths.map(section => section[line].grinding)
-}
-
-// Returns the kilograms of millings, leveling and surface.
-fn masses(work: Work) -> (Int, Int, Int) {
-  all = work.quantities
-  (all.millings.kilograms, all.leveling.sum(layer => layer.kilograms), all.surface.kilograms)
-}
-
-fn conflict(first_section: Int, last_section: Int) -> Outcome {
-  :in_conflict([Conflict { first_section, last_section }])
-}
-
-fn spot(first_section: Int, last_section: Int, remedies: [Remedy]) -> Spot {
-  Spot { first_section, last_section, remedies }
+import ./answers {
+  conflict, grinding_depths, masses, new_heights, outcome_of, spot, whole_job, work_of,
 }
 
 test "neither end is tied unless the caller asks" {
@@ -44,7 +18,7 @@ test "neither end is tied unless the caller asks" {
 test "a sound road is ground down to its tied start, and a tied end is the mirror image" {
   work = whole_job(Road { ..flat_road(), is_start_tied: true })
   line = each(0, 1)
-  expect grinding(work, line) == [40, 30, 20, 10] + List.filled(17, 0)
+  expect grinding_depths(work, line) == [40, 30, 20, 10] + List.filled(17, 0)
   expect new_heights(work, line) == [1000, 1010, 1020, 1030] + List.filled(17, 1040)
   expect masses(work) == (8000, 0, 80_000)
   expect whole_job(Road { ..flat_road(), is_end_tied: true })
@@ -75,8 +49,8 @@ test "a road of two sections can be tied at one end or at both" {
   one = whole_job(Road { ..flat_road(2), is_start_tied: true })
   both = whole_job(Road { ..flat_road(2), is_start_tied: true, is_end_tied: true })
   line = each(0, 1)
-  expect grinding(one, line) == [40, 30] and masses(one) == (3500, 0, 4000)
-  expect grinding(both, line) == [40, 40] and masses(both) == (4000, 0, 4000)
+  expect grinding_depths(one, line) == [40, 30] and masses(one) == (3500, 0, 4000)
+  expect grinding_depths(both, line) == [40, 40] and masses(both) == (4000, 0, 4000)
 }
 
 test "ties that need deeper grinding cost only their own stretches, and stay tied in the remedy" {
@@ -123,7 +97,7 @@ test "a tied end may be fixed at its old height, but nothing clears any other" {
   expect whole_job(road) == just_tied
 
   road.sections[end].points[line].fixed_height = each(999, 1001, 1040)
-  expect estimate(road, [], like_materials)[0].outcome == conflict(end, end)
+  expect outcome_of(road) == conflict(end, end)
   expect trouble_spots(road) == [spot(end, end, [])]
 }
 

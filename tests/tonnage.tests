@@ -7,6 +7,7 @@ import /src/layers { Treatment }
 import /src/quantities { Amount, Material }
 import /src/road { Road }
 import /src/samples { materials, uneven_road }
+import ./answers { work_of }
 
 fn amount_of(
   stretch: Stretch,
@@ -14,7 +15,7 @@ fn amount_of(
   material: Material,
   depth: fn(Treatment) -> Int,
 ) -> Amount {
-  :itemized(work) = stretch.outcome else panic("the stretch is in conflict")
+  work = work_of(stretch)
   sections = road.sections[stretch.first_section..=stretch.last_section]
 
   // A patch reaches halfway to each neighbor, so these are twice its length and twice its width.

@@ -1,10 +1,11 @@
 // A sound road needs just the thinnest surface layer, however many of its strips change width.
 
 import random
-import /resurfacing { Work, estimate }
+import /resurfacing { Work }
 import /src/quantities { Amount }
 import /src/road { Point, Road, Section }
-import /src/samples { between, like_materials, road_of, trend_rises, with_grinding }
+import /src/samples { between, road_of, trend_rises, with_grinding }
+import ./answers { fill_of, whole_job }
 import /src/trend { trend_heights }
 
 // A level road of 600 m, with a section every 10 m. To the right of its crown a lane falls 2%, and
@@ -36,12 +37,6 @@ fn turning_lane(at: Int) -> (Int, Int) {
   (lane, 7100 - lane)
 }
 
-fn work_on(road: Road) -> Work {
-  :itemized(work) =
-    estimate(road, [], like_materials)[0].outcome else panic("the stretch is in conflict")
-  work
-}
-
 fn is_just_surface(work: Work) -> Bool {
   work.depths
     .flat_map(section => section)
@@ -49,13 +44,13 @@ fn is_just_surface(work: Work) -> Bool {
 }
 
 test "a lane and then its shoulder widen" {
-  work = work_on(lane_and_shoulder(both_widen))
+  work = whole_job(lane_and_shoulder(both_widen))
   expect is_just_surface(work)
   expect work.quantities.surface == Amount { kilograms: 423_750, truckloads: 22 }
 }
 
 test "a turning lane takes over the shoulder" {
-  work = work_on(lane_and_shoulder(turning_lane))
+  work = whole_job(lane_and_shoulder(turning_lane))
   expect is_just_surface(work)
   expect work.quantities.surface == Amount { kilograms: 426_000, truckloads: 22 }
 }
@@ -63,8 +58,8 @@ test "a turning lane takes over the shoulder" {
 test "a dip between two widenings is evened out" {
   var road = with_grinding(lane_and_shoulder(both_widen), 0, 0)
   road.sections[28].points[2].height = 778
-  dip = work_on(road).depths[28][2]
-  expect dip.leveling.sum() + dip.surface >= 55
+  dip = whole_job(road).depths[28][2]
+  expect fill_of(dip) >= 55
 }
 
 test "a dip is evened out on any line, anywhere near a change of width" {
@@ -72,8 +67,8 @@ test "a dip is evened out on any line, anywhere near a change of width" {
     with_grinding(each(lane_and_shoulder(both_widen), lane_and_shoulder(turning_lane)), 0, 0)
   (at, line) = (each(18..38), each(0..3))
   road.sections[at].points[line].height -= 30
-  dip = work_on(road).depths[at][line]
-  expect dip.leveling.sum() + dip.surface >= 60
+  dip = whole_job(road).depths[at][line]
+  expect fill_of(dip) >= 60
 }
 
 // Returns a road where one line keeps its offset and its grade, and each strip keeps its slope.
@@ -123,7 +118,7 @@ test "a sound road is its own trend, and gets just the surface, whichever strips
         == List.filled_by(after.size, line => after[line].height - before[line].height)
     }
 
-    expect is_just_surface(work_on(road))
+    expect is_just_surface(whole_job(road))
   }
 }
 
