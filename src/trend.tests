@@ -1,6 +1,8 @@
+// Changes of width are tested in tests/widths.tests, and points that are surveyed off their lines
+// in tests/potholes.tests.
+
 import random
-import ./road { Point }
-import ./samples { between, level_road, trend_rises }
+import ./samples { between, every_tie, level_road, trend_rises, uneven_road, with_ties }
 
 // Returns the trend of a line that has these heights at these stations. Lengths are in meters.
 fn trend_of(stations: [Int], heights: [Int], trend_length: Int) -> List<Int> {
@@ -37,57 +39,6 @@ test "the trend runs level across a pothole, and has no kink anywhere else" {
 test "a grade of less than 1 mm a span isn't rounded away" {
   rises = trend_of(List.filled_by(301, at => at), List.filled_by(301, at => at / 3), 30)
   expect rises.sum() == 100
-}
-
-test "where the road suddenly widens, the edges' trends drop with the drainage slope" {
-  var road = level_road(8)
-  for at in 3..5 {
-    road.sections[at].points[0] = Point { offset: -7000, height: 925 }
-    road.sections[at].points[2] = Point { offset: 6000, height: 950 }
-  }
-
-  trend = trend_rises(road)
-  expect trend.map(rises => rises[0]) == [0, 0, 0, -75, 0, 75, 0, 0]
-  expect trend.map(rises => rises[1]) == [0, 0, 0, 0, 0, 0, 0, 0]
-  expect trend.map(rises => rises[2]) == [0, 0, 0, -50, 0, 50, 0, 0]
-}
-
-test "an inner line that moves sideways follows the strip that widens" {
-  // Each lane falls 2% from the crown, and each shoulder falls 5% from its lane.
-  var road = level_road(8)
-  for at, edit section in road.sections {
-    lane = if 3 <= at < 5 { 4500 } else { 3500 }
-    (lane_edge, edge) = (-lane / 50, -lane / 50 - 100)
-    section.points = [
-      (-lane - 2000, edge),
-      (-lane, lane_edge),
-      (0, 0),
-      (lane, lane_edge),
-      (lane + 2000, edge),
-    ].map(((offset, height)) => Point { offset, height })
-    section.slopes = [500, 200, -200, -500].map(slope => between(slope - 50, slope + 50))
-  }
-
-  line = each(1, 3)
-  expect trend_rises(road).map(rises => rises[line]) == [0, 0, 0, -20, 0, 20, 0, 0]
-}
-
-test "on a road that's all to one side of the center line, either edge drops where it widens" {
-  (shift, line, widening) = (each(5000, -5000), each(0, 2), 800)
-  var road = level_road(8)
-  road.sections[3].points[line].offset += (line - 1) * widening
-  road.sections[3].points[line].height -= 20
-  for edit section in road.sections {
-    for edit point in section.points { point.offset += shift }
-  }
-
-  expect trend_rises(road).map(rises => rises[line]) == [0, 0, 0, -20, 20, 0, 0, 0]
-}
-
-test "a pothole that was surveyed a little off its line is still evened out" {
-  var road = level_road(41)
-  road.sections[20].points[0] = Point { offset: -4000 + each(-10, -1, 1, 10), height: 940 }
-  expect trend_rises(road)[17..25].all(rises => rises[0].abs() <= 1)
 }
 
 test "with fewer than four sections the trend is the old surface, however they're spaced" {
@@ -144,4 +95,23 @@ test "half a mm that's left over from rounding doesn't make a level road's trend
   heights = [0, each(0..20), each(0..20)] + List.filled(9, 0)
   rises = trend_of(List.filled_by(12, at => at * 10), heights, 30)
   expect rises[5..].all(rise => rise == 0)
+}
+
+// With the trend fixed, the claims on `estimate` show that a wider limit never costs more.
+test "the trend doesn't depend on the limits, or on where the center line is" (seed: u64) {
+  var rng = random.new(seed)
+  var road = uneven_road(edit rng, 30)
+  trend = trend_rises(road)
+
+  shift = rng.below(40_000) - 20_000
+  road.smoothness.grade_tolerance = rng.below(100)
+  road.layers.max_leveling_layers = rng.below(10)
+  for edit section in road.sections {
+    section.slopes = List.filled_by(2, _ => between(-rng.below(10_000), rng.below(10_000)))
+    section.grinding = between(0, rng.below(1000))
+    section.points[rng.below(3)].fixed_height = rng.below(1000)
+    for edit point in section.points { point.offset += shift }
+  }
+
+  for ties in every_tie { expect trend_rises(with_ties(road, ties)) == trend }
 }
