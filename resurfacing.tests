@@ -1,6 +1,6 @@
 import ./src/quantities { Amount }
-import ./src/samples { level_road, materials }
-import ./tests/answers { new_heights, work_of }
+import ./src/samples { flat_road, level_road, like_materials, materials, with_fixed }
+import ./tests/answers { conflict, masses, new_heights, work_of }
 
 // Returns the first and last sections of each conflict in each stretch.
 fn conflicts_by_stretch(road: Road, boundaries: [Int]) -> List<List<(Int, Int)>> {
@@ -54,6 +54,14 @@ test "a stretch keeps its ramp to a bridge, though the bridge's own stretch has 
   expect after[0] == before[0] and after[2] == before[2]
 }
 
+test "a stretch keeps its ramp to a bridge that's in conflict only if that's at its boundary" {
+  road = with_fixed(flat_road(), [(10, 1000), (11, 1040)])
+  (boundary, millings, surface) = each((10, 8000, 40_000), (9, 0, 36_000))
+  stretches = estimate(road, [boundary], like_materials)
+  expect masses(work_of(stretches[0])) == (millings, 0, surface)
+  expect stretches[1].outcome == conflict(10, 11)
+}
+
 test "boundaries have to increase, and lie inside the road" {
   expect estimate(level_road(5), [each(0, -1, 4, Int.max_value())], materials) fails :boundary(0)
   expect estimate(level_road(5), [2, each(1, 2)], materials) fails :boundary(1)
@@ -66,3 +74,20 @@ test "a material needs a density and a truck" {
 }
 
 expect estimate(level_road(0), [], materials) fails :too_few_sections
+
+fn refusal(road: Road, boundaries: [Int], mixes: Materials) -> Text? {
+  _ = estimate(road, boundaries, mixes) catch problem { return problem.message() }
+  none
+}
+
+test "a fault in the road is reported first, then one in the materials, and then a boundary" {
+  var road = flat_road(), weightless = copy like_materials
+  road.sections[3].station = 0
+  (weightless.millings.density, weightless.leveling.density, weightless.surface.density) = (0, 0, 0)
+  expect refusal(road, [0], weightless)
+    == "sections[3]: stations must increase, within 10000000000 mm of 0"
+  expect refusal(flat_road(), [0], weightless)
+    == "a material needs a density of 1 to 100000 kg/m3, and a positive payload"
+  expect refusal(flat_road(), [0], like_materials)
+    == "boundaries[0]: these must increase, between the first and last sections"
+}

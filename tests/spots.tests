@@ -149,3 +149,10 @@ test "a tilted bridge joint needs grinding and slopes together" {
   both = Remedy { ..grinding(25, 8, 12), kind: :grinding_and_slopes, slopes: 23 }
   expect trouble_spots(road) == [spot(10, 10, [both])]
 }
+
+test "a twist between two fixed points needs wider slopes or more tolerance" {
+  var road = flat_road()
+  road.sections[10].points[0].fixed_height = 1000
+  road.sections[11].points[1].fixed_height = 1030
+  expect trouble_spots(road) == [spot(10, 11, [slopes(48, 10, 11), tolerance(20)])]
+}

@@ -5,10 +5,10 @@ import /src/road { Point, Road, Section }
 import /src/samples { between, road_of }
 
 // A slope is in hundredths of a percent, and its limits are `slack` either way.
-pub data Strip { width: Int, slope: Int, slack: Int = 50 }
+data Strip { width: Int, slope: Int, slack: Int = 50 }
 
 // A road of 600 m with a crown at offset 0, and strips to its right. Heights are rounded.
-pub fn road_with(spacing: Int, crown: fn(Int) -> Int, strips: fn(Int) -> List<Strip>) -> Road {
+fn road_with(spacing: Int, crown: fn(Int) -> Int, strips: fn(Int) -> List<Strip>) -> Road {
   sections = List.filled_by(600_000 / spacing + 1, at => {
     (meters, across) = (at * spacing / 1000, strips(at * spacing / 1000))
     points = List.filled_by(across.size + 1, line => Point {
@@ -41,7 +41,7 @@ pub fn lane_and_shoulder(widths: fn(Int) -> (Int, Int)) -> Road {
 }
 
 // It climbs at 1% to 200 m, curves over to 400 m, and then falls at 1%.
-pub fn crest(meters: Int) -> Int {
+fn crest(meters: Int) -> Int {
   if meters > 400 { return 16_000 - 10 * meters }
   10_000 + 10 * meters + (10 - max(meters - 200, 0).pow(2)).floor_div(20)
 }
@@ -51,6 +51,15 @@ pub fn over_crest(spacing: Int, narrow_until: Int, slack: Int = 50) -> Road {
   road_with(spacing, crest, meters => [
     Strip { width: 3600, slope: -200 },
     Strip { width: if meters <= narrow_until { 1000 } else { 2500 }, slope: -400, slack },
+  ])
+}
+
+// On that crest, the lane takes `taken` from the shoulder at each station, so the edge stays at
+// 7100.
+pub fn taken_over(spacing: Int, taken: fn(Int) -> Int) -> Road {
+  road_with(spacing, crest, meters => [
+    Strip { width: 3600 + taken(meters), slope: -200 },
+    Strip { width: 3500 - taken(meters), slope: -400 },
   ])
 }
 

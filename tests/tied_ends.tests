@@ -25,6 +25,16 @@ test "a sound road is ground down to its tied start, and a tied end is the mirro
     == Work { ..work, depths: work.depths.reversed() }
 }
 
+test "with no tolerance there's no room for a ramp, so the whole road keeps its old height" {
+  var road = Road { ..flat_road(), is_start_tied: true }
+  road.smoothness.grade_tolerance = 0
+  work = whole_job(road)
+  line = each(0, 1)
+  expect grinding_depths(work, line) == List.filled(21, 40)
+  expect new_heights(work, line) == List.filled(21, 1000)
+  expect masses(work) == (80_000, 0, 80_000)
+}
+
 test "a boundary between stretches isn't tied" {
   road = Road { ..flat_road(), is_start_tied: true, is_end_tied: true }
   works = estimate(road, [2, 10], like_materials).map(work_of)

@@ -8,7 +8,7 @@ import /src/road { Point, Road }
 import /src/samples { between, level_road, trend_rises, with_grinding }
 import /src/trend { trend_heights }
 import ./answers { fill_of, outcome_of, whole_job }
-import ./strips { Strip, banked, crest, lane_and_shoulder, over_crest, road_with, sound_road }
+import ./strips { banked, lane_and_shoulder, over_crest, sound_road, taken_over }
 
 fn expect_own_trend(road: Road) {
   trend = trend_rises(road)
@@ -206,13 +206,14 @@ test "a lane that takes over its shoulder near a crest is ground as at a constan
   (spacing, gain) = (each(10_000, 5000), each(1000, 3000))
   constant = whole_job(over_crest(spacing, -1))
   for start in 150..450 by 10 {
-    road = road_with(spacing, crest, meters => {
-      taken = if meters <= start { 0 } else { gain }
-      [Strip { width: 3600 + taken, slope: -200 }, Strip { width: 3500 - taken, slope: -400 }]
-    })
-
+    road = taken_over(spacing, meters => if meters <= start { 0 } else { gain })
     expect_like_grinding(whole_job(road), constant)
   }
+}
+
+test "one that takes it over by degrees, just where the crest begins, gets a quantity" {
+  work = whole_job(taken_over(10_000, meters => 100 * (meters - 180).clamp(0, 30)))
+  expect work.quantities.surface.kilograms == 426_000 and work.quantities.leveling.is_empty()
 }
 
 test "a dip near a widening on a crest is evened out" {
