@@ -4,13 +4,13 @@
 // squares. Roads are designed from straight grades and parabolas, so that doesn't flatten either,
 // though it does round off the place where one meets the other.
 //
-// A line also gains or loses height by moving sideways, as an edge does where the road widens. That
-// isn't a bump, but the survey doesn't say which is which. So trend/sideways.stet guesses, and its
-// guess is added to the parabola's rise.
+// A line also widenings or loses height by moving sideways, as an edge does where the road widens.
+// That isn't a bump, but the survey doesn't say which is which. So trend/sideways.stet guesses, and
+// its guess is added to the parabola's rise.
 
 import ./road { Road }
 import ./trend/parabola { Shapes }
-import ./trend/sideways { sideways_rises, widening_gains }
+import ./trend/sideways { sideways_rises, widening_rises }
 import ./trend/windows { weighted_height, window_around }
 
 // Returns the height of each line's trend at each section, above its height at the first.
@@ -19,7 +19,7 @@ pub fn trend_heights(road: Road) -> List<List<Int>> {
   claim every heights in result { heights.size == road.sections[0].points.size }
 
   line_count = road.sections[0].points.size
-  gains = List.filled_by(road.sections.size - 1, span => widening_gains(road, span + 1))
+  widenings = List.filled_by(road.sections.size - 1, span => widening_rises(road, span + 1))
   var trend: List<List<Int>> = [List.filled(line_count, 0)]
 
   // What's lost in rounding is carried to the next span, or a gentle grade would come out level.
@@ -27,18 +27,16 @@ pub fn trend_heights(road: Road) -> List<List<Int>> {
   for end in 1..road.sections.size {
     (first, last) = window_around(road, end)
     window = road.sections[first..=last]
-
-    // A parabola goes through any three points, so there's nothing to fit, or to round.
-    if window.size < 4 {
+    shapes = Shapes.over(window) else {
+      // With nothing to fit, the trend is the old surface, which needs no rounding.
       (before, after) = (road.sections[end - 1].points, road.sections[end].points)
       rises = List.filled_by(line_count, line => after[line].height - before[line].height)
       trend.push(List.filled_by(line_count, line => trend[end - 1][line] + rises[line]))
       continue
     }
 
-    shapes = Shapes.over(window)
     weights = shapes.rise_weights(end - first)
-    sideways = sideways_rises(window, gains[first..last], end - first, shapes)
+    sideways = sideways_rises(window, widenings[first..last], end - first, shapes)
 
     var heights = List<Int>()
     for line in 0..line_count {

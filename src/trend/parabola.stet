@@ -9,7 +9,10 @@ import ./windows { mean_slope }
 // spread is the sum of a shape's squares.
 pub type Shapes { tilt: List<F64>, bend: List<F64>, tilt_spread: F64, bend_spread: F64 }
 
-pub fn Shapes.over(window: [Section]) -> Shapes {
+// Returns none if there's nothing to fit, since a parabola goes through any three points.
+pub fn Shapes.over(window: [Section]) -> Shapes? {
+  if window.size <= 3 { return none }
+
   (start, end) = (window[0].station, window[window.size - 1].station)
   tilt = less_mean(window.map(section => F64(section.station - start)))
 
