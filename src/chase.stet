@@ -1,8 +1,8 @@
 // Spots cells of a grid that force each other up in a circle, as where a road has to twist faster
 // than its lines can move apart.
 //
-// `lowest` would find these conflicts anyway, but only by going around the circle until the cells
-// run out of room. That can take thousands of sweeps.
+// `lowest_solution` would find these conflicts anyway, but only by going around the circle until
+// the cells run out of room. That can take thousands of sweeps.
 
 import ./grid { Grid, Row, is_rectangle, solves }
 import ./rises { Direction }

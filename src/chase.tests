@@ -1,4 +1,4 @@
-import ./grid { NoSolution, lowest }
+import ./grid { NoSolution, lowest_solution }
 import ./ranges { Ladder }
 import ./samples { total }
 
@@ -18,7 +18,11 @@ test "a gap may change only as fast as its columns can move apart" {
     row_with_second_gap(1, -9, 9),
     row_with_second_gap(2, rise, rise),
   ]
-  if rise.abs() > 4 { expect lowest(rows) fails NoSolution {} } else { _ = lowest(rows) }
+  if rise.abs() > 4 {
+    expect lowest_solution(rows) fails NoSolution {}
+  } else {
+    _ = lowest_solution(rows)
+  }
 }
 
 test "a circle of causes is a chase only if it gains height" {

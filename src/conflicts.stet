@@ -2,7 +2,7 @@
 
 part proofs/conflicts
 
-import ./grid { Grid, Row, is_rectangle, lowest, solves }
+import ./grid { Grid, Row, is_rectangle, lowest_solution, solves }
 import ./ranges { Range }
 
 pub spec fn is_conflict(rows: [Row], first: Int, last: Int) -> Bool {
@@ -218,6 +218,6 @@ pub fn has_conflict(rows: [Row], first: Int, last: Int) -> Bool {
   proved require is_rectangle(rows)
   claim result == is_conflict(rows, first, last)
 
-  _ = lowest(rows[first..=last]) catch _ { return true }
+  _ = lowest_solution(rows[first..=last]) catch _ { return true }
   false
 }

@@ -4,12 +4,16 @@
 // If two grids meet such limits, so does the one that takes the lower number in each cell. So if
 // there's any solution, one is lowest in every cell. It's found by starting from the bottom, and
 // raising a cell only when it's forced up.
+//
+// A sweep raises each cell of a line as far as those before it demand. A sweep across goes from
+// cell to cell in one row. A sweep along goes from row to row in all the columns at once, and
+// sweeps across each row that it raises. Both go back and forth until they raise nothing.
 
 part proofs/grid
 
 import ./chase { Cause, Cell, is_chasing }
 import ./ranges { Ladder }
-import ./rises { Direction, Leader, Total, can_rise }
+import ./rises { Direction, Leader, Total, can_rise, keeps_up }
 
 // The limits on one row of the grid.
 pub data Row {
@@ -63,7 +67,7 @@ pub spec fn is_under(low: [Int], high: [Int]) -> Bool {
 }
 
 // Returns the lowest solution.
-pub fn lowest(rows: [Row]) -> Grid fails NoSolution {
+pub fn lowest_solution(rows: [Row]) -> Grid fails NoSolution {
   proved require is_rectangle(rows)
   claim if succeeds { result.size == rows.size and solves(result, rows, rows.size) }
   claim every other: Grid {
@@ -78,16 +82,16 @@ pub fn lowest(rows: [Row]) -> Grid fails NoSolution {
   for at, row in rows {
     invariant grid.size == at and is_lower_bound(grid, rows)
 
-    grid.push(row.lowest(edit causes[at]))
+    grid.push(row.lowest_across(edit causes[at]))
   }
 
   // A sweep meets every limit in its own direction, so the search ends when the next raises
   // nothing.
   var direction = Direction.forward
-  _ = sweep(edit grid, edit causes, rows, :backward)
-  while sweep(edit grid, edit causes, rows, direction) is some(raised) {
+  _ = sweep_along(edit grid, edit causes, rows, :backward)
+  while sweep_along(edit grid, edit causes, rows, direction) is some(raised) {
     invariant grid.size == rows.size and is_lower_bound(grid, rows)
-    invariant is_swept(grid, rows, direction.reversed(), rows.size)
+    invariant is_swept_along(grid, rows, direction.reversed(), rows.size)
 
     if is_chasing(raised, causes, rows) { fail NoSolution {} }
     direction = direction.reversed()
@@ -98,7 +102,7 @@ pub fn lowest(rows: [Row]) -> Grid fails NoSolution {
 
 // Raises each row in turn as far as those before it demand. Returns the last cell that it had to
 // raise for that.
-fn sweep(
+fn sweep_along(
   edit grid: Grid,
   edit causes: List<List<Cause>>,
   rows: [Row],
@@ -108,7 +112,7 @@ fn sweep(
   claim if succeeds {
     grid.size == rows.size
       and is_lower_bound(grid, rows)
-      and is_swept(grid, rows, direction, rows.size)
+      and is_swept_along(grid, rows, direction, rows.size)
       and (result is not none or grid == old grid)
   }
 
@@ -116,7 +120,7 @@ fn sweep(
     every other: Grid { not solves(other, rows, rows.size) }
   }
 
-  start = direction.index(0, rows.size)
+  start = direction.index_at(0, rows.size)
   var leaders = List.filled_by(grid[start].size, column => {
     Leader(start, grid[start][column], direction.limit(rows[start].along[column]))
   })
@@ -126,26 +130,28 @@ fn sweep(
     invariant grid.size == rows.size and is_lower_bound(grid, rows)
 
     // A row that keeps up with the leaders keeps up with every row that the sweep has passed.
-    invariant is_swept(grid, rows, direction, step)
-      and are_leaders(leaders, grid, rows, direction, step)
+    invariant is_swept_along(grid, rows, direction, step)
+      and are_leaders_along(leaders, grid, rows, direction, step)
 
-    at = direction.index(step, rows.size)
-    proof solutions_keep_up(leaders, grid, rows, direction, step)
+    at = direction.index_at(step, rows.size)
+    proof solutions_keep_up(leaders, grid, rows, direction, at)
     spec before = grid
     spec earlier = leaders
-    if rows[at].follow(leaders, direction, edit grid[at], edit causes[at]) is some(column) {
+    if rows[at].raise_to_leaders(leaders, direction, edit grid[at], edit causes[at])
+        is some(column) {
       raised = Cell { row: at, column }
     }
 
-    rows[at].pass(edit leaders, direction, at, grid[at])
-    proof sweep_goes_on(earlier, before, leaders, grid, rows, direction, step)
+    rows[at].update_leaders(edit leaders, direction, at, grid[at])
+    proof sweep_goes_on(earlier, before, leaders, grid, rows, direction, at)
   }
 
   raised
 }
 
-// Raises a row as far as the leaders of its columns demand. Returns the last column that did.
-fn Row.follow(
+// Raises a row's values as far as the leaders of its columns demand, and then settles them. Returns
+// the last column whose leader raised one.
+fn Row.raise_to_leaders(
   self,
   leaders: [Leader],
   direction: Direction,
@@ -155,12 +161,14 @@ fn Row.follow(
   proved require @accepts(values) and leaders.size == values.size
   claim if succeeds {
     @accepts(values)
-      and @keeps_up(values, leaders, direction)
+      and @meets_leaders(values, leaders, direction)
       and (result is not none or values == old values)
   }
 
   claim every other: List<Int> {
-    if @accepts(other) and is_under(old values, other) and @keeps_up(other, leaders, direction) {
+    if @accepts(other)
+        and is_under(old values, other)
+        and @meets_leaders(other, leaders, direction) {
       succeeds and is_under(values, other)
     }
   }
@@ -168,7 +176,9 @@ fn Row.follow(
   var raised: Int? = none
   for column, leader in leaders {
     invariant every other: List<Int> {
-      if @accepts(other) and is_under(old values, other) and @keeps_up(other, leaders, direction) {
+      if @accepts(other)
+          and is_under(old values, other)
+          and @meets_leaders(other, leaders, direction) {
         is_under(values, other)
       }
     }
@@ -180,55 +190,61 @@ fn Row.follow(
     }
   }
 
-  if raised is not none { @settle(edit values, edit causes) }
+  if raised is not none { @settle_across(edit values, edit causes) }
   raised
 }
 
-// Lets a row's cells take the lead in their columns.
-fn Row.pass(self, edit leaders: List<Leader>, direction: Direction, at: Int, values: [Int]) {
+// Makes each of a row's cells the leader of its column, if it has the larger lead.
+fn Row.update_leaders(
+  self,
+  edit leaders: List<Leader>,
+  direction: Direction,
+  at: Int,
+  values: [Int],
+) {
   proved require leaders.size == values.size == @along.size
-  claim @has_passed(old leaders, leaders, direction, at, values)
+  claim @has_updated_leaders(old leaders, leaders, direction, at, values)
 
   for column, edit leader in leaders {
-    leader.pass(Leader(at, values[column], direction.limit(@along[column])))
+    leader.update(Leader(at, values[column], direction.limit(@along[column])))
   }
 }
 
 // Returns the lowest values that a row accepts by itself.
-fn Row.lowest(self, edit causes: List<Cause>) -> List<Int> fails NoSolution {
+fn Row.lowest_across(self, edit causes: List<Cause>) -> List<Int> fails NoSolution {
   claim if succeeds { @accepts(result) }
   claim every other: List<Int> {
     if @accepts(other) { succeeds and is_under(result, other) }
   }
 
   var values = @allowed.map(ladder => raise(ladder, ladder.first.least))
-  @settle(edit values, edit causes)
+  @settle_across(edit values, edit causes)
   values
 }
 
-// Raises a row's values to the lowest that it accepts.
-fn Row.settle(self, edit values: List<Int>, edit causes: List<Cause>) fails NoSolution {
+// Sweeps back and forth across a row, to raise its values to the lowest that it accepts.
+fn Row.settle_across(self, edit values: List<Int>, edit causes: List<Cause>) fails NoSolution {
   proved require @allows(values)
   claim if succeeds { @accepts(values) and is_under(old values, values) }
   claim every other: List<Int> {
     if @accepts(other) and is_under(old values, other) { succeeds and is_under(values, other) }
   }
 
-  _ = @sweep(edit values, edit causes, :backward)
+  _ = @sweep_across(edit values, edit causes, :backward)
   loop {
     invariant @allows(values) and is_under(old values, values)
-    invariant @is_swept(values, :backward, values.size)
+    invariant @is_swept_across(values, :backward, values.size)
     invariant every other: List<Int> {
       if @accepts(other) and is_under(old values, other) { is_under(values, other) }
     }
 
-    if not @sweep(edit values, edit causes, :forward) { return }
-    if not @sweep(edit values, edit causes, :backward) { return }
+    if not @sweep_across(edit values, edit causes, :forward) { return }
+    if not @sweep_across(edit values, edit causes, :backward) { return }
   }
 }
 
 // Raises each cell in turn as far as those before it demand. Returns whether any was raised.
-inline fn Row.sweep(
+inline fn Row.sweep_across(
   self,
   edit values: List<Int>,
   edit causes: List<Cause>,
@@ -238,7 +254,7 @@ inline fn Row.sweep(
   claim if succeeds {
     @allows(values)
       and is_under(old values, values)
-      and @is_swept(values, direction, values.size)
+      and @is_swept_across(values, direction, values.size)
       and (result or values == old values)
   }
 
@@ -246,15 +262,16 @@ inline fn Row.sweep(
     if @accepts(other) and is_under(old values, other) { succeeds and is_under(values, other) }
   }
 
-  start = direction.index(0, values.size)
+  start = direction.index_at(0, values.size)
   var leader = Leader(start, values[start], direction.limit(@across[start])), is_raised = false
   for step in 1..values.size {
-    invariant @is_swept(values, direction, step) and @is_leader(leader, values, direction, step)
+    invariant @is_swept_across(values, direction, step)
+      and @is_leader_across(leader, values, direction, step)
     invariant every other: List<Int> {
       if @accepts(other) and is_under(old values, other) { is_under(values, other) }
     }
 
-    at = direction.index(step, values.size)
+    at = direction.index_at(step, values.size)
     limit = direction.limit(@across[at])
     if leader.floor_above(values[at], limit) is some(floor) {
       values[at] = raise(@allowed[at], floor)
@@ -262,7 +279,7 @@ inline fn Row.sweep(
       is_raised = true
     }
 
-    leader.pass(Leader(at, values[at], limit))
+    leader.update(Leader(at, values[at], limit))
   }
 
   is_raised

@@ -13,13 +13,13 @@ fn column(allowed: [Ladder], least: Int, most: Int) -> List<Row> {
 
 test "a high cell pulls up the rows on both sides of it" {
   (free, peak) = (Ladder.between(0, 100), Ladder.between(10, 10))
-  expect lowest(column([free, free, free, peak, free, free], -3, 4))
+  expect lowest_solution(column([free, free, free, peak, free, free], -3, 4))
     == [[0], [2], [6], [10], [7], [4]]
 }
 
 test "rows that are too far apart have no solution" {
   rows = column([0, 1, 5, 5].map(value => Ladder.between(value, value)), -1, 1)
-  expect lowest(rows) fails NoSolution {}
+  expect lowest_solution(rows) fails NoSolution {}
 }
 
 test "limits that chase each other upward have no solution" {
@@ -29,7 +29,10 @@ test "limits that chase each other upward have no solution" {
     along: List.filled(2, total(0, 0)),
   }
 
-  expect lowest([row, Row { ..row, across: [total(0, 0), total(1, 1)] }]) fails NoSolution {}
+  expect lowest_solution([
+    row,
+    Row { ..row, across: [total(0, 0), total(1, 1)] },
+  ]) fails NoSolution {}
 }
 
 fn random_total(edit rng: random.Rng, after: Total) -> Total {
@@ -81,10 +84,10 @@ test "small grids agree with trying every value" {
     }
 
     if solutions.min_by(grid => grid[0].sum() + grid[1].sum()) is some(best) {
-      expect lowest(rows) == best
+      expect lowest_solution(rows) == best
       solved += 1
     } else {
-      expect lowest(rows) fails NoSolution {}
+      expect lowest_solution(rows) fails NoSolution {}
     }
   }
 

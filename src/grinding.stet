@@ -5,7 +5,7 @@
 
 part proofs/grinding
 
-import ./grid { Grid, Row, is_under, lowest, solves }
+import ./grid { Grid, Row, is_under, lowest_solution, solves }
 import ./heights { restates, restates_section }
 import ./layers { LayerLimits, Treatment }
 import ./ranges { Ladder }
@@ -34,7 +34,7 @@ pub fn with_least_grinding(
     depth_row(rows[first + at], road.sections[first + at], is_tied, plan[at])
   })
 
-  depths = lowest(depth_rows) catch _ {
+  depths = lowest_solution(depth_rows) catch _ {
     // This rules out the panic, which would abort the caller.
     prove false by {
       plan_is_solution(plan, depth_rows, plan, first, road, trend, rows)

@@ -4,10 +4,12 @@
 // least and the most that the line may rise from its start to there, exactly. The rise between any
 // two numbers has to be less than 1 outside the difference of their totals.
 
-// Both are in 10,000ths, as a length in mm times a slope is.
-pub data Total { least: Int, most: Int }
-
+// A slope is in 10,000ths, so a length in mm times a slope is a whole number of these parts. Only
+// the code uses this name. Spec functions write out 10_000, so that a slip here is caught.
 pub const parts_per_mm = 10_000
+
+// Both ends are in parts of a mm.
+pub data Total { least: Int, most: Int }
 
 // Says that a line may rise so far from one number to a later one.
 pub spec fn can_rise(from: Total, to: Total, rise: Int) -> Bool {
@@ -26,19 +28,23 @@ pub fn Direction.reversed(self) -> Direction {
 }
 
 // Returns the index that's so many steps into a sweep.
-pub fn Direction.index(self, step: Int, size: Int) -> Int {
+pub fn Direction.index_at(self, step: Int, size: Int) -> Int {
   if self == :forward { step } else { size - 1 - step }
 }
 
-// Returns how many steps into a sweep an index is.
-pub spec fn Direction.step(self, index: Int, size: Int) -> Int {
+// Returns how many steps into a sweep an index is, which undoes `index_at`.
+pub spec fn Direction.step_of(self, index: Int, size: Int) -> Int {
   if self == :forward { index } else { size - 1 - index }
 }
 
-// Returns how far a number is above its limit.
+// Returns how far a number is above its limit, in parts.
 pub spec fn Direction.lead(self, value: Int, total: Total) -> Int {
   10_000 * value - if self == :forward { total.least } else { total.most }
 }
+
+// Says that a number needn't be any higher, since its lead is less than 1 mm short of an earlier
+// number's.
+pub spec fn keeps_up(lead: Int, earlier_lead: Int) -> Bool { earlier_lead - lead < 10_000 }
 
 // Returns the end of a total that holds up the numbers further on. Going backward, that's its most.
 pub fn Direction.limit(self, total: Total) -> Int {
@@ -58,9 +64,6 @@ pub fn Leader.new(index: Int, value: Int, limit: Int) -> Leader {
   Leader { index, lead: parts_per_mm * value - limit }
 }
 
-// Says that a number further on, which has this lead, needn't be any higher.
-pub spec fn Leader.lets_be(self, lead: Int) -> Bool { @lead - lead < 10_000 }
-
 // Returns the least that a number further on can be, if that's more than it is. Most aren't raised,
 // so this saves them a division.
 pub fn Leader.floor_above(self, value: Int, limit: Int) -> Int? {
@@ -68,6 +71,7 @@ pub fn Leader.floor_above(self, value: Int, limit: Int) -> Int? {
   (@lead + limit).floor_div(parts_per_mm)
 }
 
-pub fn Leader.pass(edit self, next: Leader) {
+// Makes the next number the leader, if its lead is larger.
+pub fn Leader.update(edit self, next: Leader) {
   if next.lead > @lead { self = next }
 }

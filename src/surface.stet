@@ -1,7 +1,7 @@
 // Fits the new surface over a run of sections.
 
 import ./conflicts { is_conflict, is_shortest }
-import ./grid { Grid, Row, lowest, solves }
+import ./grid { Grid, Row, lowest_solution, solves }
 import ./grinding { grinds_no_more, has_same_fills, with_least_grinding }
 import ./heights { restates, restates_from, restates_section }
 import ./layers { LayerLimits, Treatment, can_lift_is_complete, some_treatment, treat }
@@ -57,7 +57,7 @@ pub fn lowest_plan(road: Road, trend: [List<Int>], rows: [Row], first: Int, last
     prove solves(heights_of(other), rows[first..=last], other.size)
   }
 
-  heights = lowest(rows[first..=last]) catch _ { return none }
+  heights = lowest_solution(rows[first..=last]) catch _ { return none }
   List.filled_by(heights.size, at => {
     is_tied = road.is_tied_at(first + at)
     treat_section(road.sections[first + at], is_tied, road.layers, rows[first + at], heights[at])

@@ -18,19 +18,21 @@ spec fn is_lower_bound(grid: [List<Int>], rows: [Row]) -> Bool {
 }
 
 // Says that no cell which a sweep has passed in so many steps forces a later one of them higher.
-spec fn Row.is_swept(self, values: [Int], direction: Direction, steps: Int) -> Bool {
+spec fn Row.is_swept_across(self, values: [Int], direction: Direction, steps: Int) -> Bool {
   values.size == @across.size and every from in 0..values.size {
     every to in 0..values.size {
-      if direction.step(from, values.size) < direction.step(to, values.size) < steps {
-        direction.lead(values[from], @across[from]) - 10_000
-          < direction.lead(values[to], @across[to])
+      if direction.step_of(from, values.size) < direction.step_of(to, values.size) < steps {
+        keeps_up(
+          direction.lead(values[to], @across[to]),
+          direction.lead(values[from], @across[from]),
+        )
       }
     }
   }
 }
 
 // Says that a leader is one of the cells that a sweep has passed, and that none has a larger lead.
-spec fn Row.is_leader(
+spec fn Row.is_leader_across(
   self,
   leader: Leader,
   values: [Int],
@@ -39,36 +41,44 @@ spec fn Row.is_leader(
 ) -> Bool {
   values.size == @across.size
     and 0 <= leader.index < values.size
-    and direction.step(leader.index, values.size) < steps
+    and direction.step_of(leader.index, values.size) < steps
     and leader.lead == direction.lead(values[leader.index], @across[leader.index])
     and every at in 0..values.size {
-      if direction.step(at, values.size) < steps {
+      if direction.step_of(at, values.size) < steps {
         direction.lead(values[at], @across[at]) <= leader.lead
       }
     }
 }
 
 // The rest say the same of a sweep along all the columns at once.
-spec fn lead_at(grid: [List<Int>], rows: [Row], direction: Direction, at: Int, column: Int) -> Int {
+spec fn lead_along(
+  grid: [List<Int>],
+  rows: [Row],
+  direction: Direction,
+  at: Int,
+  column: Int,
+) -> Int {
   if not (0 <= at < min(grid.size, rows.size)) { return 0 }
   if not (0 <= column < min(grid[at].size, rows[at].along.size)) { return 0 }
   direction.lead(grid[at][column], rows[at].along[column])
 }
 
-spec fn is_swept(grid: [List<Int>], rows: [Row], direction: Direction, steps: Int) -> Bool {
+spec fn is_swept_along(grid: [List<Int>], rows: [Row], direction: Direction, steps: Int) -> Bool {
   every from in 0..rows.size {
     every to in 0..rows.size {
-      if direction.step(from, rows.size) < direction.step(to, rows.size) < steps {
+      if direction.step_of(from, rows.size) < direction.step_of(to, rows.size) < steps {
         every column in 0..rows[0].allowed.size {
-          lead_at(grid, rows, direction, from, column) - 10_000
-            < lead_at(grid, rows, direction, to, column)
+          keeps_up(
+            lead_along(grid, rows, direction, to, column),
+            lead_along(grid, rows, direction, from, column),
+          )
         }
       }
     }
   }
 }
 
-spec fn are_leaders(
+spec fn are_leaders_along(
   leaders: [Leader],
   grid: [List<Int>],
   rows: [Row],
@@ -77,23 +87,23 @@ spec fn are_leaders(
 ) -> Bool {
   rows.size > 0 and leaders.size == rows[0].allowed.size and every column, leader in leaders {
     0 <= leader.index < rows.size
-      and direction.step(leader.index, rows.size) < steps
-      and leader.lead == lead_at(grid, rows, direction, leader.index, column)
+      and direction.step_of(leader.index, rows.size) < steps
+      and leader.lead == lead_along(grid, rows, direction, leader.index, column)
       and every at in 0..rows.size {
-        if direction.step(at, rows.size) < steps {
-          lead_at(grid, rows, direction, at, column) <= leader.lead
+        if direction.step_of(at, rows.size) < steps {
+          lead_along(grid, rows, direction, at, column) <= leader.lead
         }
       }
   }
 }
 
-spec fn Row.keeps_up(self, values: [Int], leaders: [Leader], direction: Direction) -> Bool {
+spec fn Row.meets_leaders(self, values: [Int], leaders: [Leader], direction: Direction) -> Bool {
   values.size == @along.size and leaders.size == @along.size and every column, leader in leaders {
-    leader.lets_be(direction.lead(values[column], @along[column]))
+    keeps_up(direction.lead(values[column], @along[column]), leader.lead)
   }
 }
 
-spec fn Row.has_passed(
+spec fn Row.has_updated_leaders(
   self,
   before: [Leader],
   after: [Leader],
@@ -111,24 +121,25 @@ spec fn Row.has_passed(
     }
 }
 
-// Every solution is at least as high as the leaders demand of the next row.
+// Every solution is at least as high as the leaders demand of row `at`, which is the next.
 proof fn solutions_keep_up(
   leaders: [Leader],
   grid: Grid,
   rows: [Row],
   direction: Direction,
-  step: Int,
+  at: Int,
 ) {
-  spec at = direction.step(step, rows.size)
+  spec step = direction.step_of(at, rows.size)
 
   require is_rectangle(rows) and 0 < step < rows.size and grid.size == rows.size
-  require is_lower_bound(grid, rows) and are_leaders(leaders, grid, rows, direction, step)
+  require is_lower_bound(grid, rows) and are_leaders_along(leaders, grid, rows, direction, step)
 
   claim every other: Grid {
-    if solves(other, rows, rows.size) { rows[at].keeps_up(other[at], leaders, direction) }
+    if solves(other, rows, rows.size) { rows[at].meets_leaders(other[at], leaders, direction) }
   }
 }
 
+// Raising row `at`, and then updating the leaders, takes the sweep one step further.
 proof fn sweep_goes_on(
   earlier: [Leader],
   before: Grid,
@@ -136,18 +147,18 @@ proof fn sweep_goes_on(
   grid: Grid,
   rows: [Row],
   direction: Direction,
-  step: Int,
+  at: Int,
 ) {
-  spec at = direction.step(step, rows.size)
+  spec step = direction.step_of(at, rows.size)
 
   require is_rectangle(rows) and 0 < step < rows.size
   require grid.size == rows.size and before.size == rows.size
   require every other in 0..rows.size { other == at or grid[other] == before[other] }
-  require is_swept(before, rows, direction, step)
-    and are_leaders(earlier, before, rows, direction, step)
-  require rows[at].keeps_up(grid[at], earlier, direction)
-  require rows[at].has_passed(earlier, leaders, direction, at, grid[at])
+  require is_swept_along(before, rows, direction, step)
+    and are_leaders_along(earlier, before, rows, direction, step)
+  require rows[at].meets_leaders(grid[at], earlier, direction)
+  require rows[at].has_updated_leaders(earlier, leaders, direction, at, grid[at])
 
-  claim is_swept(grid, rows, direction, step + 1)
-    and are_leaders(leaders, grid, rows, direction, step + 1)
+  claim is_swept_along(grid, rows, direction, step + 1)
+    and are_leaders_along(leaders, grid, rows, direction, step + 1)
 }
