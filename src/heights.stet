@@ -6,25 +6,21 @@ import ./ranges { Ladder, Range }
 import ./rises { Total, parts_per_mm }
 import ./road { Point, Road, Section }
 import ./rules { is_tied_end, least_rise, most_rise }
+import ./trend { has_every_height }
 
 pub fn height_rows(road: Road, trend: [List<Int>]) -> List<Row> {
-  proved require road.is_sound() and trend.size == road.sections.size
-  proved require every heights in trend { heights.size == road.sections[0].points.size }
+  proved require road.is_sound() and has_every_height(trend, road)
   claim restates(result, road, trend)
 
-  List.filled_by(road.sections.size, at => height_row(road, at, trend[at]))
+  tolerance = road.smoothness.grade_tolerance
+  List.filled_by(road.sections.size, at => {
+    height_row(road, at, trend[at], road.sections[at], road.layers, tolerance)
+  })
 }
 
-// Says that the rows allow just the heights that the road's limits do.
+// Says that the rows allow just the heights that the whole road's limits do.
 pub spec fn restates(rows: [Row], road: Road, trend: [List<Int>]) -> Bool {
-  road.is_sound()
-    and is_rectangle(rows)
-    and rows.size == road.sections.size
-    and trend.size == road.sections.size
-    and every at, row in rows {
-      restates_section(row, road.sections[at], is_tied_end(road, at), road.layers)
-    }
-    and every at, row in rows { restates_smoothness(row.along, road, at, trend[at]) }
+  rows.size == road.sections.size and restates_from(0, rows, road, trend)
 }
 
 // Says the same of rows for just some sections, which begin at section `start`.
@@ -38,7 +34,13 @@ pub spec fn restates_from(start: Int, rows: [Row], road: Road, trend: [List<Int>
       restates_section(row, road.sections[start + at], is_tied_end(road, start + at), road.layers)
     }
     and every at, row in rows {
-      restates_smoothness(row.along, road, start + at, trend[start + at])
+      restates_smoothness(
+        row.along,
+        road,
+        start + at,
+        trend[start + at],
+        road.smoothness.grade_tolerance,
+      )
     }
 }
 
@@ -80,10 +82,16 @@ spec fn restates_point(
   }
 }
 
-pub spec fn restates_smoothness(along: [Total], road: Road, at: Int, trend: [Int]) -> Bool {
+pub spec fn restates_smoothness(
+  along: [Total],
+  road: Road,
+  at: Int,
+  trend: [Int],
+  tolerance: Int,
+) -> Bool {
   if not 0 <= at < road.sections.size { return false }
   distance = road.sections[at].station - road.sections[0].station
-  follows_trend(along, trend, road.smoothness.grade_tolerance * distance)
+  follows_trend(along, trend, tolerance * distance)
 }
 
 spec fn follows_trend(along: [Total], trend: [Int], room: Int) -> Bool {
@@ -92,29 +100,26 @@ spec fn follows_trend(along: [Total], trend: [Int], room: Int) -> Bool {
   }
 }
 
-fn height_row(road: Road, at: Int, trend: [Int]) -> Row {
-  require 0 <= at < road.sections.size
-  proved require road.is_sound() and trend.size == road.sections[at].points.size
-  claim restates_section(result, road.sections[at], is_tied_end(road, at), road.layers)
-  claim restates_smoothness(result.along, road, at, trend)
-
-  room = room_at(road, at, road.smoothness.grade_tolerance)
-  section_row(road.sections[at], road.is_tied_at(at), road.layers, trend, room)
-}
-
-// Returns the row for a section whose lines may each have gained or lost `room` on their trend.
-pub fn section_row(
-  section: Section,
-  is_tied: Bool,
-  layers: LayerLimits,
+// Returns the row for the road's section `at`. The limits are passed by themselves, in `section`,
+// `layers` and `tolerance`, so that a remedy can loosen them without copying the road.
+pub fn height_row(
+  road: Road,
+  at: Int,
   trend: [Int],
-  room: Int,
+  section: Section,
+  layers: LayerLimits,
+  tolerance: Int,
 ) -> Row {
+  proved require 0 <= at < road.sections.size
   proved require section.is_sound() and layers.is_sound() and trend.size == section.points.size
-  claim restates_section(result, section, is_tied, layers)
-  claim follows_trend(result.along, trend, room)
+  claim restates_section(result, section, is_tied_end(road, at), layers)
+  claim restates_smoothness(result.along, road, at, trend, tolerance)
 
+  is_tied = road.is_tied_at(at)
   allowed = section.points.map(point => allowed_heights(point, is_tied, section.grinding, layers))
+
+  // Since the road's first section, each line may have gained or lost this much on its trend.
+  room = tolerance * (road.sections[at].station - road.sections[0].station)
   along = trend.map(height => Total {
     least: parts_per_mm * height - room,
     most: parts_per_mm * height + room,
@@ -138,11 +143,6 @@ fn slope_totals(section: Section) -> List<Total> {
   }
 
   totals
-}
-
-// Returns what a grade tolerance adds up to from the road's first section, in 10,000ths of a mm.
-pub fn room_at(road: Road, at: Int, tolerance: Int) -> Int {
-  tolerance * (road.sections[at].station - road.sections[0].station)
 }
 
 fn allowed_heights(point: Point, is_tied: Bool, grinding: Range, layers: LayerLimits) -> Ladder {

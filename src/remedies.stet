@@ -8,20 +8,21 @@ import ./accepted { is_accepted_road }
 import ./conflicts { has_conflict, one_conflict }
 import ./input { max_depth, max_layers, max_slope }
 import ./ranges { Range }
-import ./remedy { Dial, Remedy, RemedyKind, fits }
+import ./remedy { Dial, Remedy, RemedyKind }
 import ./remedy_rules {
   are_remedies, can_apply, can_clear, clears, clears_each_part, gives_up_less, is_least, is_looser,
   looser_clears, rank, with_remedy, works,
 }
 import ./road { Road }
 import ./surface { conflicts_match_from }
+import ./trend { has_every_height }
 
 // A road and its trend, with one spot and that spot's surroundings.
 data Site { road: read Road, trend: [List<Int>], spot: Range, around: Range }
 
 // Returns the remedies for a spot, whose surroundings are `around`.
 pub fn find_remedies(road: Road, trend: [List<Int>], spot: Range, around: Range) -> List<Remedy> {
-  proved require is_accepted_road(road) and fits(trend, road)
+  proved require is_accepted_road(road) and has_every_height(trend, road)
   proved require 0 <= around.least <= spot.least <= spot.most <= around.most < road.sections.size
   claim are_remedies(result, around, road, trend)
 

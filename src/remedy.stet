@@ -1,12 +1,13 @@
 // A change to a road's limits, and the rows that the road would have with it.
 
 import ./grid { Row }
-import ./heights { restates_from, room_at, section_row }
+import ./heights { height_row, restates_from }
 import ./input { max_depth, max_slope }
 import ./layers { LayerLimits }
 import ./ranges { Range }
 import ./remedy_rules { can_apply, loosened, with_remedy }
 import ./road { Road, Section }
+import ./trend { has_every_height }
 
 // Which limits a remedy changes. A spot's remedies are in this order.
 pub type RemedyKind = grinding | slopes | layers | tolerance | grinding_and_slopes
@@ -52,29 +53,21 @@ pub fn Remedy.turned(self, dial: Dial, to: Int) -> Remedy {
   }
 }
 
-pub spec fn fits(trend: [List<Int>], road: Road) -> Bool {
-  road.sections.size > 0
-    and trend.size == road.sections.size
-    and every heights in trend { heights.size == road.sections[0].points.size }
-}
-
 // Returns the rows that some sections would have with the remedy applied.
 pub fn Remedy.rows(self, road: Road, trend: [List<Int>], run: Range) -> List<Row> {
-  proved require can_apply(self, road) and fits(trend, road)
+  proved require can_apply(self, road) and has_every_height(trend, road)
   proved require 0 <= run.least <= run.most < road.sections.size
   claim result.size == run.most - run.least + 1
   claim restates_from(run.least, result, with_remedy(road, self), trend)
 
   max_leveling_layers = road.layers.max_leveling_layers + @layers
   layers = LayerLimits { ..road.layers, max_leveling_layers }
+  tolerance = road.smoothness.grade_tolerance + @tolerance
   List.filled_by(run.most - run.least + 1, index => {
     at = run.least + index
-    room = room_at(road, at, road.smoothness.grade_tolerance + @tolerance)
-    if @first_section <= at <= @last_section {
-      section_row(@loosen(road.sections[at]), road.is_tied_at(at), layers, trend[at], room)
-    } else {
-      section_row(road.sections[at], road.is_tied_at(at), layers, trend[at], room)
-    }
+    is_loosened = @first_section <= at <= @last_section
+    section = if is_loosened { @loosen(road.sections[at]) } else { road.sections[at] }
+    height_row(road, at, trend[at], section, layers, tolerance)
   })
 }
 

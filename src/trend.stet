@@ -13,10 +13,16 @@ import ./trend/parabola { Shapes }
 import ./trend/sideways { sideways_rises, widening_rises }
 import ./trend/windows { weighted_height, window_around }
 
+// Says that a trend has a height for each line at each section.
+pub spec fn has_every_height(trend: [List<Int>], road: Road) -> Bool {
+  road.sections.size > 0
+    and trend.size == road.sections.size
+    and every heights in trend { heights.size == road.sections[0].points.size }
+}
+
 // Returns the height of each line's trend at each section, above its height at the first.
 pub fn trend_heights(road: Road) -> List<List<Int>> {
-  claim result.size == road.sections.size
-  claim every heights in result { heights.size == road.sections[0].points.size }
+  claim has_every_height(result, road)
 
   line_count = road.sections[0].points.size
   widenings = List.filled_by(road.sections.size - 1, span => widening_rises(road, span + 1))

@@ -3,7 +3,7 @@
 part of remedies
 
 spec fn Site.is_sound(self) -> Bool {
-  is_accepted_road(@road) and fits(@trend, @road) and @has(@spot)
+  is_accepted_road(@road) and has_every_height(@trend, @road) and @has(@spot)
 }
 
 spec fn Site.has(self, run: Range) -> Bool {
