@@ -5,7 +5,7 @@ part src/stretch_rules, src/spot_rules, src/proofs/stretches
 
 import ./src/accepted { are_accepted_boundaries, are_accepted_materials, is_accepted_road }
 import ./src/conflicts {
-  conflict_widens, find_conflicts, holds_a_shortest, is_shortest, never_nest,
+  conflict_widens, all_shortest_conflicts, holds_a_shortest, is_shortest, never_nest,
 }
 import ./src/grid { Row }
 import ./src/heights { height_rows, restates }
@@ -172,7 +172,7 @@ fn road_conflicts(road: Road, trend: [List<Int>], rows: [Row]) -> List<Conflict>
   proved require restates(rows, road, trend)
   claim are_conflicts_of(result, 0, road.sections.size - 1, road, trend)
 
-  runs = find_conflicts(rows)
+  runs = all_shortest_conflicts(rows)
   prove every at, run in runs {
     every earlier in 0..at { runs[earlier].most < run.most }
   } by {

@@ -1,9 +1,18 @@
 // Finds the rows of a grid whose limits can't be met together.
+//
+// Solving a long run of rows is slow if it has a conflict. Cells that push each other across the
+// gaps in their ladders drag all the rows around them along, until they run out of rungs. So the
+// searches here work in passes, and try short runs before long ones.
 
 part proofs/conflicts
 
 import ./grid { Grid, Row, is_rectangle, lowest_solution, solves }
 import ./ranges { Range }
+
+// The first pass finds conflicts of up to this many rows, and each later one goes this many times
+// as far. It's a compromise for speed. A larger number lets a conflict drag more rows along, and a
+// smaller one takes more passes: with 4, the highway in hosts/c/tests.c took twice as long.
+const pass_growth = 32
 
 pub spec fn is_conflict(rows: [Row], first: Int, last: Int) -> Bool {
   opaque
@@ -48,25 +57,23 @@ pub spec fn misses_none(
 }
 
 // Returns all the shortest conflicts, in order. These may overlap.
-pub fn find_conflicts(rows: [Row]) -> List<Range> {
+pub fn all_shortest_conflicts(rows: [Row]) -> List<Range> {
   proved require is_rectangle(rows)
   claim are_shortest(result, rows, 0, rows.size)
   claim misses_none(result, rows, 0, rows.size, rows.size, rows.size)
 
-  // Cells that push each other across the gaps in their ladders drag all the rows around them
-  // along, until they run out of rungs. So short conflicts are found first, and longer searches
-  // stay out of them.
+  // Each pass stays out of the conflicts that are known already.
   var conflicts = List<Range>(), length = 1
   loop {
-    length *= 32
+    length *= pass_growth
     conflicts = with_short_conflicts(rows, conflicts, length)
     if length >= rows.size { return conflicts }
   }
 }
 
-// Returns a run of rows that has no solution, or none if they all have one. It tries short runs
-// first, for the same reason.
-fn any_conflict(rows: [Row]) -> Range? {
+// Returns one of the shortest conflicts, without searching for the rest. A remedy is checked by
+// this, and often leaves none, so each run is solved whole, and only one that fails is narrowed.
+pub fn one_shortest_conflict(rows: [Row]) -> Range? {
   require rows.size > 0
   proved require is_rectangle(rows)
   claim match result {
@@ -74,31 +81,34 @@ fn any_conflict(rows: [Row]) -> Range? {
     none => not is_conflict(rows, 0, rows.size - 1)
   }
 
-  var length = 32
-  while 4 * length < rows.size {
-    for first in 0..rows.size - length by length {
-      last = min(first + 2 * length, rows.size) - 1
-      if has_conflict(rows, first, last) { return Range { least: first, most: last } }
-    }
-
-    length *= 32
-  }
-
-  if has_conflict(rows, 0, rows.size - 1) { Range { least: 0, most: rows.size - 1 } } else { none }
-}
-
-// Returns one of the shortest conflicts, without searching for the rest.
-pub fn one_conflict(rows: [Row]) -> Range? {
-  require rows.size > 0
-  proved require is_rectangle(rows)
-  claim match result {
-    some(run) => is_conflict(rows, run.least, run.most)
-    none => not is_conflict(rows, 0, rows.size - 1)
-  }
-
-  run = try any_conflict(rows)
+  run = try unsolvable_run(rows)
   last = first_dead_end(rows, run.least, run.least - 1, run.most) else run.most
   Range { least: latest_start(rows, run.least, last), most: last }
+}
+
+// Returns a run of rows that has no solution, and may be much longer than the conflict in it.
+fn unsolvable_run(rows: [Row]) -> Range? {
+  require rows.size > 0
+  proved require is_rectangle(rows)
+  claim match result {
+    some(run) => is_conflict(rows, run.least, run.most)
+    none => not is_conflict(rows, 0, rows.size - 1)
+  }
+
+  // A pass's runs have twice its length, and overlap by half. Once two of them would cover all the
+  // rows, they're hardly shorter than the whole, and a pass costs more than it can save.
+  var length = pass_growth
+  while 2 * (2 * length) < rows.size {
+    for first in 0..rows.size - length by length {
+      last = min(first + 2 * length, rows.size) - 1
+      if not is_solvable(rows, first, last) { return Range { least: first, most: last } }
+    }
+
+    length *= pass_growth
+  }
+
+  if is_solvable(rows, 0, rows.size - 1) { return none }
+  Range { least: 0, most: rows.size - 1 }
 }
 
 // Searches between the known conflicts for all others that have at most `length` rows.
@@ -186,7 +196,7 @@ fn first_dead_end(rows: [Row], start: Int, reached: Int, end: Int) -> Int? {
 
     step = 1 + 3 * (solvable - reached)
     last = if stuck == end { min(solvable + step, end - 1) } else { (solvable + stuck) / 2 }
-    if has_conflict(rows, start, last) { stuck = last } else { solvable = last }
+    if is_solvable(rows, start, last) { solvable = last } else { stuck = last }
   }
 
   if stuck < end { stuck } else { none }
@@ -207,17 +217,17 @@ fn latest_start(rows: [Row], start: Int, last: Int) -> Int {
 
     step = 1 + 3 * (stuck - start)
     first = min(stuck + step, (stuck + solvable) / 2)
-    if has_conflict(rows, first, last) { stuck = first } else { solvable = first }
+    if is_solvable(rows, first, last) { solvable = first } else { stuck = first }
   }
 
   stuck
 }
 
-pub fn has_conflict(rows: [Row], first: Int, last: Int) -> Bool {
+pub fn is_solvable(rows: [Row], first: Int, last: Int) -> Bool {
   require 0 <= first <= last < rows.size
   proved require is_rectangle(rows)
-  claim result == is_conflict(rows, first, last)
+  claim result == not is_conflict(rows, first, last)
 
-  _ = lowest_solution(rows[first..=last]) catch _ { return true }
-  false
+  _ = lowest_solution(rows[first..=last]) catch _ { return false }
+  true
 }

@@ -18,7 +18,7 @@ fn corridor_row(at: Int, least: Int, most: Int) -> Row {
 }
 
 fn conflicts_in(bounds: [(Level, Level)]) -> List<(Int, Int)> {
-  find_conflicts(corridor(bounds)).map(conflict => (conflict.least, conflict.most))
+  all_shortest_conflicts(corridor(bounds)).map(conflict => (conflict.least, conflict.most))
 }
 
 test "a conflict is narrowed to the rows that cause it" {
@@ -37,12 +37,12 @@ test "a long conflict is found wherever it lies, alone or between two short ones
   var rows = List.filled_by(last + 5, at => corridor_row(at, -9999, 9999))
   rows[first].allowed[0] = Ladder.between(0, 0)
   rows[last].allowed[0] = Ladder.between(length, length)
-  expect find_conflicts(rows) == [Range { least: first, most: last }]
-  expect one_conflict(rows) == Range { least: first, most: last }
-  expect one_conflict(rows[..last]) is none
+  expect all_shortest_conflicts(rows) == [Range { least: first, most: last }]
+  expect one_shortest_conflict(rows) == Range { least: first, most: last }
+  expect one_shortest_conflict(rows[..last]) is none
 
   for at in [first - 1, last + 1] { rows[at].allowed[0] = Ladder.between(-2, -2) }
-  found = find_conflicts(rows).map(conflict => (conflict.least, conflict.most))
+  found = all_shortest_conflicts(rows).map(conflict => (conflict.least, conflict.most))
   expect found == [(first - 1, first), (first, last), (last, last + 1)]
 }
 
@@ -69,7 +69,7 @@ test "the conflicts are those that trying every run finds" (cells: List<(Level, 
 
   expect conflicts_in(bounds) == expected
   if not bounds.is_empty() {
-    match one_conflict(corridor(bounds)) {
+    match one_shortest_conflict(corridor(bounds)) {
       some(found) => expect expected.has((found.least, found.most))
       none => expect expected.is_empty()
     }
@@ -100,5 +100,5 @@ test "limits that chase each other upward are given up on, however much room the
   width: Width,
 ) {
   roomy = tangled_rows(seed, width, 1_000_000_000_000)
-  expect find_conflicts(roomy) == find_conflicts(tangled_rows(seed, width, 1000))
+  expect all_shortest_conflicts(roomy) == all_shortest_conflicts(tangled_rows(seed, width, 1000))
 }

@@ -5,7 +5,7 @@
 part proofs/remedies
 
 import ./accepted { is_accepted_road }
-import ./conflicts { has_conflict, one_conflict }
+import ./conflicts { is_solvable, one_shortest_conflict }
 import ./input { max_depth, max_layers, max_slope }
 import ./ranges { Range }
 import ./remedy { Dial, Remedy, RemedyKind }
@@ -164,7 +164,7 @@ fn Site.clears(self, remedy: Remedy, run: Range) -> Bool {
 
   rows = remedy.rows(@road, @trend, run)
   proof conflicts_match_from(0, rows.size - 1, with_remedy(@road, remedy), @trend, rows, run.least)
-  not has_conflict(rows, 0, rows.size - 1)
+  is_solvable(rows, 0, rows.size - 1)
 }
 
 // Returns a conflict that the surroundings would still have with a remedy. It's usually in the spot
@@ -185,7 +185,7 @@ fn Site.conflict_in(self, remedy: Remedy, run: Range) -> Range? {
   rows = remedy.rows(@road, @trend, run)
   spec changed = with_remedy(@road, remedy)
   proof conflicts_match_from(0, rows.size - 1, changed, @trend, rows, run.least)
-  found = try one_conflict(rows)
+  found = try one_shortest_conflict(rows)
   proof conflicts_match_from(found.least, found.most, changed, @trend, rows, run.least)
   Range { least: run.least + found.least, most: run.least + found.most }
 }
