@@ -5,19 +5,20 @@ part src/stretch_rules, src/spot_rules, src/proofs/stretches
 
 import ./src/accepted { are_accepted_boundaries, are_accepted_materials, is_accepted_road }
 import ./src/conflicts {
-  conflict_widens, all_shortest_conflicts, holds_a_shortest, is_shortest, never_nest,
+  Conflict, conflict_widens, all_shortest_conflicts, holds_a_shortest, are_shortest, is_shortest,
+  misses_none, never_nest,
 }
 import ./src/grid { Row }
 import ./src/heights { height_rows, restates }
 import ./src/input { BadInput, are_ends, check_materials, check_road, stretch_ends }
 import ./src/layers { Treatment }
 import ./src/quantities { Materials, Quantities, has_every_point, itemize }
-import ./src/ranges { Range }
 import ./src/remedies { find_remedies }
 import ./src/remedy { Remedy }
 import ./src/remedy_rules { are_remedies }
 import ./src/road { Road }
 import ./src/rules { Plan, is_impossible, is_shortest_conflict, is_well_divided, keeps_limits }
+import ./src/runs { Run }
 import ./src/spots { are_apart, cover, join_touching, surroundings }
 import ./src/surface { conflicts_match, fills_no_more, fit, is_best, shortest_conflicts_match }
 import ./src/trend { trend_heights }
@@ -32,10 +33,6 @@ pub data Work {
   depths: List<List<Treatment>>,
   quantities: Quantities,
 }
-
-// Sections whose limits no surface can keep, though one could without the first or the last of
-// them.
-pub data Conflict { first_section: Int, last_section: Int }
 
 // A longest run of sections that are each part of some conflict.
 pub data Spot {
@@ -149,48 +146,31 @@ export fn trouble_spots(road: Road) -> List<Spot> fails BadInput {
   trend = trend_heights(road)
   spots = spot_places(road, trend, height_rows(road, trend))
   List.filled_by(spots.size, at => Spot {
-    first_section: spots[at].least,
-    last_section: spots[at].most,
+    first_section: spots[at].first_section,
+    last_section: spots[at].last_section,
     remedies: find_remedies(road, trend, spots[at], surroundings(spots, at, road.sections.size)),
   })
 }
 
-fn spot_places(road: Road, trend: [List<Int>], rows: [Row]) -> List<Range> {
+fn spot_places(road: Road, trend: [List<Int>], rows: [Row]) -> List<Run> {
   proved require restates(rows, road, trend)
-  claim are_apart(result)
-    and every place in result { 0 <= place.least and place.most < road.sections.size }
+  claim are_apart(result) and every place in result { place.is_among(road.sections.size) }
 
   claim every section: Int {
     cover(result, section) == is_in_conflict(section, road, trend)
   }
 
-  conflicts = road_conflicts(road, trend, rows)
-  join_touching(conflicts.map(each => Range { least: each.first_section, most: each.last_section }))
+  join_touching(road_conflicts(road, trend, rows))
 }
 
+// Returns the rows' conflicts, which are just those of the road's own limits.
 fn road_conflicts(road: Road, trend: [List<Int>], rows: [Row]) -> List<Conflict> {
   proved require restates(rows, road, trend)
   claim are_conflicts_of(result, 0, road.sections.size - 1, road, trend)
 
-  runs = all_shortest_conflicts(rows)
-  prove every at, run in runs {
-    every earlier in 0..at { runs[earlier].most < run.most }
-  } by {
-    never_nest(rows, run.least, run.most, runs[earlier].least, runs[earlier].most)
-  }
-
-  prove every run in runs { is_shortest_conflict(run.least, run.most, road, trend) } by {
-    shortest_conflicts_match(run.least, run.most, road, trend, rows)
-  }
-
-  runs.map(run => Conflict { first_section: run.least, last_section: run.most })
-}
-
-// A conflict affects the stretches that it runs through. One that's within a single section affects
-// each stretch that has that section.
-fn Conflict.affects(self, first: Int, last: Int) -> Bool {
-  if @first_section == @last_section { return first <= @first_section <= last }
-  @first_section < last and first < @last_section
+  conflicts = all_shortest_conflicts(rows)
+  proof conflicts_carry_over(conflicts, road, trend, rows)
+  conflicts
 }
 
 // Fits one surface over sections `first` to `last`, and itemizes the stretches between `ends`.

@@ -7,7 +7,18 @@
 part proofs/conflicts
 
 import ./grid { Grid, Row, is_rectangle, lowest_solution, solves }
-import ./ranges { Range }
+import ./runs { Run }
+
+// Sections whose limits no surface can keep, though one could without the first or the last of
+// them.
+pub data Conflict { first_section: Int, last_section: Int }
+
+// A conflict affects the stretches that it runs through. One that's within a single section affects
+// each stretch that has that section.
+pub fn Conflict.affects(self, first: Int, last: Int) -> Bool {
+  if @first_section == @last_section { return first <= @first_section <= last }
+  @first_section < last and first < @last_section
+}
 
 // The first pass finds conflicts of up to this many rows, and each later one goes this many times
 // as far. It's a compromise for speed. A larger number lets a conflict drag more rows along, and a
@@ -29,18 +40,18 @@ pub spec fn is_shortest(rows: [Row], first: Int, last: Int) -> Bool {
 }
 
 // Says that these are shortest conflicts that begin in `start..stop`, in order and without repeats.
-pub spec fn are_shortest(found: [Range], rows: [Row], start: Int, stop: Int) -> Bool {
+pub spec fn are_shortest(found: [Conflict], rows: [Row], start: Int, stop: Int) -> Bool {
   every at, each in found {
-    is_shortest(rows, each.least, each.most)
-      and start <= each.least < stop
-      and every earlier in 0..at { found[earlier].least < each.least }
+    is_shortest(rows, each.first_section, each.last_section)
+      and start <= each.first_section < stop
+      and every earlier in 0..at { found[earlier].first_section < each.first_section }
   }
 }
 
 // Says that these include each shortest conflict that begins in `start..stop`, ends before `end`
 // and has at most `length` rows.
 pub spec fn misses_none(
-  found: [Range],
+  found: [Conflict],
   rows: [Row],
   start: Int,
   stop: Int,
@@ -50,20 +61,20 @@ pub spec fn misses_none(
   every first in start..stop {
     every last in first..min(first + length, end) {
       if is_shortest(rows, first, last) {
-        any each in found { each.least == first and each.most == last }
+        any each in found { each.first_section == first and each.last_section == last }
       }
     }
   }
 }
 
 // Returns all the shortest conflicts, in order. These may overlap.
-pub fn all_shortest_conflicts(rows: [Row]) -> List<Range> {
+pub fn all_shortest_conflicts(rows: [Row]) -> List<Conflict> {
   proved require is_rectangle(rows)
   claim are_shortest(result, rows, 0, rows.size)
   claim misses_none(result, rows, 0, rows.size, rows.size, rows.size)
 
   // Each pass stays out of the conflicts that are known already.
-  var conflicts = List<Range>(), length = 1
+  var conflicts = List<Conflict>(), length = 1
   loop {
     length *= pass_growth
     conflicts = with_short_conflicts(rows, conflicts, length)
@@ -73,25 +84,26 @@ pub fn all_shortest_conflicts(rows: [Row]) -> List<Range> {
 
 // Returns one of the shortest conflicts, without searching for the rest. A remedy is checked by
 // this, and often leaves none, so each run is solved whole, and only one that fails is narrowed.
-pub fn one_shortest_conflict(rows: [Row]) -> Range? {
+pub fn one_shortest_conflict(rows: [Row]) -> Conflict? {
   require rows.size > 0
   proved require is_rectangle(rows)
   claim match result {
-    some(run) => is_conflict(rows, run.least, run.most)
+    some(run) => is_conflict(rows, run.first_section, run.last_section)
     none => not is_conflict(rows, 0, rows.size - 1)
   }
 
   run = try unsolvable_run(rows)
-  last = first_dead_end(rows, run.least, run.least - 1, run.most) else run.most
-  Range { least: latest_start(rows, run.least, last), most: last }
+  last = first_dead_end(rows, run.first_section, run.first_section - 1, run.last_section)
+    else run.last_section
+  Conflict { first_section: latest_start(rows, run.first_section, last), last_section: last }
 }
 
 // Returns a run of rows that has no solution, and may be much longer than the conflict in it.
-fn unsolvable_run(rows: [Row]) -> Range? {
+fn unsolvable_run(rows: [Row]) -> Run? {
   require rows.size > 0
   proved require is_rectangle(rows)
   claim match result {
-    some(run) => is_conflict(rows, run.least, run.most)
+    some(run) => is_conflict(rows, run.first_section, run.last_section)
     none => not is_conflict(rows, 0, rows.size - 1)
   }
 
@@ -101,33 +113,33 @@ fn unsolvable_run(rows: [Row]) -> Range? {
   while 2 * (2 * length) < rows.size {
     for first in 0..rows.size - length by length {
       last = min(first + 2 * length, rows.size) - 1
-      if not is_solvable(rows, first, last) { return Range { least: first, most: last } }
+      if not is_solvable(rows, first, last) { return Run(first, last) }
     }
 
     length *= pass_growth
   }
 
   if is_solvable(rows, 0, rows.size - 1) { return none }
-  Range { least: 0, most: rows.size - 1 }
+  Run(0, rows.size - 1)
 }
 
 // Searches between the known conflicts for all others that have at most `length` rows.
-fn with_short_conflicts(rows: [Row], conflicts: [Range], length: Int) -> List<Range> {
+fn with_short_conflicts(rows: [Row], conflicts: [Conflict], length: Int) -> List<Conflict> {
   require length > 0
   proved require is_rectangle(rows) and are_shortest(conflicts, rows, 0, rows.size)
   claim are_shortest(result, rows, 0, rows.size)
   claim misses_none(result, rows, 0, rows.size, rows.size, length)
 
-  var more = List<Range>(), start = 0
+  var more = List<Conflict>(), start = 0
   for known in conflicts {
     // Shortest conflicts never nest, so none is missed by stopping inside a known one.
     invariant misses_none(more, rows, 0, start, rows.size, length)
 
-    between = short_conflicts(rows, start, known.most, length)
+    between = short_conflicts(rows, start, known.last_section, length)
     proof adds_up_to_known(more, between, known, rows, start, length)
     more.append(between)
     more.push(known)
-    start = known.least + 1
+    start = known.first_section + 1
   }
 
   rest = short_conflicts(rows, start, rows.size, length)
@@ -135,14 +147,14 @@ fn with_short_conflicts(rows: [Row], conflicts: [Range], length: Int) -> List<Ra
 }
 
 // Returns conflicts between `start` and `end`, including all that have at most `length` rows.
-fn short_conflicts(rows: [Row], start: Int, end: Int, length: Int) -> List<Range> {
+fn short_conflicts(rows: [Row], start: Int, end: Int, length: Int) -> List<Conflict> {
   require length > 0
   proved require is_rectangle(rows) and 0 <= start and end <= rows.size
-  claim are_shortest(result, rows, start, end) and every each in result { each.most < end }
+  claim are_shortest(result, rows, start, end) and every each in result { each.last_section < end }
   claim misses_none(result, rows, start, end, end, length)
 
   // The rows from `from` to `reached` are known to have a solution.
-  var conflicts = List<Range>(), from = start, reached = start - 1
+  var conflicts = List<Conflict>(), from = start, reached = start - 1
   while from < end {
     invariant start <= from and not is_conflict(rows, from, reached)
 
@@ -154,17 +166,9 @@ fn short_conflicts(rows: [Row], start: Int, end: Int, length: Int) -> List<Range
       first = latest_start(rows, from, last)
       proof is_next_conflict(rows, from, first, last)
       spec before = conflicts
-      conflicts.push(Range { least: first, most: last })
-      proof lists_join(
-        before,
-        [Range { least: first, most: last }],
-        rows,
-        start,
-        from,
-        first + 1,
-        end,
-        length,
-      )
+      found = Conflict { first_section: first, last_section: last }
+      conflicts.push(found)
+      proof lists_join(before, [found], rows, start, from, first + 1, end, length)
       (from, reached) = (first + 1, last)
     } else {
       from += length

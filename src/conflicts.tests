@@ -18,7 +18,8 @@ fn corridor_row(at: Int, least: Int, most: Int) -> Row {
 }
 
 fn conflicts_in(bounds: [(Level, Level)]) -> List<(Int, Int)> {
-  all_shortest_conflicts(corridor(bounds)).map(conflict => (conflict.least, conflict.most))
+  all_shortest_conflicts(corridor(bounds))
+    .map(conflict => (conflict.first_section, conflict.last_section))
 }
 
 test "a conflict is narrowed to the rows that cause it" {
@@ -37,12 +38,13 @@ test "a long conflict is found wherever it lies, alone or between two short ones
   var rows = List.filled_by(last + 5, at => corridor_row(at, -9999, 9999))
   rows[first].allowed[0] = Ladder.between(0, 0)
   rows[last].allowed[0] = Ladder.between(length, length)
-  expect all_shortest_conflicts(rows) == [Range { least: first, most: last }]
-  expect one_shortest_conflict(rows) == Range { least: first, most: last }
+  expect all_shortest_conflicts(rows) == [Conflict { first_section: first, last_section: last }]
+  expect one_shortest_conflict(rows) == Conflict { first_section: first, last_section: last }
   expect one_shortest_conflict(rows[..last]) is none
 
   for at in [first - 1, last + 1] { rows[at].allowed[0] = Ladder.between(-2, -2) }
-  found = all_shortest_conflicts(rows).map(conflict => (conflict.least, conflict.most))
+  found =
+    all_shortest_conflicts(rows).map(conflict => (conflict.first_section, conflict.last_section))
   expect found == [(first - 1, first), (first, last), (last, last + 1)]
 }
 
@@ -70,7 +72,7 @@ test "the conflicts are those that trying every run finds" (cells: List<(Level, 
   expect conflicts_in(bounds) == expected
   if not bounds.is_empty() {
     match one_shortest_conflict(corridor(bounds)) {
-      some(found) => expect expected.has((found.least, found.most))
+      some(found) => expect expected.has((found.first_section, found.last_section))
       none => expect expected.is_empty()
     }
   }

@@ -7,23 +7,23 @@ part proofs/remedies
 import ./accepted { is_accepted_road }
 import ./conflicts { is_solvable, one_shortest_conflict }
 import ./input { max_depth, max_layers, max_slope }
-import ./ranges { Range }
 import ./remedy { Dial, Remedy, RemedyKind }
 import ./remedy_rules {
   are_remedies, can_apply, can_clear, clears, clears_each_part, gives_up_less, is_least, is_looser,
   looser_clears, rank, with_remedy, works,
 }
 import ./road { Road }
+import ./runs { Run }
 import ./surface { conflicts_match_from }
 import ./trend { has_every_height }
 
 // A road and its trend, with one spot and that spot's surroundings.
-data Site { road: read Road, trend: [List<Int>], spot: Range, around: Range }
+data Site { road: read Road, trend: [List<Int>], spot: Run, around: Run }
 
 // Returns the remedies for a spot, whose surroundings are `around`.
-pub fn find_remedies(road: Road, trend: [List<Int>], spot: Range, around: Range) -> List<Remedy> {
+pub fn find_remedies(road: Road, trend: [List<Int>], spot: Run, around: Run) -> List<Remedy> {
   proved require is_accepted_road(road) and has_every_height(trend, road)
-  proved require 0 <= around.least <= spot.least <= spot.most <= around.most < road.sections.size
+  proved require spot.is_within(around) and around.is_among(road.sections.size)
   claim are_remedies(result, around, road, trend)
 
   site = Site { road, trend, spot, around }
@@ -61,7 +61,7 @@ fn Site.least_remedy(self, kind: RemedyKind) -> Remedy? {
     }
   }
 
-  local = Remedy { kind, first_section: @around.least, last_section: @around.most }
+  local = Remedy { kind, first_section: @around.first_section, last_section: @around.last_section }
   whole = Remedy { kind, first_section: 0, last_section: @road.sections.size - 1 }
   layers = max_layers - @road.layers.max_leveling_layers
   tolerance = max_slope - @road.smoothness.grade_tolerance
@@ -115,9 +115,9 @@ fn Site.turn_down(self, loosest: Remedy, dial: Dial) -> Remedy? {
     // A setting is only passed over once it's known to fail, so the first that works is the lowest.
     invariant @fails_between(loosest, dial, 0, setting, @around)
 
-    near = Range {
-      least: max(conflict.least - margin, @around.least),
-      most: min(conflict.most + margin, @around.most),
+    near = Run {
+      first_section: max(conflict.first_section - margin, @around.first_section),
+      last_section: min(conflict.last_section + margin, @around.last_section),
     }
 
     proof clears_each_part(near, conflict, @road, @trend)
@@ -132,7 +132,7 @@ fn Site.turn_down(self, loosest: Remedy, dial: Dial) -> Remedy? {
 }
 
 // Returns the next setting that clears a run, after one that doesn't.
-fn Site.next_setting(self, loosest: Remedy, dial: Dial, failed: Int, run: Range) -> Int? {
+fn Site.next_setting(self, loosest: Remedy, dial: Dial, failed: Int, run: Run) -> Int? {
   proved require @can_turn(loosest) and @has(run) and 0 <= failed <= loosest.setting(dial)
   proved require not clears(loosest.turned(dial, failed), run, @road, @trend)
   claim match result {
@@ -158,24 +158,31 @@ fn Site.next_setting(self, loosest: Remedy, dial: Dial, failed: Int, run: Range)
   high
 }
 
-fn Site.clears(self, remedy: Remedy, run: Range) -> Bool {
+fn Site.clears(self, remedy: Remedy, run: Run) -> Bool {
   proved require @can_turn(remedy) and @has(run)
   claim result == clears(remedy, run, @road, @trend)
 
   rows = remedy.rows(@road, @trend, run)
-  proof conflicts_match_from(0, rows.size - 1, with_remedy(@road, remedy), @trend, rows, run.least)
+  proof conflicts_match_from(
+    0,
+    rows.size - 1,
+    with_remedy(@road, remedy),
+    @trend,
+    rows,
+    run.first_section,
+  )
   is_solvable(rows, 0, rows.size - 1)
 }
 
 // Returns a conflict that the surroundings would still have with a remedy. It's usually in the spot
 // itself, and is much quicker to find there.
-fn Site.conflict_left(self, remedy: Remedy) -> Range? {
+fn Site.conflict_left(self, remedy: Remedy) -> Run? {
   proved require @can_turn(remedy)
 
   @conflict_in(remedy, @spot) else @conflict_in(remedy, @around)
 }
 
-fn Site.conflict_in(self, remedy: Remedy, run: Range) -> Range? {
+fn Site.conflict_in(self, remedy: Remedy, run: Run) -> Run? {
   proved require @can_turn(remedy) and @has(run)
   claim match result {
     some(conflict) => @has(conflict) and not clears(remedy, conflict, @road, @trend)
@@ -183,9 +190,10 @@ fn Site.conflict_in(self, remedy: Remedy, run: Range) -> Range? {
   }
 
   rows = remedy.rows(@road, @trend, run)
+  start = run.first_section
   spec changed = with_remedy(@road, remedy)
-  proof conflicts_match_from(0, rows.size - 1, changed, @trend, rows, run.least)
+  proof conflicts_match_from(0, rows.size - 1, changed, @trend, rows, start)
   found = try one_shortest_conflict(rows)
-  proof conflicts_match_from(found.least, found.most, changed, @trend, rows, run.least)
-  Range { least: run.least + found.least, most: run.least + found.most }
+  proof conflicts_match_from(found.first_section, found.last_section, changed, @trend, rows, start)
+  Run(start + found.first_section, start + found.last_section)
 }

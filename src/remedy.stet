@@ -7,6 +7,7 @@ import ./layers { LayerLimits }
 import ./ranges { Range }
 import ./remedy_rules { can_apply, loosened, with_remedy }
 import ./road { Road, Section }
+import ./runs { Run }
 import ./trend { has_every_height }
 
 // Which limits a remedy changes. A spot's remedies are in this order.
@@ -54,17 +55,17 @@ pub fn Remedy.turned(self, dial: Dial, to: Int) -> Remedy {
 }
 
 // Returns the rows that some sections would have with the remedy applied.
-pub fn Remedy.rows(self, road: Road, trend: [List<Int>], run: Range) -> List<Row> {
+pub fn Remedy.rows(self, road: Road, trend: [List<Int>], run: Run) -> List<Row> {
   proved require can_apply(self, road) and has_every_height(trend, road)
-  proved require 0 <= run.least <= run.most < road.sections.size
-  claim result.size == run.most - run.least + 1
-  claim restates_from(run.least, result, with_remedy(road, self), trend)
+  proved require run.is_among(road.sections.size)
+  claim result.size == run.last_section - run.first_section + 1
+  claim restates_from(run.first_section, result, with_remedy(road, self), trend)
 
   max_leveling_layers = road.layers.max_leveling_layers + @layers
   layers = LayerLimits { ..road.layers, max_leveling_layers }
   tolerance = road.smoothness.grade_tolerance + @tolerance
-  List.filled_by(run.most - run.least + 1, index => {
-    at = run.least + index
+  List.filled_by(run.last_section - run.first_section + 1, index => {
+    at = run.first_section + index
     is_loosened = @first_section <= at <= @last_section
     section = if is_loosened { @loosen(road.sections[at]) } else { road.sections[at] }
     height_row(road, at, trend[at], section, layers, tolerance)

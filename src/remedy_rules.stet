@@ -9,6 +9,7 @@ import ./ranges { Range }
 import ./remedy { Remedy, RemedyKind }
 import ./road { Road, Section, Smoothness }
 import ./rules { impossible_widens, is_impossible, looser_makes_no_conflict }
+import ./runs { Run }
 
 // Says that a remedy only loosens limits, and asks for no more layers or tolerance than are
 // accepted.
@@ -63,16 +64,16 @@ pub spec fn loosened(section: Section, remedy: Remedy) -> Section {
 }
 
 // Says that with a remedy applied, some plan keeps every limit throughout a run of sections.
-pub spec fn clears(remedy: Remedy, run: Range, road: Road, trend: [List<Int>]) -> Bool {
+pub spec fn clears(remedy: Remedy, run: Run, road: Road, trend: [List<Int>]) -> Bool {
   opaque
   can_apply(remedy, road)
-    and 0 <= run.least <= run.most < road.sections.size
-    and not is_impossible(run.least, run.most, with_remedy(road, remedy), trend)
+    and run.is_among(road.sections.size)
+    and not is_impossible(run.first_section, run.last_section, with_remedy(road, remedy), trend)
 }
 
 // Says that these are the remedies for the spot whose surroundings are `around`: the least of each
 // kind that's called for, in order.
-pub spec fn are_remedies(listed: [Remedy], around: Range, road: Road, trend: [List<Int>]) -> Bool {
+pub spec fn are_remedies(listed: [Remedy], around: Run, road: Road, trend: [List<Int>]) -> Bool {
   opaque
   every at, remedy in listed {
     works(remedy, around, road, trend)
@@ -95,19 +96,19 @@ pub spec fn rank(kind: RemedyKind) -> Int {
 }
 
 // Grinding and slopes together are only for a spot that nothing clears alone.
-spec fn is_called_for(kind: RemedyKind, around: Range, road: Road, trend: [List<Int>]) -> Bool {
+spec fn is_called_for(kind: RemedyKind, around: Run, road: Road, trend: [List<Int>]) -> Bool {
   can_clear(kind, around, road, trend)
     and (kind != :grinding_and_slopes
       or every alone: RemedyKind { alone == kind or not can_clear(alone, around, road, trend) })
 }
 
-pub spec fn can_clear(kind: RemedyKind, around: Range, road: Road, trend: [List<Int>]) -> Bool {
+pub spec fn can_clear(kind: RemedyKind, around: Run, road: Road, trend: [List<Int>]) -> Bool {
   opaque
   any remedy: Remedy { remedy.kind == kind and works(remedy, around, road, trend) }
 }
 
 // Says that no other remedy of the same kind works and gives up less.
-pub spec fn is_least(remedy: Remedy, around: Range, road: Road, trend: [List<Int>]) -> Bool {
+pub spec fn is_least(remedy: Remedy, around: Run, road: Road, trend: [List<Int>]) -> Bool {
   opaque
   every other: Remedy {
     if other.kind == remedy.kind and works(other, around, road, trend) {
@@ -131,12 +132,15 @@ pub spec fn gives_up_less(remedy: Remedy, other: Remedy) -> Bool {
 }
 
 // Says that a remedy changes only what its kind names, and clears the surroundings of a spot.
-pub spec fn works(remedy: Remedy, around: Range, road: Road, trend: [List<Int>]) -> Bool {
+pub spec fn works(remedy: Remedy, around: Run, road: Road, trend: [List<Int>]) -> Bool {
   keeps_to_its_kind(remedy, around, road) and clears(remedy, around, road, trend)
 }
 
-spec fn keeps_to_its_kind(remedy: Remedy, around: Range, road: Road) -> Bool {
-  is_local = around.least <= remedy.first_section <= remedy.last_section <= around.most
+spec fn keeps_to_its_kind(remedy: Remedy, around: Run, road: Road) -> Bool {
+  is_local = around.first_section
+      <= remedy.first_section
+      <= remedy.last_section
+      <= around.last_section
     and remedy.layers == 0
     and remedy.tolerance == 0
   is_whole = remedy.first_section == 0

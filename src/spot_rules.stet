@@ -20,6 +20,6 @@ spec fn have_their_remedies(spots: [Spot], road: Road, trend: [List<Int>]) -> Bo
     from = if at == 0 { 0 } else { spots[at - 1].last_section + 1 }
     to = if at == spots.size - 1 { road.sections.size - 1 } else { spots[at + 1].first_section - 1 }
     0 <= from <= to < road.sections.size
-      and are_remedies(spot.remedies, Range { least: from, most: to }, road, trend)
+      and are_remedies(spot.remedies, Run { first_section: from, last_section: to }, road, trend)
   }
 }

@@ -1,6 +1,7 @@
 // Helpers that read the library's answers, or write out the ones that a test expects.
 
-import /resurfacing { Conflict, Outcome, Spot, Stretch, Work, estimate }
+import /resurfacing { Outcome, Spot, Stretch, Work, estimate }
+import /src/conflicts { Conflict }
 import /src/layers { Treatment }
 import /src/remedy { Remedy }
 import /src/road { Road }

@@ -38,8 +38,8 @@ proof fn is_next_conflict(rows: [Row], from: Int, first: Int, last: Int) {
 }
 
 proof fn lists_join(
-  front: [Range],
-  back: [Range],
+  front: [Conflict],
+  back: [Conflict],
   rows: [Row],
   start: Int,
   middle: Int,
@@ -58,24 +58,25 @@ proof fn lists_join(
 
 // The conflicts that begin before a known one are just those that end before it.
 proof fn adds_up_to_known(
-  more: [Range],
-  between: [Range],
-  known: Range,
+  more: [Conflict],
+  between: [Conflict],
+  known: Conflict,
   rows: [Row],
   start: Int,
   length: Int,
 ) {
-  require 0 <= start <= known.least and is_shortest(rows, known.least, known.most)
+  require 0 <= start <= known.first_section
+    and is_shortest(rows, known.first_section, known.last_section)
   require are_shortest(more, rows, 0, start)
     and misses_none(more, rows, 0, start, rows.size, length)
-  require are_shortest(between, rows, start, known.most)
-    and every each in between { each.most < known.most }
-  require misses_none(between, rows, start, known.most, known.most, length)
-  claim are_shortest(more + between + [known], rows, 0, known.least + 1)
-  claim misses_none(more + between + [known], rows, 0, known.least + 1, rows.size, length)
+  require are_shortest(between, rows, start, known.last_section)
+    and every each in between { each.last_section < known.last_section }
+  require misses_none(between, rows, start, known.last_section, known.last_section, length)
+  claim are_shortest(more + between + [known], rows, 0, known.first_section + 1)
+  claim misses_none(more + between + [known], rows, 0, known.first_section + 1, rows.size, length)
 
-  prove every each in between { each.least < known.least } by {
-    never_nest(rows, each.least, each.most, known.least, known.most)
+  prove every each in between { each.first_section < known.first_section } by {
+    never_nest(rows, each.first_section, each.last_section, known.first_section, known.last_section)
   }
 }
 

@@ -6,8 +6,8 @@ spec fn Site.is_sound(self) -> Bool {
   is_accepted_road(@road) and has_every_height(@trend, @road) and @has(@spot)
 }
 
-spec fn Site.has(self, run: Range) -> Bool {
-  0 <= @around.least <= run.least <= run.most <= @around.most < @road.sections.size
+spec fn Site.has(self, run: Run) -> Bool {
+  run.is_within(@around) and @around.is_among(@road.sections.size)
 }
 
 spec fn Site.can_turn(self, remedy: Remedy) -> Bool {
@@ -23,12 +23,12 @@ spec fn Site.fails_between(
   dial: Dial,
   from: Int,
   to: Int,
-  run: Range,
+  run: Run,
 ) -> Bool {
   every setting in from..to { @fails_at(loosest, dial, setting, run) }
 }
 
-spec fn Site.fails_at(self, loosest: Remedy, dial: Dial, setting: Int, run: Range) -> Bool {
+spec fn Site.fails_at(self, loosest: Remedy, dial: Dial, setting: Int, run: Run) -> Bool {
   opaque
   @can_turn(loosest)
     and 0 <= setting <= loosest.setting(dial)
@@ -47,7 +47,7 @@ spec fn setting_for(other: Remedy, loosest: Remedy, dial: Dial) -> Int {
   }
 }
 
-proof fn lower_settings_fail(site: Site, loosest: Remedy, dial: Dial, failed: Int, run: Range) {
+proof fn lower_settings_fail(site: Site, loosest: Remedy, dial: Dial, failed: Int, run: Run) {
   require site.can_turn(loosest) and site.has(run) and 0 <= failed <= loosest.setting(dial)
   require not clears(loosest.turned(dial, failed), run, site.road, site.trend)
   claim every lower in 0..=failed {

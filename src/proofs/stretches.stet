@@ -2,6 +2,25 @@
 
 part of resurfacing
 
+proof fn conflicts_carry_over(conflicts: [Conflict], road: Road, trend: [List<Int>], rows: [Row]) {
+  require restates(rows, road, trend) and are_shortest(conflicts, rows, 0, rows.size)
+  require misses_none(conflicts, rows, 0, rows.size, rows.size, rows.size)
+  claim are_conflicts_of(conflicts, 0, road.sections.size - 1, road, trend)
+
+  prove every at, each in conflicts {
+    every earlier in 0..at { conflicts[earlier].last_section < each.last_section }
+  } by {
+    outer = conflicts[earlier]
+    never_nest(rows, each.first_section, each.last_section, outer.first_section, outer.last_section)
+  }
+
+  prove every each in conflicts {
+    is_shortest_conflict(each.first_section, each.last_section, road, trend)
+  } by {
+    shortest_conflicts_match(each.first_section, each.last_section, road, trend, rows)
+  }
+}
+
 proof fn filter_finds_all(
   conflicts: [Conflict],
   from: Int,
