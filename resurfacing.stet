@@ -85,49 +85,27 @@ export fn estimate(road: Road, boundaries: [Int], materials: Materials) -> List<
 
   trend = trend_heights(road)
   rows = height_rows(road, trend)
-  conflicts = road_conflicts(road, trend, rows)
-  affecting = List.filled_by(
-    ends.size - 1,
-    at => conflicts.filter(conflict => conflict.affects(ends[at], ends[at + 1])),
-  )
-
-  prove every at in 0..affecting.size {
-    are_conflicts_of(affecting[at], ends[at], ends[at + 1], road, trend)
-  } by {
-    filter_finds_all(conflicts, ends[at], ends[at + 1], road, trend)
-  }
+  conflicts = conflicts_of_each_stretch(ends, road, trend, rows)
 
   var stretches = List<Stretch>()
-  while stretches.size < affecting.size {
+  while stretches.size < conflicts.size {
     // Neighbors that have no conflict are fitted as one surface, so two fits never meet.
-    invariant if 0 < stretches.size < affecting.size and affecting[stretches.size].is_empty() {
+    invariant if 0 < stretches.size < conflicts.size and conflicts[stretches.size].is_empty() {
       stretches[stretches.size - 1].outcome is :in_conflict(_)
     }
 
     // Each run of itemized stretches so far is cut from its own best plan.
     invariant take_the_least(stretches, road, trend)
 
-    at = stretches.size
-    if affecting[at].is_empty() {
-      var stop = at + 1
-      while stop < affecting.size and affecting[stop].is_empty() { stop += 1 }
-
-      // The fit goes on into the stretches on either side, as far as their conflicts, so that the
-      // ramp to a bridge there isn't left out of these quantities.
-      var first = ends[at], last = ends[stop]
-      if at > 0 and affecting[at - 1].last() is some(behind) {
-        first = min(first, behind.last_section + 1)
-      }
-
-      if stop < affecting.size { last = max(last, affecting[stop][0].first_section - 1) }
-
-      proof stops_at_conflicts(first, last, affecting, ends, at, stop, road, trend)
-      neighbors = fit_stretches(ends[at..=stop], first, last, road, trend, rows, materials)
-
-      stretches.append(neighbors)
+    stretch = stretches.size
+    if conflicts[stretch].is_empty() {
+      next_in_conflict = next_stretch_in_conflict(stretch, conflicts)
+      reach = sections_to_fit(stretch, next_in_conflict, ends, conflicts)
+      proof stops_at_conflicts(reach, conflicts, ends, stretch, next_in_conflict, road, trend)
+      clear = fit_stretches(ends[stretch..=next_in_conflict], reach, road, trend, rows, materials)
+      stretches.append(clear)
     } else {
-      outcome = Outcome.in_conflict(affecting[at])
-      stretches.push(Stretch { first_section: ends[at], last_section: ends[at + 1], outcome })
+      stretches.push(stretch_in_conflict(ends[stretch], ends[stretch + 1], conflicts[stretch]))
     }
   }
 
@@ -135,49 +113,63 @@ export fn estimate(road: Road, boundaries: [Int], materials: Materials) -> List<
   stretches
 }
 
-// Returns the road's trouble spots in order, each with the least changes that would clear it.
-export fn trouble_spots(road: Road) -> List<Spot> fails BadInput {
-  claim succeeds == is_accepted_road(road)
-  claim if succeeds { cover_the_conflicts(result, road, trend_heights(road)) }
-  claim if succeeds { have_their_remedies(result, road, trend_heights(road)) }
+// Returns the conflicts that affect each of the stretches between `ends`.
+fn conflicts_of_each_stretch(
+  ends: [Int],
+  road: Road,
+  trend: [List<Int>],
+  rows: [Row],
+) -> List<List<Conflict>> {
+  proved require restates(rows, road, trend) and ends.size >= 2 and are_ends(ends, rows.size)
+  claim result.size == ends.size - 1
+  claim every stretch, listed in result {
+    are_conflicts_of(listed, ends[stretch], ends[stretch + 1], road, trend)
+  }
 
-  check_road(road)
-
-  trend = trend_heights(road)
-  spots = spot_places(road, trend, height_rows(road, trend))
-  List.filled_by(spots.size, at => Spot {
-    first_section: spots[at].first_section,
-    last_section: spots[at].last_section,
-    remedies: find_remedies(road, trend, spots[at], surroundings(spots, at, road.sections.size)),
+  all = road_conflicts(road, trend, rows)
+  List.filled_by(ends.size - 1, stretch => {
+    proof filter_finds_all(all, ends[stretch], ends[stretch + 1], road, trend)
+    all.filter(conflict => conflict.affects(ends[stretch], ends[stretch + 1]))
   })
 }
 
-fn spot_places(road: Road, trend: [List<Int>], rows: [Row]) -> List<Run> {
-  proved require restates(rows, road, trend)
-  claim are_apart(result) and every place in result { place.is_among(road.sections.size) }
+// Returns the first stretch after this one that has a conflict, or else the count of stretches.
+fn next_stretch_in_conflict(stretch: Int, conflicts: [List<Conflict>]) -> Int {
+  var next = stretch + 1
+  while next < conflicts.size and conflicts[next].is_empty() { next += 1 }
+  next
+}
 
-  claim every section: Int {
-    cover(result, section) == is_in_conflict(section, road, trend)
+// Returns the sections to fit for the clear stretches `stretch..next_in_conflict`. They go on into
+// the stretches on either side, as far as their conflicts, so that the ramp to a bridge there isn't
+// left out of these quantities.
+fn sections_to_fit(
+  stretch: Int,
+  next_in_conflict: Int,
+  ends: [Int],
+  conflicts: [List<Conflict>],
+) -> Run {
+  var reach = Run(ends[stretch], ends[next_in_conflict])
+  if stretch > 0 and conflicts[stretch - 1].last() is some(behind) {
+    reach.first_section = min(reach.first_section, behind.last_section + 1)
   }
 
-  join_touching(road_conflicts(road, trend, rows))
+  if next_in_conflict < conflicts.size {
+    ahead = conflicts[next_in_conflict][0]
+    reach.last_section = max(reach.last_section, ahead.first_section - 1)
+  }
+
+  reach
 }
 
-// Returns the rows' conflicts, which are just those of the road's own limits.
-fn road_conflicts(road: Road, trend: [List<Int>], rows: [Row]) -> List<Conflict> {
-  proved require restates(rows, road, trend)
-  claim are_conflicts_of(result, 0, road.sections.size - 1, road, trend)
-
-  conflicts = all_shortest_conflicts(rows)
-  proof conflicts_carry_over(conflicts, road, trend, rows)
-  conflicts
+fn stretch_in_conflict(first_section: Int, last_section: Int, conflicts: [Conflict]) -> Stretch {
+  Stretch { first_section, last_section, outcome: :in_conflict(conflicts) }
 }
 
-// Fits one surface over sections `first` to `last`, and itemizes the stretches between `ends`.
+// Fits one surface over the sections of `reach`, and itemizes the stretches between `ends`.
 fn fit_stretches(
   ends: [Int],
-  first: Int,
-  last: Int,
+  reach: Run,
   road: Road,
   trend: [List<Int>],
   rows: [Row],
@@ -188,7 +180,8 @@ fn fit_stretches(
 
   proved require restates(rows, road, trend) and ends.size >= 2 and are_ends(ends, rows.size)
   proved require is_clear(from, to, road, trend)
-  proved require reaches_back(first, from, road, trend) and reaches_on(to, last, road, trend)
+  proved require reaches_back(reach.first_section, from, road, trend)
+    and reaches_on(to, reach.last_section, road, trend)
   claim are_cut_at(result, ends)
     and meet_without_steps(result)
     and are_cut_from_best(result, road, trend)
@@ -199,6 +192,7 @@ fn fit_stretches(
       and stretch.is_well_divided(road)
   }
 
+  (first, last) = (reach.first_section, reach.last_section)
   fitted = fit(road, trend, rows, first, last)
 
   // This rules out the panic below, which would abort the caller.
@@ -239,4 +233,42 @@ fn cut_plan(
       outcome: :itemized(Work { depths, quantities }),
     }
   })
+}
+
+// Returns the rows' conflicts, which are just those of the road's own limits.
+fn road_conflicts(road: Road, trend: [List<Int>], rows: [Row]) -> List<Conflict> {
+  proved require restates(rows, road, trend)
+  claim are_conflicts_of(result, 0, road.sections.size - 1, road, trend)
+
+  conflicts = all_shortest_conflicts(rows)
+  proof conflicts_carry_over(conflicts, road, trend, rows)
+  conflicts
+}
+
+// Returns the road's trouble spots in order, each with the least changes that would clear it.
+export fn trouble_spots(road: Road) -> List<Spot> fails BadInput {
+  claim succeeds == is_accepted_road(road)
+  claim if succeeds { cover_the_conflicts(result, road, trend_heights(road)) }
+  claim if succeeds { have_their_remedies(result, road, trend_heights(road)) }
+
+  check_road(road)
+
+  trend = trend_heights(road)
+  spots = spot_places(road, trend, height_rows(road, trend))
+  List.filled_by(spots.size, at => Spot {
+    first_section: spots[at].first_section,
+    last_section: spots[at].last_section,
+    remedies: find_remedies(road, trend, spots[at], surroundings(spots, at, road.sections.size)),
+  })
+}
+
+fn spot_places(road: Road, trend: [List<Int>], rows: [Row]) -> List<Run> {
+  proved require restates(rows, road, trend)
+  claim are_apart(result) and every place in result { place.is_among(road.sections.size) }
+
+  claim every section: Int {
+    cover(result, section) == is_in_conflict(section, road, trend)
+  }
+
+  join_touching(road_conflicts(road, trend, rows))
 }

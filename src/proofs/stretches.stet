@@ -39,47 +39,61 @@ proof fn filter_finds_all(
   )
 }
 
-// The stretches `at..stop` have no conflict, and those on either side of them do.
+// The stretches `stretch..next_in_conflict` have no conflict, and those on either side of them do.
 proof fn stops_at_conflicts(
-  first: Int,
-  last: Int,
-  affecting: [List<Conflict>],
+  reach: Run,
+  conflicts: [List<Conflict>],
   ends: [Int],
-  at: Int,
-  stop: Int,
+  stretch: Int,
+  next_in_conflict: Int,
   road: Road,
   trend: [List<Int>],
 ) {
-  require 0 <= at < stop <= affecting.size and ends.size == affecting.size + 1
-  require ends[0] == 0 and ends[affecting.size] == road.sections.size - 1
-  require are_ends(ends, road.sections.size) and is_clear(ends[at], ends[stop], road, trend)
-  require every each in 0..affecting.size {
-    are_conflicts_of(affecting[each], ends[each], ends[each + 1], road, trend)
+  spec first = reach.first_section
+  spec last = reach.last_section
+
+  require 0 <= stretch < next_in_conflict <= conflicts.size and ends.size == conflicts.size + 1
+  require ends[0] == 0 and ends[conflicts.size] == road.sections.size - 1
+  require are_ends(ends, road.sections.size)
+    and is_clear(ends[stretch], ends[next_in_conflict], road, trend)
+  require every each in 0..conflicts.size {
+    are_conflicts_of(conflicts[each], ends[each], ends[each + 1], road, trend)
   }
 
-  require if at == 0 {
+  require if stretch == 0 {
     first == 0
   } else {
-    affecting[at - 1].last() is some(behind) and first == min(ends[at], behind.last_section + 1)
+    conflicts[stretch - 1].last() is some(behind)
+      and first == min(ends[stretch], behind.last_section + 1)
   }
 
-  require if stop == affecting.size {
+  require if next_in_conflict == conflicts.size {
     last == road.sections.size - 1
   } else {
-    affecting[stop].first() is some(ahead) and last == max(ends[stop], ahead.first_section - 1)
+    conflicts[next_in_conflict].first() is some(ahead)
+      and last == max(ends[next_in_conflict], ahead.first_section - 1)
   }
 
-  claim reaches_back(first, ends[at], road, trend) and reaches_on(ends[stop], last, road, trend)
+  claim reaches_back(first, ends[stretch], road, trend)
+    and reaches_on(ends[next_in_conflict], last, road, trend)
 
-  (from, to) = (ends[at], ends[stop])
+  (from, to) = (ends[stretch], ends[next_in_conflict])
 
   // Each side is argued from its own neighbor's conflicts.
-  if at > 0 {
-    stops_at_last_conflict(affecting[at - 1], ends[at - 1], first, from, to, road, trend)
+  if stretch > 0 {
+    stops_at_last_conflict(conflicts[stretch - 1], ends[stretch - 1], first, from, to, road, trend)
   }
 
-  if stop < affecting.size {
-    stops_at_first_conflict(affecting[stop], from, to, last, ends[stop + 1], road, trend)
+  if next_in_conflict < conflicts.size {
+    stops_at_first_conflict(
+      conflicts[next_in_conflict],
+      from,
+      to,
+      last,
+      ends[next_in_conflict + 1],
+      road,
+      trend,
+    )
   }
 }
 
