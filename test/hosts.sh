@@ -8,6 +8,13 @@ stet release --no-tests --lib c resurfacing.stet -o dist/c
 grep -q 'Claims proved about the Stet source' dist/c/resurfacing.h
 if grep 'not proved' dist/c/resurfacing.h; then exit 1; fi
 
+# README.md's first program runs as it's shown there, with the release that was just built.
+first_block() { sed -n "/^\`\`\`$1\$/,\$p" README.md | sed '1d; /^```$/,$d'; }
+first_block c | diff -u hosts/c/example.c -
+first_block sh | grep -v '^stet release' | sh -e > dist/example.txt
+first_block text | diff -u - dist/example.txt
+test -s dist/example.txt
+
 compile() {
   cc -O2 -Wall -Wextra -Werror -iquote dist/c "$1" dist/c/libresurfacing.a -pthread -lm \
     -o "dist/$(basename "$1" .c)"
