@@ -5,7 +5,7 @@ part src/stretch_rules, src/spot_rules, src/proofs/stretches
 
 import ./src/accepted { are_accepted_boundaries, are_accepted_materials, is_accepted_road }
 import ./src/conflicts {
-  Conflict, conflict_widens, all_shortest_conflicts, holds_a_shortest, are_shortest, is_shortest,
+  Conflict, all_shortest_conflicts, are_shortest, conflict_widens, holds_a_shortest, is_shortest,
   misses_none, never_nest,
 }
 import ./src/grid { Row }
