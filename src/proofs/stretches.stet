@@ -142,6 +142,7 @@ proof fn reach_is_possible(
   require reaches_back(first, from, road, trend) and reaches_on(to, last, road, trend)
   claim not is_impossible(first, last, road, trend)
 
+  // The reach holds no shortest conflict, and any impossible run would hold one.
   prove every start in first..=last {
     every end in start..=last { not is_shortest(rows, start, end) }
   }
