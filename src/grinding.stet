@@ -5,13 +5,13 @@
 
 part proofs/grinding
 
-import ./grid { Grid, Row, is_under, lowest_solution, solves }
+import ./grid { Grid, Row, lowest_solution, solves }
 import ./heights { restates, restates_section }
 import ./layers { LayerLimits, Treatment }
 import ./ranges { Ladder }
 import ./rises { Total, parts_per_mm }
 import ./road { Road, Section }
-import ./rules { Plan, is_tied_end, is_well_divided, joins_smoothly, keeps_limits, suits_section }
+import ./rules { Plan, is_tied_end, is_well_divided, keeps_limits, suits_section }
 
 pub fn with_least_grinding(
   plan: Plan,

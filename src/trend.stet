@@ -4,7 +4,7 @@
 // squares. Roads are designed from straight grades and parabolas, so that doesn't flatten either,
 // though it does round off the place where one meets the other.
 //
-// A line also widenings or loses height by moving sideways, as an edge does where the road widens.
+// A line also gains or loses height by moving sideways, as an edge does where the road widens.
 // That isn't a bump, but the survey doesn't say which is which. So trend/sideways.stet guesses, and
 // its guess is added to the parabola's rise.
 

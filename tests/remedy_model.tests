@@ -2,7 +2,7 @@
 // amount and every run in turn, and estimating again each time.
 
 import random
-import /resurfacing { Spot, estimate, trouble_spots }
+import /resurfacing { estimate, trouble_spots }
 import /src/conflicts { Conflict }
 import /src/layers { LayerLimits }
 import /src/ranges { Range }
